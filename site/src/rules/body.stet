@@ -1,0 +1,141 @@
+// The bones of an adult who is 1.70 m tall, and where their weight is.
+import json { Json }
+import ./geometry { Point, are_apart, bone_end }
+import ./joints { ArmAngles, LegAngles, Posture }
+
+pub const trunk_length = 490
+pub const thigh_length = 415
+pub const shin_length = 415
+pub const upper_arm_length = 310
+pub const forearm_length = 320  // This runs to the middle of the palm.
+pub const sole_length = 250
+const neck_length = 195  // This runs from the shoulder to the middle of the head.
+
+// With the foot flat, the heel is this far below and behind the ankle.
+pub const ankle_height = 80
+pub const heel_setback = 60
+const heel_length = 100
+const heel_direction = -36.87
+
+// These are the parts that can rest on something. `clearance` is how far above the surface the
+// part's own joint then is.
+pub table Part | label: Str  | clearance: Int {
+  near_hand    | "Near hand" | 25
+  far_hand     | "Far hand"  | 25
+  hips         | "Hips"      | 95
+  near_foot    | "Near foot" | ankle_height
+  far_foot     | "Far foot"  | ankle_height
+}
+
+pub Part is Json
+
+pub fn Part.is_foot(self) -> Bool { self is :near_foot | :far_foot }
+pub fn Part.is_hand(self) -> Bool { self is :near_hand | :far_hand }
+
+pub data Leg { knee: Point, ankle: Point, heel: Point, toe: Point }
+pub data Arm { elbow: Point, hand: Point }
+
+spec fn is_whole_leg(hips: Point, leg: Leg) -> Bool {
+  are_apart(hips, leg.knee, thigh_length)
+    and are_apart(leg.knee, leg.ankle, shin_length)
+    and are_apart(leg.ankle, leg.heel, heel_length)
+    and are_apart(leg.heel, leg.toe, sole_length)
+}
+
+spec fn is_whole_arm(shoulder: Point, arm: Arm) -> Bool {
+  are_apart(shoulder, arm.elbow, upper_arm_length)
+    and are_apart(arm.elbow, arm.hand, forearm_length)
+}
+
+// Every figure that's drawn or judged is a Skeleton, and none can have a bone of the wrong length.
+pub type Skeleton {
+  pub readonly hips: Point,
+  pub readonly shoulder: Point,
+  pub readonly head: Point,
+  pub readonly near_leg: Leg,
+  pub readonly far_leg: Leg,
+  pub readonly near_arm: Arm,
+  pub readonly far_arm: Arm,
+}
+  claim are_apart(@hips, @shoulder, trunk_length) and are_apart(@shoulder, @head, neck_length)
+  claim is_whole_leg(@hips, @near_leg) and is_whole_leg(@hips, @far_leg)
+  claim is_whole_arm(@shoulder, @near_arm) and is_whole_arm(@shoulder, @far_arm)
+
+pub fn Skeleton.new(posture: Posture) -> Skeleton {
+  (hips, lean) = (posture.hips, posture.lean)
+  shoulder = bone_end(hips, trunk_length, 180.0 - lean)
+  Skeleton {
+    hips,
+    shoulder,
+    // The head leans less than the trunk, as it does when someone keeps looking ahead.
+    head: bone_end(shoulder, neck_length, 176.0 - lean * 0.6),
+    near_leg: leg_from(hips, lean, posture.near_leg),
+    far_leg: leg_from(hips, lean, posture.far_leg),
+    near_arm: arm_from(shoulder, lean, posture.near_arm),
+    far_arm: arm_from(shoulder, lean, posture.far_arm),
+  }
+}
+
+fn leg_from(hips: Point, lean: F64, angles: LegAngles) -> Leg {
+  claim is_whole_leg(hips, result)
+
+  thigh = angles.hip - lean
+  shin = thigh - angles.knee
+  tilt = shin + angles.ankle
+  knee = bone_end(hips, thigh_length, thigh)
+  ankle = bone_end(knee, shin_length, shin)
+  heel = bone_end(ankle, heel_length, heel_direction + tilt)
+  Leg { knee, ankle, heel, toe: bone_end(heel, sole_length, 90.0 + tilt) }
+}
+
+fn arm_from(shoulder: Point, lean: F64, angles: ArmAngles) -> Arm {
+  claim is_whole_arm(shoulder, result)
+
+  upper_arm = angles.shoulder - lean
+  elbow = bone_end(shoulder, upper_arm_length, upper_arm)
+  Arm { elbow, hand: bone_end(elbow, forearm_length, upper_arm + angles.elbow) }
+}
+
+pub fn Skeleton.place(self, part: Part) -> Point {
+  match part {
+    :near_hand => @near_arm.hand
+    :far_hand => @far_arm.hand
+    :hips => @hips
+    :near_foot => @near_leg.ankle
+    :far_foot => @far_leg.ankle
+  }
+}
+
+// A segment has `weight` thousandths of the body's, centered `percent` of the way along it.
+data Segment { from: Point, to: Point, weight: Int, percent: Int }
+
+// The shares are rounded from Dempster's table of body segments.
+fn Skeleton.segments(self) -> List<Segment> {
+  var segments: List<Segment> = [
+    Segment { from: @hips, to: @shoulder, weight: 497, percent: 50 },
+    Segment { from: @shoulder, to: @head, weight: 81, percent: 100 },
+  ]
+  for leg in [@near_leg, @far_leg] {
+    segments.push(Segment { from: @hips, to: leg.knee, weight: 100, percent: 43 })
+    segments.push(Segment { from: leg.knee, to: leg.ankle, weight: 46, percent: 43 })
+    segments.push(Segment { from: leg.ankle, to: leg.toe, weight: 15, percent: 40 })
+  }
+
+  for arm in [@near_arm, @far_arm] {
+    segments.push(Segment { from: @shoulder, to: arm.elbow, weight: 28, percent: 44 })
+    segments.push(Segment { from: arm.elbow, to: arm.hand, weight: 22, percent: 53 })
+  }
+
+  segments
+}
+
+pub fn Skeleton.center_of_weight(self) -> Point {
+  var x = 0, y = 0
+  for segment in @segments() {
+    Segment { from, to, weight, percent } = segment
+    x += weight * (from.x * (100 - percent) + to.x * percent)
+    y += weight * (from.y * (100 - percent) + to.y * percent)
+  }
+
+  Point { x: (x + 50_000).floor_div(100_000), y: (y + 50_000).floor_div(100_000) }
+}

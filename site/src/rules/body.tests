@@ -1,0 +1,33 @@
+const upright = Posture { hips: Point { x: 1000, y: 910 } }
+
+test "standing straight, the soles are on the floor" {
+  body = Skeleton(upright)
+  expect body.shoulder == Point { x: 1000, y: 1400 }
+  expect body.near_leg.heel == Point { x: 940, y: 0 }
+  expect body.near_leg.toe == Point { x: 1190, y: 0 }
+  expect body.place(:far_hand) == Point { x: 1000, y: 770 }
+}
+
+test "knees bend backward and elbows forward, each on its own side" {
+  near_leg = LegAngles { hip: 90.0, knee: 90.0 }
+  body = Skeleton(Posture { ..upright, near_leg, far_arm: ArmAngles { elbow: 90.0 } })
+  expect body.place(:near_foot) == Point { x: 1415, y: 495 }
+  expect body.place(:far_foot) == Point { x: 1000, y: 80 }
+  expect body.place(:far_hand) == Point { x: 1320, y: 1090 }
+  expect body.place(:near_hand) == Point { x: 1000, y: 770 }
+}
+
+expect Skeleton(upright).segments().sum(segment => segment.weight) == 1000
+
+test "standing, the weight is over the ankles and a little above the hips" {
+  // Only the head (8.1% at 14 mm) and the feet (3% at 76 mm) are ahead of the ankles.
+  center = Skeleton(upright).center_of_weight()
+  expect center.x == 1003
+  expect 950 < center.y < 1010
+}
+
+test "holding both arms out brings the weight forward" {
+  // The upper arms are 5.6% at 136 mm and the forearms 4.4% at 480 mm, which adds 29 mm.
+  out = ArmAngles { shoulder: 90.0 }
+  expect Skeleton(Posture { ..upright, near_arm: out, far_arm: out }).center_of_weight().x == 1032
+}

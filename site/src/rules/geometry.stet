@@ -1,0 +1,66 @@
+// The room is seen from the side, in millimeters. x grows the way that the figure faces, and y
+// grows upward from the floor. A direction is in degrees: 0 is down, 90 is ahead and 180 is up.
+import json { Json }
+
+// Whatever is judged or saved is in whole millimeters, so that claims about it are exact.
+pub data Point { x: Int, y: Int }
+pub Point is Json
+
+// The solver works without rounding, since a millimeter moves a nearly straight knee a long way.
+pub data Vector { x: F64, y: F64 }
+
+pub fn Point.vector(self) -> Vector { Vector { x: F64(@x), y: F64(@y) } }
+pub fn Point.moved(self, x: Int, y: Int) -> Point { Point { x: @x + x, y: @y + y } }
+pub fn Point.distance_to(self, other: Point) -> F64 { other.vector().minus(@vector()).length() }
+
+pub fn Vector.toward(direction: F64, length: F64) -> Vector {
+  Vector { x: length * direction.to_radians().sin(), y: -length * direction.to_radians().cos() }
+}
+
+pub fn Vector.plus(self, other: Vector) -> Vector { Vector { x: @x + other.x, y: @y + other.y } }
+pub fn Vector.minus(self, other: Vector) -> Vector { Vector { x: @x - other.x, y: @y - other.y } }
+pub fn Vector.length(self) -> F64 { (@x * @x + @y * @y).sqrt() }
+pub fn Vector.direction(self) -> F64 { @x.atan2(-@y).to_degrees() }
+pub fn Vector.point(self) -> Point { Point { x: whole(@x), y: whole(@y) } }
+
+pub fn Vector.part_way(self, to: Vector, share: F64) -> Vector {
+  Vector { x: @x + (to.x - @x) * share, y: @y + (to.y - @y) * share }
+}
+
+pub fn whole(number: F64) -> Int { number.round().to_int_clamped(-1_000_000, 1_000_000) }
+
+// Gives the same direction, written within half a turn of `middle`.
+pub fn turned_near(direction: F64, middle: F64) -> F64 {
+  direction - 360.0 * ((direction - middle) / 360.0).round()
+}
+
+pub spec fn squared_distance(a: Point, b: Point) -> Int {
+  (b.x - a.x) * (b.x - a.x) + (b.y - a.y) * (b.y - a.y)
+}
+
+// The points are `length` apart, or less than a millimeter short of that.
+pub spec fn are_apart(a: Point, b: Point, length: Int) -> Bool {
+  (length - 1) * (length - 1) < squared_distance(a, b) <= length * length
+}
+
+pub type BoneLength = Int where 1 <= it <= 1000
+
+// Finds the far end of a bone. Only its shorter side is rounded from the direction. The longer one
+// comes from Pythagoras, so the length doesn't depend on how exact the sine is.
+pub fn bone_end(start: Point, length: BoneLength, direction: F64) -> Point {
+  claim are_apart(start, result, length)
+
+  aim = Vector.toward(direction, F64(length)).point()
+  short = min(min(aim.x.abs(), aim.y.abs()), length)
+  long = other_side(length, short)
+  (across, up) = if aim.x.abs() < aim.y.abs() { (short, long) } else { (long, short) }
+  start.moved(if aim.x < 0 { -across } else { across }, if aim.y < 0 { -up } else { up })
+}
+
+fn other_side(length: BoneLength, side: Int) -> Int {
+  require 0 <= side <= length
+
+  claim (length - 1) * (length - 1) < side * side + result * result <= length * length
+
+  (length * length - side * side).isqrt()
+}

@@ -1,0 +1,98 @@
+// The figure's joints, and how far each may turn. All are 0 when it stands with its arms down.
+import json { Json }
+import ./geometry { Point }
+
+pub table Joint | label: Str | negative: Str  | positive: Str {
+  trunk         | "Trunk"    | "leaning back" | "leaning forward"
+  hip           | "Hip"      | "thigh behind" | "thigh raised"
+  knee          | "Knee"     | "straight"     | "bent"
+  ankle         | "Ankle"    | "toes pointed" | "toes raised"
+  shoulder      | "Shoulder" | "arm behind"   | "arm raised"
+  elbow         | "Elbow"    | "straight"     | "bent"
+}
+
+pub type Degrees = Int where -180 <= it <= 180
+
+pub data Range { low: Degrees, high: Degrees } where low <= high
+
+pub fn Range.has(self, angle: F64) -> Bool { F64(@low) <= angle <= F64(@high) }
+pub fn Range.middle(self) -> F64 { F64(@low + @high) / 2.0 }
+
+pub fn Range.nearest(self, angle: F64) -> F64 {
+  claim F64(@low) <= result <= F64(@high)
+  claim if @has(angle) { result == angle }
+
+  if @has(angle) { angle } else if angle > F64(@high) { F64(@high) } else { F64(@low) }
+}
+
+// The most that may be entered, which is about what a very supple person can do.
+pub table widest(joint: Joint) -> Range {
+  :trunk    => Range { low: -45, high: 100 }
+  :hip      => Range { low: -45, high: 160 }
+  :knee     => Range { low: 0, high: 160 }
+  :ankle    => Range { low: -70, high: 50 }
+  :shoulder => Range { low: -90, high: 180 }
+  :elbow    => Range { low: 0, high: 160 }
+}
+
+pub data Limits {
+  trunk: Range = Range { low: -20, high: 60 },
+  hip: Range = Range { low: -25, high: 130 },
+  knee: Range = Range { low: 0, high: 135 },
+  ankle: Range = Range { low: -45, high: 35 },
+  shoulder: Range = Range { low: -60, high: 170 },
+  elbow: Range = Range { low: 0, high: 145 },
+}
+
+pub Limits is Json
+
+pub fn Limits.range(self, joint: Joint) -> edit Range {
+  match joint {
+    :trunk => @trunk
+    :hip => @hip
+    :knee => @knee
+    :ankle => @ankle
+    :shoulder => @shoulder
+    :elbow => @elbow
+  }
+}
+
+pub data LegAngles { hip: F64 = 0.0, knee: F64 = 0.0, ankle: F64 = 0.0 }
+pub data ArmAngles { shoulder: F64 = 0.0, elbow: F64 = 0.0 }
+
+// The near limbs are those on the viewer's side.
+pub data Posture {
+  hips: Point,
+  lean: F64 = 0.0,
+  near_leg: LegAngles = LegAngles {},
+  far_leg: LegAngles = LegAngles {},
+  near_arm: ArmAngles = ArmAngles {},
+  far_arm: ArmAngles = ArmAngles {},
+}
+
+pub fn Posture.angles(self, joint: Joint) -> List<F64> {
+  match joint {
+    :trunk => [@lean]
+    :hip => [@near_leg.hip, @far_leg.hip]
+    :knee => [@near_leg.knee, @far_leg.knee]
+    :ankle => [@near_leg.ankle, @far_leg.ankle]
+    :shoulder => [@near_arm.shoulder, @far_arm.shoulder]
+    :elbow => [@near_arm.elbow, @far_arm.elbow]
+  }
+}
+
+pub spec fn is_leg_within(leg: LegAngles, limits: Limits) -> Bool {
+  limits.hip.has(leg.hip) and limits.knee.has(leg.knee) and limits.ankle.has(leg.ankle)
+}
+
+pub spec fn is_arm_within(arm: ArmAngles, limits: Limits) -> Bool {
+  limits.shoulder.has(arm.shoulder) and limits.elbow.has(arm.elbow)
+}
+
+pub spec fn is_within(posture: Posture, limits: Limits) -> Bool {
+  limits.trunk.has(posture.lean)
+    and is_leg_within(posture.near_leg, limits)
+    and is_leg_within(posture.far_leg, limits)
+    and is_arm_within(posture.near_arm, limits)
+    and is_arm_within(posture.far_arm, limits)
+}
