@@ -1,0 +1,54 @@
+// Solves a limb: finds the angles that bring its hand or foot to a target, or toward it if the
+// limb's length or its joint limits don't allow that.
+import ./body { forearm_length, shin_length, thigh_length, upper_arm_length }
+import ./geometry { Vector, turned_near }
+import ./joints { ArmAngles, LegAngles, Limits, Range, is_arm_within, is_leg_within }
+
+// `turn` is 1 for a middle joint that folds forward, like an elbow, and -1 for one like a knee.
+data Limb { upper: F64, lower: F64, turn: F64 }
+
+const leg = Limb { upper: F64(thigh_length), lower: F64(shin_length), turn: -1.0 }
+const arm = Limb { upper: F64(upper_arm_length), lower: F64(forearm_length), turn: 1.0 }
+
+// `target` is where the ankle should be, measured from the hips. The sole stays level if it can.
+pub fn solve_leg(target: Vector, lean: F64, limits: Limits) -> LegAngles {
+  claim is_leg_within(result, limits)
+
+  hip = fit(thigh_direction(target, limits) + lean, limits.hip)
+  knee = fit(leg.bend_toward(target, hip - lean), limits.knee)
+  LegAngles { hip, knee, ankle: fit(lean + knee - hip, limits.ankle) }
+}
+
+// `target` is where the hand should be, measured from the shoulder.
+pub fn solve_arm(target: Vector, lean: F64, limits: Limits) -> ArmAngles {
+  claim is_arm_within(result, limits)
+
+  shoulder = fit(arm.upper_direction(target, limits.elbow) + lean, limits.shoulder)
+  ArmAngles { shoulder, elbow: fit(arm.bend_toward(target, shoulder - lean), limits.elbow) }
+}
+
+// Where the thigh has to point for the ankle to reach the target, whatever the hip allows.
+pub fn thigh_direction(target: Vector, limits: Limits) -> F64 {
+  leg.upper_direction(target, limits.knee)
+}
+
+fn fit(angle: F64, range: Range) -> F64 {
+  claim range.has(result)
+
+  range.nearest(turned_near(angle, range.middle()))
+}
+
+// The law of cosines gives the bend that spans the distance. The upper bone then points to one
+// side of the target, by as much as that bend brings the limb's end back.
+fn Limb.upper_direction(self, target: Vector, bends: Range) -> F64 {
+  distance = target.length()
+  cosine = (distance * distance - @upper * @upper - @lower * @lower) / (2.0 * @upper * @lower)
+  bend = bends.nearest(cosine.clamp(-1.0, 1.0).acos().to_degrees()).to_radians()
+  offset = (@lower * bend.sin()).atan2(@upper + @lower * bend.cos()).to_degrees()
+  target.direction() - @turn * offset
+}
+
+fn Limb.bend_toward(self, target: Vector, upper_direction: F64) -> F64 {
+  rest = target.minus(Vector.toward(upper_direction, @upper))
+  @turn * (rest.direction() - upper_direction)
+}
