@@ -1,0 +1,136 @@
+// An exercise is the whole document. Its claims hold after any edit, and are tested when one is
+// read from a file.
+import json { Json }
+import ./body { Part }
+import ./joints { Limits }
+import ./room { Prop, Room, Surface }
+import ./timeline { Clip, FrameNumber, Keyframe, Pose, frames_a_second, most_frames }
+
+pub type Ending = Int where frames_a_second <= it <= most_frames
+
+pub type Exercise {
+  pub title: Text,
+  pub limits: Limits,
+  pub readonly last_frame: Ending,
+  pub readonly room: Room,
+  pub readonly keys: List<Keyframe>,
+  pub readonly clips: List<Clip>,
+}
+  // There's always a key pose, and the key poses are in order, each on a frame of its own.
+  claim @keys.size > 0 and every keyframe in @keys { keyframe.frame <= @last_frame }
+  // allow(slow-guard): only one key pose for each frame can pass, and the test stops at a failure.
+  claim every later in 0..@keys.size {
+    every earlier in 0..later { @keys[earlier].frame < @keys[later].frame }
+  }
+  // A contact is with something that's in the room, and no part is in two places at once.
+  claim every clip in @clips { is_sound(clip, @room, @last_frame) }
+  // allow(slow-guard): only five clips for each frame can pass, and the test stops at a failure.
+  claim every later in 0..@clips.size {
+    every earlier in 0..later { not @clips[earlier].clashes_with(@clips[later]) }
+  }
+
+pub Exercise is Json
+
+fn is_sound(clip: Clip, room: Room, last_frame: Int) -> Bool {
+  clip.first <= clip.last <= last_frame
+    and room.offers(clip.part, clip.surface)
+    and clip.along <= clip.surface.length
+}
+
+pub fn Exercise.new(title: Str, last_frame: Ending, room: Room, pose: Pose) -> Exercise {
+  keys: List<Keyframe> = [Keyframe { frame: 0, pose }]
+  Exercise { title, limits: Limits {}, last_frame, room, keys, clips: [] }
+}
+
+pub fn Exercise.key_at(self, frame: Int) -> Int? { @keys.find_where(it => it.frame == frame) }
+
+pub fn Exercise.clip_at(self, part: Part, frame: Int) -> Int? {
+  @clips.find_where(clip => clip.part == part and clip.is_active(frame))
+}
+
+// Changes the key pose on this frame, or adds one.
+pub fn Exercise.set_pose(edit self, frame: FrameNumber, pose: Pose) {
+  require frame <= @last_frame
+
+  index = @keys.find_where(it => it.frame >= frame) else @keys.size
+  if index < @keys.size and @keys[index].frame == frame {
+    @keys[index].pose = pose
+  } else {
+    @keys.insert(index, Keyframe { frame, pose })
+  }
+}
+
+pub fn Exercise.set_caption(edit self, frame: Int, caption: Str) {
+  if @key_at(frame) is some(index) { @keys[index].caption = caption }
+}
+
+// The only key pose can't be removed.
+pub fn Exercise.remove_key(edit self, frame: Int) {
+  if @keys.size > 1 and @key_at(frame) is some(index) { _ = @keys.remove(index) }
+}
+
+// A key pose stops short of its neighbors.
+pub fn Exercise.move_key(edit self, index: Size, to: Int) {
+  require index < @keys.size
+
+  earliest = if index == 0 { 0 } else { @keys[index - 1].frame + 1 }
+  latest = if index + 1 == @keys.size { @last_frame } else { @keys[index + 1].frame - 1 }
+  @keys[index].frame = to.clamp(earliest, latest)
+}
+
+// Returns false if there's no room for the clip.
+pub fn Exercise.add_clip(edit self, clip: Clip) -> Bool {
+  claim if result { @clips == old @clips + [clip] } else { identical(self, old self) }
+
+  if not is_sound(clip, @room, @last_frame) { return false }
+  if @clips.any(other => other.clashes_with(clip)) { return false }
+  @clips.push(clip)
+  true
+}
+
+// Returns false if there's no room for the changed clip.
+pub fn Exercise.set_clip(edit self, index: Size, clip: Clip) -> Bool {
+  require index < @clips.size
+
+  claim if result { @clips[index] == clip } else { identical(self, old self) }
+
+  if not is_sound(clip, @room, @last_frame) { return false }
+  if @clips.size.any_below(i => i != index and @clips[i].clashes_with(clip)) { return false }
+  @clips[index] = clip
+  true
+}
+
+pub fn Exercise.remove_clip(edit self, index: Size) {
+  require index < @clips.size
+
+  _ = @clips.remove(index)
+}
+
+// Taking a prop out of the room takes its contacts with it.
+pub fn Exercise.set_prop(edit self, surface: Surface, prop: Prop) {
+  @room.set(surface, prop)
+  for index in reverse 0..@clips.size {
+    if not @room.offers(@clips[index].part, @clips[index].surface) { _ = @clips.remove(index) }
+  }
+}
+
+// The timeline can't end before its last key pose, or before a clip has begun.
+pub fn Exercise.earliest_ending(self) -> Ending {
+  claim every keyframe in @keys { keyframe.frame <= result }
+  claim every clip in @clips { clip.first <= result }
+
+  var earliest: Ending = max(frames_a_second, @keys[@keys.size - 1].frame)
+  for clip in @clips { earliest = max(earliest, clip.first) }
+  earliest
+}
+
+// A contact that lasted to the end still does.
+pub fn Exercise.end_at(edit self, wanted: Int) {
+  ending = wanted.clamp(@earliest_ending(), most_frames)
+  previous = @last_frame
+  @clips = @clips.map(clip => {
+    Clip { ..clip, last: if clip.last == previous { ending } else { min(clip.last, ending) } }
+  })
+
+  @last_frame = ending
+}

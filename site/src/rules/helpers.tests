@@ -1,0 +1,37 @@
+import ./body { Part }
+import ./exercise { Exercise }
+import ./geometry { Point }
+import ./room { Prop, Room }
+import ./timeline { Clip, Pose }
+
+pub fn at(x: Int, y: Int) -> Point { Point { x, y } }
+
+// The ankles are at 1000, so the soles run from 940 to 1190.
+pub const standing = Pose {
+  lean: 0,
+  hips: at(1000, 908),
+  near_foot: at(1000, 80),
+  far_foot: at(1000, 80),
+  near_hand: at(1000, 768),
+  far_hand: at(1000, 768),
+}
+
+pub fn on_floor(part: Part, first: Int, last: Int, x: Int = 1000) -> Clip {
+  Clip { part, surface: :floor, along: x, first, last }
+}
+
+// The rail runs from 1200 to 2100.
+pub fn on_rail(x: Int, first: Int, last: Int) -> Clip {
+  Clip { part: :near_hand, surface: :rail, along: x - 1200, first, last }
+}
+
+// Three seconds of standing by a rail.
+pub fn standing_with(clips: [Clip]) -> Exercise {
+  var exercise = Exercise("Stand", 60, Room { rail: Prop { left: 1200, top: 950 } }, standing)
+  for clip in clips { expect exercise.add_clip(clip) }
+  exercise
+}
+
+pub fn on_both_feet() -> Exercise {
+  standing_with([on_floor(:near_foot, 0, 60), on_floor(:far_foot, 0, 60)])
+}

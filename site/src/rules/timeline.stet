@@ -1,0 +1,74 @@
+// The things that go on the timeline: key poses, and clips for contact.
+import json { Json }
+import ./body { Part, trunk_length }
+import ./geometry { Point, Vector }
+import ./joints { Degrees }
+import ./room { Across, Room, Surface }
+
+pub const frames_a_second = 20
+pub const most_frames = 15 * frames_a_second
+
+pub type FrameNumber = Int where 0 <= it <= most_frames
+
+pub fn seconds(frame: Int) -> F64 { F64(frame) / F64(frames_a_second) }
+
+// The bound is far outside the room. It only keeps a damaged file from overflowing a sum.
+const farthest = 10_000
+pub type Place = Point where -farthest <= it.x <= farthest and -farthest <= it.y <= farthest
+
+// A pose says where each part is wanted. The solver finds the knees and elbows.
+pub data Pose {
+  lean: Degrees,
+  hips: Place,
+  near_foot: Place,
+  far_foot: Place,
+  near_hand: Place,
+  far_hand: Place,
+}
+
+pub fn Pose.place(self, part: Part) -> Point {
+  match part {
+    :near_hand => @near_hand
+    :far_hand => @far_hand
+    :hips => @hips
+    :near_foot => @near_foot
+    :far_foot => @far_foot
+  }
+}
+
+pub fn Pose.put(edit self, part: Part, to: Point) {
+  place = Point { x: to.x.clamp(-farthest, farthest), y: to.y.clamp(-farthest, farthest) }
+  match part {
+    :near_hand => @near_hand = place
+    :far_hand => @far_hand = place
+    :hips => @hips = place
+    :near_foot => @near_foot = place
+    :far_foot => @far_foot = place
+  }
+}
+
+pub fn shoulder_above(hips: Vector, lean: F64) -> Vector {
+  hips.plus(Vector.toward(180.0 - lean, F64(trunk_length)))
+}
+
+pub fn Pose.shoulder(self) -> Vector { shoulder_above(@hips.vector(), F64(@lean)) }
+
+pub data Keyframe { frame: FrameNumber, pose: Pose, caption: Text = "" }
+pub Keyframe is Json
+
+// A clip plants a part from its first frame through its last. `along` is measured from the
+// surface's left end, so a contact moves with its furniture.
+pub data Clip { part: Part, surface: Surface, along: Across, first: FrameNumber, last: FrameNumber }
+pub Clip is Json
+
+pub fn Clip.is_active(self, frame: Int) -> Bool { @first <= frame <= @last }
+
+pub fn Clip.clashes_with(self, other: Clip) -> Bool {
+  @part == other.part and @first <= other.last and other.first <= @last
+}
+
+// Where the clip holds its part's joint.
+pub fn Clip.anchor(self, room: Room) -> Point {
+  prop = room.prop(@surface)
+  Point { x: prop.left + @along, y: prop.top + @part.clearance }
+}
