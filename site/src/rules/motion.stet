@@ -1,0 +1,126 @@
+// Works out the figure's posture on any frame.
+//
+// Each part travels along a track of stops. It stops at both ends of each of its clips, and at each
+// key pose that no clip covers. So it leaves from just where it was planted, and lands just where
+// it's planted next, wherever the key poses are.
+import ./body { Part }
+import ./exercise { Exercise }
+import ./geometry { Vector, turned_near }
+import ./joints { Posture, is_within }
+import ./reach { solve_arm, solve_leg, thigh_direction }
+import ./timeline { shoulder_above }
+
+// A hand's place is measured from the shoulder, so that a free arm goes along with the trunk.
+data Stop { frame: Int, place: Vector }
+
+pub type Motion { pub readonly exercise: Exercise, tracks: Map<Part, List<Stop>> = Map() }
+
+pub fn Motion.new(exercise: Exercise) -> Motion {
+  claim identical(result.exercise, exercise)
+
+  var motion = Motion { exercise }
+
+  // The hands come last, since finding the shoulder takes the other three tracks.
+  for part in [Part.hips, Part.near_foot, Part.far_foot, Part.near_hand, Part.far_hand] {
+    track = motion.track(part)
+    motion.tracks[part] = track
+  }
+
+  motion
+}
+
+pub fn Motion.posture(self, frame: Int) -> Posture {
+  claim is_within(result, @exercise.limits)
+
+  limits = @exercise.limits
+  hips = @place(:hips, frame)
+  lean = limits.trunk.nearest(@lean(frame))
+  shoulder = shoulder_above(hips, lean)
+  Posture {
+    hips: hips.point(),
+    lean,
+    near_leg: solve_leg(@place(:near_foot, frame).minus(hips), lean, limits),
+    far_leg: solve_leg(@place(:far_foot, frame).minus(hips), lean, limits),
+    near_arm: solve_arm(@hand(:near_hand, frame, shoulder), lean, limits),
+    far_arm: solve_arm(@hand(:far_hand, frame, shoulder), lean, limits),
+  }
+}
+
+fn Motion.track(self, part: Part) -> List<Stop> {
+  var stops = List<Stop>()
+  for keyframe in @exercise.keys {
+    if @is_planted(part, keyframe.frame) { continue }
+    wanted = keyframe.pose.place(part).vector()
+    place = if part.is_hand() { wanted.minus(keyframe.pose.shoulder()) } else { wanted }
+    stops.push(Stop { frame: keyframe.frame, place })
+  }
+
+  for clip in @exercise.clips {
+    if clip.part != part { continue }
+    anchor = clip.anchor(@exercise.room).vector()
+    for frame in [clip.first, clip.last] {
+      place = if part.is_hand() { anchor.minus(@shoulder(frame)) } else { anchor }
+      stops.push(Stop { frame, place })
+    }
+  }
+
+  stops.sorted_by(stop => stop.frame)
+}
+
+fn Motion.is_planted(self, part: Part, frame: Int) -> Bool {
+  @exercise.clip_at(part, frame) is not none
+}
+
+// The trunk gives way before a leg does, so it only leans as far as the hips' limits allow. If the
+// two legs disagree, a planted one has the last word.
+fn Motion.lean(self, frame: Int) -> F64 {
+  (from, to, share) = around(@exercise.keys, frame, it => it.frame)
+  var lean = F64(from.pose.lean) + F64(to.pose.lean - from.pose.lean) * share
+  hips = @place(:hips, frame)
+  range = @exercise.limits.hip
+  for foot in [Part.far_foot, Part.near_foot].sorted_by(it => @is_planted(it, frame)) {
+    thigh = thigh_direction(@place(foot, frame).minus(hips), @exercise.limits)
+    lean = range.nearest(thigh + lean) - thigh
+  }
+
+  lean
+}
+
+fn Motion.shoulder(self, frame: Int) -> Vector {
+  shoulder_above(@place(:hips, frame), @exercise.limits.trunk.nearest(@lean(frame)))
+}
+
+// The hips and the feet go straight from one stop to the next.
+fn Motion.place(self, part: Part, frame: Int) -> Vector {
+  (from, to, share) = @stops_around(part, frame)
+  from.place.part_way(to.place, share)
+}
+
+// A free hand swings round the shoulder, by way of the front.
+fn Motion.hand(self, part: Part, frame: Int, shoulder: Vector) -> Vector {
+  if @exercise.clip_at(part, frame) is some(index) {
+    return @exercise.clips[index].anchor(@exercise.room).vector().minus(shoulder)
+  }
+
+  (from, to, share) = @stops_around(part, frame)
+  start = turned_near(from.place.direction(), middle_of_swing)
+  end = turned_near(to.place.direction(), middle_of_swing)
+  length = from.place.length() + (to.place.length() - from.place.length()) * share
+  Vector.toward(start + (end - start) * share, length)
+}
+
+const middle_of_swing = 45.0
+
+fn Motion.stops_around(self, part: Part, frame: Int) -> (Stop, Stop, F64) {
+  around(@tracks.get(part) else panic("the track isn't laid yet"), frame, it => it.frame)
+}
+
+// Finds the items on either side of a frame, and how far it has come from one to the other. That
+// share eases in and out. Before the first item and after the last, nothing moves.
+fn around<T: Copy>(items: [T], frame: Int, frame_of: fn(T) -> Int) -> (T, T, F64) {
+  next = items.partition_point(item => frame_of(item) <= frame)
+  (from, to) = (items[max(next - 1, 0)], items[min(next, items.size - 1)])
+  if frame_of(from) == frame_of(to) { return (from, to, 0.0) }
+  time = F64(frame - frame_of(from)) / F64(frame_of(to) - frame_of(from))
+  (from, to, time * time * (3.0 - 2.0 * time))
+}

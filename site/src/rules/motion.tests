@@ -1,0 +1,59 @@
+import ./body { Skeleton }
+import ./helpers { at, on_both_feet, on_floor, on_rail, standing, standing_with }
+import ./joints { Range }
+import ./timeline { Pose }
+
+fn body_at(exercise: Exercise, frame: Int) -> Skeleton { Skeleton(Motion(exercise).posture(frame)) }
+
+const squat = Pose { ..standing, hips: at(800, 650), lean: 35 }
+
+test "the trunk eases from one key pose to the next, and then holds still" {
+  var exercise = on_both_feet()
+  exercise.set_pose(40, Pose { ..standing, lean: 32 })
+  for (frame, lean) in [(0, 0.0), (10, 5.0), (20, 16.0), (40, 32.0), (60, 32.0)] {
+    expect Motion(exercise).posture(frame).lean.is_near(lean, 1e-9)
+  }
+}
+
+test "a planted foot and hand stay put all through a squat, whatever the key pose says" {
+  var exercise = standing_with([on_floor(:near_foot, 0, 60), on_rail(1300, 0, 60)])
+  exercise.set_pose(30, Pose { ..squat, near_foot: at(1300, 300) })
+  for frame in 0..=60 {
+    body = body_at(exercise, frame)
+    expect body.near_leg.heel.distance_to(at(940, 0)) < 4.0
+    expect body.near_leg.toe.distance_to(at(1190, 0)) < 4.0
+    expect body.near_arm.hand.distance_to(at(1300, 975)) < 4.0
+  }
+}
+
+test "a foot travels between two contacts without a key pose" {
+  exercise =
+    standing_with([on_floor(:far_foot, 0, 20, x: 960), on_floor(:far_foot, 40, 60, x: 1040)])
+  for (frame, x) in [(20, 960), (30, 1000), (40, 1040)] {
+    expect body_at(exercise, frame).far_leg.ankle.distance_to(at(x, 80)) < 3.0
+  }
+}
+
+test "a hand doesn't jump as it takes the rail or lets go" {
+  var exercise = standing_with([on_rail(1300, 20, 35)])
+  exercise.set_pose(30, squat)
+  exercise.set_pose(60, standing)
+  for frame in [20, 36] {
+    hand = body_at(exercise, frame).near_arm.hand
+    expect hand.distance_to(body_at(exercise, frame - 1).near_arm.hand) < 25.0
+  }
+}
+
+test "a straight arm stays straight as it's raised overhead, by way of the front" {
+  var exercise = on_both_feet()
+  exercise.set_pose(40, Pose { ..standing, near_hand: at(1000, 2028) })
+  expect body_at(exercise, 20).near_arm.hand.distance_to(at(1630, 1398)) < 3.0
+}
+
+test "the trunk stops where the hip's limit is, and leaves the feet alone" {
+  var exercise = on_both_feet()
+  exercise.set_pose(0, Pose { ..standing, hips: at(585, 495), lean: 40 })  // The thighs are level.
+  exercise.limits.hip = Range { low: 0, high: 100 }
+  expect Motion(exercise).posture(0).lean.is_near(10.0, 1e-6)
+  expect body_at(exercise, 0).near_leg.ankle == at(1000, 80)
+}
