@@ -1,0 +1,86 @@
+// A slowly moving body balances if its center of weight is over what it rests on.
+import ./body { Part, heel_setback, sole_length }
+import ./room { Room }
+import ./timeline { Clip }
+
+// A stretch of the room, seen from above, that can take weight.
+pub data Support { back: Int, front: Int }
+
+// How far behind and ahead of its joint each part bears weight. A hand is taken to press and never
+// to pull, which errs on the safe side.
+table bearing(part: Part) -> (Int, Int) {
+  :near_foot or :far_foot => (heel_setback, sole_length - heel_setback)
+  :hips                   => (100, 100)
+  :near_hand or :far_hand => (40, 40)
+}
+
+// Whatever hangs over the edge of a step or a seat bears nothing.
+pub fn footing(clip: Clip, room: Room) -> Support {
+  spec start = room.prop(clip.surface).left
+  claim start <= result.back and result.front <= start + clip.surface.length
+
+  (behind, ahead) = bearing(clip.part)
+  left = room.prop(clip.surface).left
+  Support {
+    back: left + max(clip.along - behind, 0),
+    front: left + min(clip.along + ahead, clip.surface.length),
+  }
+}
+
+// The base of support runs from the hindmost contact to the foremost.
+pub fn base_of(contacts: [Clip], room: Room) -> Support? {
+  claim (result is none) == contacts.is_empty()
+  claim if result is some(base) { spans(base, contacts, room) }
+
+  var base = footing(try contacts.first(), room)
+  for done in 1..contacts.size {
+    invariant spans(base, contacts[..done], room)
+
+    next = footing(contacts[done], room)
+    base = Support { back: min(base.back, next.back), front: max(base.front, next.front) }
+  }
+
+  base
+}
+
+pub spec fn spans(base: Support, contacts: [Clip], room: Room) -> Bool {
+  (every clip in contacts { base.back <= footing(clip, room).back })
+    and (every clip in contacts { footing(clip, room).front <= base.front })
+    and (any clip in contacts { base.back == footing(clip, room).back })
+    and (any clip in contacts { base.front == footing(clip, room).front })
+}
+
+// How far inside the support x is. It's negative outside.
+pub fn Support.margin(self, x: Int) -> Int { min(x - @back, @front - x) }
+
+pub type Way = backward | forward
+
+pub fn Support.nearer_edge(self, x: Int) -> Way {
+  if x - @back < @front - x { :backward } else { :forward }
+}
+
+// People sway, so a weight that's nearer than this to an edge counts as a wobble.
+pub const safe_margin = 20
+
+pub table Balance | label: Str {
+  steady          | "Steady"
+  wobbly          | "Wobbles"
+  toppling        | "Topples"
+  unsupported     | "No support"
+}
+
+pub fn balance_over(base: Support?, x: Int) -> Balance {
+  margin = (base else return :unsupported).margin(x)
+  if margin >= safe_margin { :steady } else if margin >= 0 { :wobbly } else { :toppling }
+}
+
+test "the verdict changes at each edge, and 20 mm inside it" {
+  base = Support { back: 100, front: 350 }
+  verdicts = [99, 100, 119, 120, 330, 331, 350, 351].map(x => balance_over(base, x).name)
+  expect verdicts.join(" ") == "toppling wobbly wobbly steady steady wobbly wobbly toppling"
+}
+
+test "a heel that hangs off the step bears nothing" {
+  clip = Clip { part: :near_foot, surface: :step, along: 10, first: 0, last: 0 }
+  expect footing(clip, Room {}) == Support { back: 1400, front: 1600 }
+}

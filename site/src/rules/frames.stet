@@ -1,0 +1,158 @@
+// Solves every frame of an exercise, and judges its contacts and its balance.
+import ./balance { Balance, Support, balance_over, base_of, footing }
+import ./body { Leg, Skeleton, ankle_height, heel_setback, sole_length }
+import ./exercise { Exercise }
+import ./geometry { Point }
+import ./joints { Posture, is_within }
+import ./motion { Motion }
+import ./room { Room }
+import ./timeline { Clip }
+
+// Each clip that's active on this frame is either planted or out of reach.
+pub data Frame {
+  number: Int,
+  posture: Posture,
+  body: Skeleton,
+  center: Point,
+  planted: List<Clip>,
+  out_of_reach: List<Clip>,
+  base: Support?,
+  balance: Balance,
+}
+
+pub fn Frame.margin(self) -> Int? { @base.map(base => base.margin(@center.x)) }
+
+pub fn solve(exercise: Exercise) -> List<Frame> {
+  claim is_solution(result, exercise)
+
+  motion = Motion(exercise)
+  List.filled_by(exercise.last_frame + 1, number => solve_frame(motion, number))
+}
+
+pub fn solve_frame(motion: Motion, number: Int) -> Frame {
+  claim result.number == number and keeps_the_rules(result, motion.exercise)
+
+  exercise = motion.exercise
+  posture = motion.posture(number)
+  body = Skeleton(posture)
+  center = body.center_of_weight()
+  planted = contacts(exercise, number, body, true)
+  out_of_reach = contacts(exercise, number, body, false)
+  base = base_of(planted, exercise.room)
+  balance = balance_over(base, center.x)
+  Frame { number, posture, body, center, planted, out_of_reach, base, balance }
+}
+
+// Of the clips that are active on a frame, gives those that the body touches, or those it doesn't.
+fn contacts(exercise: Exercise, number: Int, body: Skeleton, are_touched: Bool) -> List<Clip> {
+  claim every clip in result {
+    exercise.clips.has(clip)
+      and clip.is_active(number)
+      and stays_put(body, clip, exercise.room) == are_touched
+  }
+
+  claim every clip in exercise.clips {
+    if clip.is_active(number) and stays_put(body, clip, exercise.room) == are_touched {
+      result.has(clip)
+    }
+  }
+
+  exercise.clips.filter(
+    clip => clip.is_active(number) and touches(body, clip, exercise.room) == are_touched
+  )
+}
+
+// Each bone is rounded to a millimeter, so a contact is allowed this many in all.
+const slack = 5
+
+fn touches(body: Skeleton, clip: Clip, room: Room) -> Bool {
+  claim result == stays_put(body, clip, room)
+
+  anchor = clip.anchor(room)
+  match clip.part {
+    :near_foot => is_flat_at(body.near_leg, anchor)
+    :far_foot => is_flat_at(body.far_leg, anchor)
+    else => is_at(body.place(clip.part), anchor)
+  }
+}
+
+fn is_flat_at(leg: Leg, ankle: Point) -> Bool {
+  heel = ankle.moved(-heel_setback, -ankle_height)
+  is_at(leg.heel, heel) and is_at(leg.toe, heel.moved(sole_length, 0))
+}
+
+fn is_at(a: Point, b: Point) -> Bool {
+  (b.x - a.x) * (b.x - a.x) + (b.y - a.y) * (b.y - a.y) <= slack * slack
+}
+
+// The rest of this file states the rules that the code above is proved to keep.
+
+pub spec fn is_solution(frames: [Frame], exercise: Exercise) -> Bool {
+  frames.size == exercise.last_frame + 1 and every number, frame in frames {
+    frame.number == number and keeps_the_rules(frame, exercise)
+  }
+}
+
+pub spec fn keeps_the_rules(frame: Frame, exercise: Exercise) -> Bool {
+  is_within(frame.posture, exercise.limits)
+    and frame.body == Skeleton(frame.posture)
+    and frame.center == frame.body.center_of_weight()
+    and flags_what_slips(frame, exercise)
+    and is_judged_fairly(frame, exercise)
+}
+
+// An active contact is flagged unless it stays put, and nothing else is flagged.
+spec fn flags_what_slips(frame: Frame, exercise: Exercise) -> Bool {
+  every clip: Clip {
+    frame.out_of_reach.has(clip)
+      == (exercise.clips.has(clip)
+        and clip.first <= frame.number <= clip.last
+        and not stays_put(frame.body, clip, exercise.room))
+  }
+}
+
+// A hand or the hips are within 5 mm of their place, and so are both the heel and the toe of a
+// foot.
+spec fn stays_put(body: Skeleton, clip: Clip, room: Room) -> Bool {
+  opaque
+
+  Point { x, y } = clip.anchor(room)
+  match clip.part {
+    :near_hand => is_near(body.near_arm.hand, x, y)
+    :far_hand => is_near(body.far_arm.hand, x, y)
+    :hips => is_near(body.hips, x, y)
+    :near_foot => is_sole_under(body.near_leg, x, y)
+    :far_foot => is_sole_under(body.far_leg, x, y)
+  }
+}
+
+spec fn is_sole_under(leg: Leg, x: Int, y: Int) -> Bool {
+  is_near(leg.heel, x - 60, y - 80) and is_near(leg.toe, x + 190, y - 80)
+}
+
+spec fn is_near(point: Point, x: Int, y: Int) -> Bool {
+  (x - point.x) * (x - point.x) + (y - point.y) * (y - point.y) <= 5 * 5
+}
+
+spec fn is_judged_fairly(frame: Frame, exercise: Exercise) -> Bool {
+  (frame.balance is :steady) == is_held_up(frame, exercise, 20)
+    and (frame.balance is :steady | :wobbly) == is_held_up(frame, exercise, 0)
+    and (frame.balance is :unsupported)
+      == every clip in exercise.clips { not bears(clip, frame, exercise.room) }
+}
+
+// Something bears weight at least `margin` behind the center, and something as far ahead of it.
+spec fn is_held_up(frame: Frame, exercise: Exercise, margin: Int) -> Bool {
+  (room, x) = (exercise.room, frame.center.x)
+  (any clip in exercise.clips {
+    bears(clip, frame, room) and footing(clip, room).back <= x - margin
+  })
+    and any clip in exercise.clips {
+      bears(clip, frame, room) and footing(clip, room).front >= x + margin
+    }
+}
+
+// A contact that has ended, hasn't begun or is out of reach never holds the figure up.
+spec fn bears(clip: Clip, frame: Frame, room: Room) -> Bool {
+  clip.first <= frame.number <= clip.last and stays_put(frame.body, clip, room)
+}

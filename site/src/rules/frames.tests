@@ -1,0 +1,48 @@
+import ./helpers { at, on_both_feet, on_floor, on_rail, standing, standing_with }
+import ./joints { Range }
+import ./timeline { Pose }
+
+// The whole body is tipped forward, so that its weight is past the toes.
+const tipped = Pose { ..standing, hips: at(1200, 880), lean: 20 }
+
+test "a hand on the rail holds the figure up on just the frames of its clip" {
+  var exercise = standing_with([on_floor(:near_foot, 0, 60), on_rail(1600, 10, 20)])
+  exercise.set_pose(0, tipped)
+  frames = solve(exercise)
+  expect frames.filter(it => it.balance == :steady).map(it => it.number)
+    == List.filled_by(11, i => 10 + i)
+  expect frames[20].base == Support { back: 940, front: 1640 }
+  expect frames[21].base == Support { back: 940, front: 1190 }
+  expect frames[21].balance == :toppling
+}
+
+test "a hand that can't reach the rail is flagged, and holds nothing up" {
+  var exercise = standing_with([on_floor(:near_foot, 0, 60), on_rail(2050, 0, 60)])
+  exercise.set_pose(0, tipped)
+  frame = solve(exercise)[5]
+  expect frame.out_of_reach == [on_rail(2050, 0, 60)] and frame.balance == :toppling
+}
+
+test "a foot that only happens to be on the floor isn't a contact" {
+  expect solve(standing_with([])).all(frame => frame.balance == :unsupported)
+}
+
+test "a foot is flagged if its ankle is in place but too stiff to keep the sole flat" {
+  var exercise = on_both_feet()
+  exercise.set_pose(0, tipped)
+  expect solve(exercise)[0].out_of_reach.is_empty()
+  exercise.limits.ankle = Range { low: -5, high: 5 }
+  frame = solve(exercise)[0]
+  expect frame.body.near_leg.ankle.distance_to(at(1000, 80)) < 3.0
+  expect frame.out_of_reach.size == 2
+}
+
+test "rounding never flags a foot that can reach" {
+  var exercise = on_both_feet()
+  exercise.limits.ankle = Range { low: -70, high: 70 }
+  for x in 700..1300 by 13 {
+    exercise.set_pose(0, Pose { ..standing, hips: at(x, 845) })
+    exercise.set_pose(60, Pose { ..standing, hips: at(2000 - x, 640), lean: 30 })
+    expect solve(exercise).all(frame => frame.planted.size == 2)
+  }
+}
