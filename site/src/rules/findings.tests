@@ -1,0 +1,54 @@
+import ./examples { Example }
+import ./exercise { Exercise }
+import ./frames { solve }
+import ./helpers { at, on_both_feet, on_floor, on_rail, standing, standing_with }
+import ./room { Prop }
+import ./timeline { Pose }
+
+fn found_in(exercise: Exercise) -> List<(Fault, Int, Int)> {
+  review(solve(exercise), exercise.room).map(it => (it.fault, it.first, it.last))
+}
+
+expect found_in(Example.squat.exercise()) == []
+expect found_in(Example.blank.exercise()) == []
+
+test "each draft balances on its key poses, and falls backward between them" {
+  exercise = each(Example.chair, Example.step).exercise()
+  frames = solve(exercise)
+  expect exercise.keys.all(it => frames[it.frame].balance == :steady)
+  expect found_in(exercise).map(it => it.0) == [Fault.unsteady(:backward)]
+}
+
+test "a single frame with no contact is found, and two gaps are two findings" {
+  exercise = standing_with([on_floor(:far_foot, 0, 9), on_floor(:near_foot, 11, 57)])
+  expect found_in(exercise) == [(Fault.unsupported, 10, 10), (Fault.unsupported, 58, 60)]
+}
+
+test "a finding knows its worst frame" {
+  var exercise = on_both_feet()
+  expect exercise.add_clip(on_rail(2000, 10, 50))
+  exercise.set_pose(25, Pose { ..standing, lean: -8 })
+  exercise.set_pose(26, Pose { ..standing, lean: -6 })
+  [finding] = review(solve(exercise), exercise.room) else panic("expected one finding")
+  expect finding.fault == :out_of_reach(:near_hand) and 23 <= finding.worst <= 25
+
+  // The shoulder is then at (932, 1393), which is 1147 mm from the grip, and the arm is 630 long.
+  expect 515 <= finding.size <= 519
+}
+
+test "a foot that's dragged through the step is found" {
+  var exercise = standing_with([on_floor(:far_foot, 0, 60)])
+  exercise.set_prop(:step, Prop { left: 1250, top: 170 })
+  exercise.set_pose(40, Pose { ..standing, near_foot: at(1148, 110) })
+
+  // Halfway, the toe is at 1264, which is just short of 15 mm deep.
+  expect found_in(exercise) == [(Fault.inside(:step), 21, 60)]
+}
+
+test "a squat in a fifth of a second is too quick to judge" {
+  var exercise = on_both_feet()
+  exercise.set_pose(4, Pose { ..standing, hips: at(850, 640), lean: 35 })
+
+  // It eases in, so the weight moves less than 40 mm on the first frame.
+  expect found_in(exercise) == [(Fault.rushed, 2, 4)]
+}
