@@ -1,0 +1,91 @@
+// What a drag does to the exercise. Posing a frame makes it a key pose, starting from what's shown.
+import ./body { Part, shin_length, thigh_length }
+import ./exercise { Exercise }
+import ./frames { Frame, solve_frame }
+import ./geometry { Point, Vector, turned_near, whole }
+import ./motion { Motion }
+import ./room { Surface }
+import ./timeline { Clip, FrameNumber, Pose }
+
+pub type Handle = shoulders | part(Part)
+
+pub fn Handle.label(self) -> Str {
+  if self is :part(part) { part.label } else { "Shoulders" }
+}
+
+pub fn Handle.place(self, frame: Frame) -> Point {
+  if self is :part(part) { frame.body.place(part) } else { frame.body.shoulder }
+}
+
+pub fn shown_pose(exercise: Exercise, number: Int) -> Pose {
+  frame = solve_frame(Motion(exercise), number)
+  var pose = Pose { ..exercise.keys[0].pose, lean: whole(frame.posture.lean) }
+  for part in Part.all { pose.put(part, frame.body.place(part)) }
+  pose
+}
+
+// Moves the trunk, and carries the hands along with the shoulders.
+pub fn with_trunk(pose: Pose, hips: Point, lean: Int) -> Pose {
+  var moved = Pose { ..pose, lean }
+  moved.put(:hips, hips)
+  shift = moved.shoulder().minus(pose.shoulder())
+  for hand in [Part.near_hand, Part.far_hand] {
+    moved.put(hand, pose.place(hand).vector().plus(shift).point())
+  }
+
+  moved
+}
+
+// A planted part slides along its surface, for the whole of its clip.
+pub fn drag(edit exercise: Exercise, number: FrameNumber, handle: Handle, to: Point) {
+  if handle is :part(part) and exercise.clip_at(part, number) is some(index) {
+    clip = exercise.clips[index]
+    _ = exercise.set_clip(index, Clip { ..clip, along: along(exercise, clip.surface, to.x) })
+    return
+  }
+
+  var pose = shown_pose(exercise, number)
+  match handle {
+    :shoulders => pose = with_trunk(pose, pose.hips, lean_toward(pose.hips, to))
+    :part(:hips) => pose = with_trunk(pose, within_reach(exercise, number, to), pose.lean)
+    :part(part) => pose.put(part, Point { x: to.x, y: max(to.y, part.clearance) })
+  }
+
+  settle(edit exercise, number, pose)
+}
+
+pub fn set_lean(edit exercise: Exercise, number: FrameNumber, lean: Int) {
+  pose = shown_pose(exercise, number)
+  settle(edit exercise, number, with_trunk(pose, pose.hips, lean.clamp(-180, 180)))
+}
+
+// Keeps what the body made of a pose, so that a key pose never hides a place that wasn't reached.
+fn settle(edit exercise: Exercise, number: FrameNumber, wanted: Pose) {
+  exercise.set_pose(number, wanted)
+  exercise.set_pose(number, shown_pose(exercise, number))
+}
+
+fn lean_toward(hips: Point, shoulder: Point) -> Int {
+  whole(turned_near(180.0 - shoulder.vector().minus(hips.vector()).direction(), 0.0))
+}
+
+// Dragging the hips stops short of pulling a planted foot off the ground.
+fn within_reach(exercise: Exercise, number: Int, wanted: Point) -> Point {
+  reach = F64(thigh_length + shin_length - 1)
+  var hips = wanted.vector()
+  for _ in 0..8 {  // Drawing back toward one foot can overstretch the other leg.
+    for clip in exercise.clips {
+      if not (clip.part.is_foot() and clip.is_active(number)) { continue }
+      ankle = clip.anchor(exercise.room).vector()
+      distance = hips.minus(ankle).length()
+      if distance > reach { hips = ankle.part_way(hips, reach / distance) }
+    }
+  }
+
+  hips.point()
+}
+
+// How far along a surface x is, or its nearer end.
+pub fn along(exercise: Exercise, surface: Surface, x: Int) -> Int {
+  (x - exercise.room.prop(surface).left).clamp(0, surface.length)
+}

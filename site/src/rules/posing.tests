@@ -1,0 +1,30 @@
+import ./frames { solve }
+import ./helpers { at, on_both_feet, on_floor }
+
+test "dragging the shoulders makes a key pose, and the arms go along" {
+  var exercise = on_both_feet()
+  drag(edit exercise, 20, :shoulders, at(1500, 908 + 866))
+  expect exercise.keys.map(it => (Int(it.frame), Int(it.pose.lean))) == [(0, 0), (20, 30)]
+  expect exercise.keys[1].pose.near_hand.distance_to(at(1245, 702)) < 3.0
+}
+
+test "a key pose keeps only what the body could do" {
+  var exercise = on_both_feet()
+  drag(edit exercise, 0, :part(:far_hand), at(9000, 1398))
+  expect exercise.keys[0].pose.far_hand == at(1630, 1398)
+  set_lean(edit exercise, 0, 500)
+  expect exercise.keys[0].pose.lean == 60
+}
+
+test "dragging a planted foot slides its clip, and makes no key pose" {
+  var exercise = on_both_feet()
+  drag(edit exercise, 20, :part(:far_foot), at(1040, 500))
+  expect exercise.clips[1] == on_floor(:far_foot, 0, 60, x: 1040) and exercise.keys.size == 1
+}
+
+test "the hips can't be dragged so high that the feet leave the floor" {
+  var exercise = on_both_feet()
+  drag(edit exercise, 0, :part(:far_foot), at(1300, 80))
+  drag(edit exercise, 0, :part(:hips), at(1100, 2000))
+  expect solve(exercise)[0].planted.size == 2
+}
