@@ -1,0 +1,172 @@
+// Looks for a lean or a later release that steadies the figure. The search only proposes changes.
+// Each is solved in full by `vet`, which is the one place that makes a Suggestion.
+import ./exercise { Exercise }
+import ./findings { Finding, flaws_at }
+import ./frames { Frame, is_solution, solve, solve_frame }
+import ./joints { is_within }
+import ./motion { Motion }
+import ./posing { shown_pose, with_trunk }
+import ./timeline { Clip, frames_a_second }
+
+pub type Change = lean(frame: Int, from: Int, to: Int) | release(clip: Clip, last: Int)
+
+// `exercise` and `frames` are as they'd be after the change. `frames_left` counts the finding's
+// frames that would still not be steady.
+pub data Suggestion { change: Change, exercise: Exercise, frames: List<Frame>, frames_left: Int }
+
+data Problem { exercise: Exercise, frames: [Frame], finding: Finding }
+
+// Gives at most one release and one lean. One that only helps is left out if the other is a cure.
+pub fn suggest(exercise: Exercise, frames: [Frame], finding: Finding) -> List<Suggestion> {
+  claim every suggestion in result { is_safe(suggestion, exercise, frames, finding) }
+
+  var found = List<Suggestion>()
+  if finding.fault is not :unsteady(_) | :unsupported { return found }
+  problem = Problem { exercise, frames, finding }
+  if problem.best_of(problem.releases()) is some(release) { found.push(release) }
+  if problem.best_of(problem.leans()) is some(lean) { found.push(lean) }
+  if found.any(it => it.frames_left == 0) { found.retain(it => it.frames_left == 0) }
+  found
+}
+
+spec fn is_safe(
+  suggestion: Suggestion,
+  exercise: Exercise,
+  before: [Frame],
+  finding: Finding,
+) -> Bool {
+  after = suggestion.frames
+  suggestion.exercise.limits == exercise.limits
+    and is_solution(after, suggestion.exercise)
+    and (every frame in after { is_within(frame.posture, exercise.limits) })
+    and leans_as_it_says(suggestion.change, after)
+    and spoils_nothing(before, after)
+    and if suggestion.frames_left == 0 {
+      every number, frame in after { not finding.covers(number) or frame.balance is :steady }
+    }
+}
+
+// No steady frame is lost, and no frame has more contacts out of reach than it had.
+spec fn spoils_nothing(before: [Frame], after: [Frame]) -> Bool {
+  before.size == after.size and every number, frame in before {
+    (frame.balance is not :steady or after[number].balance is :steady)
+      and after[number].out_of_reach.size <= frame.out_of_reach.size
+  }
+}
+
+// The solver would quietly stop a lean at a limit, and that lean mustn't be suggested.
+fn leans_as_it_says(change: Change, after: [Frame]) -> Bool {
+  :lean(frame, _, to) = change else return true
+  0 <= frame < after.size and after[frame].posture.lean == F64(to)
+}
+
+// The changes come smallest first, so this gives the smallest of those that leave the least wrong.
+fn Problem.best_of(self, changes: [Change]) -> Suggestion? {
+  claim if result is some(best) { is_safe(best, @exercise, @frames, @finding) }
+
+  var best: Suggestion? = none
+  var fewest_left = @finding.last - @finding.first + 1
+  for change in changes {
+    if fewest_left == 0 { break }
+    changed = apply(@exercise, change) else continue
+    if not @is_promising(changed, fewest_left) { continue }
+    suggestion = @vet(change, changed) else continue
+    fewest_left = suggestion.frames_left
+    best = suggestion
+  }
+
+  best
+}
+
+// This is a quick look at the finding's own frames, to save solving all the rest.
+fn Problem.is_promising(self, changed: Exercise, fewest_left: Int) -> Bool {
+  motion = Motion(changed)
+  if solve_frame(motion, @finding.worst).balance != :steady { return false }
+  var left = 0
+  for number in @finding.first..=@finding.last {
+    if solve_frame(motion, number).balance != :steady { left += 1 }
+  }
+
+  left < fewest_left
+}
+
+fn Problem.vet(self, change: Change, changed: Exercise) -> Suggestion? {
+  require changed.limits == @exercise.limits
+
+  claim if result is some(vetted) { is_safe(vetted, @exercise, @frames, @finding) }
+
+  after = solve(changed)
+  if not (leans_as_it_says(change, after) and is_no_worse(@frames, after)) { return none }
+  if after.size.any_below(number => @has_new_fault(after, number)) { return none }
+  frames_left = after[@finding.first..@finding.last + 1].count(it => it.balance != :steady)
+  Suggestion { change, exercise: changed, frames: after, frames_left }
+}
+
+// The verdicts are declared in order, from the best to the worst.
+fn is_no_worse(before: [Frame], after: [Frame]) -> Bool {
+  claim if result { spoils_nothing(before, after) }
+
+  before.size == after.size and before.size.all_below(number => {
+    Int(after[number].balance) <= Int(before[number].balance)
+      and after[number].out_of_reach.size <= before[number].out_of_reach.size
+  })
+}
+
+fn Problem.has_new_fault(self, after: [Frame], number: Int) -> Bool {
+  flaws_at(after, number, @exercise.room).any(flaw => {
+    not flaws_at(@frames, number, @exercise.room).any(it => it.fault == flaw.fault)
+  })
+}
+
+fn apply(exercise: Exercise, change: Change) -> Exercise? {
+  claim if result is some(changed) { changed.limits == exercise.limits }
+
+  var changed = exercise
+  match change {
+    :lean(frame, _, to) => {
+      pose = shown_pose(exercise, frame)
+      changed.set_pose(frame, with_trunk(pose, pose.hips, to))
+    }
+    :release(clip, last) => {
+      if not changed.set_clip(try exercise.clips.find(clip), Clip { ..clip, last }) { return none }
+    }
+  }
+
+  changed
+}
+
+// Tries holding on with each contact that ended during the finding, or in the second before it.
+fn Problem.releases(self) -> List<Change> {
+  earliest = @finding.first - frames_a_second
+  ended = @exercise.clips.filter(clip => earliest <= clip.last < @finding.worst)
+  var changes = List<Change>()
+  for last in @finding.worst..=min(@finding.last + frames_a_second, @exercise.last_frame) {
+    for clip in ended { changes.push(:release(clip, last)) }
+  }
+
+  changes
+}
+
+// Tries leaning away from the fall on the key poses around the worst frame, and then on that frame
+// itself, which takes a new key pose.
+fn Problem.leans(self) -> List<Change> {
+  :unsteady(way) = @finding.fault else return []
+  (keys, worst) = (@exercise.keys[..], @finding.worst)
+  neighbors = [keys.last_where(it => it.frame <= worst), keys.first_where(it => it.frame > worst)]
+  var frames = neighbors.filter_map(neighbor => neighbor.map(it => Int(it.frame)))
+  if not frames.has(worst) { frames.push(worst) }
+  frames.flat_map(frame => @leans_at(frame, if way == :backward { 2 } else { -2 }))
+}
+
+fn Problem.leans_at(self, frame: Int, step: Int) -> List<Change> {
+  from = Int(shown_pose(@exercise, frame).lean)
+  range = @exercise.limits.trunk
+  limit = if step > 0 { range.high } else { range.low }
+  var changes = List<Change>(), to = from
+  while to != limit {
+    to = (to + step).clamp(range.low, range.high)
+    changes.push(:lean(frame, from, to))
+  }
+
+  changes
+}
