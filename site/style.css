@@ -24,7 +24,19 @@
   height: 100dvh;
 }
 
+/* The rows are fixed, so that a field doesn't move when a change to it brings a new finding. */
+.side-panel {
+  grid-area: panel;
+  display: grid;
+  grid-template: minmax(0, 2fr) minmax(0, 3fr) / minmax(0, 1fr);
+  min-height: 0;
+  border-left: 1px solid var(--border);
+  contain: size;
+}
+
 @media (width < 56rem) {
+  .side-panel { grid-template-rows: 16rem auto; border-left: 0; border-top: 1px solid var(--border); contain: none; }
+
   .studio {
     grid-template: "bar" "stage" "timeline" "panel" / minmax(0, 1fr);
     height: auto;

@@ -1,9 +1,19 @@
+import widgets/toasts
+import widgets/tooltips
+import ./views/check { Check }
 import ./views/stage { Stage }
 import ./views/timeline { Timeline }
+import ./views/top_bar { TopBar }
 
 view Page() {
   <main class="studio">
+    <TopBar/>
     <Stage/>
     <Timeline/>
+    <aside class="side-panel">
+      <Check/>
+    </aside>
+    <toasts.ToastList/>
+    <tooltips.Tooltips/>
   </main>
 }

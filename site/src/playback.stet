@@ -18,6 +18,11 @@ pub fn go_to(number: Int) {
 pub fn pause() { go_to(@playhead) }
 pub fn toggle() { @is_playing = not @is_playing }
 
+// Goes to the worst moment of the first problem, or to the start if there's none.
+pub fn show_first_problem() { go_to(editor.problems.first()?.worst else 0) }
+
+task open_at_a_problem { show_first_problem() }
+
 task play {
   run while @is_playing
 

@@ -1,4 +1,6 @@
 // How the page words its times and verdicts.
+import ./rules/advice { Change, Suggestion }
+import ./rules/findings { Finding }
 import ./rules/frames { Frame }
 import ./rules/timeline { seconds }
 
@@ -18,4 +20,48 @@ pub fn reason(frame: Frame) -> Text {
   margin = frame.margin() else return "No contact is holding the figure up."
   side = if margin < 0 { "outside" } else { "inside" }
   "The weight is {centimeters(margin.abs())} {side} the support."
+}
+
+pub fn period(first: Int, last: Int) -> Text {
+  if first == last { time(first) } else { "{seconds(first).to_fixed(2)}–{time(last)}" }
+}
+
+pub fn headline(finding: Finding, worst: Frame) -> Text {
+  match finding.fault {
+    :unsteady(_) | :unsupported => verdict(worst)
+    :out_of_reach(part) => "{part.label} out of reach"
+    :inside(surface) => "Passes through the {surface.name}"
+    :rushed => "Too quick to judge"
+  }
+}
+
+pub fn explanation(finding: Finding, worst: Frame) -> Text {
+  match finding.fault {
+    :unsteady(_) => "It's worst at {time(worst.number)}. {reason(worst)}"
+    :unsupported => reason(worst)
+    :out_of_reach(part) if part.is_foot() and finding.size <= 5 =>
+      "The sole can't lie flat in its place, so it bears no weight. Check the ankle's limit."
+    :out_of_reach(_) =>
+      "The limb's length or limits leave it {centimeters(finding.size)} away, bearing no weight."
+    :inside(_) => "Pose the figure clear of it on one of these frames."
+    :rushed => "The balance check is for slow movement. Give this part more time."
+  }
+}
+
+pub fn instruction(change: Change) -> Text {
+  match change {
+    :lean(frame, from, to) => {
+      way = if to > from { "forward" } else { "back" }
+      "Lean {way} to {to}° at {time(frame)}, from {from}°."
+    }
+    :release(clip, last) => {
+      contact = "{clip.part.label.lower_ascii()} on the {clip.surface.name}"
+      "Keep the {contact} until {time(last)}, not {time(clip.last)}."
+    }
+  }
+}
+
+pub fn outcome(suggestion: Suggestion) -> Text {
+  if suggestion.frames_left == 0 { return "That steadies all of this stretch." }
+  "That helps, and leaves {suggestion.frames_left.with_noun("frame")} of this stretch to mend."
 }

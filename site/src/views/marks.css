@@ -1,5 +1,5 @@
 .trail, .footing, .missed, .balance { pointer-events: none; }
-.trail circle { fill: var(--tone); stroke: #fff; stroke-width: 2; }
+.trail circle { fill: var(--tone); }
 .footing { stroke: var(--good); stroke-width: 16; stroke-linecap: round; }
 .missed { fill: none; stroke: var(--bad); stroke-width: 10; stroke-dasharray: 22 14; }
 

@@ -10,6 +10,8 @@
 }
 
 svg { position: absolute; inset: 0; width: 100%; height: 100%; }
+.preview { opacity: 0.42; pointer-events: none; }
+.preview :global(path) { fill: var(--good); }
 .floor { fill: #ece5d8; }
 
 .verdict {

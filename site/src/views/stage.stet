@@ -5,6 +5,7 @@ import ../editor
 import ../playback
 import ../rules/room { room_width }
 import ../words
+import ./check
 import ./marks { BalanceMarks, ContactMarks, Shapes, Trail }
 
 // How much of the room shows above the floor, and how much of the picture is below it.
@@ -26,6 +27,9 @@ pub view Stage() {
         </g>
       }
       <g class="figure"><Shapes shapes={figure_shapes(playback.frame.body)}/></g>
+      if check.considered.get(playback.playhead) is some(frame) {
+        <g class="preview"><Shapes shapes={figure_shapes(frame.body)}/></g>
+      }
       <Trail frames={editor.solved}/>
       <ContactMarks frame={playback.frame} room={editor.exercise.room}/>
       <BalanceMarks frame={playback.frame}/>

@@ -1,0 +1,91 @@
+// What's wrong with the movement, and what would mend it.
+import icons { Icon }
+import ../editor
+import ../playback
+import ../rules/advice { Suggestion, suggest }
+import ../rules/exercise { Exercise }
+import ../rules/findings { Finding }
+import ../rules/frames { Frame }
+import ../words
+
+data Preview { of: Exercise, frames: List<Frame> }
+
+var preview: Preview? = none
+
+// The frames of the suggestion that's being pointed at, for as long as it still applies.
+pub live considered: List<Frame> = if @preview is some(shown) and shown.of == editor.exercise {
+  shown.frames
+} else {
+  []
+}
+
+pub view Check() {
+  steady = editor.solved.count(frame => frame.balance == :steady)
+
+  <section class="check" aria-label="Check" tabindex="-1">
+    <header>
+      <h2>"Check"</h2>
+      <span class="tally muted">"{steady} of {editor.solved.size} frames steady"</span>
+    </header>
+    if editor.problems.is_empty() {
+      <div class="all-clear" role="status">
+        <Icon name={icons.circle_check}/>
+        <strong>"Balanced on every frame"</strong>
+        <span class="muted">"Every contact holds. It's ready for a pose strip."</span>
+      </div>
+    }
+    for index, finding in editor.problems key index { <Problem finding={finding}/> }
+  </section>
+}
+
+view Problem(finding: Finding) {
+  worst = editor.solved.get(finding.worst) else return
+
+  <article class="problem" class.mild={finding.fault is :unsteady(_) and worst.balance == :wobbly}>
+    <button class="plain" on.click={playback.go_to(finding.worst)}>
+      <strong>{words.headline(finding, worst)}</strong>
+      <span class="period number">{words.period(finding.first, finding.last)}</span>
+    </button>
+    <p class="muted">{words.explanation(finding, worst)}</p>
+    if finding.fault is :unsteady(_) | :unsupported { <Advice finding={finding}/> }
+  </article>
+}
+
+view Advice(finding: Finding) {
+  live suggestions = suggest(editor.exercise, editor.solved, finding)
+
+  for index, suggestion in @suggestions key index { <Offer suggestion={suggestion}/> }
+  if @suggestions.is_empty() {
+    <p class="no-offer">
+      "No lean within the limits, or later release, was found to steady this. "
+      "Try moving the hips or feet, or adding a contact."
+    </p>
+  }
+}
+
+view Offer(suggestion: Suggestion) {
+  fn consider() {
+    @preview = Preview { of: editor.exercise, frames: suggestion.frames }
+  }
+
+  fn apply() {
+    @preview = none
+    editor.replace_with(suggestion.exercise)
+  }
+
+  instruction = words.instruction(suggestion.change)
+
+  <div class="offer" on.pointerenter={consider()} on.pointerleave={@preview = none}>
+    <Icon name={icons.lightbulb}/>
+    <p><b>{instruction}</b>" "<span class="muted">{words.outcome(suggestion)}</span></p>
+    <button
+      class="small primary"
+      aria-label="Apply: {instruction}"
+      on.click={apply()}
+      on.focus={consider()}
+      on.blur={@preview = none}
+    >
+      "Apply"
+    </button>
+  </div>
+}
