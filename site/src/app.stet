@@ -1,12 +1,18 @@
 import widgets/toasts
 import widgets/tooltips
+import ./dragging
 import ./views/check { Check }
 import ./views/stage { Stage }
 import ./views/timeline { Timeline }
 import ./views/top_bar { TopBar }
 
 view Page() {
-  <main class="studio">
+  <main
+    class="studio"
+    on.pointerup={dragging.finish(event)}
+    on.pointercancel={dragging.cancel()}
+    on.keydown.escape={dragging.cancel()}
+  >
     <TopBar/>
     <Stage/>
     <Timeline/>

@@ -1,6 +1,7 @@
 // The exercise that's being edited, which is saved in the browser at each change, and its history.
 import storage
 import extra/undo
+import ./dragging
 import ./rules/examples { Example }
 import ./rules/exercise { Exercise }
 import ./rules/findings { review }
@@ -9,7 +10,11 @@ import ./rules/frames { solve }
 live saved = storage.slot("exercise", Example.chair.exercise(), on.outside_change: start_afresh())
 var history = undo.History<Exercise>.new()
 
-pub live exercise = @saved.value
+// What the exercise would be if the drag that's under way ended now.
+var draft: Exercise? = none
+
+pub live has_draft = @draft is not none
+pub live exercise = @draft else @saved.value
 pub live solved = solve(@exercise)
 pub live problems = review(@solved, @exercise.room)
 pub live can_undo = @history.can_undo()
@@ -22,21 +27,37 @@ pub fn change(make_change: fn(edit Exercise)) {
   replace_with(next)
 }
 
+pub fn try_out(make_change: fn(edit Exercise)) {
+  var next = @saved.value
+  make_change(edit next)
+  @draft = next
+}
+
+pub fn keep_draft() { replace_with(copy @exercise) }
+pub fn drop_draft() { @draft = none }
+
+// This and each change below ends a drag, whose grip may be on something that's about to go.
 pub fn replace_with(next: Exercise) {
+  dragging.cancel()
   if next == @saved.value { return }
   @history.record(@saved.value)
   @saved.set(next)
 }
 
 pub fn step_back() {
+  dragging.cancel()
   var next = copy @saved.value
   if @history.undo(edit next) { @saved.set(next) }
 }
 
 pub fn step_forward() {
+  dragging.cancel()
   var next = copy @saved.value
   if @history.redo(edit next) { @saved.set(next) }
 }
 
 // Another tab has changed the exercise, and an undo here would erase its work.
-fn start_afresh() { @history.clear() }
+fn start_afresh() {
+  dragging.cancel()
+  @history.clear()
+}

@@ -9,7 +9,7 @@
   user-select: none;
 }
 
-svg { position: absolute; inset: 0; width: 100%; height: 100%; }
+svg { position: absolute; inset: 0; width: 100%; height: 100%; touch-action: none; }
 .preview { opacity: 0.42; pointer-events: none; }
 .preview :global(path) { fill: var(--good); }
 .floor { fill: #ece5d8; }
@@ -25,6 +25,22 @@ svg { position: absolute; inset: 0; width: 100%; height: 100%; }
 
 .verdict strong { color: var(--tone); font-size: 1.5rem; line-height: 1.3; }
 .verdict em { color: var(--bad); font-style: normal; font-weight: 600; }
+
+.hint {
+  position: absolute;
+  top: 1.25rem;
+  right: 1.25rem;
+  width: 19.5rem;
+  margin: 0;
+  color: #5d6470;
+  font-size: 0.8125rem;
+  text-align: right;
+  pointer-events: none;
+}
+
+@media (width < 66rem) {
+  .hint { top: 0.6rem; right: 0.75rem; width: 8rem; font-size: 0.6875rem; }
+}
 
 @media (width < 56rem) {
   .stage { aspect-ratio: 1; max-height: 60dvh; width: 100%; }

@@ -1,0 +1,68 @@
+import test_tabs { BrowserTab, css, open_tab }
+import ./helpers { open_example, problems }
+
+with test_tabs
+
+// Points at a place in the room.
+fn point_at(tab: BrowserTab, x: F64, y: F64) { tab.point_at(css("#stage"), x, -y) }
+
+fn place_of(tab: BrowserTab, label: Str) -> Text? {
+  tab.attribute(css(".knob[aria-label='{label}']"), "transform")
+}
+
+fn begin_to_bow(tab: BrowserTab) {
+  point_at(tab, 1180.0, 1397.0)
+  tab.pointer_down()
+  point_at(tab, 1900.0, 950.0)
+}
+
+test "dragging the shoulders leans the trunk as far as its limit, in one step of undo" {
+  tab = open_example("New exercise")
+  begin_to_bow(tab)
+  point_at(tab, 2000.0, 900.0)
+  tab.pointer_up()
+
+  // The trunk is 490 mm long, and is at 60° from the hips at (1180, 907).
+  expect place_of(tab, "Shoulders") == "translate(1604 -1152)"
+  tab.click("Undo")
+  expect place_of(tab, "Shoulders") == "translate(1180 -1397)"
+  expect tab.value("Title") == "New exercise"
+}
+
+test "Escape abandons a drag, even if the pointer goes on moving" {
+  tab = open_example("New exercise")
+  begin_to_bow(tab)
+  expect place_of(tab, "Shoulders") == "translate(1604 -1152)"
+  tab.press("escape")
+  point_at(tab, 1800.0, 1000.0)
+  tab.pointer_up()
+  expect place_of(tab, "Shoulders") == "translate(1180 -1397)"
+}
+
+test "clicking a dot changes nothing" {
+  tab = open_tab("/")
+  tab.click(css(".knob[aria-label='Hips']"))
+  expect tab.is_disabled("Undo")
+}
+
+test "the arrow keys move a dot, and leave the playhead alone" {
+  tab = open_example("New exercise")
+  tab.press_in(css(".knob[aria-label='Hips']"), "shift+down")
+  tab.press("right")
+  expect place_of(tab, "Hips") == "translate(1190 -857)" and tab.texts(css(".clock")) == ["0.00 s"]
+}
+
+test "a hand is flagged when its rail is dragged out of reach" {
+  tab = open_example("Squat at the rail")
+  expect tab.count(css(".missed")) == 0
+  point_at(tab, 1900.0, 962.0)
+  tab.pointer_down()
+  point_at(tab, 2300.0, 962.0)
+  tab.pointer_up()
+  expect tab.texts(css(".verdict em")) == ["Near hand out of reach"]
+  expect tab.attribute(css(".missed circle"), "cx") == "1650"
+  expect problems(tab).has("Near hand out of reach")
+
+  // Only the feet bear weight now.
+  expect tab.attribute(css(".base"), "width") == "280"
+}
