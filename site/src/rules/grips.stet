@@ -1,7 +1,7 @@
 // The things that can be taken hold of, and what pulling each one does.
 import ./exercise { Exercise }
 import ./geometry { Point }
-import ./posing { Handle, drag }
+import ./posing { Handle, drag, move_prop }
 import ./room { Surface }
 import ./timeline { FrameNumber }
 
@@ -13,7 +13,7 @@ pub fn pull(edit exercise: Exercise, grip: Grip, across: Int, up: Int) {
     :figure(handle, frame, from) => drag(edit exercise, frame, handle, from.moved(across, up))
     :prop(surface) => {
       prop = exercise.room.prop(surface)
-      exercise.set_prop(surface, surface.placed(prop.left + across, prop.top + up))
+      move_prop(edit exercise, surface, prop.left + across, prop.top + up)
     }
   }
 }

@@ -40,7 +40,11 @@ pub fn with_trunk(pose: Pose, hips: Point, lean: Int) -> Pose {
 pub fn drag(edit exercise: Exercise, number: FrameNumber, handle: Handle, to: Point) {
   if handle is :part(part) and exercise.clip_at(part, number) is some(index) {
     clip = exercise.clips[index]
-    _ = exercise.set_clip(index, Clip { ..clip, along: along(exercise, clip.surface, to.x) })
+    slid = Clip { ..clip, along: along(exercise, clip.surface, to.x) }
+    if exercise.set_clip(index, slid) {
+      carry_keys(edit exercise, slid, slid.along - clip.along, 0)
+    }
+
     return
   }
 
@@ -52,6 +56,30 @@ pub fn drag(edit exercise: Exercise, number: FrameNumber, handle: Handle, to: Po
   }
 
   settle(edit exercise, number, pose)
+}
+
+pub fn move_prop(edit exercise: Exercise, surface: Surface, left: Int, top: Int) {
+  (from, to) = (exercise.room.prop(surface), surface.placed(left, top))
+  exercise.set_prop(surface, to)
+  for clip in exercise.clips.filter(it => it.surface == surface) {
+    carry_keys(edit exercise, clip, to.left - from.left, to.top - from.top)
+  }
+}
+
+// When a contact moves, so does its part in the key poses that it covers. Otherwise, shortening the
+// clip would make the part jump back to where it used to be.
+fn carry_keys(edit exercise: Exercise, clip: Clip, across: Int, up: Int) {
+  for keyframe in exercise.keys.filter(it => clip.is_active(it.frame)) {
+    var pose = copy keyframe.pose
+    place = pose.place(clip.part).moved(across, up)
+    if clip.part == :hips {
+      pose = with_trunk(pose, place, pose.lean)
+    } else {
+      pose.put(clip.part, place)
+    }
+
+    exercise.set_pose(keyframe.frame, pose)
+  }
 }
 
 pub fn set_lean(edit exercise: Exercise, number: FrameNumber, lean: Int) {

@@ -20,6 +20,8 @@ test "dragging a planted foot slides its clip, and makes no key pose" {
   var exercise = on_both_feet()
   drag(edit exercise, 20, :part(:far_foot), at(1040, 500))
   expect exercise.clips[1] == on_floor(:far_foot, 0, 60, x: 1040) and exercise.keys.size == 1
+  exercise.remove_clip(1)
+  expect shown_pose(exercise, 0).far_foot.distance_to(at(1040, 80)) < 3.0
 }
 
 test "the hips can't be dragged so high that the feet leave the floor" {

@@ -1,0 +1,69 @@
+// Ways to edit contact clips that always leave them fitting on the timeline.
+import ./body { Part }
+import ./exercise { Exercise }
+import ./posing { along, shown_pose }
+import ./room { Surface }
+import ./timeline { Clip, FrameNumber }
+
+// Plants a part on the nearest surface, from this frame until its next clip or the end.
+pub fn plant(edit exercise: Exercise, part: Part, frame: FrameNumber) {
+  if exercise.clip_at(part, frame) is not none { return }
+  if exercise.clip_at(part, frame - 1) is some(just_ended) {
+    return set_last(edit exercise, just_ended, exercise.last_frame)
+  }
+
+  place = shown_pose(exercise, frame).place(part)
+  choices = Surface.all.filter(surface => exercise.room.offers(part, surface)).map(surface => Clip {
+    part,
+    surface,
+    along: along(exercise, surface, place.x),
+    first: frame,
+    last: frame,
+  })
+
+  nearest = choices.min_by(clip => clip.anchor(exercise.room).distance_to(place))
+    else panic("anything can rest on the floor")
+  _ = exercise.add_clip(Clip { ..nearest, last: latest(exercise, nearest) })
+}
+
+// Frees a part from this frame on.
+pub fn release(edit exercise: Exercise, part: Part, frame: FrameNumber) {
+  index = exercise.clip_at(part, frame) else return
+  if exercise.clips[index].first == frame { return exercise.remove_clip(index) }
+  set_last(edit exercise, index, frame - 1)
+}
+
+pub fn set_first(edit exercise: Exercise, index: Size, frame: Int) {
+  clip = exercise.clips[index]
+  first = frame.clamp(earliest(exercise, clip), clip.last)
+  _ = exercise.set_clip(index, Clip { ..clip, first })
+}
+
+pub fn set_last(edit exercise: Exercise, index: Size, frame: Int) {
+  clip = exercise.clips[index]
+  last = frame.clamp(clip.first, latest(exercise, clip))
+  _ = exercise.set_clip(index, Clip { ..clip, last })
+}
+
+pub fn shift(edit exercise: Exercise, index: Size, frames: Int) {
+  clip = exercise.clips[index]
+  moved = frames.clamp(earliest(exercise, clip) - clip.first, latest(exercise, clip) - clip.last)
+  _ = exercise.set_clip(index, Clip { ..clip, first: clip.first + moved, last: clip.last + moved })
+}
+
+pub fn set_surface(edit exercise: Exercise, index: Size, surface: Surface) {
+  clip = exercise.clips[index]
+  x = clip.anchor(exercise.room).x
+  _ = exercise.set_clip(index, Clip { ..clip, surface, along: along(exercise, surface, x) })
+}
+
+// These are the first and last frames that a clip could grow to.
+fn earliest(exercise: Exercise, clip: Clip) -> Int {
+  before = exercise.clips.filter(it => it.part == clip.part and it.last < clip.first)
+  before.map(it => it.last + 1).max() else 0
+}
+
+fn latest(exercise: Exercise, clip: Clip) -> Int {
+  after = exercise.clips.filter(it => it.part == clip.part and it.first > clip.last)
+  after.map(it => it.first - 1).min() else exercise.last_frame
+}
