@@ -23,6 +23,7 @@ pub fn follow(event: PointerEvent, scale: F64) {
   (across, up) = (event.client_x - drag.start_x, drag.start_y - event.client_y)
   if drag.pointer != event.id or (across.hypot(up) < least_move and not editor.has_draft) { return }
   editor.try_out(it => pull(edit it, drag.grip, whole(across * scale), whole(up * scale)))
+  keep_in_view(drag.grip)
 }
 
 pub fn finish(event: PointerEvent) {
@@ -49,4 +50,10 @@ pub fn nudge(grip: Grip, event: KeyEvent, step: Int) {
   event.stop_propagation()
   playback.pause()
   editor.change(it => pull(edit it, grip, across, up))
+  keep_in_view(grip)
+}
+
+// The playhead goes along with a key pose that's being moved.
+fn keep_in_view(grip: Grip) {
+  if grip is :key_pose(index) { playback.go_to(editor.exercise.keys[index].frame) }
 }

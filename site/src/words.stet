@@ -2,7 +2,7 @@
 import ./rules/advice { Change, Suggestion }
 import ./rules/findings { Finding }
 import ./rules/frames { Frame }
-import ./rules/timeline { seconds }
+import ./rules/timeline { Clip, seconds }
 
 pub fn time(frame: Int) -> Text { "{seconds(frame).to_fixed(2)} s" }
 
@@ -25,6 +25,8 @@ pub fn reason(frame: Frame) -> Text {
 pub fn period(first: Int, last: Int) -> Text {
   if first == last { time(first) } else { "{seconds(first).to_fixed(2)}–{time(last)}" }
 }
+
+pub fn contact(clip: Clip) -> Text { "{clip.part.label} on the {clip.surface.name}" }
 
 pub fn headline(finding: Finding, worst: Frame) -> Text {
   match finding.fault {
@@ -54,10 +56,8 @@ pub fn instruction(change: Change) -> Text {
       way = if to > from { "forward" } else { "back" }
       "Lean {way} to {to}° at {time(frame)}, from {from}°."
     }
-    :release(clip, last) => {
-      contact = "{clip.part.label.lower_ascii()} on the {clip.surface.name}"
-      "Keep the {contact} until {time(last)}, not {time(clip.last)}."
-    }
+    :release(clip, last) =>
+      "Keep the {contact(clip).lower_ascii()} until {time(last)}, not {time(clip.last)}."
   }
 }
 

@@ -1,0 +1,70 @@
+import test_tabs { BrowserTab, css, open_tab, role }
+import ./helpers { open_example, problems }
+
+with test_tabs
+
+// Presses something, and moves the pointer along the chair example's 91 frames.
+fn pull_along(tab: BrowserTab, target: Str, frames: F64) {
+  (box, tracks) = (tab.bounding_box(target), tab.bounding_box(css(".tracks")))
+  (x, y) = (box.x + box.width / 2.0 - tracks.x, box.y + box.height / 2.0 - tracks.y)
+  tab.point_at(css(".tracks"), x, y)
+  tab.pointer_down()
+  tab.point_at(css(".tracks"), x + frames * tracks.width / 91.0, y)
+}
+
+fn seat_clip(tab: BrowserTab) -> Text? { tab.attribute(css(".lane-hips .clip"), "aria-label") }
+
+test "the graph has a bar for each frame, and a fall hangs below the line" {
+  tab = open_tab("/")
+  expect tab.count(css(".margin")) == 91 and tab.count(css(".margin.is-steady")) == 78
+  expect tab.attribute(css(".trouble"), "x") == "31"
+    and tab.attribute(css(".trouble"), "width") == "13"
+
+  // On frame 31 the weight is 38 mm outside.
+  bar = css(".margin.is-toppling[x='31.1']")
+  expect tab.attribute(bar, "y") == "0" and tab.attribute(bar, "height") == "{38.0.sqrt()}"
+}
+
+test "a clip is dragged by either end, or as a whole" {
+  tab = open_tab("/")
+  pull_along(tab, css(".lane-hips .clip-end"), 10.0)
+  tab.pointer_up()
+  expect seat_clip(tab) == "Hips on the seat, 0.00–2.00 s"
+  pull_along(tab, css(".lane-hips .clip-body"), 20.0)
+  tab.pointer_up()
+  pull_along(tab, css(".lane-hips .clip-start"), -4.0)
+  tab.pointer_up()
+  expect seat_clip(tab) == "Hips on the seat, 0.80–3.00 s"
+
+  (bar, tracks) = (tab.bounding_box(css(".lane-hips .clip")), tab.bounding_box(css(".tracks")))
+  expect (bar.x - tracks.x).is_near(tracks.width * 16.0 / 91.0, 0.5)
+  expect bar.width.is_near(tracks.width * 45.0 / 91.0, 0.5)
+}
+
+test "dragging a key pose takes the playhead along, and a rushed rise is reported" {
+  tab = open_tab("/")
+  pull_along(tab, "Key pose at 3.30 s", -26.0)
+  tab.pointer_up()
+  expect tab.is_visible("Key pose at 2.00 s") and tab.texts(css(".clock")) == ["2.00 s"]
+  expect problems(tab).has("Too quick to judge")
+}
+
+test "a drag ends if another tab takes its clip away" {
+  tab = open_tab("/")
+  pull_along(tab, css(".lane-far_foot .clip-end"), -10.0)
+  _ = open_example("New exercise")
+  tab.point_at(css(".tracks"), 50.0, 150.0)
+  tab.pointer_up()
+  expect tab.value("Title") == "New exercise" and tab.is_disabled("Undo")
+}
+
+test "releasing both feet leaves no support, and planting one brings it back" {
+  tab = open_example("New exercise")
+  tab.type("Playhead", "40")
+  tab.click("Release near foot")
+  tab.click("Release far foot")
+  expect problems(tab) == ["No support"] and tab.texts(css(".period")) == ["2.00–4.00 s"]
+  expect tab.count(css(".base")) == 0
+  tab.click("Plant far foot")
+  expect problems(tab) == [] and tab.is_visible(role(:img, "Far foot on the floor, 0.00–4.00 s"))
+}
