@@ -34,6 +34,21 @@
   contain: size;
 }
 
+.inspector { display: grid; grid-template: auto minmax(0, 1fr) / minmax(0, 1fr); border-top: 1px solid var(--border); }
+.inspector [role="tablist"] { padding-inline: 1rem; }
+.inspector [role="tabpanel"] { margin: 0; padding: 1rem; overflow-y: auto; }
+
+/* The inspector's tabs all share these. */
+.settings { display: grid; gap: 0.875rem; outline: none; }
+.settings :is(h2, p) { margin: 0; font-size: 0.875rem; }
+.setting { display: flex; align-items: center; gap: 0.375rem; }
+.setting > :first-child { flex: 1; min-width: 0; }
+.setting small { display: block; color: var(--muted-foreground); }
+.number-field { flex: none; width: 4.75rem; }
+.number-field input { width: 100%; min-width: 0; text-align: right; appearance: textfield; }
+.number-field input::-webkit-inner-spin-button { display: none; }
+.contact-group { display: grid; gap: 0.25rem; }
+
 @media (width < 56rem) {
   .side-panel { grid-template-rows: 16rem auto; border-left: 0; border-top: 1px solid var(--border); contain: none; }
 

@@ -2,6 +2,7 @@ import widgets/toasts
 import widgets/tooltips
 import ./dragging
 import ./views/check { Check }
+import ./views/inspector { Inspector }
 import ./views/stage { Stage }
 import ./views/timeline { Timeline }
 import ./views/top_bar { TopBar }
@@ -18,6 +19,7 @@ view Page() {
     <Timeline/>
     <aside class="side-panel">
       <Check/>
+      <Inspector/>
     </aside>
     <toasts.ToastList/>
     <tooltips.Tooltips/>

@@ -8,3 +8,8 @@ pub fn open_example(title: Str) -> BrowserTab {
 }
 
 pub fn problems(tab: BrowserTab) -> List<Text> { tab.texts(css(".problem strong")) }
+
+pub fn enter(tab: BrowserTab, field: Str, text: Str) {
+  tab.type(field, text)
+  tab.press("enter")
+}

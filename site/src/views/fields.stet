@@ -1,0 +1,24 @@
+// A number field, whose entry counts once it's finished. Its owner keeps the nearest value that's
+// allowed, and the field then shows that.
+import ../rules/geometry { whole }
+import ../rules/timeline { frames_a_second }
+
+// `steps` is how many of the program's whole numbers make one of the unit that's shown.
+pub table Unit | symbol: Str | steps: Int      | arrow_step: F64 {
+  degrees      | "°"         | 1               | 1.0
+  seconds      | "s"         | frames_a_second | 0.05
+  centimeters  | "cm"        | 10              | 0.1
+}
+
+pub view NumberField(label: Str, number: Int, unit: Unit, on.enter: Int) {
+  <span class="input number-field">
+    <input
+      type="number"
+      aria-label={label}
+      step={unit.arrow_step}
+      value={F64(number) / F64(unit.steps)}
+      on.change={on.enter(whole(value * F64(unit.steps)))}
+    />
+    <span class="muted">{unit.symbol}</span>
+  </span>
+}

@@ -1,0 +1,56 @@
+import test_tabs { css, open_tab, role, wait }
+import ./helpers { enter, open_example, problems }
+
+with test_tabs
+
+test "a key pose is added, captioned and deleted, but the only one stays" {
+  tab = open_example("New exercise")
+  expect tab.is_disabled("Delete key pose")
+  tab.type("Playhead", "20")
+  expect tab.is_disabled("Caption for the strip")
+  tab.click("Add key pose")
+
+  // The caption is left unfinished, and still goes to the pose that it was typed for.
+  tab.type("Caption for the strip", "Bow")
+  tab.click("Key pose at 0.00 s")
+  expect tab.value("Caption for the strip") == ""
+  tab.click("Key pose at 1.00 s")
+  expect tab.value("Caption for the strip") == "Bow"
+  tab.click("Delete key pose")
+  expect tab.count(css(".key-pose")) == 1
+}
+
+test "a number that's out of range becomes the nearest that's allowed" {
+  tab = open_tab("/")
+  tab.click("Key pose at 4.20 s")
+  for _ in 0..2 {
+    enter(tab, "Lean", "999")
+    expect tab.value("Lean") == "60"
+  }
+
+  enter(tab, "Length", "1")
+  expect tab.value("Length") == "4.2"
+  enter(tab, "Length", "99")
+  expect tab.count(css(".margin")) == 301
+}
+
+test "going to a pose's field pauses the playing" {
+  tab = open_tab("/")
+  tab.click("Play")
+  wait(500ms)
+  tab.focus("Lean")
+  expect tab.is_visible("Play")
+}
+
+test "a contact is retimed, moved to another surface and deleted" {
+  tab = open_example("Squat at the rail")
+  tab.click("Contacts")
+  enter(tab, "Near hand on the rail, from", "1")
+  enter(tab, "Near hand on the rail, to", "2.5")
+  tab.type("Near hand on the rail, surface", "Floor")
+  expect tab.is_visible(role(:img, "Near hand on the floor, 1.00–2.50 s"))
+  expect problems(tab).has("Near hand out of reach")
+    and tab.count(css(".lane-near_hand .slip")) == 1
+  tab.click("Near hand on the floor, delete")
+  expect tab.count(css(".clip")) == 2 and problems(tab) == []
+}

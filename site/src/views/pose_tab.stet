@@ -1,0 +1,65 @@
+// The pose under the playhead, and the length of the timeline.
+import ../editor
+import ../playback
+import ../rules/geometry { whole }
+import ../rules/posing { set_lean, shown_pose }
+import ../words
+import ./fields { NumberField }
+
+fn add_key_pose(frame: Int) {
+  pose = shown_pose(editor.exercise, frame)
+  editor.change(it => it.set_pose(frame, pose))
+}
+
+pub view PoseTab() {
+  frame = playback.playhead
+  keyframe = editor.exercise.keys.first_where(it => it.frame == frame)
+
+  // These fields are about one frame, so the playhead holds still while they're in use.
+  <div class="settings" on.focusin={playback.pause()}>
+    <div class="setting">
+      if keyframe is none {
+        <h2>"In between, at {words.time(frame)}"</h2>
+        <button class="small" on.click={add_key_pose(frame)}>"Add key pose"</button>
+      } else {
+        <h2>"Key pose, at {words.time(frame)}"</h2>
+        <button
+          class="small"
+          disabled={editor.exercise.keys.size == 1}
+          on.click={editor.change(it => it.remove_key(frame))}
+        >
+          "Delete key pose"
+        </button>
+      }
+    </div>
+    <label>
+      "Caption for the strip"
+      <input
+        key={frame}
+        maxlength="70"
+        disabled={keyframe is none}
+        placeholder={if keyframe is none { "Only a key pose has one" } else { "What to do here" }}
+        value={keyframe?.caption else ""}
+        on.change={editor.change(it => it.set_caption(frame, value.trim()))}
+      />
+    </label>
+    <div class="setting">
+      <span>"Lean" <small>"Forward from upright, within the limits"</small></span>
+      <NumberField
+        label="Lean"
+        number={whole(playback.frame.posture.lean)}
+        unit={:degrees}
+        on.enter={editor.change(it => set_lean(edit it, frame, value))}
+      />
+    </div>
+    <div class="setting">
+      <span>"Length of the exercise" <small>"From its last key pose up to 15 s"</small></span>
+      <NumberField
+        label="Length"
+        number={editor.exercise.last_frame}
+        unit={:seconds}
+        on.enter={editor.change(it => it.end_at(value))}
+      />
+    </div>
+  </div>
+}
