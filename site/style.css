@@ -47,6 +47,9 @@
 .number-field { flex: none; width: 4.75rem; }
 .number-field input { width: 100%; min-width: 0; text-align: right; appearance: textfield; }
 .number-field input::-webkit-inner-spin-button { display: none; }
+.limits { gap: 0.5rem; }
+.second-label { margin-left: 0.75rem; }
+.number-field.centimeters { width: 5.75rem; }
 .contact-group { display: grid; gap: 0.25rem; }
 
 @media (width < 56rem) {

@@ -81,7 +81,8 @@ fn Problem.best_of(self, changes: [Change]) -> Suggestion? {
 // This is a quick look at the finding's own frames, to save solving all the rest.
 fn Problem.is_promising(self, changed: Exercise, fewest_left: Int) -> Bool {
   motion = Motion(changed)
-  if solve_frame(motion, @finding.worst).balance != :steady { return false }
+  worst = solve_frame(motion, @finding.worst)
+  if not @frames[@finding.worst].balance.is_worse_than(worst.balance) { return false }
   var left = 0
   for number in @finding.first..=@finding.last {
     if solve_frame(motion, number).balance != :steady { left += 1 }
@@ -102,12 +103,11 @@ fn Problem.vet(self, change: Change, changed: Exercise) -> Suggestion? {
   Suggestion { change, exercise: changed, frames: after, frames_left }
 }
 
-// The verdicts are declared in order, from the best to the worst.
 fn is_no_worse(before: [Frame], after: [Frame]) -> Bool {
   claim if result { spoils_nothing(before, after) }
 
   before.size == after.size and before.size.all_below(number => {
-    Int(after[number].balance) <= Int(before[number].balance)
+    not after[number].balance.is_worse_than(before[number].balance)
       and after[number].out_of_reach.size <= before[number].out_of_reach.size
   })
 }

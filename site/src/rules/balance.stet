@@ -69,6 +69,9 @@ pub table Balance | label: Str {
   unsupported     | "No support"
 }
 
+// The verdicts are declared in order, from the best to the worst.
+pub fn Balance.is_worse_than(self, other: Balance) -> Bool { Int(self) > Int(other) }
+
 pub fn balance_over(base: Support?, x: Int) -> Balance {
   margin = (base else return :unsupported).margin(x)
   if margin >= safe_margin { :steady } else if margin >= 0 { :wobbly } else { :toppling }

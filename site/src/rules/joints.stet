@@ -2,13 +2,14 @@
 import json { Json }
 import ./geometry { Point }
 
-pub table Joint | label: Str | negative: Str  | positive: Str {
-  trunk         | "Trunk"    | "leaning back" | "leaning forward"
-  hip           | "Hip"      | "thigh behind" | "thigh raised"
-  knee          | "Knee"     | "straight"     | "bent"
-  ankle         | "Ankle"    | "toes pointed" | "toes raised"
-  shoulder      | "Shoulder" | "arm behind"   | "arm raised"
-  elbow         | "Elbow"    | "straight"     | "bent"
+// `motion` is what a positive angle means.
+pub table Joint | label: Str | motion: Str {
+  trunk         | "Trunk"    | "forward"
+  hip           | "Hip"      | "bent"
+  knee          | "Knee"     | "bent"
+  ankle         | "Ankle"    | "toes up"
+  shoulder      | "Shoulder" | "raised"
+  elbow         | "Elbow"    | "bent"
 }
 
 pub type Degrees = Int where -180 <= it <= 180
@@ -26,7 +27,7 @@ pub fn Range.nearest(self, angle: F64) -> F64 {
 }
 
 // The most that may be entered, which is about what a very supple person can do.
-pub table widest(joint: Joint) -> Range {
+table widest(joint: Joint) -> Range {
   :trunk    => Range { low: -45, high: 100 }
   :hip      => Range { low: -45, high: 160 }
   :knee     => Range { low: 0, high: 160 }
@@ -55,6 +56,17 @@ pub fn Limits.range(self, joint: Joint) -> edit Range {
     :shoulder => @shoulder
     :elbow => @elbow
   }
+}
+
+// Neither end of a range can pass the other.
+pub fn Limits.set_low(edit self, joint: Joint, degrees: Int) {
+  edit range = @range(joint)
+  range.low = min(max(degrees, widest(joint).low), range.high)
+}
+
+pub fn Limits.set_high(edit self, joint: Joint, degrees: Int) {
+  edit range = @range(joint)
+  range.high = max(min(degrees, widest(joint).high), range.low)
 }
 
 pub data LegAngles { hip: F64 = 0.0, knee: F64 = 0.0, ankle: F64 = 0.0 }

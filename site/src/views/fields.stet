@@ -11,7 +11,7 @@ pub table Unit | symbol: Str | steps: Int      | arrow_step: F64 {
 }
 
 pub view NumberField(label: Str, number: Int, unit: Unit, on.enter: Int) {
-  <span class="input number-field">
+  <span class="input number-field {unit.name}">
     <input
       type="number"
       aria-label={label}

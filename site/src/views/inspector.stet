@@ -1,11 +1,15 @@
 // The tabs of settings beside the stage.
 import widgets/tabs
 import ./contacts_tab { ContactsTab }
+import ./limits_tab { LimitsTab }
 import ./pose_tab { PoseTab }
+import ./room_tab { RoomTab }
 
 table Topic | label: Str {
   pose      | "Pose"
   contacts  | "Contacts"
+  limits    | "Joint limits"
+  room      | "Room"
 }
 
 pub view Inspector() {
@@ -25,6 +29,8 @@ pub view Inspector() {
       match @topic {
         :pose => <PoseTab/>
         :contacts => <ContactsTab/>
+        :limits => <LimitsTab/>
+        :room => <RoomTab/>
       }
     </tabs.Panel>
   </section>

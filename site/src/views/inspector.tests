@@ -54,3 +54,37 @@ test "a contact is retimed, moved to another surface and deleted" {
   tab.click("Near hand on the floor, delete")
   expect tab.count(css(".clip")) == 2 and problems(tab) == []
 }
+
+test "a tighter limit takes away the suggestion that would break it" {
+  tab = open_tab("/")
+  tab.click("Joint limits")
+  expect tab.texts(css(".limit-trunk small")) == ["Uses 0° to 20°"]
+  enter(tab, "Trunk, most", "37")
+  expect tab.texts(css(".offer b")) == ["Lean forward to 37° at 1.50 s, from 20°."]
+  enter(tab, "Trunk, most", "15")
+  expect tab.texts(css(".limit-trunk small")) == ["Uses 0° to 15°"]
+  expect not tab.texts(css(".offer b")).any(it => it.starts_with("Lean"))
+  enter(tab, "Trunk, least", "50")
+  expect tab.value("Trunk, least") == "15"
+  tab.click("Reset limits")
+  expect tab.value("Trunk, most") == "60"
+}
+
+test "knees that can't bend enough leave the feet out of reach" {
+  tab = open_example("Squat at the rail")
+  tab.click("Joint limits")
+  enter(tab, "Knee, most", "60")
+  expect problems(tab).has("Near foot out of reach") and problems(tab).has("Far foot out of reach")
+}
+
+test "furniture is raised, taken away with its contacts, and brought back by undo" {
+  tab = open_tab("/")
+  tab.type("Playhead", "0")
+  tab.click("Room")
+  enter(tab, "Seat height", "52")
+  expect tab.attribute(css(".knob[aria-label='Hips']"), "transform") == "translate(930 -615)"
+  tab.click(role(:switch, "Seat"))
+  expect tab.count(css(".prop-seat")) == 0 and tab.count(css(".on-seat")) == 0
+  tab.click("Undo")
+  expect tab.count(css(".prop-seat")) == 1 and tab.count(css(".on-seat")) == 1
+}
