@@ -65,3 +65,8 @@ pub fn outcome(suggestion: Suggestion) -> Text {
   if suggestion.frames_left == 0 { return "That steadies all of this stretch." }
   "That helps, and leaves {suggestion.frames_left.with_noun("frame")} of this stretch to mend."
 }
+
+pub fn file_name(title: Str, extension: Str) -> Text {
+  name = if title.is_blank() { "exercise" } else { title.lower_ascii().words().list().join("-") }
+  "{name}.{extension}"
+}

@@ -106,6 +106,13 @@ pub fn Skeleton.place(self, part: Part) -> Point {
   }
 }
 
+pub fn Skeleton.joints(self) -> List<Point> {
+  var joints: List<Point> = [@hips, @shoulder, @head]
+  for leg in [@near_leg, @far_leg] { joints.extend([leg.knee, leg.ankle, leg.heel, leg.toe]) }
+  for arm in [@near_arm, @far_arm] { joints.extend([arm.elbow, arm.hand]) }
+  joints
+}
+
 // A segment has `weight` thousandths of the body's, centered `percent` of the way along it.
 data Segment { from: Point, to: Point, weight: Int, percent: Int }
 

@@ -71,12 +71,7 @@ fn is_inside(body: Skeleton, surface: Surface, room: Room) -> Bool {
 
   // The feet can tuck under a seat, and the arms hang beside it.
   if surface == :seat { return false }
-  (near, far) = (body.near_leg, body.far_leg)
-  legs = [near.knee, near.heel, near.toe, far.knee, far.heel, far.toe]
-  legs.any(point => room.is_inside(surface, point))
-    or [body.head, body.near_arm.hand, body.far_arm.hand].any(
-      point => room.is_inside(surface, point)
-    )
+  body.joints().any(joint => room.is_inside(surface, joint))
 }
 
 // The balance check leaves momentum out, so it can't be trusted above these speeds, which are in

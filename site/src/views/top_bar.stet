@@ -6,6 +6,7 @@ import ../editor
 import ../playback
 import ../rules/examples { Example }
 import ../rules/exercise { Exercise }
+import ./strip_dialog { StripDialog }
 
 fn open(exercise: Exercise) {
   if exercise != editor.exercise {
@@ -17,6 +18,8 @@ fn open(exercise: Exercise) {
 }
 
 pub view TopBar() {
+  var shows_strip = false
+
   <header class="bar">
     <h1><Icon name={icons.person_standing}/><span>"Figures That Balance"</span></h1>
     <input
@@ -54,6 +57,10 @@ pub view TopBar() {
           </menus.MenuItem>
         }
       </menus.Menu>
+      <button class="primary" on.click={@shows_strip = true}>
+        <Icon name={icons.film}/>"Pose strip"
+      </button>
     </div>
   </header>
+  if @shows_strip { <StripDialog on.close={@shows_strip = false}/> }
 }

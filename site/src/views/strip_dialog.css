@@ -1,0 +1,13 @@
+.strip { width: 72rem; max-width: calc(100vw - 2rem); }
+header, footer { display: flex; flex-wrap: wrap; align-items: center; gap: 0.5rem 1rem; }
+footer { justify-content: end; gap: 0.5rem; }
+h2 { flex: 1; margin: 0; white-space: nowrap; }
+select { width: auto; }
+.sheet { margin-block: 1rem; border: 1px solid var(--border); background: #fff; }
+img { display: block; width: 100%; max-height: 60dvh; object-fit: contain; }
+
+@media print {
+  header, footer, .alert { display: none; }
+  .sheet { border: 0; }
+  img { max-height: 95vh; }
+}

@@ -1,0 +1,51 @@
+import test_tabs { BrowserTab, css, open_tab }
+import ./helpers { enter, open_example }
+
+with test_tabs
+
+fn download(tab: BrowserTab) -> Text {
+  tab.click("Download SVG")
+  (tab.downloads().last() else panic("nothing was downloaded")).text()
+}
+
+// Everything that's written on the strip, in order.
+fn writing(svg: Str) -> Text {
+  svg.split_text("<text").list()[1..].map(it => (it.cut('>').1 else "").cut('<').0).join("|")
+}
+
+test "the strip has each key pose with its caption, drawn as it is on the stage" {
+  tab = open_example("Squat at the rail")
+  tab.type("Playhead", "40")
+  thigh = tab.attribute(css(".figure path:nth-child(12)"), "d") else panic("no thigh is drawn")
+  tab.click("Pose strip")
+  expect tab.count(css(".alert")) == 0
+  svg = download(tab)
+  expect tab.downloads()[0].name == "squat-at-the-rail.svg"
+  expect writing(svg)
+    == "Squat at the rail|1|Stand tall and hold the rail"
+      + "|2|Sit back, reaching forward|3|Stand up slowly"
+  expect svg.split_text("<circle").list().map(it => it.contains(thigh))
+    == [false, false, true, false]
+}
+
+test "a strip of a movement that topples says that it's a draft" {
+  tab = open_tab("/")
+  tab.click("Pose strip")
+  expect tab.count(css(".alert")) == 1
+  tab.type("Poses to show", "6 evenly spaced")
+  expect writing(download(tab))
+    == "Rise from a chair (draft: 1 problem to mend)"
+      + "|1|Sit tall near the front of|the seat|2|0.90 s|3|1.80 s|4|2.70 s|5|3.60 s|6|4.50 s"
+
+  // The last four poses are on the feet alone.
+  expect not download(tab).contains("M1150 50H1430")
+  tab.click("Show weight and support")
+  expect download(tab).split_text("M1150 50H1430").list().size - 1 == 4
+}
+
+test "a title can't put markup in the strip" {
+  tab = open_example("New exercise")
+  enter(tab, "Title", "<b>Sit & stand")
+  tab.click("Pose strip")
+  expect writing(download(tab)) == "&lt;b&gt;Sit &amp; stand|1|0.00 s"
+}
