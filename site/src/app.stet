@@ -1,5 +1,6 @@
 import widgets/toasts
 import widgets/tooltips
+import ./commands
 import ./dragging
 import ./views/check { Check }
 import ./views/inspector { Inspector }
@@ -12,7 +13,7 @@ view Page() {
     class="studio"
     on.pointerup={dragging.finish(event)}
     on.pointercancel={dragging.cancel()}
-    on.keydown.escape={dragging.cancel()}
+    on.keydown={commands.hear(event)}
   >
     <TopBar/>
     <Stage/>

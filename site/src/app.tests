@@ -1,4 +1,5 @@
 import test_tabs { css, open_tab, wait }
+import ./views/helpers { enter, open_example }
 
 with test_tabs
 
@@ -33,4 +34,48 @@ test "it plays in real time, loops, and stops when it's scrubbed" {
   tab.type("Playhead", "20")
   wait(1s)
   expect tab.texts(css(".clock")) == ["1.00 s"] and tab.is_visible("Play")
+}
+
+test "the keys step through frames and key poses, and undo" {
+  tab = open_example("Step up")
+  tab.type("Playhead", "0")
+  for (name, time) in [
+    ("k", "1.50 s"), ("right", "1.55 s"), ("k", "2.20 s"), ("left", "2.15 s"), ("j", "1.50 s"),
+  ] {
+    tab.press(name)
+    expect tab.texts(css(".clock")) == [time]
+  }
+
+  tab.press("ctrl+z")
+  expect tab.value("Title") == "Rise from a chair"
+}
+
+test "an exercise is saved to a file and opened again, and a damaged file changes nothing" {
+  tab = open_example("Step up")
+  tab.click("Save a copy")
+  file = tab.downloads()[0]
+  tab.click("Undo")
+  tab.add_file("damaged.json", "application/json", file.body[..200])
+  tab.type(css("input[type=file]"), "damaged.json")
+  expect tab.is_visible("That file isn't an exercise that this page can read.")
+  expect tab.value("Title") == "Rise from a chair"
+  tab.add_file(file.name, "application/json", file.body)
+  tab.type(css("input[type=file]"), "step-up.json")
+  expect tab.value("Title") == "Step up" and tab.count(css(".clip")) == 5
+}
+
+test "every tab of settings fits a phone" {
+  tab = open_example("Step up")
+  tab.resize(360, 740)
+  enter(tab, "Length", "15")
+  for topic in ["Contacts", "Joint limits", "Room", "Pose"] {
+    tab.click(topic)
+    expect not tab.overflows_horizontally(css("html"))
+    expect not tab.overflows_horizontally(css("[role=tabpanel]"))
+  }
+}
+
+test "random use doesn't break the page" {
+  set_time_limit(120s)
+  open_tab("/").run_random_steps(80)
 }

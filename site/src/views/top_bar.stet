@@ -1,11 +1,16 @@
 // The exercise's title, and the commands that apply to all of it.
 import icons { Icon }
+import json
+import uploads
 import widgets/menus
+import widgets/shortcuts
 import widgets/toasts
+import ../commands
 import ../editor
 import ../playback
 import ../rules/examples { Example }
 import ../rules/exercise { Exercise }
+import ../words
 import ./strip_dialog { StripDialog }
 
 fn open(exercise: Exercise) {
@@ -15,6 +20,22 @@ fn open(exercise: Exercise) {
 
   editor.replace_with(exercise)
   playback.show_first_problem()
+}
+
+action open_file(file: File) {
+  queue if running
+
+  if await Files.read_text(file) is some(text)
+      and json.try_decode<Exercise>(text) is some(exercise) {
+    open(exercise)
+  } else {
+    toasts.show("That file isn't an exercise that this page can read.", kind: :error)
+  }
+}
+
+fn save_file() {
+  name = words.file_name(editor.exercise.title, "json")
+  Files.download(Files.from_bytes(name, "application/json", json.encode(editor.exercise).bytes))
 }
 
 pub view TopBar() {
@@ -49,6 +70,25 @@ pub view TopBar() {
       >
         <Icon name={icons.redo_2}/>
       </button>
+      <uploads.FileButton
+        class="ghost icon"
+        aria-label="Open a file"
+        data-tip="Open a file"
+        accept=".json"
+        multiple={false}
+        on.files={for file in value { open_file(file) }}
+      >
+        <Icon name={icons.folder_open}/>
+      </uploads.FileButton>
+      <button
+        class="ghost icon"
+        aria-label="Save a copy"
+        data-tip="Save a copy"
+        on.click={save_file()}
+      >
+        <Icon name={icons.save}/>
+      </button>
+      <KeysHelp/>
       <menus.Menu class="ghost">
         view label() { "Start from" <Icon name={icons.chevron_down}/> }
         for example in Example.all {
@@ -63,4 +103,18 @@ pub view TopBar() {
     </div>
   </header>
   if @shows_strip { <StripDialog on.close={@shows_strip = false}/> }
+}
+
+view KeysHelp() {
+  <menus.Popover
+    class="ghost icon wide-only"
+    aria-label="Keyboard shortcuts"
+    popup_label="Shortcuts"
+  >
+    view label() { <Icon name={icons.keyboard}/> }
+    <shortcuts.Sheet commands={commands.all}/>
+    <p class="muted">
+      "The arrows move a dot or a key pose that has the focus. Shift moves it farther."
+    </p>
+  </menus.Popover>
 }
