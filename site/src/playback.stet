@@ -18,8 +18,10 @@ pub fn go_to(number: Int) {
 pub fn pause() { go_to(@playhead) }
 pub fn toggle() { @is_playing = not @is_playing }
 
-// Goes to the worst moment of the first problem, or to the start if there's none.
-pub fn show_first_problem() { go_to(editor.problems.first()?.worst else 0) }
+// Goes to the middle of the first problem, or to the start if there's none.
+pub fn show_first_problem() {
+  go_to(editor.problems.first().map(it => (it.first + it.last) / 2) else 0)
+}
 
 task open_at_a_problem { show_first_problem() }
 

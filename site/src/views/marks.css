@@ -5,7 +5,7 @@
 
 .column { fill: var(--good); opacity: 0.09; }
 .base { fill: var(--good); }
-text { fill: #5d6470; font-size: 50px; text-anchor: middle; }
+text { fill: #5d6470; font-size: 60px; text-anchor: middle; }
 .plumb { stroke: var(--tone); stroke-width: 8; stroke-dasharray: 24 14; }
 .bob, .weight path { fill: var(--tone); }
 .weight circle { fill: #fff; stroke: var(--tone); stroke-width: 8; }

@@ -41,13 +41,13 @@ pub view BalanceMarks(frame: Frame) {
       width = base.front - base.back
       <rect class="column" x={base.back} y={min(y, 0)} width={width} height={55 - min(y, 0)}/>
       <rect class="base" x={base.back} y="55" width={width} height="26" rx="8"/>
-      <text x={(base.back + base.front) / 2} y="138">"support"</text>
+      <text x={(base.back + base.front) / 2} y="142">"support"</text>
       if frame.balance == :toppling {
         facing = if base.nearer_edge(x) == :forward { 1 } else { -1 }
         <path
           class="fall"
           transform="translate({x} {y}) scale({facing} 1)"
-          d="M260 -230q160 10 240 160m-78 -26l78 26l22 -80"
+          d="M300 -480q160 10 240 160m-78 -26l78 26l22 -80"
         />
       }
     }

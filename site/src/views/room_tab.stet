@@ -16,7 +16,7 @@ pub view RoomTab() {
 view PropSettings(surface: Surface) {
   prop = editor.exercise.room.prop(surface)
 
-  <label>
+  <label class="row">
     <input
       type="checkbox"
       role="switch"

@@ -29,10 +29,10 @@ pub view Stage() {
     >
       <rect class="floor" x="-5000" y="0" width="12400" height="2000"/>
       <Furniture/>
-      <g class="figure"><Shapes shapes={figure_shapes(playback.frame.body)}/></g>
       if check.considered.get(playback.playhead) is some(frame) {
         <g class="preview"><Shapes shapes={figure_shapes(frame.body)}/></g>
       }
+      <g class="figure"><Shapes shapes={figure_shapes(playback.frame.body)}/></g>
       <Trail frames={editor.solved}/>
       <ContactMarks frame={playback.frame} room={editor.exercise.room}/>
       <BalanceMarks frame={playback.frame}/>
@@ -40,7 +40,8 @@ pub view Stage() {
     </svg>
     <Verdict/>
     <p class="hint">
-      "Drag a white dot to pose this frame. A green dot is planted, and slides its contact."
+      "Drag a white dot to pose this frame. A green dot is planted, and slides its contact. "
+      "The checkered disc is the center of weight."
     </p>
   </section>
 }

@@ -21,7 +21,7 @@ pub view Timeline() {
     <div class="labels">
       <Transport/>
       <div class="graph-label">
-        "Balance" <small class="muted">"Below the line, it falls."</small>
+        "Balance" <small class="muted">"Red bars are a fall."</small>
       </div>
       <div class="lane">"Key poses"</div>
       for part in Part.all { <PartLabel part={part}/> }
