@@ -12,6 +12,10 @@ pub fn capsule(from: Point, from_radius: Int, to: Point, to_radius: Int, color: 
   Shape { path: "M{cap(from, from_radius, side)}L{cap(to, to_radius, side + 180.0)}Z", color }
 }
 
+pub fn disc(center: Point, radius: Int, color: Literal) -> Shape {
+  capsule(center, radius, center, radius, color)
+}
+
 // Half a circle, drawn as two quarters, since rounding would flatten a single arc.
 fn cap(center: Point, radius: Int, start: F64) -> Text {
   [0.0, 90.0, 180.0]

@@ -1,11 +1,13 @@
-// Lays out the pose strip, as an SVG file whose units are the room's millimeters.
-import markup
+// Lays out the pose strip, in the room's own millimeters.
 import ../rules/exercise { Exercise }
 import ../rules/findings { review }
 import ../rules/frames { Frame, solve }
+import ../rules/geometry { Point }
 import ../words
+import ./drawing { Drawing, Label, Layer }
 import ./figure { figure_shapes }
 import ./props { prop_shapes, props_in }
+import ./shapes { Shape, block, disc }
 
 pub table Spacing | label: Str {
   key_poses       | "Each key pose"
@@ -18,8 +20,11 @@ pub data Options { spacing: Spacing = :key_poses, shows_balance: Bool = false }
 const most_columns = 6
 const gap = 70
 const title_height = 330
-const line_height = 115
-const letter_width = 52
+const line_height = 135
+const letter_width = 58
+const title_letter_width = 85
+const green = "#16866b"
+const red = "#d43d35"
 
 fn chosen_frames(exercise: Exercise, spacing: Spacing) -> List<Int> {
   count = match spacing {
@@ -49,28 +54,32 @@ fn crop_around(exercise: Exercise, frames: [Frame]) -> Crop {
   Crop { left: (xs[0] + xs[xs.size - 1] - width) / 2, width, top: ys[ys.size - 1] + 260 }
 }
 
-pub fn strip_svg(exercise: Exercise, options: Options) -> Text {
+pub fn draw_strip(exercise: Exercise, options: Options) -> Drawing {
   solved = solve(exercise)
   frames = chosen_frames(exercise, options.spacing).map(number => solved[number])
   crop = crop_around(exercise, frames)
-  captions =
-    frames.map(frame => wrapped(caption(exercise, frame.number), crop.width / letter_width))
+  line_length = crop.width / letter_width
+  captions = frames.map(frame => wrapped(caption(exercise, frame.number), line_length))
+  column_width = crop.width + gap
   row_height = crop.top + 260 + line_height * (captions.map(lines => lines.size).max() else 0)
   rows = frames.size.ceil_div(most_columns)
   columns = frames.size.ceil_div(rows)
 
-  var panels = List<Html>()
+  var layers = List<Layer>()
   for index, frame in frames {
-    (x, y) =
-      (gap + index % columns * (crop.width + gap), title_height + index / columns * row_height)
-    panels.push("""
-      <g transform="translate({x} {y})">{backdrop(crop, index + 1)}
-      <g transform="translate({-crop.left} {crop.top})">{scene(exercise, frame, options)}</g>
-      {caption_lines(crop, captions[index])}</g>
-      """)
+    x = gap + index % columns * column_width
+    y = title_height + index / columns * row_height + crop.top
+    layers.push(Layer {
+      x,
+      y,
+      shapes: backdrop(crop),
+      labels: labels(crop, index, captions[index]),
+    })
+
+    layers.push(Layer { x: x - crop.left, y, shapes: scene(exercise, frame, options) })
   }
 
-  sheet(heading(exercise, solved), panels, columns * (crop.width + gap), rows * row_height)
+  sheet(heading(exercise, solved), layers, columns * column_width, rows * row_height)
 }
 
 // A strip can travel without the page, so it says for itself if it didn't pass the check.
@@ -80,48 +89,53 @@ fn heading(exercise: Exercise, solved: [Frame]) -> Text {
   "{exercise.title} (draft: {problems.with_noun("problem")} to mend)"
 }
 
-fn sheet(title: Str, panels: [Html], panels_width: Int, panels_height: Int) -> Text {
-  width = gap + max(panels_width, title.char_count() * 85)
+fn sheet(title: Str, panels: [Layer], panels_width: Int, panels_height: Int) -> Drawing {
+  width = gap + max(panels_width, title.char_count() * title_letter_width)
   height = title_height + panels_height
-  svg: Html = """
-    <svg xmlns="http://www.w3.org/2000/svg" viewBox="0 0 {width} {height}"
-      width="{width / 5}" height="{height / 5}" font-family="Helvetica, Arial, sans-serif" fill="#26303f">
-    <rect width="{width}" height="{height}" fill="#fff"/>
-    <text x="{gap}" y="220" font-size="140" font-weight="bold">{title}</text>
-    {panels}</svg>
-    """
-  svg.text()
-}
-
-fn backdrop(crop: Crop, number: Int) -> Html {
-  """
-    <rect width="{crop.width}" height="{crop.top}" fill="#fbf8f2"/>
-    <rect y="{crop.top}" width="{crop.width}" height="100" fill="#ece5d8"/>
-    <circle cx="140" cy="140" r="85" fill="#35527c"/>
-    <text x="140" y="174" font-size="96" text-anchor="middle" fill="#fff">{number}</text>
-    """
-}
-
-fn scene(exercise: Exercise, frame: Frame, options: Options) -> List<Html> {
-  furniture = props_in(exercise.room).flat_map(surface => prop_shapes(exercise.room, surface))
-  var pieces = List<Html>()
-  for shape in furniture + figure_shapes(frame.body) {
-    pieces.push("<path d='{shape.path}' fill='{shape.color}'/>")
+  paper = Layer {
+    shapes: [block(0, 0, width, height, "#ffffff")],
+    labels: [Label { text: title, x: gap, y: 220, lettering: :title }],
   }
 
-  if options.shows_balance { pieces.extend(balance_marks(frame)) }
-  pieces
+  Drawing { width, height, layers: [paper] + panels }
 }
 
-fn balance_marks(frame: Frame) -> List<Html> {
-  (x, y) = (frame.center.x, -frame.center.y)
-  color = if frame.balance == :steady { "#16866b" } else { "#d43d35" }
-  var marks: List<Html> = [
-    "<path d='M{x} {y}V35' stroke='{color}' stroke-width='12' stroke-dasharray='30 18'/>",
-    "<circle cx='{x}' cy='{y}' r='36' fill='{color}' stroke='#fff' stroke-width='12'/>",
+fn backdrop(crop: Crop) -> List<Shape> {
+  [
+    block(0, crop.top, crop.width, crop.top, "#fbf8f2"),
+    block(0, 0, crop.width, 100, "#ece5d8"),
+    disc(Point { x: 140, y: crop.top - 140 }, 85, "#35527c"),
+  ]
+}
+
+fn labels(crop: Crop, index: Int, caption_lines: [Text]) -> List<Label> {
+  var all: List<Label> = [
+    Label { text: "{index + 1}", x: 140, y: 174 - crop.top, lettering: :number },
+  ]
+  for row, text in caption_lines {
+    all.push(Label { text, x: 0, y: 250 + row * line_height, lettering: :caption })
+  }
+
+  all
+}
+
+fn scene(exercise: Exercise, frame: Frame, options: Options) -> List<Shape> {
+  var shapes = props_in(exercise.room).flat_map(surface => prop_shapes(exercise.room, surface))
+  shapes.append(figure_shapes(frame.body))
+  if options.shows_balance { shapes.append(balance_marks(frame)) }
+  shapes
+}
+
+fn balance_marks(frame: Frame) -> List<Shape> {
+  center = frame.center
+  color: Literal = if frame.balance == :steady { green } else { red }
+  var marks: List<Shape> = [
+    block(center.x - 5, center.y, 10, center.y + 35, color),
+    disc(center, 44, "#ffffff"),
+    disc(center, 32, color),
   ]
   if frame.base is some(base) {
-    marks.push("<path d='M{base.back} 50H{base.front}' stroke='#16866b' stroke-width='30'/>")
+    marks.push(block(base.back, -35, base.front - base.back, 30, green))
   }
 
   marks
@@ -131,15 +145,6 @@ fn balance_marks(frame: Frame) -> List<Html> {
 fn caption(exercise: Exercise, frame: Int) -> Text {
   keyframe = exercise.keys.first_where(it => it.frame == frame and not it.caption.is_blank())
   if keyframe is some(captioned) { captioned.caption } else { words.time(frame) }
-}
-
-fn caption_lines(crop: Crop, lines: [Text]) -> List<Html> {
-  var texts = List<Html>()
-  for index, line in lines {
-    texts.push("<text y='{crop.top + 240 + index * line_height}' font-size='92'>{line}</text>")
-  }
-
-  texts
 }
 
 // Breaks text between words, or inside a word that's longer than a line.

@@ -3,11 +3,9 @@ header, footer { display: flex; flex-wrap: wrap; align-items: center; gap: 0.5re
 footer { justify-content: end; gap: 0.5rem; }
 h2 { flex: 1; margin: 0; white-space: nowrap; }
 select { width: auto; }
-.sheet { margin-block: 1rem; border: 1px solid var(--border); background: #fff; }
-img { display: block; width: 100%; max-height: 60dvh; object-fit: contain; }
+.sheet { margin-block: 1rem; border: 1px solid var(--border); background: #fff; display: block; width: 100%; max-height: 60dvh; }
 
 @media print {
   header, footer, .alert { display: none; }
-  .sheet { border: 0; }
-  img { max-height: 95vh; }
+  .sheet { border: 0; max-height: 95vh; }
 }

@@ -1,21 +1,20 @@
-// Shows the pose strip, which is the very file that's downloaded.
+// Shows the pose strip, to download or print.
 import icons { Icon }
 import widgets/dialog
-import ../art/strip { Options, Spacing, strip_svg }
+import ../art/drawing { Drawing, typeface }
+import ../art/strip { Options, Spacing, draw_strip }
 import ../editor
 import ../words
+import ./marks { Shapes }
 
 var options = Options {}
 
 pub view StripDialog(on.close) {
-  var picture: File? = none
-  live svg = strip_svg(editor.exercise, @options)
+  live strip = draw_strip(editor.exercise, @options)
 
-  task make_file {
-    restart on @svg
-
+  fn download() {
     name = words.file_name(editor.exercise.title, "svg")
-    @picture = Files.from_bytes(name, "image/svg+xml", @svg.bytes)
+    Files.download(Files.from_bytes(name, "image/svg+xml", @strip.svg().bytes))
   }
 
   <dialog.Dialog class="strip" aria-label="Pose strip" on.close={on.close()}>
@@ -33,15 +32,42 @@ pub view StripDialog(on.close) {
         "The check still finds {editor.problems.size.with_noun("problem")}, so this strip is marked as a draft."
       </p>
     }
-    if @picture is some(file) {
-      <div class="sheet"><img file={file} alt="The poses of {editor.exercise.title}"/></div>
-      <footer>
-        <button class="ghost" on.click={on.close()}>"Close"</button>
-        <button on.click={Window.print()}><Icon name={icons.printer}/>"Print"</button>
-        <button class="primary" on.click={Files.download(file)}>
-          <Icon name={icons.download}/>"Download SVG"
-        </button>
-      </footer>
-    }
+    <Sheet drawing={@strip}/>
+    <footer>
+      <button class="ghost" on.click={on.close()}>"Close"</button>
+      <button on.click={Window.print()}><Icon name={icons.printer}/>"Print"</button>
+      <button class="primary" on.click={download()}>
+        <Icon name={icons.download}/>"Download SVG"
+      </button>
+    </footer>
   </dialog.Dialog>
+}
+
+view Sheet(drawing: Drawing) {
+  <svg
+    class="sheet"
+    viewBox="0 0 {drawing.width} {drawing.height}"
+    font-family={typeface}
+    role="group"
+    aria-label="The poses, in order"
+  >
+    for index, layer in drawing.layers key index {
+      <g transform="translate({layer.x} {layer.y})">
+        <Shapes shapes={layer.shapes}/>
+        for row, label in layer.labels key row {
+          style = label.lettering
+          <text
+            x={label.x}
+            y={label.y}
+            font-size={style.size}
+            font-weight={style.weight}
+            text-anchor={style.anchor}
+            fill={style.color}
+          >
+            {label.text}
+          </text>
+        }
+      </g>
+    }
+  </svg>
 }

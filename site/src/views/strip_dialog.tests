@@ -20,12 +20,15 @@ test "the strip has each key pose with its caption, drawn as it is on the stage"
   tab.click("Pose strip")
   expect tab.count(css(".alert")) == 0
   svg = download(tab)
+  expect tab.texts(css(".sheet text")).join("|") == writing(svg)
+  expect tab.count(css(".sheet path[d='{thigh}']")) == 1
   expect tab.downloads()[0].name == "squat-at-the-rail.svg"
   expect writing(svg)
     == "Squat at the rail|1|Stand tall and hold the rail"
       + "|2|Sit back, reaching forward|3|Stand up slowly"
-  expect svg.split_text("<circle").list().map(it => it.contains(thigh))
-    == [false, false, true, false]
+
+  // After the paper, each panel has a layer for its backdrop and one for its scene.
+  expect svg.split_text("<g ").list()[1..].find_where(layer => layer.contains(thigh)) == 4
 }
 
 test "a strip of a movement that topples says that it's a draft" {
@@ -38,9 +41,9 @@ test "a strip of a movement that topples says that it's a draft" {
       + "|1|Sit tall near the front of|the seat|2|0.90 s|3|1.80 s|4|2.70 s|5|3.60 s|6|4.50 s"
 
   // The last four poses are on the feet alone.
-  expect not download(tab).contains("M1150 50H1430")
+  expect not download(tab).contains("M1150 35h280")
   tab.click("Show weight and support")
-  expect download(tab).split_text("M1150 50H1430").list().size - 1 == 4
+  expect download(tab).split_text("M1150 35h280").list().size - 1 == 4
 }
 
 test "a title can't put markup in the strip" {
