@@ -28,7 +28,7 @@ fn run(command: Command) {
   now = playback.playhead
   key_frames = editor.exercise.keys.map(it => it.frame)
   match command {
-    :play => playback.toggle()
+    :play => if not dragging.is_under_way { playback.toggle() }
     :previous_frame => playback.go_to(now - 1)
     :next_frame => playback.go_to(now + 1)
     :previous_key => playback.go_to(key_frames.last_where(frame => frame < now) else now)

@@ -7,6 +7,7 @@ import ./rules/grips { Grip, pull }
 data Drag { grip: Grip, pointer: Int, start_x: F64, start_y: F64 }
 
 var held: Drag? = none
+pub live is_under_way = @held is not none
 
 // A press has to move this many pixels to count as a drag, so that a click changes nothing.
 const least_move = 3.0

@@ -47,7 +47,11 @@ view Problem(finding: Finding) {
       <span class="period number">{words.period(finding.first, finding.last)}</span>
     </button>
     <p class="muted">{words.explanation(finding, worst)}</p>
-    if finding.fault is :unsteady(_) | :unsupported { <Advice finding={finding}/> }
+
+    // The search solves many versions of the exercise, so it waits for a drag to end.
+    if finding.fault is :unsteady(_) | :unsupported and not editor.has_draft {
+      <Advice finding={finding}/>
+    }
   </article>
 }
 

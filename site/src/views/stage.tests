@@ -66,3 +66,17 @@ test "a hand is flagged when its rail is dragged out of reach" {
   // Only the feet bear weight now.
   expect tab.attribute(css(".base"), "width") == "280"
 }
+
+test "suggestions and playing both wait for a drag to end" {
+  tab = open_tab("/")
+  tab.type("Playhead", "0")
+  point_at(tab, 947.0, 1035.0)
+  tab.pointer_down()
+  point_at(tab, 1000.0, 1035.0)
+  tab.press("p")
+  expect tab.count(css(".offer")) == 0 and tab.is_visible("Play")
+  tab.pointer_up()
+  expect tab.count(css(".offer")) == 1
+  tab.press("p")
+  expect tab.is_visible("Pause")
+}
