@@ -68,3 +68,13 @@ test "releasing both feet leaves no support, and planting one brings it back" {
   tab.click("Plant far foot")
   expect problems(tab) == [] and tab.is_visible(role(:img, "Far foot on the floor, 0.00–4.00 s"))
 }
+
+test "dragging along the graph scrubs to the frame under the pointer" {
+  tab = open_tab("/")
+  width = tab.bounding_box(css(".tracks")).width
+  tab.point_at(css(".tracks"), width * 10.5 / 91.0, 70.0)
+  tab.pointer_down()
+  expect tab.texts(css(".clock")) == ["0.50 s"]
+  tab.point_at(css(".tracks"), width * 80.5 / 91.0, 70.0)
+  expect tab.texts(css(".clock")) == ["4.00 s"]
+}
