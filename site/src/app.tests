@@ -18,6 +18,9 @@ test "scrubbing shows the fall that begins when the seat is left" {
     and tab.attribute(css(".base"), "width") == "280"
   expect tab.count(css(".footing")) == 2 and tab.count(css(".fall")) == 1
 
+  // The arrow is drawn pointing forward, and is mirrored for a fall backward.
+  expect tab.count(css(".fall[transform$='scale(-1 1)']")) == 1
+
   // By hand, the shares of x are: trunk 504, head 93, thighs 222, shins 119, feet 39, arms 135.
   expect tab.attribute(css(".plumb"), "x1") == "1112"
   expect tab.texts(css(".verdict span")) == ["The weight is 3.8 cm outside the support."]

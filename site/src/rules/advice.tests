@@ -60,3 +60,13 @@ test "a fall that spans two key poses is mended by two suggestions" {
   expect first.frames_left > 0
   expect is_flawless(advice_on(first.exercise)[0].exercise)
 }
+
+test "staying seated until the last moment balances, but is turned down as a rush" {
+  chair = Example.chair.exercise()
+  frames = solve(chair)
+  problem = Problem { exercise: chair, frames, finding: review(frames, chair.room)[0] }
+  change = Change.release(chair.clips[0], 65)
+  changed = apply(chair, change) else panic("the clip should fit")
+  expect solve(changed).all(it => it.balance == :steady)
+  expect problem.vet(change, changed) is none
+}

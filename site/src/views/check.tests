@@ -49,3 +49,17 @@ test "another tab's change shows here, and can't be undone from here" {
   expect tab.value("Title") == "Squat at the rail" and tab.is_disabled("Undo")
   expect tab.texts(css(".clock")) == ["4.00 s"]
 }
+
+test "a suggestion's preview is what applying it gives" {
+  tab = open_tab("/")
+  expect tab.has_text(css(".offer"), "That steadies all of this stretch.")
+  tab.focus(css(".offer button"))
+  ghost_sleeve = tab.attribute(css(".preview path:last-child"), "d")
+  expect ghost_sleeve != tab.attribute(css(".figure path:last-child"), "d")
+
+  // On the graph, all 91 frames would be above the line.
+  promise = tab.attribute(css(".promise"), "d") else panic("nothing is promised")
+  expect promise.split_text("V-").list().size - 1 == 91
+  tab.click(css(".offer button"))
+  expect ghost_sleeve == tab.attribute(css(".figure path:last-child"), "d")
+}

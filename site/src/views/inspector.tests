@@ -61,6 +61,7 @@ test "a tighter limit takes away the suggestion that would break it" {
   expect tab.texts(css(".limit-trunk small")) == ["Uses 0° to 20°"]
   enter(tab, "Trunk, most", "37")
   expect tab.texts(css(".offer b")) == ["Lean forward to 37° at 1.50 s, from 20°."]
+  expect tab.has_text(css(".offer"), "That helps, and leaves")
   enter(tab, "Trunk, most", "15")
   expect tab.texts(css(".limit-trunk small")) == ["Uses 0° to 15°"]
   expect not tab.texts(css(".offer b")).any(it => it.starts_with("Lean"))
@@ -87,4 +88,13 @@ test "furniture is raised, taken away with its contacts, and brought back by und
   expect tab.count(css(".prop-seat")) == 0 and tab.count(css(".on-seat")) == 0
   tab.click("Undo")
   expect tab.count(css(".prop-seat")) == 1 and tab.count(css(".on-seat")) == 1
+}
+
+test "each joint shows the angles that both sides use" {
+  tab = open_example("New exercise")
+  tab.click("Joint limits")
+
+  // By the law of cosines, legs of 830 mm span 827 and 827.5, and arms of 630 mm span 623.
+  used = [(0, 0), (2, 5), (9, 10), (5, 6), (-6, 6), (17, 17)]
+  expect tab.texts(css(".limits small")) == used.map(it => "Uses {it.0}° to {it.1}°")
 }
