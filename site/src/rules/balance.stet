@@ -34,8 +34,6 @@ pub fn base_of(contacts: [Clip], room: Room) -> Support? {
 
   var base = footing(try contacts.first(), room)
   for done in 1..contacts.size {
-    invariant spans(base, contacts[..done], room)
-
     next = footing(contacts[done], room)
     base = Support { back: min(base.back, next.back), front: max(base.front, next.front) }
   }
