@@ -1,5 +1,5 @@
-import test_tabs { css, open_tab }
-import ./helpers { open_example, problems }
+import test_tabs { BrowserTab, css, open_tab }
+import ./helpers { enter, open_example, problems }
 
 with test_tabs
 
@@ -62,4 +62,61 @@ test "a suggestion's preview is what applying it gives" {
   expect promise.split_text("V-").list().size - 1 == 91
   tab.click(css(".offer button"))
   expect ghost_sleeve == tab.attribute(css(".figure path:last-child"), "d")
+}
+
+fn squat_leaning(lean: Str) -> BrowserTab {
+  tab = open_example("Squat at the rail")
+  tab.click("Key pose at 2.00 s")
+  enter(tab, "Lean", lean)
+  tab
+}
+
+fn set_most(tab: BrowserTab, joint: Str, degrees: Str) {
+  tab.click("Joint limits")
+  enter(tab, "{joint}, most", degrees)
+}
+
+fn offers(tab: BrowserTab) -> List<Text> { tab.texts(css(".offer p")) }
+
+fn apply_only_cure(tab: BrowserTab, instruction: Str, frames: Int) {
+  expect offers(tab) == ["{instruction} That steadies all of this stretch."]
+  tab.click("Apply: {instruction}")
+  expect tab.texts(css(".tally")) == ["{frames} of {frames} frames steady"] and problems(tab) == []
+}
+
+test "an upright squat is offered the smallest lean that steadies it" {
+  (lean, problem, period) =
+    each(("0", "Topples backward", "1.30–2.70 s"), ("12", "Wobbles backward", "1.85–2.15 s"))
+  tab = squat_leaning(lean)
+  expect problems(tab) == [problem] and tab.texts(css(".period")) == [period]
+  apply_only_cure(tab, "Lean forward to 14° at 2.00 s, from {lean}°.", 81)
+  expect tab.value("Lean") == "14"
+}
+
+test "a lean right up to the trunk's limit is offered" {
+  tab = squat_leaning("0")
+  set_most(tab, "Trunk", "13")
+  apply_only_cure(tab, "Lean forward to 13° at 2.00 s, from 0°.", 81)
+}
+
+test "if the trunk's limit rules out a cure, a lean that helps is offered" {
+  tab = squat_leaning("0")
+  set_most(tab, "Trunk", "12")
+  outcome = "That helps, and leaves 7 frames of this stretch to mend."
+  expect offers(tab) == ["Lean forward to 12° at 2.00 s, from 0°. {outcome}"]
+}
+
+test "rising from a high or a low seat is steadied by one lean" {
+  (height, lean) = each(("58", 40), ("38", 38))
+  tab = open_tab("/")
+  tab.click("Room")
+  enter(tab, "Seat height", height)
+  apply_only_cure(tab, "Lean forward to {lean}° at 1.50 s, from 20°.", 91)
+}
+
+test "a lean that the hip's limit would stop isn't offered" {
+  tab = open_tab("/")
+  expect tab.texts(css(".offer b")) == ["Lean forward to 38° at 1.50 s, from 20°."]
+  set_most(tab, "Hip", "110")
+  expect offers(tab) == [] and tab.count(css(".no-offer")) == 1
 }
