@@ -1,7 +1,9 @@
 import ./examples { Example }
 import ./findings { review }
 import ./helpers { at, on_both_feet, on_floor, standing, standing_with }
-import ./joints { Range }
+import ./joints { Degrees, Joint, Range }
+import ./posing { drag, move_prop, set_lean }
+import ./room { furniture }
 import ./timeline { Pose }
 
 fn advice_on(exercise: Exercise) -> List<Suggestion> {
@@ -69,4 +71,107 @@ test "staying seated until the last moment balances, but is turned down as a rus
   changed = apply(chair, change) else panic("the clip should fit")
   expect solve(changed).all(it => it.balance == :steady)
   expect problem.vet(change, changed) is none
+}
+
+// The rest of this file checks the search against a plain one, which takes no shortcuts.
+
+data Trial { frame: Int, to: Int, frames_left: Int }
+
+// Lists each lean in the search's range that cures or helps, the smallest first on each frame.
+fn useful_leans(exercise: Exercise, before: [Frame], finding: Finding) -> List<Trial> {
+  :unsteady(way) = finding.fault else return []
+  keys = exercise.keys.map(it => Int(it.frame))
+  sides = [keys.last_where(it => it < finding.worst), keys.first_where(it => it > finding.worst)]
+  Range { low, high } = exercise.limits.trunk
+  (limit, sign) = if way == :backward { (high, 1) } else { (low, -1) }
+
+  var trials = List<Trial>()
+  for frame in sides.filter_map(it => it) + [finding.worst] {
+    from = Int(shown_pose(exercise, frame).lean)
+    for distance in 1..=(limit - from) * sign {
+      to = from + distance * sign
+      if distance % 2 != 0 and to != limit { continue }
+      after = solve(apply(exercise, :lean(frame, from, to)) else panic("any frame can be posed"))
+      frames_left = after.count(it => finding.covers(it.number) and it.balance != :steady)
+      is_taken = after[frame].posture.lean.is_near(F64(to), 1e-9)
+      helps = frames_left < before.count(it => finding.covers(it.number))
+        and before[finding.worst].balance.is_worse_than(after[finding.worst].balance)
+      if is_taken and helps and not is_anything_worse(exercise, before, after) {
+        trials.push(Trial { frame, to, frames_left })
+      }
+    }
+  }
+
+  trials
+}
+
+fn is_anything_worse(exercise: Exercise, before: [Frame], after: [Frame]) -> Bool {
+  known = review(before, exercise.room)
+  findings = review(after, exercise.room)
+  after.any(frame => {
+    frame.balance.is_worse_than(before[frame.number].balance) or findings.any(finding => {
+      finding.covers(frame.number)
+        and not known.any(it => it.covers(frame.number) and it.fault == finding.fault)
+    })
+  })
+}
+
+fn expect_best_leans(exercise: Exercise) {
+  frames = solve(exercise)
+  for finding in review(frames, exercise.room) {
+    suggestions = suggest(exercise, frames, finding)
+    offered = suggestions.filter_map(it => {
+      :lean(frame, _, to) = it.change else return none
+      Trial { frame, to, frames_left: it.frames_left }
+    })
+
+    var best = useful_leans(exercise, frames, finding)
+    if suggestions.any(it => it.frames_left == 0) { best.retain(it => it.frames_left == 0) }
+    fewest_left = best.map(it => it.frames_left).min()
+    best.retain(it => fewest_left == it.frames_left)
+
+    // The search may pick any frame that has a best lean, and has to offer the smallest there.
+    picked = offered.first()?.frame
+    expected = best.first_where(it => picked == it.frame) else best.first()
+    expect offered == [expected].filter_map(it => it)
+  }
+}
+
+type Lean = Int where -20 <= it <= 60
+type Shift = Int where -150 <= it <= 150
+
+// Small slips are drawn, since a lean seldom mends a wild pose.
+test "the best lean is offered, whatever the draft and the limits" (
+  example: Example,
+  key: u8,
+  lean: Lean,
+  hips_shift: Shift,
+  furniture_shift: Shift,
+  limit: (Joint, Degrees)?,
+) {
+  set_time_limit(120s)
+  var exercise = example.exercise()
+  for surface in furniture.filter(it => exercise.room.prop(it).is_present) {
+    prop = copy exercise.room.prop(surface)
+    move_prop(edit exercise, surface, prop.left, prop.top + furniture_shift)
+  }
+
+  frame = exercise.keys[Int(key) % exercise.keys.size].frame
+  drag(edit exercise, frame, :part(:hips), shown_pose(exercise, frame).hips.moved(hips_shift, 0))
+  set_lean(edit exercise, frame, lean)
+  if limit is some((joint, most)) { exercise.limits.set_high(joint, most.abs()) }
+  expect_best_leans(exercise)
+}
+
+test "the best lean is offered after a slip on any key pose of any example" {
+  set_time_limit(120s)
+  for example in Example.all {
+    for keyframe in example.exercise().keys {
+      for lean in [-15, 0, 45] {
+        var exercise = example.exercise()
+        set_lean(edit exercise, keyframe.frame, lean)
+        expect_best_leans(exercise)
+      }
+    }
+  }
 }
