@@ -80,11 +80,16 @@ fn Motion.lean(self, frame: Int) -> F64 {
   range = @exercise.limits.hip
   for foot in [Part.far_foot, Part.near_foot].sorted_by(it => @is_planted(it, frame)) {
     thigh = thigh_direction(@place(foot, frame).minus(hips), @exercise.limits)
-    lean = range.nearest(thigh + lean) - thigh
+    allowed = range.nearest(thigh + lean) - thigh
+    if not allowed.is_near(lean, rounding_error) { lean = allowed }
   }
 
   lean
 }
+
+// Sums of angles are off by less than this. A lean that no limit stops has to come out exactly as
+// it was posed, since that's how the advice tells that the figure takes it.
+const rounding_error = 1e-9
 
 fn Motion.shoulder(self, frame: Int) -> Vector {
   shoulder_above(@place(:hips, frame), @exercise.limits.trunk.nearest(@lean(frame)))

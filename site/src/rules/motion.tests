@@ -57,3 +57,13 @@ test "the trunk stops where the hip's limit is, and leaves the feet alone" {
   expect Motion(exercise).posture(0).lean.is_near(10.0, 1e-6)
   expect body_at(exercise, 0).near_leg.ankle == at(1000, 80)
 }
+
+test "a lean that the hip allows is taken exactly, right up to its limit" {
+  spare = each(0, 10)
+  for lean in -20..=60 {
+    var exercise = on_both_feet()
+    exercise.set_pose(0, Pose { ..standing, hips: at(1000, 495), lean })  // The thighs are at 60°.
+    exercise.limits.hip.high = 60 + lean + spare
+    expect Motion(exercise).posture(0).lean == F64(lean)
+  }
+}
