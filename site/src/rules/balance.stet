@@ -1,7 +1,7 @@
 // A slowly moving body balances if its center of weight is over what it rests on.
 import ./body { Part, heel_setback, sole_length }
-import ./room { Room }
-import ./timeline { Clip }
+import ./room { Room, top_of }
+import ./timeline { Clip, place_of }
 
 // A stretch of the room, seen from above, that can take weight.
 pub data Support { back: Int, front: Int }
@@ -16,8 +16,13 @@ table bearing(part: Part) -> (Int, Int) {
 
 // Whatever hangs over the edge of a step or a seat bears nothing.
 pub fn footing(clip: Clip, room: Room) -> Support {
-  spec start = room.prop(clip.surface).left
-  claim start <= result.back and result.front <= start + clip.surface.length
+  claim result.back == back_of(clip, room) and result.front == front_of(clip, room)
+
+  // Thin air never holds the figure up, and what's right under a planted joint always does.
+  spec top = top_of(clip.surface, room)
+  spec joint = place_of(clip, room).0
+  claim top.left <= result.back and result.front <= top.right
+  claim if joint <= top.right { result.back <= joint <= result.front }
 
   (behind, ahead) = bearing(clip.part)
   left = room.prop(clip.surface).left
@@ -25,6 +30,28 @@ pub fn footing(clip: Clip, room: Room) -> Support {
     back: left + max(clip.along - behind, 0),
     front: left + min(clip.along + ahead, clip.surface.length),
   }
+}
+
+// A sole bears weight from 60 mm behind its ankle to 190 mm ahead, the hips for 100 mm each way and
+// a palm for 40, as far as the surface goes. These two share no code or constant with `footing`.
+pub spec fn back_of(clip: Clip, room: Room) -> Int {
+  behind = match clip.part {
+    :near_foot | :far_foot => 60
+    :hips => 100
+    :near_hand | :far_hand => 40
+  }
+
+  max(place_of(clip, room).0 - behind, top_of(clip.surface, room).left)
+}
+
+pub spec fn front_of(clip: Clip, room: Room) -> Int {
+  ahead = match clip.part {
+    :near_foot | :far_foot => 190
+    :hips => 100
+    :near_hand | :far_hand => 40
+  }
+
+  min(place_of(clip, room).0 + ahead, top_of(clip.surface, room).right)
 }
 
 // The base of support runs from the hindmost contact to the foremost.
@@ -42,10 +69,10 @@ pub fn base_of(contacts: [Clip], room: Room) -> Support? {
 }
 
 pub spec fn spans(base: Support, contacts: [Clip], room: Room) -> Bool {
-  (every clip in contacts { base.back <= footing(clip, room).back })
-    and (every clip in contacts { footing(clip, room).front <= base.front })
-    and (any clip in contacts { base.back == footing(clip, room).back })
-    and (any clip in contacts { base.front == footing(clip, room).front })
+  (every clip in contacts { base.back <= back_of(clip, room) })
+    and (every clip in contacts { front_of(clip, room) <= base.front })
+    and (any clip in contacts { base.back == back_of(clip, room) })
+    and (any clip in contacts { base.front == front_of(clip, room) })
 }
 
 // How far inside the support x is. It's negative outside.

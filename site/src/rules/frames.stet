@@ -1,12 +1,12 @@
 // Solves every frame of an exercise, and judges its contacts and its balance.
-import ./balance { Balance, Support, balance_over, base_of, footing }
+import ./balance { Balance, Support, back_of, balance_over, base_of, front_of }
 import ./body { Leg, Skeleton, ankle_height, heel_setback, sole_length }
 import ./exercise { Exercise }
 import ./geometry { Point }
 import ./joints { Posture, is_within }
 import ./motion { Motion }
 import ./room { Room }
-import ./timeline { Clip }
+import ./timeline { Clip, place_of }
 
 // Each clip that's active on this frame is either planted or out of reach.
 pub data Frame {
@@ -116,7 +116,7 @@ spec fn flags_what_slips(frame: Frame, exercise: Exercise) -> Bool {
 spec fn stays_put(body: Skeleton, clip: Clip, room: Room) -> Bool {
   opaque
 
-  Point { x, y } = clip.anchor(room)
+  (x, y) = place_of(clip, room)
   match clip.part {
     :near_hand => is_near(body.near_arm.hand, x, y)
     :far_hand => is_near(body.far_arm.hand, x, y)
@@ -145,10 +145,10 @@ spec fn is_judged_fairly(frame: Frame, exercise: Exercise) -> Bool {
 spec fn is_held_up(frame: Frame, exercise: Exercise, margin: Int) -> Bool {
   (room, x) = (exercise.room, frame.center.x)
   (any clip in exercise.clips {
-    bears(clip, frame, room) and footing(clip, room).back <= x - margin
+    bears(clip, frame, room) and back_of(clip, room) <= x - margin
   })
     and any clip in exercise.clips {
-      bears(clip, frame, room) and footing(clip, room).front >= x + margin
+      bears(clip, frame, room) and front_of(clip, room) >= x + margin
     }
 }
 

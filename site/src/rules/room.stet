@@ -47,6 +47,19 @@ pub fn Room.prop(self, surface: Surface) -> Prop {
   }
 }
 
+pub spec data Top { left: Int, right: Int, height: Int }
+
+// The claims find a surface by this, and not by `prop` and `length`, so that a slip in those can't
+// change the claims too.
+pub spec fn top_of(surface: Surface, room: Room) -> Top {
+  match surface {
+    :floor => Top { left: 0, right: 2400, height: 0 }
+    :seat => Top { left: room.seat.left, right: room.seat.left + 440, height: room.seat.top }
+    :step => Top { left: room.step.left, right: room.step.left + 520, height: room.step.top }
+    :rail => Top { left: room.rail.left, right: room.rail.left + 900, height: room.rail.top }
+  }
+}
+
 pub fn Room.set(edit self, surface: Surface, prop: Prop) {
   match surface {
     :floor => {}

@@ -3,7 +3,7 @@ import json { Json }
 import ./body { Part, trunk_length }
 import ./geometry { Point, Vector }
 import ./joints { Degrees }
-import ./room { Across, Room, Surface }
+import ./room { Across, Room, Surface, top_of }
 
 pub const frames_a_second = 20
 pub const most_frames = 15 * frames_a_second
@@ -69,6 +69,20 @@ pub fn Clip.clashes_with(self, other: Clip) -> Bool {
 
 // Where the clip holds its part's joint.
 pub fn Clip.anchor(self, room: Room) -> Point {
+  claim (result.x, result.y) == place_of(self, room)
+
   prop = room.prop(@surface)
   Point { x: prop.left + @along, y: prop.top + @part.clearance }
+}
+
+// Where a planted part belongs: a palm 25 mm above its surface, the hips 95 and an ankle 80.
+pub spec fn place_of(clip: Clip, room: Room) -> (Int, Int) {
+  top = top_of(clip.surface, room)
+  above = match clip.part {
+    :near_hand | :far_hand => 25
+    :hips => 95
+    :near_foot | :far_foot => 80
+  }
+
+  (top.left + clip.along, top.height + above)
 }
