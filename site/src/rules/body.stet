@@ -137,6 +137,8 @@ fn Skeleton.segments(self) -> List<Segment> {
 }
 
 pub fn Skeleton.center_of_weight(self) -> Point {
+  claim is_center_of(result, self)
+
   var x = 0, y = 0
   for segment in @segments() {
     Segment { from, to, weight, percent } = segment
@@ -145,4 +147,65 @@ pub fn Skeleton.center_of_weight(self) -> Point {
   }
 
   Point { x: (x + 50_000).floor_div(100_000), y: (y + 50_000).floor_div(100_000) }
+}
+
+// The center of weight is the point that the body's moments cancel about, to the nearest
+// millimeter.
+pub spec fn is_center_of(center: Point, body: Skeleton) -> Bool {
+  opaque
+
+  -50_000 <= moment(body, :across) - 100_000 * center.x < 50_000
+    and -50_000 <= moment(body, :up) - 100_000 * center.y < 50_000
+}
+
+type Axis = across | up
+
+// Dempster's shares are written out again here, so that a slip in `segments` breaks the proof.
+spec fn moment(body: Skeleton, axis: Axis) -> Int {
+  497 * position(body.hips, body.shoulder, 50, axis)
+    + 81 * position(body.shoulder, body.head, 100, axis)
+    + leg_moment(body.hips, body.near_leg, axis)
+    + leg_moment(body.hips, body.far_leg, axis)
+    + arm_moment(body.shoulder, body.near_arm, axis)
+    + arm_moment(body.shoulder, body.far_arm, axis)
+}
+
+spec fn leg_moment(hips: Point, leg: Leg, axis: Axis) -> Int {
+  100 * position(hips, leg.knee, 43, axis)
+    + 46 * position(leg.knee, leg.ankle, 43, axis)
+    + 15 * position(leg.ankle, leg.toe, 40, axis)
+}
+
+spec fn arm_moment(shoulder: Point, arm: Arm, axis: Axis) -> Int {
+  28 * position(shoulder, arm.elbow, 44, axis) + 22 * position(arm.elbow, arm.hand, 53, axis)
+}
+
+// This is in hundredths of a millimeter.
+spec fn position(from: Point, to: Point, percent: Int, axis: Axis) -> Int {
+  match axis {
+    :across => 100 * from.x + percent * (to.x - from.x)
+    :up => 100 * from.y + percent * (to.y - from.y)
+  }
+}
+
+// Wherever the figure is, its weight is never behind all of its joints, or ahead of them all. That
+// would fail if the shares didn't add up to one body, even if both copies of them agreed.
+pub proof fn weight_is_within_the_body(body: Skeleton, center: Point, back: Int, front: Int) {
+  require is_center_of(center, body)
+  require is_between(body.hips, back, front) and is_between(body.shoulder, back, front)
+  require is_between(body.head, back, front)
+  require is_leg_between(body.near_leg, back, front) and is_leg_between(body.far_leg, back, front)
+  require is_arm_between(body.near_arm, back, front) and is_arm_between(body.far_arm, back, front)
+
+  claim is_between(center, back, front)
+}
+
+spec fn is_between(point: Point, back: Int, front: Int) -> Bool { back <= point.x <= front }
+
+spec fn is_leg_between(leg: Leg, back: Int, front: Int) -> Bool {
+  back <= leg.knee.x <= front and back <= leg.ankle.x <= front and back <= leg.toe.x <= front
+}
+
+spec fn is_arm_between(arm: Arm, back: Int, front: Int) -> Bool {
+  back <= arm.elbow.x <= front and back <= arm.hand.x <= front
 }
