@@ -1,5 +1,6 @@
 // Looks for a lean or a later release that steadies the figure. The search only proposes changes.
 // Each is solved in full by `vet`, which is the one place that makes a Suggestion.
+import ./body { measures_within }
 import ./exercise { Exercise }
 import ./findings { Finding, flaws_at }
 import ./frames { Frame, is_solution, solve, solve_frame }
@@ -39,6 +40,7 @@ spec fn is_safe(
   suggestion.exercise.limits == exercise.limits
     and is_solution(after, suggestion.exercise)
     and (every frame in after { is_within(frame.posture, exercise.limits) })
+    and (every frame in after { measures_within(frame.body, exercise.limits) })
     and leans_as_it_says(suggestion.change, after)
     and spoils_nothing(before, after)
     and if suggestion.frames_left == 0 {

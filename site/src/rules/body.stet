@@ -1,7 +1,11 @@
 // The bones of an adult who is 1.70 m tall, and where their weight is.
 import json { Json }
-import ./geometry { Point, are_apart, bone_end }
-import ./joints { ArmAngles, LegAngles, Posture }
+import ./geometry { Point, are_apart, bone_end, hundredths, is_aimed, measured }
+import ./joints {
+  ArmAngles, LegAngles, Limits, Posture, Range, is_arm_within, is_leg_within, is_within,
+}
+
+part proofs/angles
 
 pub const trunk_length = 490
 pub const thigh_length = 415
@@ -47,6 +51,38 @@ spec fn is_whole_arm(shoulder: Point, arm: Arm) -> Bool {
     and are_apart(arm.elbow, arm.hand, forearm_length)
 }
 
+// The angles between the bones, measured from the joints' places alone, are within the limits.
+pub spec fn measures_within(body: Skeleton, limits: Limits) -> Bool {
+  opaque
+
+  down_the_trunk = measured(body.hips, body.shoulder) - 18_000
+  reads_within(-down_the_trunk, limits.trunk)
+    and leg_measures_within(body.hips, body.near_leg, down_the_trunk, limits)
+    and leg_measures_within(body.hips, body.far_leg, down_the_trunk, limits)
+    and arm_measures_within(body.shoulder, body.near_arm, down_the_trunk, limits)
+    and arm_measures_within(body.shoulder, body.far_arm, down_the_trunk, limits)
+}
+
+spec fn leg_measures_within(hips: Point, leg: Leg, trunk: Int, limits: Limits) -> Bool {
+  (thigh, shin) = (measured(hips, leg.knee), measured(leg.knee, leg.ankle))
+  reads_within(thigh - trunk, limits.hip)
+    and reads_within(thigh - shin, limits.knee)
+    and reads_within(measured(leg.heel, leg.toe) - shin - 9000, limits.ankle)
+}
+
+spec fn arm_measures_within(shoulder: Point, arm: Arm, trunk: Int, limits: Limits) -> Bool {
+  upper_arm = measured(shoulder, arm.elbow)
+  reads_within(upper_arm - trunk, limits.shoulder)
+    and reads_within(measured(arm.elbow, arm.hand) - upper_arm, limits.elbow)
+}
+
+// Give or take whole turns, an angle in hundredths is in the range, or within a degree of it, since
+// the joints are rounded to millimeters.
+spec fn reads_within(angle: Int, range: Range) -> Bool {
+  (low, high) = (100 * (range.low - 1), 100 * (range.high + 1))
+  (angle - low).floor_mod(36_000) <= high - low
+}
+
 // Every figure that's drawn or judged is a Skeleton, and none can have a bone of the wrong length.
 pub type Skeleton {
   pub readonly hips: Point,
@@ -62,6 +98,12 @@ pub type Skeleton {
   claim is_whole_arm(@shoulder, @near_arm) and is_whole_arm(@shoulder, @far_arm)
 
 pub fn Skeleton.new(posture: Posture) -> Skeleton {
+  claim every limits: Limits {
+    if is_within(posture, limits) { measures_within(result, limits) }
+  } by {
+    aimed_body_is_within(result, posture, limits)
+  }
+
   (hips, lean) = (posture.hips, posture.lean)
   shoulder = bone_end(hips, trunk_length, 180.0 - lean)
   Skeleton {
@@ -77,7 +119,7 @@ pub fn Skeleton.new(posture: Posture) -> Skeleton {
 }
 
 fn leg_from(hips: Point, lean: F64, angles: LegAngles) -> Leg {
-  claim is_whole_leg(hips, result)
+  claim is_whole_leg(hips, result) and is_leg_aimed(hips, result, lean, angles)
 
   thigh = angles.hip - lean
   shin = thigh - angles.knee
@@ -89,7 +131,7 @@ fn leg_from(hips: Point, lean: F64, angles: LegAngles) -> Leg {
 }
 
 fn arm_from(shoulder: Point, lean: F64, angles: ArmAngles) -> Arm {
-  claim is_whole_arm(shoulder, result)
+  claim is_whole_arm(shoulder, result) and is_arm_aimed(shoulder, result, lean, angles)
 
   upper_arm = angles.shoulder - lean
   elbow = bone_end(shoulder, upper_arm_length, upper_arm)

@@ -31,3 +31,17 @@ test "holding both arms out brings the weight forward" {
   out = ArmAngles { shoulder: 90.0 }
   expect Skeleton(Posture { ..upright, near_arm: out, far_arm: out }).center_of_weight().x == 1032
 }
+
+// This leaves a tenth of the allowance unused, which covers the directions between those tried.
+test "no bone comes near to failing the check on its aim, all the way round" {
+  origin = Point { x: 0, y: 0 }
+  length = each(
+    trunk_length, neck_length, thigh_length, shin_length, heel_length, sole_length,
+    upper_arm_length, forearm_length,
+  )
+  for aim in 0..36_000 {
+    reading = measured(origin, bone_end(origin, length, F64(aim) / 100.0))
+    error = (reading - aim + 18_000).floor_mod(36_000) - 18_000
+    expect error.abs() <= 9000 / length
+  }
+}

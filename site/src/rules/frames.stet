@@ -1,6 +1,8 @@
 // Solves every frame of an exercise, and judges its contacts and its balance.
 import ./balance { Balance, Support, back_of, balance_over, base_of, front_of }
-import ./body { Leg, Skeleton, ankle_height, heel_setback, is_center_of, sole_length }
+import ./body {
+  Leg, Skeleton, ankle_height, heel_setback, is_center_of, measures_within, sole_length,
+}
 import ./exercise { Exercise }
 import ./geometry { Point }
 import ./joints { Posture, is_within }
@@ -96,6 +98,7 @@ pub spec fn is_solution(frames: [Frame], exercise: Exercise) -> Bool {
 pub spec fn keeps_the_rules(frame: Frame, exercise: Exercise) -> Bool {
   is_within(frame.posture, exercise.limits)
     and frame.body == Skeleton(frame.posture)
+    and measures_within(frame.body, exercise.limits)
     and is_center_of(frame.center, frame.body)
     and flags_what_slips(frame, exercise)
     and is_judged_fairly(frame, exercise)

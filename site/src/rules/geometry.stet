@@ -43,18 +43,41 @@ pub spec fn are_apart(a: Point, b: Point, length: Int) -> Bool {
   (length - 1) * (length - 1) < squared_distance(a, b) <= length * length
 }
 
+// The direction from one point to another, as a protractor would read it, in hundredths of a
+// degree. Only claims use it, so it shares nothing with the code that places the points.
+pub fn measured(from: Point, to: Point) -> Int {
+  hundredths((F64(to.x) - F64(from.x)).atan2(F64(from.y) - F64(to.y)).to_degrees())
+}
+
+pub fn hundredths(degrees: F64) -> Int {
+  claim if -2000.0 <= degrees <= 2000.0 { (F64(result) - 100.0 * degrees).abs() <= 0.6 }
+
+  (degrees * 100.0).round().to_int_clamped(-1_000_000, 1_000_000)
+}
+
+// Rounding turns a bone of 100 mm by up to a degree, and a longer one by less.
+pub fn is_aimed(from: Point, to: Point, length: BoneLength, direction: F64) -> Bool {
+  allowed = 10_000 / length
+  (measured(from, to) - hundredths(direction) + allowed).floor_mod(36_000) <= 2 * allowed
+}
+
 pub type BoneLength = Int where 1 <= it <= 1000
 
 // Finds the far end of a bone. Only its shorter side is rounded from the direction. The longer one
 // comes from Pythagoras, so the length doesn't depend on how exact the sine is.
 pub fn bone_end(start: Point, length: BoneLength, direction: F64) -> Point {
   claim are_apart(start, result, length)
+  claim is_aimed(start, result, length, direction)
 
   aim = Vector.toward(direction, F64(length)).point()
   short = min(min(aim.x.abs(), aim.y.abs()), length)
   long = other_side(length, short)
   (across, up) = if aim.x.abs() < aim.y.abs() { (short, long) } else { (long, short) }
-  start.moved(if aim.x < 0 { -across } else { across }, if aim.y < 0 { -up } else { up })
+  end = start.moved(if aim.x < 0 { -across } else { across }, if aim.y < 0 { -up } else { up })
+
+  // The prover can't follow a sine, so the aim is checked on every call.
+  if not is_aimed(start, end, length, direction) { panic("a bone doesn't point where it's aimed") }
+  end
 }
 
 fn other_side(length: BoneLength, side: Int) -> Int {
