@@ -17,15 +17,67 @@ pub fn Finding.covers(self, frame: Int) -> Bool { @first <= frame <= @last }
 
 // The findings are in the order that they begin.
 pub fn review(frames: [Frame], room: Room) -> List<Finding> {
+  claim is_fair_review(result, frames)
+
+  // However the faults are told apart, no fall and no missed contact goes unlisted.
+  claim every number, frame in frames {
+    frame.balance is :steady
+      or lists(result, :unsupported, number)
+      or lists(result, :unsteady(:backward), number)
+      or lists(result, :unsteady(:forward), number)
+  }
+
+  claim every number, frame in frames {
+    every clip in frame.out_of_reach { lists(result, :out_of_reach(clip.part), number) }
+  }
+
   var findings = List<Finding>()
   for number in 0..frames.size {
-    for flaw in flaws_at(frames, number, room) { note(edit findings, number, flaw) }
+    invariant all_end_before(findings, number)
+    invariant every done in 0..number { tells_the_truth(findings, done, frames[done]) }
+
+    note_all(edit findings, number, flaws_at(frames, number, room))
   }
 
   findings
 }
 
-fn note(edit findings: List<Finding>, number: Int, flaw: Flaw) {
+fn note_all(edit findings: List<Finding>, number: Size, flaws: [Flaw]) {
+  proved require all_end_before(findings, number + 1)
+
+  claim all_end_before(findings, number + 1)
+  claim every fault: Fault {
+    every frame: Int {
+      lists(findings, fault, frame)
+        == (lists(old findings, fault, frame) or (frame == number and has_fault(flaws, fault)))
+    }
+  }
+
+  for done, flaw in flaws {
+    invariant all_end_before(findings, number + 1)
+    invariant every fault: Fault {
+      every frame: Int {
+        lists(findings, fault, frame)
+          == (lists(old findings, fault, frame)
+            or (frame == number and has_fault(flaws[..done], fault)))
+      }
+    }
+
+    note(edit findings, number, flaw)
+  }
+}
+
+fn note(edit findings: List<Finding>, number: Size, flaw: Flaw) {
+  proved require all_end_before(findings, number + 1)
+
+  claim all_end_before(findings, number + 1)
+  claim every kind: Fault {
+    every frame: Int {
+      lists(findings, kind, frame)
+        == (lists(old findings, kind, frame) or (frame == number and kind == flaw.fault))
+    }
+  }
+
   Flaw { fault, size } = flaw
   index = findings.find_last_where(it => it.fault == fault and it.last == number - 1)
     else return findings.push(Finding { fault, first: number, last: number, worst: number, size })
@@ -38,6 +90,10 @@ fn note(edit findings: List<Finding>, number: Int, flaw: Flaw) {
 }
 
 pub fn flaws_at(frames: [Frame], number: Int, room: Room) -> List<Flaw> {
+  claim every fault: Fault {
+    is_warning(fault) or has_fault(result, fault) == suffers(frames[number], fault)
+  }
+
   frame = frames[number]
   var flaws = List<Flaw>()
   if balance_flaw(frame) is some(flaw) { flaws.push(flaw) }
@@ -85,4 +141,47 @@ fn is_rushed(before: Frame, after: Frame) -> Bool {
       before.body.place(part).distance_to(after.body.place(part))
         > F64(fastest_part / frames_a_second)
     })
+}
+
+// The rest of this file states the rules that the code above is proved to keep.
+
+// Each finding is about frames that exist, so the page can show its worst one.
+pub spec fn is_fair_review(findings: [Finding], frames: [Frame]) -> Bool {
+  all_end_before(findings, frames.size)
+    and every number, frame in frames { tells_the_truth(findings, number, frame) }
+}
+
+spec fn all_end_before(findings: [Finding], end: Int) -> Bool {
+  every finding in findings { 0 <= finding.first <= finding.worst <= finding.last < end }
+}
+
+// A frame is listed for each fault of balance or reach that it has, and for no other.
+spec fn tells_the_truth(findings: [Finding], number: Int, frame: Frame) -> Bool {
+  every fault: Fault {
+    is_warning(fault) or lists(findings, fault, number) == suffers(frame, fault)
+  }
+}
+
+// When these two are given is only tested.
+pub spec fn is_warning(fault: Fault) -> Bool { fault is :inside(_) | :rushed }
+
+spec fn suffers(frame: Frame, fault: Fault) -> Bool {
+  match fault {
+    :unsteady(way) => frame.balance is not :steady
+      and frame.base is some(base)
+      and (way is :backward) == (2 * frame.center.x < base.back + base.front)
+    :unsupported => frame.balance is not :steady and frame.base is none
+    :out_of_reach(part) => any clip in frame.out_of_reach { clip.part == part }
+    :inside(_) | :rushed => false
+  }
+}
+
+spec fn lists(findings: [Finding], fault: Fault, frame: Int) -> Bool {
+  any finding in findings {
+    finding.fault == fault and finding.first <= frame <= finding.last
+  }
+}
+
+spec fn has_fault(flaws: [Flaw], fault: Fault) -> Bool {
+  any flaw in flaws { flaw.fault == fault }
 }

@@ -1,5 +1,5 @@
 // Solves every frame of an exercise, and judges its contacts and its balance.
-import ./balance { Balance, Support, back_of, balance_over, base_of, front_of }
+import ./balance { Balance, Support, back_of, balance_over, base_of, front_of, spans }
 import ./body {
   Leg, Skeleton, ankle_height, heel_setback, is_center_of, measures_within, sole_length,
 }
@@ -102,6 +102,7 @@ pub spec fn keeps_the_rules(frame: Frame, exercise: Exercise) -> Bool {
     and is_center_of(frame.center, frame.body)
     and flags_what_slips(frame, exercise)
     and is_judged_fairly(frame, exercise)
+    and shows_its_support(frame, exercise)
 }
 
 // An active contact is flagged unless it stays put, and nothing else is flagged.
@@ -142,6 +143,23 @@ spec fn is_judged_fairly(frame: Frame, exercise: Exercise) -> Bool {
     and (frame.balance is :steady | :wobbly) == is_held_up(frame, exercise, 0)
     and (frame.balance is :unsupported)
       == every clip in exercise.clips { not bears(clip, frame, exercise.room) }
+}
+
+// The contacts and the base that are drawn, and that tell which way a fall goes, are the true ones.
+spec fn shows_its_support(frame: Frame, exercise: Exercise) -> Bool {
+  opaque
+
+  (every clip in frame.planted {
+    exercise.clips.has(clip) and bears(clip, frame, exercise.room)
+  })
+    and (every clip in exercise.clips {
+      if bears(clip, frame, exercise.room) { frame.planted.has(clip) }
+    })
+    and if frame.base is some(base) {
+      spans(base, frame.planted, exercise.room)
+    } else {
+      frame.planted.is_empty()
+    }
 }
 
 // Something bears weight at least `margin` behind the center, and something as far ahead of it.
