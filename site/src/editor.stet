@@ -2,10 +2,9 @@
 import storage
 import extra/undo
 import ./dragging
+import ./rules/checkup { Checkup }
 import ./rules/examples { Example }
 import ./rules/exercise { Exercise }
-import ./rules/findings { review }
-import ./rules/frames { solve }
 
 live saved = storage.slot("exercise", Example.chair.exercise(), on.outside_change: start_afresh())
 var history = undo.History<Exercise>.new()
@@ -15,8 +14,9 @@ var draft: Exercise? = none
 
 pub live has_draft = @draft is not none
 pub live exercise = @draft else @saved.value
-pub live solved = solve(@exercise)
-pub live problems = review(@solved, @exercise.room)
+pub live checkup = Checkup(@exercise)
+pub live solved = @checkup.frames
+pub live problems = @checkup.findings
 pub live can_undo = @history.can_undo()
 pub live can_redo = @history.can_redo()
 

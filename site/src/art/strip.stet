@@ -1,7 +1,8 @@
 // Lays out the pose strip, in the room's own millimeters.
+import ../rules/checkup { Checkup }
 import ../rules/exercise { Exercise }
-import ../rules/findings { review }
-import ../rules/frames { Frame, solve }
+import ../rules/findings { has_warning, holds_throughout }
+import ../rules/frames { Frame }
 import ../rules/geometry { Point }
 import ../words
 import ./drawing { Drawing, Label, Layer }
@@ -54,9 +55,11 @@ fn crop_around(exercise: Exercise, frames: [Frame]) -> Crop {
   Crop { left: (xs[0] + xs[xs.size - 1] - width) / 2, width, top: ys[ys.size - 1] + 260 }
 }
 
-pub fn draw_strip(exercise: Exercise, options: Options) -> Drawing {
-  solved = solve(exercise)
-  frames = chosen_frames(exercise, options.spacing).map(number => solved[number])
+pub fn draw_strip(checkup: Checkup, options: Options) -> Drawing {
+  claim title_of(result) is some(title) and is_marked_fairly(title, checkup)
+
+  exercise = checkup.exercise
+  frames = chosen_frames(exercise, options.spacing).map(number => checkup.frames[number])
   crop = crop_around(exercise, frames)
   line_length = crop.width / letter_width
   captions = frames.map(frame => wrapped(caption(exercise, frame.number), line_length))
@@ -79,17 +82,35 @@ pub fn draw_strip(exercise: Exercise, options: Options) -> Drawing {
     layers.push(Layer { x: x - crop.left, y, shapes: scene(exercise, frame, options) })
   }
 
-  sheet(heading(exercise, solved), layers, columns * column_width, rows * row_height)
+  sheet(heading(checkup), layers, columns * column_width, rows * row_height)
 }
 
 // A strip can travel without the page, so it says for itself if it didn't pass the check.
-fn heading(exercise: Exercise, solved: [Frame]) -> Text {
-  problems = review(solved, exercise.room).size
-  if problems == 0 { return exercise.title }
-  "{exercise.title} (draft: {problems.with_noun("problem")} to mend)"
+fn heading(checkup: Checkup) -> Text {
+  claim is_marked_fairly(result, checkup)
+
+  title = checkup.exercise.title
+  if checkup.passes() { return title }
+  "{title} (draft: {checkup.findings.size.with_noun("problem")} to mend)"
+}
+
+// The mark goes by every frame, and not just by those that the strip shows.
+spec fn is_marked_fairly(title: Str, checkup: Checkup) -> Bool {
+  if holds_throughout(checkup.frames) and not has_warning(checkup.findings) {
+    title == checkup.exercise.title
+  } else {
+    title.starts_with("{checkup.exercise.title} (draft: ")
+  }
+}
+
+spec fn title_of(drawing: Drawing) -> Text? {
+  paper = try drawing.layers.first()
+  paper.labels.first()?.text
 }
 
 fn sheet(title: Str, panels: [Layer], panels_width: Int, panels_height: Int) -> Drawing {
+  claim title_of(result) == title
+
   width = gap + max(panels_width, title.char_count() * title_letter_width)
   height = title_height + panels_height
   paper = Layer {

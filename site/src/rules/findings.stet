@@ -162,8 +162,39 @@ spec fn tells_the_truth(findings: [Finding], number: Int, frame: Frame) -> Bool 
   }
 }
 
+pub spec fn holds_throughout(frames: [Frame]) -> Bool {
+  every frame in frames { frame.balance is :steady and frame.out_of_reach.is_empty() }
+}
+
+pub spec fn has_warning(findings: [Finding]) -> Bool {
+  any finding in findings { is_warning(finding.fault) }
+}
+
+// The list is empty exactly when every frame is steady and in reach, and there's no warning.
+pub proof fn empty_means_sound(findings: [Finding], frames: [Frame]) {
+  require is_fair_review(findings, frames)
+
+  claim findings.is_empty() == (holds_throughout(frames) and not has_warning(findings))
+
+  if findings.first() is some(finding) {
+    prove lists(findings, finding.fault, finding.first)
+    prove tells_the_truth(findings, finding.first, frames[finding.first])
+  } else {
+    prove every number, frame in frames {
+      frame.balance is :steady and frame.out_of_reach.is_empty()
+    } by {
+      prove tells_the_truth(findings, number, frame)
+      prove not suffers(frame, :unsupported)
+      prove not suffers(frame, :unsteady(:backward)) and not suffers(frame, :unsteady(:forward))
+      prove if frame.out_of_reach.first() is some(clip) {
+        not suffers(frame, :out_of_reach(clip.part))
+      }
+    }
+  }
+}
+
 // When these two are given is only tested.
-pub spec fn is_warning(fault: Fault) -> Bool { fault is :inside(_) | :rushed }
+spec fn is_warning(fault: Fault) -> Bool { fault is :inside(_) | :rushed }
 
 spec fn suffers(frame: Frame, fault: Fault) -> Bool {
   match fault {

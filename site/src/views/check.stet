@@ -27,7 +27,7 @@ pub view Check() {
       <h2>"Check"</h2>
       <span class="tally muted">"{steady} of {editor.solved.size} frames steady"</span>
     </header>
-    if editor.problems.is_empty() {
+    if editor.checkup.passes() {
       <div class="all-clear" role="status">
         <Icon name={icons.circle_check}/>
         <strong>"Balanced on every frame"</strong>

@@ -1,4 +1,4 @@
-import test_tabs { BrowserTab, css, open_tab }
+import test_tabs { BrowserTab, css, open_tab, role }
 import ./helpers { enter, open_example, problems }
 
 with test_tabs
@@ -119,4 +119,35 @@ test "a lean that the hip's limit would stop isn't offered" {
   expect tab.texts(css(".offer b")) == ["Lean forward to 38° at 1.50 s, from 20°."]
   set_most(tab, "Hip", "110")
   expect offers(tab) == [] and tab.count(css(".no-offer")) == 1
+}
+
+test "with every frame steady, a missed contact or a warning still makes it a draft" {
+  (field, entry, problem) = each(
+    ("Rail from the left", "150", "Near hand out of reach"),
+    ("Step from the left", "100", "Passes through the step"),
+  )
+
+  tab = open_example("Squat at the rail")
+  tab.click("Room")
+  tab.click(role(:switch, "Step"))
+  expect tab.is_visible("Balanced on every frame")
+  enter(tab, field, entry)
+  expect tab.texts(css(".tally")) == ["81 of 81 frames steady"] and problems(tab).has(problem)
+  expect not tab.is_visible("Balanced on every frame")
+  tab.click("Pose strip")
+  expect tab.count(css(".alert")) == 1
+  expect tab.texts(css(".sheet text"))[0].starts_with("Squat at the rail (draft: ")
+}
+
+test "a single bad frame is listed, even if it's the first or the last" {
+  tab = open_example("New exercise")
+  tab.click("Contacts")
+  for foot in ["Near", "Far"] {
+    enter(tab, "{foot} foot on the floor, from", "0.05")
+    enter(tab, "{foot} foot on the floor, to", "3.95")
+  }
+
+  expect problems(tab) == ["No support", "No support"]
+  expect tab.texts(css(".period")) == ["0.00 s", "4.00 s"]
+  expect not tab.is_visible("Balanced on every frame")
 }

@@ -10,7 +10,7 @@ import ./marks { Shapes }
 var options = Options {}
 
 pub view StripDialog(on.close) {
-  live strip = draw_strip(editor.exercise, @options)
+  live strip = draw_strip(editor.checkup, @options)
 
   fn download() {
     name = words.file_name(editor.exercise.title, "svg")
@@ -27,7 +27,7 @@ pub view StripDialog(on.close) {
         <input type="checkbox" checked={edit @options.shows_balance}/>"Show weight and support"
       </label>
     </header>
-    if not editor.problems.is_empty() {
+    if not editor.checkup.passes() {
       <p class="alert warning">
         "The check still finds {editor.problems.size.with_noun("problem")}, so this strip is marked as a draft."
       </p>
