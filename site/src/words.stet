@@ -61,6 +61,8 @@ pub fn instruction(change: Change) -> Text {
   }
 }
 
+expect instruction(:lean(30, 45, -3)) == "Lean back to -3° at 1.50 s, from 45°."
+
 pub fn outcome(suggestion: Suggestion) -> Text {
   if suggestion.frames_left == 0 { return "That steadies all of this stretch." }
   "That helps, and leaves {suggestion.frames_left.with_noun("frame")} of this stretch to mend."

@@ -1,13 +1,13 @@
 // Looks for a lean or a later release that steadies the figure. The search only proposes changes.
 // Each is solved in full by `vet`, which is the one place that makes a Suggestion.
 import ./body { measures_within }
-import ./exercise { Exercise }
+import ./exercise { Exercise, has_same_setting, is_reposed }
 import ./findings { Finding, flaws_at }
 import ./frames { Frame, is_solution, solve, solve_frame }
 import ./joints { is_within }
 import ./motion { Motion }
 import ./posing { shown_pose, with_trunk }
-import ./timeline { Clip, frames_a_second }
+import ./timeline { Clip, Pose, frames_a_second }
 
 pub type Change = lean(frame: Int, from: Int, to: Int) | release(clip: Clip, last: Int)
 
@@ -37,15 +37,57 @@ spec fn is_safe(
   finding: Finding,
 ) -> Bool {
   after = suggestion.frames
-  suggestion.exercise.limits == exercise.limits
+  starts_from(suggestion.change, exercise)
+    and changes_only(suggestion.change, exercise, suggestion.exercise)
     and is_solution(after, suggestion.exercise)
     and (every frame in after { is_within(frame.posture, exercise.limits) })
     and (every frame in after { measures_within(frame.body, exercise.limits) })
-    and leans_as_it_says(suggestion.change, after)
+    and (if suggestion.change is :lean(frame, _, to) {
+      0 <= frame < after.size and after[frame].posture.lean == F64(to)
+    })
     and spoils_nothing(before, after)
+    and 0 <= finding.first <= finding.last + 1 <= after.size
+    and suggestion.frames_left
+      == after[finding.first..finding.last + 1].count(it => it.balance != :steady)
     and if suggestion.frames_left == 0 {
-      every number, frame in after { not finding.covers(number) or frame.balance is :steady }
+      every number in finding.first..=finding.last { after[number].balance is :steady }
     }
+}
+
+// A lean is from the one that's shown, and a release is of a real contact and really is later.
+spec fn starts_from(change: Change, exercise: Exercise) -> Bool {
+  match change {
+    :lean(frame, from, _) => from == shown_pose(exercise, frame).lean
+    :release(clip, last) => exercise.clips.has(clip) and clip.last < last
+  }
+}
+
+spec fn changes_only(change: Change, before: Exercise, after: Exercise) -> Bool {
+  opaque
+
+  match change {
+    :lean(frame, _, to) => is_reposed(after, before, frame) and every keyframe in after.keys {
+      if keyframe.frame == frame { only_leans(keyframe.pose, shown_pose(before, frame), to) }
+    }
+    :release(clip, last) => has_same_setting(after, before)
+      and after.keys == before.keys
+      and only_releases(after.clips, before.clips, clip, last)
+  }
+}
+
+// The hands go along with the shoulders. That takes a sine, so it's only tested.
+spec fn only_leans(pose: Pose, shown: Pose, to: Int) -> Bool {
+  pose.lean == to
+    and pose.hips == shown.hips
+    and pose.near_foot == shown.near_foot
+    and pose.far_foot == shown.far_foot
+}
+
+spec fn only_releases(after: [Clip], before: [Clip], clip: Clip, last: Int) -> Bool {
+  after.size == before.size and every index, was in before {
+    now = after[index]
+    now == Clip { ..was, last: now.last } and now.last == if was == clip { last } else { was.last }
+  }
 }
 
 // No steady frame is lost, and no frame has more contacts out of reach than it had.
@@ -64,6 +106,8 @@ fn leans_as_it_says(change: Change, after: [Frame]) -> Bool {
 
 // The changes come smallest first, so this gives the smallest of those that leave the least wrong.
 fn Problem.best_of(self, changes: [Change]) -> Suggestion? {
+  proved require every change in changes { starts_from(change, @exercise) }
+
   claim if result is some(best) { is_safe(best, @exercise, @frames, @finding) }
 
   var best: Suggestion? = none
@@ -94,7 +138,7 @@ fn Problem.is_promising(self, changed: Exercise, fewest_left: Int) -> Bool {
 }
 
 fn Problem.vet(self, change: Change, changed: Exercise) -> Suggestion? {
-  require changed.limits == @exercise.limits
+  proved require starts_from(change, @exercise) and changes_only(change, @exercise, changed)
 
   claim if result is some(vetted) { is_safe(vetted, @exercise, @frames, @finding) }
 
@@ -121,7 +165,7 @@ fn Problem.has_new_fault(self, after: [Frame], number: Int) -> Bool {
 }
 
 fn apply(exercise: Exercise, change: Change) -> Exercise? {
-  claim if result is some(changed) { changed.limits == exercise.limits }
+  claim if result is some(changed) { changes_only(change, exercise, changed) }
 
   var changed = exercise
   match change {
@@ -139,6 +183,8 @@ fn apply(exercise: Exercise, change: Change) -> Exercise? {
 
 // Tries holding on with each contact that ended during the finding, or in the second before it.
 fn Problem.releases(self) -> List<Change> {
+  claim every change in result { starts_from(change, @exercise) }
+
   earliest = @finding.first - frames_a_second
   ended = @exercise.clips.filter(clip => earliest <= clip.last < @finding.worst)
   var changes = List<Change>()
@@ -152,6 +198,8 @@ fn Problem.releases(self) -> List<Change> {
 // Tries leaning away from the fall on the key poses around the worst frame, and then on that frame
 // itself, which takes a new key pose.
 fn Problem.leans(self) -> List<Change> {
+  claim every change in result { starts_from(change, @exercise) }
+
   :unsteady(way) = @finding.fault else return []
   (keys, worst) = (@exercise.keys[..], @finding.worst)
   neighbors = [keys.last_where(it => it.frame <= worst), keys.first_where(it => it.frame > worst)]
@@ -161,6 +209,8 @@ fn Problem.leans(self) -> List<Change> {
 }
 
 fn Problem.leans_at(self, frame: Int, step: Int) -> List<Change> {
+  claim every change in result { starts_from(change, @exercise) }
+
   from = Int(shown_pose(@exercise, frame).lean)
   range = @exercise.limits.trunk
   limit = if step > 0 { range.high } else { range.low }

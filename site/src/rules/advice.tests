@@ -1,3 +1,4 @@
+import ./body { Part }
 import ./examples { Example }
 import ./findings { review }
 import ./helpers { at, on_both_feet, on_floor, standing, standing_with }
@@ -71,6 +72,20 @@ test "staying seated until the last moment balances, but is turned down as a rus
   changed = apply(chair, change) else panic("the clip should fit")
   expect solve(changed).all(it => it.balance == :steady)
   expect problem.vet(change, changed) is none
+}
+
+test "a lean carries the hands along with the shoulders, on a key pose or between two" {
+  chair = Example.chair.exercise()
+  frame = each(30, 40)
+  shown = shown_pose(chair, frame)
+  for to in -20..=60 {
+    leaned = apply(chair, :lean(frame, shown.lean, to)) else panic("any frame can be posed")
+    pose = leaned.keys[leaned.key_at(frame) else panic("it has no key pose")].pose
+    for hand in [Part.near_hand, Part.far_hand] {
+      was = shown.place(hand).vector().minus(shown.shoulder())
+      expect pose.place(hand).vector().minus(pose.shoulder()).minus(was).length() < 1.0
+    }
+  }
 }
 
 // The rest of this file checks the search against a plain one, which takes no shortcuts.

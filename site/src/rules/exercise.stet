@@ -52,12 +52,42 @@ pub fn Exercise.clip_at(self, part: Part, frame: Int) -> Int? {
 pub fn Exercise.set_pose(edit self, frame: FrameNumber, pose: Pose) {
   require frame <= @last_frame
 
+  claim is_reposed(self, old self, frame)
+  claim every keyframe in @keys {
+    if keyframe.frame == frame { keyframe.pose == pose }
+  }
+
   index = @keys.find_where(it => it.frame >= frame) else @keys.size
   if index < @keys.size and @keys[index].frame == frame {
     @keys[index].pose = pose
   } else {
     @keys.insert(index, Keyframe { frame, pose })
   }
+}
+
+// There's a key pose on this frame, with any caption that it had, and all else is as it was.
+pub spec fn is_reposed(after: Exercise, before: Exercise, frame: Int) -> Bool {
+  has_same_setting(after, before)
+    and after.clips == before.clips
+    and (any keyframe in after.keys { keyframe.frame == frame })
+    and (every keyframe in before.keys { keyframe.frame == frame or after.keys.has(keyframe) })
+    and every keyframe in after.keys {
+      if keyframe.frame == frame {
+        keeps_caption(keyframe, before)
+      } else {
+        before.keys.has(keyframe)
+      }
+    }
+}
+
+spec fn keeps_caption(keyframe: Keyframe, before: Exercise) -> Bool {
+  (every was in before.keys {
+    if was.frame == keyframe.frame { was.caption == keyframe.caption }
+  }) and (keyframe.caption == "" or any was in before.keys { was.frame == keyframe.frame })
+}
+
+pub spec fn has_same_setting(a: Exercise, b: Exercise) -> Bool {
+  a.title == b.title and a.limits == b.limits and a.last_frame == b.last_frame and a.room == b.room
 }
 
 pub fn Exercise.set_caption(edit self, frame: Int, caption: Str) {

@@ -27,7 +27,11 @@ pub fn Vector.part_way(self, to: Vector, share: F64) -> Vector {
   Vector { x: @x + (to.x - @x) * share, y: @y + (to.y - @y) * share }
 }
 
-pub fn whole(number: F64) -> Int { number.round().to_int_clamped(-1_000_000, 1_000_000) }
+pub fn whole(number: F64) -> Int {
+  claim if -1e5 <= number <= 1e5 { (F64(result) - number).abs() <= 0.51 }
+
+  number.round().to_int_clamped(-1_000_000, 1_000_000)
+}
 
 // Gives the same direction, written within half a turn of `middle`.
 pub fn turned_near(direction: F64, middle: F64) -> F64 {

@@ -5,7 +5,7 @@ import ./frames { Frame, solve_frame }
 import ./geometry { Point, Vector, turned_near, whole }
 import ./motion { Motion }
 import ./room { Surface }
-import ./timeline { Clip, FrameNumber, Pose }
+import ./timeline { Clip, FrameNumber, Pose, nearest_place }
 
 pub type Handle = shoulders | part(Part)
 
@@ -18,14 +18,39 @@ pub fn Handle.place(self, frame: Frame) -> Point {
 }
 
 pub fn shown_pose(exercise: Exercise, number: Int) -> Pose {
+  claim shows(result, solve_frame(Motion(exercise), number))
+
   frame = solve_frame(Motion(exercise), number)
-  var pose = Pose { ..exercise.keys[0].pose, lean: whole(frame.posture.lean) }
-  for part in Part.all { pose.put(part, frame.body.place(part)) }
-  pose
+  Pose {
+    lean: whole(frame.posture.lean),
+    hips: nearest_place(frame.body.hips),
+    near_foot: nearest_place(frame.body.place(:near_foot)),
+    far_foot: nearest_place(frame.body.place(:far_foot)),
+    near_hand: nearest_place(frame.body.place(:near_hand)),
+    far_hand: nearest_place(frame.body.place(:far_hand)),
+  }
+}
+
+spec fn shows(pose: Pose, frame: Frame) -> Bool {
+  body = frame.body
+  (F64(pose.lean) - frame.posture.lean).abs() <= 0.51
+    and is_kept(pose.hips, body.hips)
+    and is_kept(pose.near_foot, body.near_leg.ankle)
+    and is_kept(pose.far_foot, body.far_leg.ankle)
+    and is_kept(pose.near_hand, body.near_arm.hand)
+    and is_kept(pose.far_hand, body.far_arm.hand)
+}
+
+// A pose can't hold a place that's over 10 m away.
+spec fn is_kept(place: Point, joint: Point) -> Bool {
+  place.x == joint.x.clamp(-10_000, 10_000) and place.y == joint.y.clamp(-10_000, 10_000)
 }
 
 // Moves the trunk, and carries the hands along with the shoulders.
 pub fn with_trunk(pose: Pose, hips: Point, lean: Int) -> Pose {
+  claim result.lean == lean and is_kept(result.hips, hips)
+  claim result.near_foot == pose.near_foot and result.far_foot == pose.far_foot
+
   var moved = Pose { ..pose, lean }
   moved.put(:hips, hips)
   shift = moved.shoulder().minus(pose.shoulder())

@@ -16,6 +16,10 @@ pub fn seconds(frame: Int) -> F64 { F64(frame) / F64(frames_a_second) }
 const farthest = 10_000
 pub type Place = Point where -farthest <= it.x <= farthest and -farthest <= it.y <= farthest
 
+pub fn nearest_place(to: Point) -> Place {
+  Point { x: to.x.clamp(-farthest, farthest), y: to.y.clamp(-farthest, farthest) }
+}
+
 // A pose says where each part is wanted. The solver finds the knees and elbows.
 pub data Pose {
   lean: Degrees,
@@ -37,7 +41,7 @@ pub fn Pose.place(self, part: Part) -> Point {
 }
 
 pub fn Pose.put(edit self, part: Part, to: Point) {
-  place = Point { x: to.x.clamp(-farthest, farthest), y: to.y.clamp(-farthest, farthest) }
+  place = nearest_place(to)
   match part {
     :near_hand => @near_hand = place
     :far_hand => @far_hand = place
