@@ -60,3 +60,9 @@
     height: auto;
   }
 }
+
+/* An open dialog only covers the editor, which is taller than a sheet and would run on to a second. */
+@media print {
+  .studio:has(dialog[open]) { display: block; height: auto; }
+  .studio:has(dialog[open]) > :not(dialog) { display: none; }
+}

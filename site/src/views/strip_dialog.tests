@@ -1,4 +1,4 @@
-import test_tabs { BrowserTab, css, open_tab }
+import test_tabs { BoundingBox, BrowserTab, css, open_tab }
 import ./helpers { enter, open_example }
 
 with test_tabs
@@ -51,4 +51,38 @@ test "a title can't put markup in the strip" {
   enter(tab, "Title", "<b>Sit & stand")
   tab.click("Pose strip")
   expect writing(download(tab)) == "&lt;b&gt;Sit &amp; stand|1|0.00 s"
+}
+
+fn is_inside(inner: BoundingBox, outer: BoundingBox) -> Bool {
+  outer.x <= inner.x
+    and inner.x + inner.width <= outer.x + outer.width
+    and outer.y <= inner.y
+    and inner.y + inner.height <= outer.y + outer.height
+}
+
+test "a printout has the whole strip on one sheet, and nothing else" {
+  // These are the pixels inside the margins of A4 paper, upright and on its side.
+  (width, height) = each((718, 1047), (1047, 718))
+  (spacing, poses) = each(("Each key pose", 4), ("12 evenly spaced", 12))
+  tab = open_tab("/")
+  tab.resize(width, height)
+  tab.click("Pose strip")
+  tab.type("Poses to show", spacing)
+  others = [
+    ".bar", ".stage", ".timeline", ".side-panel", ".strip header", ".strip footer", ".alert",
+  ]
+  expect others.all(it => tab.is_visible(css(it)))
+
+  tab.set_printing(true)
+  expect others.filter(it => tab.is_visible(css(it))) == []
+  paper = BoundingBox { x: 0.0, y: 0.0, width: F64(width), height: F64(height) }
+  for selector in ["html", ".strip", ".sheet"] {
+    expect is_inside(tab.bounding_box(css(selector)), paper)
+  }
+
+  drawn = tab.bounding_box(css(".sheet > g:first-child"))
+  expect is_inside(drawn, paper)
+    and max(drawn.width / paper.width, drawn.height / paper.height) > 0.85
+  expect tab.texts(css(".sheet text"))[0] == "Rise from a chair (draft: 1 problem to mend)"
+  expect tab.texts(css(".sheet text[text-anchor=middle]")) == List.filled_by(poses, i => "{i + 1}")
 }
