@@ -111,7 +111,7 @@ spec fn title_of(drawing: Drawing) -> Text? {
 fn sheet(title: Str, panels: [Layer], panels_width: Int, panels_height: Int) -> Drawing {
   claim title_of(result) == title
 
-  width = gap + max(panels_width, title.char_count() * title_letter_width)
+  width = gap + max(panels_width, breadth(title) * title_letter_width / 10)
   height = title_height + panels_height
   paper = Layer {
     shapes: [block(0, 0, width, height, "#ffffff")],
@@ -168,17 +168,38 @@ fn caption(exercise: Exercise, frame: Int) -> Text {
   if keyframe is some(captioned) { captioned.caption } else { words.time(frame) }
 }
 
-// Breaks text between words, or inside a word that's longer than a line.
+// The most room that a letter is likely to take, in tenths of an ordinary small one.
+fn letter_breadth(letter: Char) -> Int {
+  match letter {
+    ' ' => 6
+    'm' | 'w' => 16
+    'M' | 'W' | '@' | '%' => 19
+    'A'..='Z' | '&' => 15
+    '!'..='~' | 'à'..='ÿ' => 10
+    'α'..='ω' | 'а'..='я' => 12
+    '\u{2600}'..='\u{2bff}' | '\u{1f000}'..='\u{1faff}' => 24  // These are emoji.
+    else => 19
+  }
+}
+
+fn breadth(text: Str) -> Int {
+  var total = 0
+  for letter in text.chars { total += letter_breadth(letter) }
+  total
+}
+
+// Breaks text between words, or inside a word that's longer than a line. A line has room for
+// `width` ordinary letters.
 fn wrapped(text: Str, width: Int) -> List<Text> {
   var lines = List<Text>(), line = ""
   for word in text.words() {
-    if line.char_count() + 1 + word.char_count() > width and not line.is_empty() {
+    if breadth("{line} {word}") > 10 * width and not line.is_empty() {
       lines.push(replace(edit line, ""))
     }
 
     if not line.is_empty() { line.push(' ') }
     for letter in word.chars {
-      if line.char_count() == width { lines.push(replace(edit line, "")) }
+      if breadth(line) + letter_breadth(letter) > 10 * width { lines.push(replace(edit line, "")) }
       line.push_char(letter)
     }
   }
@@ -188,3 +209,4 @@ fn wrapped(text: Str, width: Int) -> List<Text> {
 
 expect wrapped("sit up and reach", 9) == ["sit up", "and reach"]
 expect wrapped("a überlanges", 6) == ["a", "überla", "nges"]
+expect wrapped("SIT UP AND REACH", 9) == ["SIT UP", "AND", "REACH"]

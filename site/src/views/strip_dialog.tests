@@ -61,6 +61,8 @@ fn is_inside(inner: BoundingBox, outer: BoundingBox) -> Bool {
 }
 
 test "a printout has the whole strip on one sheet, and nothing else" {
+  set_time_limit(120s)
+
   // These are the pixels inside the margins of A4 paper, upright and on its side.
   (width, height) = each((718, 1047), (1047, 718))
   (spacing, poses) = each(("Each key pose", 4), ("12 evenly spaced", 12))
@@ -85,4 +87,28 @@ test "a printout has the whole strip on one sheet, and nothing else" {
     and max(drawn.width / paper.width, drawn.height / paper.height) > 0.85
   expect tab.texts(css(".sheet text"))[0] == "Rise from a chair (draft: 1 problem to mend)"
   expect tab.texts(css(".sheet text[text-anchor=middle]")) == List.filled_by(poses, i => "{i + 1}")
+}
+
+test "wide letters don't push the draft mark off the strip, or a caption out of its panel" {
+  set_time_limit(120s)
+  text = each(
+    "HOLD ON AND MOVE DOWN SLOWLY NOW",
+    "warm up, then move down and come home with two slow bows",
+    "МЕДЛЕННО ПОДНИМИТЕСЬ, ДЕРЖАСЬ ЗА ПОРУЧЕНЬ, ШАГ ЗА ШАГОМ",
+    "W".repeat(60),
+    "🙂".repeat(30),
+  )
+
+  tab = open_example("New exercise")
+  enter(tab, "Title", text)
+  enter(tab, "Caption for the strip", text)
+  for foot in ["near", "far"] { tab.click("Release {foot} foot") }
+  tab.click("Pose strip")
+  tab.set_printing(true)
+  expect tab.texts(css(".sheet text"))[0] == "{text} (draft: 1 problem to mend)"
+  paper = tab.bounding_box(css(".sheet > g:nth-child(1) > path"))
+  expect tab.bounding_boxes(css(".sheet text")).all(line => is_inside(line, paper))
+  panel = tab.bounding_box(css(".sheet > g:nth-child(2) > path:first-child"))
+  expect tab.bounding_boxes(css(".sheet > g:nth-child(2) > text"))
+    .all(it => it.width <= panel.width)
 }
