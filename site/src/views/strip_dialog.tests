@@ -46,6 +46,19 @@ test "a strip of a movement that topples says that it's a draft" {
   expect download(tab).split_text("M1150 35h280").list().size - 1 == 4
 }
 
+test "the strip that's printed and the one that's downloaded have their panels in the same places" {
+  tab = open_tab("/")
+  tab.click("Pose strip")
+  tab.type("Poses to show", "12 evenly spaced")
+  svg = download(tab)
+  expect svg.contains("viewBox=\"{tab.attribute(css(".sheet"), "viewBox") else "none"}\"")
+  layers = svg.split_text(`<g transform="`).list()
+  expect layers.size - 1 == 25 and tab.count(css(".sheet > g")) == 25
+  for index, layer in layers[1..] {
+    expect tab.attribute(css(".sheet > g:nth-child({index + 1})"), "transform") == layer.cut('"').0
+  }
+}
+
 test "a title can't put markup in the strip" {
   tab = open_example("New exercise")
   enter(tab, "Title", "<b>Sit & stand")

@@ -1,0 +1,46 @@
+import ../rules/examples { Example }
+
+test "each panel shows its own frame, whole, in reading order and clear of the others" {
+  checkup = Checkup(Example.step.exercise())
+  (spacing, numbers) = each(
+    (Spacing.key_poses, "0 30 44 70 92 112"),
+    (Spacing.six, "0 24 48 72 96 120"),
+    (Spacing.twelve, "0 10 21 32 43 54 65 76 87 98 109 120"),
+  )
+
+  frames = checkup.frames.filter(it => numbers.words().list().has("{it.number}"))
+  drawing = draw_strip(checkup, Options { spacing })
+  crop = crop_around(checkup.exercise, frames)
+  expect drawing.layers.size == 1 + 2 * frames.size
+  for index, frame in frames {
+    (panel, picture) = (drawing.layers[1 + 2 * index], drawing.layers[2 + 2 * index])
+    expect panel.labels[0].text == "{index + 1}"
+    expect figure_shapes(frame.body).all(shape => picture.shapes.has(shape))
+    expect panel.x + crop.width < drawing.width and panel.y - crop.top > 220
+    expect panel.labels.all(label => panel.y + label.y < drawing.height)
+
+    // The flesh reaches up to 170 mm from a joint.
+    for joint in frame.body.joints() {
+      expect panel.x + 170 < picture.x + joint.x < panel.x + crop.width - 170
+      expect panel.y - crop.top + 170 < picture.y - joint.y < panel.y + 10
+    }
+
+    if index > 0 {
+      before = drawing.layers[2 * index - 1]
+      expect if panel.y == before.y {
+        panel.x > before.x + crop.width
+      } else {
+        before.labels.all(label => before.y + label.y < panel.y - crop.top)
+      }
+    }
+  }
+}
+
+test "the weight is red on just the poses that aren't steady" {
+  // Of frames 0, 18, 36, 54, 72 and 90, only the third is in the fall.
+  drawing =
+    draw_strip(Checkup(Example.chair.exercise()), Options { spacing: :six, shows_balance: true })
+  are_red =
+    List.filled_by(6, index => drawing.layers[2 + 2 * index].shapes.any(it => it.color == red))
+  expect are_red == [false, false, true, false, false, false]
+}
