@@ -1,4 +1,4 @@
-import test_tabs { css, open_tab, wait }
+import test_tabs { BrowserTab, css, open_tab, wait }
 import ./views/helpers { enter, open_example }
 
 with test_tabs
@@ -65,6 +65,52 @@ test "an exercise is saved to a file and opened again, and a damaged file change
   tab.add_file(file.name, "application/json", file.body)
   tab.type(css("input[type=file]"), "step-up.json")
   expect tab.value("Title") == "Step up" and tab.count(css(".clip")) == 5
+}
+
+// The first version of the page saved this.
+const old_chair: [u8] = embed "samples/chair-version-1.json"
+
+fn with_backward_knees(file: Str) -> Text {
+  file.replace(`"knee":{"low":0,"high":135}`, `"knee":{"low":-120,"high":-60}`)
+}
+
+fn with_tall_seat(file: Str) -> Text { file.replace(`"top":450`, `"top":2000`) }
+
+fn open_file(tab: BrowserTab, text: Str) {
+  tab.add_file("chair.json", "application/json", text.bytes)
+  tab.type(css("input[type=file]"), "chair.json")
+}
+
+fn saved_copy(tab: BrowserTab) -> Text {
+  tab.click("Save a copy")
+  (tab.downloads().last() else panic("nothing was saved")).text()
+}
+
+test "a file of either version opens, unless it has a value that no field allows" {
+  chair = saved_copy(open_tab("/", browser: "other"))
+  file = if each(true, false) { chair } else { old_chair.utf8_lossy() }
+  tab = open_example("Step up")
+  step = saved_copy(tab)
+  open_file(tab, with_backward_knees(with_tall_seat(file)))
+  expect tab.is_visible(
+    "That file wasn't opened, since a joint limit is beyond what can be entered."
+  )
+  open_file(tab, with_tall_seat(file))
+  expect tab.is_visible(
+    "That file wasn't opened, since some furniture is too high, too low or outside the room."
+  )
+  expect saved_copy(tab) == step
+  open_file(tab, file)
+  expect saved_copy(tab) == chair
+}
+
+test "if the first version kept such values in the browser, they become the nearest allowed" {
+  tab = open_tab("/")
+  chair = saved_copy(tab)
+  tab.store(:local, "exercise", with_backward_knees(with_tall_seat(old_chair.utf8_lossy())))
+  tab.reload()
+  expect saved_copy(tab)
+    == chair.replace(`"high":135`, `"high":0`).replace(`"top":450`, `"top":650`)
 }
 
 test "every tab of settings fits a phone" {

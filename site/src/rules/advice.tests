@@ -1,7 +1,7 @@
 import ./body { Part }
 import ./examples { Example }
 import ./findings { review }
-import ./helpers { at, on_both_feet, on_floor, standing, standing_with }
+import ./helpers { at, on_both_feet, on_floor, set_range, standing, standing_with }
 import ./joints { Degrees, Joint, Range }
 import ./posing { drag, move_prop, set_lean }
 import ./room { furniture }
@@ -31,9 +31,9 @@ test "stepping up is mended by leaving the back foot down for longer" {
 test "a lean isn't suggested if the trunk or the hip may not go that far" {
   var chair = Example.chair.exercise()
   if each(true, false) {
-    chair.limits.trunk = Range { low: 0, high: 25 }
+    set_range(edit chair, :trunk, 0, 25)
   } else {
-    chair.limits.hip = Range { low: -10, high: 105 }
+    set_range(edit chair, :hip, -10, 105)
   }
 
   expect advice_on(chair).all(it => it.change is :release(_, _))
@@ -174,7 +174,7 @@ test "the best lean is offered, whatever the draft and the limits" (
   frame = exercise.keys[Int(key) % exercise.keys.size].frame
   drag(edit exercise, frame, :part(:hips), shown_pose(exercise, frame).hips.moved(hips_shift, 0))
   set_lean(edit exercise, frame, lean)
-  if limit is some((joint, most)) { exercise.limits.set_high(joint, most.abs()) }
+  if limit is some((joint, most)) { exercise.set_high(joint, most.abs()) }
   expect_best_leans(exercise)
 }
 

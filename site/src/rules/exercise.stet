@@ -2,15 +2,20 @@
 // read from a file.
 import json { Json }
 import ./body { Part }
-import ./joints { Limits }
+import ./joints { Joint, Limits, Range, is_allowed_lean }
 import ./room { Prop, Room, Surface }
 import ./timeline { Clip, FrameNumber, Keyframe, Pose, frames_a_second, most_frames }
 
+part first_version
+
 pub type Ending = Int where frames_a_second <= it <= most_frames
 
+pub const longest_title = 60
+pub const longest_caption = 70
+
 pub type Exercise {
-  pub title: Text,
-  pub limits: Limits,
+  pub readonly title: Text,
+  pub readonly limits: Limits,
   pub readonly last_frame: Ending,
   pub readonly room: Room,
   pub readonly keys: List<Keyframe>,
@@ -28,8 +33,19 @@ pub type Exercise {
   claim every later in 0..@clips.size {
     every earlier in 0..later { not @clips[earlier].clashes_with(@clips[later]) }
   }
+  // Nothing is beyond what its field allows.
+  claim @limits.are_allowed()
+  claim @room.is_allowed()
+  claim every keyframe in @keys { is_allowed_lean(keyframe.pose.lean) }
+  claim @title.char_count() <= longest_title
+  claim every keyframe in @keys { keyframe.caption.char_count() <= longest_caption }
 
-pub Exercise is Json
+pub Exercise is Json {
+  is_saved = true
+  version = 2
+
+  fn upgrade(take old: ExerciseV1) -> Exercise { upgraded(old) }
+}
 
 fn is_sound(clip: Clip, room: Room, last_frame: Int) -> Bool {
   clip.first <= clip.last <= last_frame
@@ -38,9 +54,17 @@ fn is_sound(clip: Clip, room: Room, last_frame: Int) -> Bool {
 }
 
 pub fn Exercise.new(title: Str, last_frame: Ending, room: Room, pose: Pose) -> Exercise {
+  require title.char_count() <= longest_title, room.is_allowed(), is_allowed_lean(pose.lean)
+
   keys: List<Keyframe> = [Keyframe { frame: 0, pose }]
   Exercise { title, limits: Limits {}, last_frame, room, keys, clips: [] }
 }
+
+pub fn Exercise.set_title(edit self, title: Str) { @title = title.first_chars(longest_title) }
+
+pub fn Exercise.set_low(edit self, joint: Joint, degrees: Int) { @limits.set_low(joint, degrees) }
+pub fn Exercise.set_high(edit self, joint: Joint, degrees: Int) { @limits.set_high(joint, degrees) }
+pub fn Exercise.reset_limits(edit self) { @limits = Limits {} }
 
 pub fn Exercise.key_at(self, frame: Int) -> Int? { @keys.find_where(it => it.frame == frame) }
 
@@ -50,7 +74,7 @@ pub fn Exercise.clip_at(self, part: Part, frame: Int) -> Int? {
 
 // Changes the key pose on this frame, or adds one.
 pub fn Exercise.set_pose(edit self, frame: FrameNumber, pose: Pose) {
-  require frame <= @last_frame
+  require frame <= @last_frame, is_allowed_lean(pose.lean)
 
   claim is_reposed(self, old self, frame)
   claim every keyframe in @keys {
@@ -91,7 +115,7 @@ pub spec fn has_same_setting(a: Exercise, b: Exercise) -> Bool {
 }
 
 pub fn Exercise.set_caption(edit self, frame: Int, caption: Str) {
-  if @key_at(frame) is some(index) { @keys[index].caption = caption }
+  if @key_at(frame) is some(index) { @keys[index].caption = caption.first_chars(longest_caption) }
 }
 
 // The only key pose can't be removed.
@@ -138,7 +162,7 @@ pub fn Exercise.remove_clip(edit self, index: Size) {
 
 // Taking a prop out of the room takes its contacts with it.
 pub fn Exercise.set_prop(edit self, surface: Surface, prop: Prop) {
-  @room.set(surface, prop)
+  @room.set(surface, surface.nearest_allowed(prop))
   for index in reverse 0..@clips.size {
     if not @room.offers(@clips[index].part, @clips[index].surface) { _ = @clips.remove(index) }
   }

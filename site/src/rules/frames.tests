@@ -1,5 +1,5 @@
-import ./helpers { at, on_both_feet, on_floor, on_rail, standing, standing_with }
-import ./joints { Range }
+import ./helpers { at, on_both_feet, on_floor, on_rail, set_range, standing, standing_with }
+import ./joints { LegAngles }
 import ./timeline { Pose }
 
 // The whole body is tipped forward, so that its weight is past the toes.
@@ -31,7 +31,7 @@ test "a foot is flagged if its ankle is in place but too stiff to keep the sole 
   var exercise = on_both_feet()
   exercise.set_pose(0, tipped)
   expect solve(exercise)[0].out_of_reach.is_empty()
-  exercise.limits.ankle = Range { low: -5, high: 5 }
+  set_range(edit exercise, :ankle, -5, 5)
   frame = solve(exercise)[0]
   expect frame.body.near_leg.ankle.distance_to(at(1000, 80)) < 3.0
   expect frame.out_of_reach.size == 2
@@ -39,10 +39,18 @@ test "a foot is flagged if its ankle is in place but too stiff to keep the sole 
 
 test "rounding never flags a foot that can reach" {
   var exercise = on_both_feet()
-  exercise.limits.ankle = Range { low: -70, high: 70 }
+  set_range(edit exercise, :ankle, -70, 50)
   for x in 700..1300 by 13 {
     exercise.set_pose(0, Pose { ..standing, hips: at(x, 845) })
     exercise.set_pose(60, Pose { ..standing, hips: at(2000 - x, 640), lean: 30 })
-    expect solve(exercise).all(frame => frame.planted.size == 2)
+    for frame in solve(exercise) {
+      leg = frame.posture.near_leg
+      if leg.ankle < 50.0 { expect frame.planted.size == 2 }
+
+      // The deepest of these need more ankle than can be entered, so the sole is leveled by hand.
+      level = LegAngles { ..leg, ankle: frame.posture.lean + leg.knee - leg.hip }
+      body = Skeleton(Posture { ..frame.posture, near_leg: level, far_leg: level })
+      expect exercise.clips.all(clip => touches(body, clip, exercise.room))
+    }
   }
 }

@@ -1,7 +1,9 @@
 // Makes any edits at all, and checks the rules on what comes out with plain arithmetic.
+import json
 import ./advice { suggest }
 import ./body { Part }
 import ./examples { Example }
+import ./excess { excess_in }
 import ./findings { Finding, review }
 import ./frames { Frame, solve }
 import ./joints { Degrees, Joint }
@@ -36,8 +38,8 @@ fn make(edit exercise: Exercise, change: Edit) {
       pull(edit exercise, :clip(Int(index) % exercise.clips.size), across, 0)
     }
     :limit(joint, low, high) => {
-      exercise.limits.set_low(joint, low)
-      exercise.limits.set_high(joint, high)
+      exercise.set_low(joint, low)
+      exercise.set_high(joint, high)
     }
     :end_at(frame) => exercise.end_at(frame)
   }
@@ -66,4 +68,17 @@ test "after any edits, each bad frame is reported, and advice helps" (
   for suggestion in findings.flat_map(finding => suggest(exercise, frames, finding)) {
     expect solve(suggestion.exercise).count(it => it.balance == :steady) > steady
   }
+}
+
+test "whatever edits make can be saved, and opened again" (
+  example: Example,
+  changes: List<Edit>,
+  words: Text,
+) {
+  var exercise = example.exercise()
+  exercise.set_title(words.repeat(20))
+  exercise.set_caption(0, words.repeat(20))
+  for change in changes { make(edit exercise, change) }
+  file = json.encode(exercise)
+  expect excess_in(file) is none and json.try_decode<Exercise>(file) == exercise
 }

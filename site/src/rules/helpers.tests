@@ -1,6 +1,7 @@
 import ./body { Part }
 import ./exercise { Exercise }
 import ./geometry { Point }
+import ./joints { Joint, Range }
 import ./room { Prop, Room }
 import ./timeline { Clip, Pose }
 
@@ -34,4 +35,10 @@ pub fn standing_with(clips: [Clip]) -> Exercise {
 
 pub fn on_both_feet() -> Exercise {
   standing_with([on_floor(:near_foot, 0, 60), on_floor(:far_foot, 0, 60)])
+}
+
+pub fn set_range(edit exercise: Exercise, joint: Joint, low: Int, high: Int) {
+  exercise.set_low(joint, low)
+  exercise.set_high(joint, high)
+  expect exercise.limits.range(joint) == Range { low, high }
 }

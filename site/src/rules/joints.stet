@@ -58,6 +58,25 @@ pub fn Limits.range(self, joint: Joint) -> edit Range {
   }
 }
 
+pub fn Limits.are_allowed(self) -> Bool {
+  is_allowed(@trunk, :trunk)
+    and is_allowed(@hip, :hip)
+    and is_allowed(@knee, :knee)
+    and is_allowed(@ankle, :ankle)
+    and is_allowed(@shoulder, :shoulder)
+    and is_allowed(@elbow, :elbow)
+}
+
+fn is_allowed(range: Range, joint: Joint) -> Bool {
+  widest(joint).low <= range.low and range.high <= widest(joint).high
+}
+
+pub fn is_allowed_lean(lean: Int) -> Bool { widest(:trunk).low <= lean <= widest(:trunk).high }
+
+pub fn Joint.nearest_allowed(self, degrees: Int) -> Degrees {
+  degrees.clamp(widest(self).low, widest(self).high)
+}
+
 // Neither end of a range can pass the other.
 pub fn Limits.set_low(edit self, joint: Joint, degrees: Int) {
   edit range = @range(joint)

@@ -1,6 +1,5 @@
 import ./body { Skeleton }
-import ./helpers { at, on_both_feet, on_floor, on_rail, standing, standing_with }
-import ./joints { Range }
+import ./helpers { at, on_both_feet, on_floor, on_rail, set_range, standing, standing_with }
 import ./timeline { Pose }
 
 fn body_at(exercise: Exercise, frame: Int) -> Skeleton { Skeleton(Motion(exercise).posture(frame)) }
@@ -53,7 +52,7 @@ test "a straight arm stays straight as it's raised overhead, by way of the front
 test "the trunk stops where the hip's limit is, and leaves the feet alone" {
   var exercise = on_both_feet()
   exercise.set_pose(0, Pose { ..standing, hips: at(585, 495), lean: 40 })  // The thighs are level.
-  exercise.limits.hip = Range { low: 0, high: 100 }
+  set_range(edit exercise, :hip, 0, 100)
   expect Motion(exercise).posture(0).lean.is_near(10.0, 1e-6)
   expect body_at(exercise, 0).near_leg.ankle == at(1000, 80)
 }
@@ -63,7 +62,7 @@ test "a lean that the hip allows is taken exactly, right up to its limit" {
   for lean in -20..=60 {
     var exercise = on_both_feet()
     exercise.set_pose(0, Pose { ..standing, hips: at(1000, 495), lean })  // The thighs are at 60°.
-    exercise.limits.hip.high = 60 + lean + spare
+    set_range(edit exercise, :hip, -25, 60 + lean + spare)
     expect Motion(exercise).posture(0).lean == F64(lean)
   }
 }

@@ -3,6 +3,7 @@ import ./body { Part, shin_length, thigh_length }
 import ./exercise { Exercise }
 import ./frames { Frame, solve_frame }
 import ./geometry { Point, Vector, turned_near, whole }
+import ./joints { Joint }
 import ./motion { Motion }
 import ./room { Surface }
 import ./timeline { Clip, FrameNumber, Pose, nearest_place }
@@ -109,7 +110,7 @@ fn carry_keys(edit exercise: Exercise, clip: Clip, across: Int, up: Int) {
 
 pub fn set_lean(edit exercise: Exercise, number: FrameNumber, lean: Int) {
   pose = shown_pose(exercise, number)
-  settle(edit exercise, number, with_trunk(pose, pose.hips, lean.clamp(-180, 180)))
+  settle(edit exercise, number, with_trunk(pose, pose.hips, Joint.trunk.nearest_allowed(lean)))
 }
 
 // Keeps what the body made of a pose, so that a key pose never hides a place that wasn't reached.
@@ -119,7 +120,8 @@ fn settle(edit exercise: Exercise, number: FrameNumber, wanted: Pose) {
 }
 
 fn lean_toward(hips: Point, shoulder: Point) -> Int {
-  whole(turned_near(180.0 - shoulder.vector().minus(hips.vector()).direction(), 0.0))
+  lean = turned_near(180.0 - shoulder.vector().minus(hips.vector()).direction(), 0.0)
+  Joint.trunk.nearest_allowed(whole(lean))
 }
 
 // Dragging the hips stops short of pulling a planted foot off the ground.

@@ -78,6 +78,19 @@ pub fn Surface.placed(self, left: Int, top: Int) -> Prop {
   Prop { left: left.clamp(0, room_width - @length), top: top.clamp(@lowest, @highest) }
 }
 
+pub fn Surface.nearest_allowed(self, prop: Prop) -> Prop {
+  Prop { ..@placed(prop.left, prop.top), is_present: prop.is_present }
+}
+
+// This holds of a prop that's been taken out too, since it can be brought back.
+pub fn Room.is_allowed(self) -> Bool {
+  Surface.seat.allows(@seat) and Surface.step.allows(@step) and Surface.rail.allows(@rail)
+}
+
+fn Surface.allows(self, prop: Prop) -> Bool {
+  prop.left + @length <= room_width and @lowest <= prop.top <= @highest
+}
+
 // Flesh and shoes give a little, so a point is only inside something once it's this deep.
 const give = 15
 

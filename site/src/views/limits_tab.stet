@@ -11,7 +11,7 @@ pub view LimitsTab() {
       <button
         class="small"
         disabled={editor.exercise.limits == Limits {}}
-        on.click={editor.change(it => it.limits = Limits {})}
+        on.click={editor.change(it => it.reset_limits())}
       >
         "Reset limits"
       </button>
@@ -33,14 +33,14 @@ view LimitRow(joint: Joint) {
       label="{joint.label}, least"
       number={range.low}
       unit={:degrees}
-      on.enter={editor.change(it => it.limits.set_low(joint, value))}
+      on.enter={editor.change(it => it.set_low(joint, value))}
     />
     "to"
     <NumberField
       label="{joint.label}, most"
       number={range.high}
       unit={:degrees}
-      on.enter={editor.change(it => it.limits.set_high(joint, value))}
+      on.enter={editor.change(it => it.set_high(joint, value))}
     />
   </div>
 }

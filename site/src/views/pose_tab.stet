@@ -1,6 +1,7 @@
 // The pose under the playhead, and the length of the timeline.
 import ../editor
 import ../playback
+import ../rules/exercise { longest_caption }
 import ../rules/geometry { whole }
 import ../rules/posing { set_lean, shown_pose }
 import ../words
@@ -36,7 +37,7 @@ pub view PoseTab() {
       "Caption for the strip"
       <input
         key={frame}
-        maxlength="70"
+        maxlength={longest_caption}
         disabled={keyframe is none}
         placeholder={if keyframe is none { "Only a key pose has one" } else { "What to do here" }}
         value={keyframe?.caption else ""}

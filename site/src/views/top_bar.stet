@@ -9,7 +9,8 @@ import ../commands
 import ../editor
 import ../playback
 import ../rules/examples { Example }
-import ../rules/exercise { Exercise }
+import ../rules/excess { excess_in }
+import ../rules/exercise { Exercise, longest_title }
 import ../words
 import ./strip_dialog { StripDialog }
 
@@ -25,8 +26,10 @@ fn open(exercise: Exercise) {
 action open_file(file: File) {
   queue if running
 
-  if await Files.read_text(file) is some(text)
-      and json.try_decode<Exercise>(text) is some(exercise) {
+  text = await Files.read_text(file) else ""
+  if excess_in(text) is some(excess) {
+    toasts.show("That file wasn't opened, since {excess.reason}.", kind: :error)
+  } else if json.try_decode<Exercise>(text) is some(exercise) {
     open(exercise)
   } else {
     toasts.show("That file isn't an exercise that this page can read.", kind: :error)
@@ -47,9 +50,9 @@ pub view TopBar() {
       class="title"
       aria-label="Title"
       placeholder="Name this exercise"
-      maxlength="60"
+      maxlength={longest_title}
       value={editor.exercise.title}
-      on.change={editor.change(it => it.title = value.trim())}
+      on.change={editor.change(it => it.set_title(value.trim()))}
     />
     <div class="commands">
       <button
