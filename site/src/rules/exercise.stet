@@ -53,6 +53,26 @@ fn is_sound(clip: Clip, room: Room, last_frame: Int) -> Bool {
     and clip.along <= clip.surface.length
 }
 
+// The claims above share `clashes_with` and `is_sound` with the edits, so these say what must never
+// happen without them.
+pub proof fn contacts_are_real(exercise: Exercise, frame: Int) {
+  spec clips = exercise.clips
+  claim every i, a in clips {
+    every j, b in clips {
+      if a.part == b.part and a.first <= frame <= a.last and b.first <= frame <= b.last { i == j }
+    }
+  }
+
+  claim every clip in clips {
+    match clip.surface {
+      :floor => true
+      :step => exercise.room.step.is_present
+      :seat => exercise.room.seat.is_present and clip.part is not :near_foot | :far_foot
+      :rail => exercise.room.rail.is_present and clip.part is :near_hand | :far_hand
+    }
+  }
+}
+
 pub fn Exercise.new(title: Str, last_frame: Ending, room: Room, pose: Pose) -> Exercise {
   require title.char_count() <= longest_title, room.is_allowed(), is_allowed_lean(pose.lean)
 

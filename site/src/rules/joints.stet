@@ -16,7 +16,13 @@ pub type Degrees = Int where -180 <= it <= 180
 
 pub data Range { low: Degrees, high: Degrees } where low <= high
 
-pub fn Range.has(self, angle: F64) -> Bool { F64(@low) <= angle <= F64(@high) }
+pub fn Range.has(self, angle: F64) -> Bool {
+  // The claims about limits call this too, so it has to keep its meaning.
+  claim result == (angle >= F64(@low) and angle <= F64(@high))
+
+  F64(@low) <= angle <= F64(@high)
+}
+
 pub fn Range.middle(self) -> F64 { F64(@low + @high) / 2.0 }
 
 pub fn Range.nearest(self, angle: F64) -> F64 {
