@@ -52,3 +52,26 @@ test "a squat in a fifth of a second is too quick to judge" {
   // It eases in, so the weight moves less than 40 mm on the first frame.
   expect found_in(exercise) == [(Fault.rushed, 2, 4)]
 }
+
+test "a hand is too quick above 3 m/s, though the weight hardly moves" {
+  (distance, is_quick) = each((145, false), (155, true))
+  var exercise = on_both_feet()
+  exercise.set_pose(0, Pose { ..standing, far_hand: at(1300, 1200) })
+  exercise.set_pose(1, Pose { ..standing, far_hand: at(1300 + distance, 1200) })
+  expect found_in(exercise) == [(Fault.rushed, 1, 1)].filter(_ => is_quick)
+}
+
+test "hips that sink over 15 mm into the seat are found, and feet that tuck under it aren't" {
+  (height, is_sunk) = each((530, false), (529, true))
+  var exercise = on_both_feet()
+  exercise.set_prop(:seat, Prop { left: 600, top: 450 })
+  exercise.set_pose(0, Pose { ..standing, hips: at(750, height), lean: 45 })
+  expect found_in(exercise).filter(it => it.0 is :inside(_))
+    == [(Fault.inside(:seat), 0, 60)].filter(_ => is_sunk)
+}
+
+test "a foot that's through the floor is found" {
+  var exercise = standing_with([on_floor(:far_foot, 0, 60)])
+  exercise.set_pose(0, Pose { ..standing, hips: at(1000, 860), near_foot: at(1000, 50) })
+  expect found_in(exercise) == [(Fault.inside(:floor), 0, 60)]
+}
