@@ -39,6 +39,22 @@ fn label_svg(label: Label) -> Html {
   style = label.lettering
   """
     <text x="{label.x}" y="{label.y}" font-size="{style.size}" font-weight="{style.weight}"
-      text-anchor="{style.anchor}" fill="{style.color}">{label.text}</text>
+      text-anchor="{style.anchor}" fill="{style.color}">{xml_safe(label.text)}</text>
     """
 }
+
+// Pasted text can have control characters, and an SVG file with one in it won't open.
+fn xml_safe(text: Str) -> Text {
+  var safe = ""
+  for letter in text.chars {
+    safe.push_char(
+      if letter is '\u{0}'..='\u{1f}' | '\u{fffe}' | '\u{ffff}' { ' ' } else { letter }
+    )
+  }
+
+  safe
+}
+
+expect label_svg(Label { text: "sit\u{b}up", x: 0, y: 0, lettering: :title })
+  .text()
+  .contains(">sit up<")
