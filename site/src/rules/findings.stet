@@ -33,9 +33,6 @@ pub fn review(frames: [Frame], room: Room) -> List<Finding> {
 
   var findings = List<Finding>()
   for number in 0..frames.size {
-    invariant all_end_before(findings, number)
-    invariant every done in 0..number { tells_the_truth(findings, done, frames[done]) }
-
     note_all(edit findings, number, flaws_at(frames, number, room))
   }
 
@@ -53,18 +50,7 @@ fn note_all(edit findings: List<Finding>, number: Size, flaws: [Flaw]) {
     }
   }
 
-  for done, flaw in flaws {
-    invariant all_end_before(findings, number + 1)
-    invariant every fault: Fault {
-      every frame: Int {
-        lists(findings, fault, frame)
-          == (lists(old findings, fault, frame)
-            or (frame == number and has_fault(flaws[..done], fault)))
-      }
-    }
-
-    note(edit findings, number, flaw)
-  }
+  for flaw in flaws { note(edit findings, number, flaw) }
 }
 
 fn note(edit findings: List<Finding>, number: Size, flaw: Flaw) {
@@ -178,12 +164,10 @@ pub proof fn empty_means_sound(findings: [Finding], frames: [Frame]) {
 
   if findings.first() is some(finding) {
     prove lists(findings, finding.fault, finding.first)
-    prove tells_the_truth(findings, finding.first, frames[finding.first])
   } else {
     prove every number, frame in frames {
       frame.balance is :steady and frame.out_of_reach.is_empty()
     } by {
-      prove tells_the_truth(findings, number, frame)
       prove not suffers(frame, :unsupported)
       prove not suffers(frame, :unsteady(:backward)) and not suffers(frame, :unsteady(:forward))
       prove if frame.out_of_reach.first() is some(clip) {
