@@ -7,7 +7,7 @@ import ./body { Part }
 import ./exercise { Exercise }
 import ./geometry { Vector, turned_near }
 import ./joints { Posture, is_within }
-import ./reach { solve_arm, solve_leg, thigh_direction }
+import ./reach { LegAim, aim_leg, solve_arm, solve_leg }
 import ./timeline { shoulder_above }
 
 // A hand's place is measured from the shoulder, so that a free arm goes along with the trunk.
@@ -34,13 +34,14 @@ pub fn Motion.posture(self, frame: Int) -> Posture {
 
   limits = @exercise.limits
   hips = @place(:hips, frame)
-  lean = limits.trunk.nearest(@lean(frame))
+  (near, far) = (@aim(:near_foot, frame), @aim(:far_foot, frame))
+  lean = limits.trunk.nearest(@lean(frame, near, far))
   shoulder = shoulder_above(hips, lean)
   Posture {
     hips: hips.point(),
     lean,
-    near_leg: solve_leg(@place(:near_foot, frame).minus(hips), lean, limits),
-    far_leg: solve_leg(@place(:far_foot, frame).minus(hips), lean, limits),
+    near_leg: solve_leg(near, lean, limits),
+    far_leg: solve_leg(far, lean, limits),
     near_arm: solve_arm(@hand(:near_hand, frame, shoulder), lean, limits),
     far_arm: solve_arm(@hand(:far_hand, frame, shoulder), lean, limits),
   }
@@ -71,15 +72,18 @@ fn Motion.is_planted(self, part: Part, frame: Int) -> Bool {
   @exercise.clip_at(part, frame) is not none
 }
 
+fn Motion.aim(self, foot: Part, frame: Int) -> LegAim {
+  aim_leg(@place(foot, frame).minus(@place(:hips, frame)), @exercise.limits)
+}
+
 // The trunk gives way before a leg does, so it only leans as far as the hips' limits allow. If the
 // two legs disagree, a planted one has the last word.
-fn Motion.lean(self, frame: Int) -> F64 {
+fn Motion.lean(self, frame: Int, near: LegAim, far: LegAim) -> F64 {
   (from, to, share) = around(@exercise.keys, frame, it => it.frame)
   var lean = F64(from.pose.lean) + F64(to.pose.lean - from.pose.lean) * share
-  hips = @place(:hips, frame)
   range = @exercise.limits.hip
   for foot in [Part.far_foot, Part.near_foot].sorted_by(it => @is_planted(it, frame)) {
-    thigh = thigh_direction(@place(foot, frame).minus(hips), @exercise.limits)
+    thigh = if foot == :near_foot { near.thigh } else { far.thigh }
     allowed = range.nearest(thigh + lean) - thigh
     if not allowed.is_near(lean, rounding_error) { lean = allowed }
   }
@@ -92,7 +96,8 @@ fn Motion.lean(self, frame: Int) -> F64 {
 const rounding_error = 1e-9
 
 fn Motion.shoulder(self, frame: Int) -> Vector {
-  shoulder_above(@place(:hips, frame), @exercise.limits.trunk.nearest(@lean(frame)))
+  lean = @lean(frame, @aim(:near_foot, frame), @aim(:far_foot, frame))
+  shoulder_above(@place(:hips, frame), @exercise.limits.trunk.nearest(lean))
 }
 
 // The hips and the feet go straight from one stop to the next.

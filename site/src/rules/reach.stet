@@ -10,12 +10,20 @@ data Limb { upper: F64, lower: F64, turn: F64 }
 const leg = Limb { upper: F64(thigh_length), lower: F64(shin_length), turn: -1.0 }
 const arm = Limb { upper: F64(upper_arm_length), lower: F64(forearm_length), turn: 1.0 }
 
-// `target` is where the ankle should be, measured from the hips. The sole stays level if it can.
-pub fn solve_leg(target: Vector, lean: F64, limits: Limits) -> LegAngles {
+// `target` is where the ankle should be, measured from the hips. `thigh` is where the thigh has to
+// point for that, whatever the hip allows.
+pub data LegAim { target: Vector, thigh: F64 }
+
+pub fn aim_leg(target: Vector, limits: Limits) -> LegAim {
+  LegAim { target, thigh: leg.upper_direction(target, limits.knee) }
+}
+
+// The sole stays level if it can.
+pub fn solve_leg(aim: LegAim, lean: F64, limits: Limits) -> LegAngles {
   claim is_leg_within(result, limits)
 
-  hip = fit(thigh_direction(target, limits) + lean, limits.hip)
-  knee = fit(leg.bend_toward(target, hip - lean), limits.knee)
+  hip = fit(aim.thigh + lean, limits.hip)
+  knee = fit(leg.bend_toward(aim.target, hip - lean), limits.knee)
   LegAngles { hip, knee, ankle: fit(lean + knee - hip, limits.ankle) }
 }
 
@@ -25,11 +33,6 @@ pub fn solve_arm(target: Vector, lean: F64, limits: Limits) -> ArmAngles {
 
   shoulder = fit(arm.upper_direction(target, limits.elbow) + lean, limits.shoulder)
   ArmAngles { shoulder, elbow: fit(arm.bend_toward(target, shoulder - lean), limits.elbow) }
-}
-
-// Where the thigh has to point for the ankle to reach the target, whatever the hip allows.
-pub fn thigh_direction(target: Vector, limits: Limits) -> F64 {
-  leg.upper_direction(target, limits.knee)
 }
 
 fn fit(angle: F64, range: Range) -> F64 {

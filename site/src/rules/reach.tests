@@ -18,7 +18,7 @@ fn inside(range: Range, seed: Degrees) -> F64 {
 }
 
 test "a seated leg has two right angles" {
-  angles = solve_leg(Vector { x: 415.0, y: -415.0 }, 0.0, limits)
+  angles = solve_leg(aim_leg(Vector { x: 415.0, y: -415.0 }, limits), 0.0, limits)
   expect angles.hip.is_near(90.0, 1e-6) and angles.knee.is_near(90.0, 1e-6)
   expect angles.ankle.is_near(0.0, 1e-6)
 }
@@ -31,7 +31,8 @@ test "a foot gets to any place that the limits allow" (
   lean = inside(limits.trunk, trunk)
   target =
     ankle_at(LegAngles { hip: inside(limits.hip, hip), knee: inside(limits.knee, knee) }, lean)
-  expect ankle_at(solve_leg(target, lean, limits), lean).minus(target).length() < 0.01
+  expect ankle_at(solve_leg(aim_leg(target, limits), lean, limits), lean).minus(target).length()
+    < 0.01
 }
 
 test "a hand gets to any place that the limits allow" (
