@@ -3,10 +3,10 @@ import json
 import ./advice { suggest }
 import ./body { Part }
 import ./examples { Example }
-import ./excess { excess_in }
 import ./findings { Finding, review }
 import ./frames { Frame, solve }
 import ./joints { Degrees, Joint }
+import ./opening { read_exercise }
 import ./room { Prop }
 
 type Distance = Int where -3000 <= it <= 3000
@@ -79,6 +79,5 @@ test "whatever edits make can be saved, and opened again" (
   exercise.set_title(words.repeat(20))
   exercise.set_caption(0, words.repeat(20))
   for change in changes { make(edit exercise, change) }
-  file = json.encode(exercise)
-  expect excess_in(file) is none and json.try_decode<Exercise>(file) == exercise
+  expect read_exercise(json.encode(exercise)) == :opened(exercise)
 }

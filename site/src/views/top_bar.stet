@@ -9,8 +9,8 @@ import ../commands
 import ../editor
 import ../playback
 import ../rules/examples { Example }
-import ../rules/excess { excess_in }
 import ../rules/exercise { Exercise, longest_title }
+import ../rules/opening { read_exercise }
 import ../words
 import ./strip_dialog { StripDialog }
 
@@ -27,12 +27,11 @@ action open_file(file: File) {
   queue if running
 
   text = await Files.read_text(file) else ""
-  if excess_in(text) is some(excess) {
-    toasts.show("That file wasn't opened, since {excess.reason}.", kind: :error)
-  } else if json.try_decode<Exercise>(text) is some(exercise) {
-    open(exercise)
-  } else {
-    toasts.show("That file isn't an exercise that this page can read.", kind: :error)
+  match read_exercise(text) {
+    :opened(exercise) => open(exercise)
+    :out_of_range(excess) =>
+      toasts.show("That file wasn't opened, since {excess.reason}.", kind: :error)
+    :unreadable => toasts.show("That file isn't an exercise that this page can read.", kind: :error)
   }
 }
 

@@ -1,5 +1,4 @@
 import ./examples { Example }
-import ./exercise { Exercise }
 import ./joints { Joint, Range }
 import ./room { Prop, Surface }
 
@@ -7,8 +6,18 @@ import ./room { Prop, Surface }
 fn expect_edge(from: Str, at_edge: Str, beyond: Str, excess: Excess) {
   file = json.encode(Example.chair.exercise())
   (allowed, refused) = (file.replace(from, at_edge), file.replace(from, beyond))
-  expect excess_in(allowed) is none and json.try_decode<Exercise>(allowed) is not none
-  expect excess_in(refused) == excess and json.try_decode<Exercise>(refused) is none
+  expect json.try_decode<Exercise>(refused) is none
+  for text in [allowed, in_first_version(allowed)] {
+    expect read_exercise(text) is :opened(exercise) and json.encode(exercise) == allowed
+  }
+
+  for text in [refused, in_first_version(refused)] {
+    expect read_exercise(text) == :out_of_range(excess)
+  }
+}
+
+fn in_first_version(file: Str) -> Text {
+  "\{" + (file.strip_prefix(`{"stet_version":2,`) else panic("it should start with its version"))
 }
 
 fn range_text(joint: Joint, low: Int, high: Int) -> Text {
@@ -65,4 +74,11 @@ test "a file's leans, title and captions go as far as the fields do" {
   expect_edge(`"lean":20`, `"lean":-45`, `"lean":-46`, :lean)
   expect_edge("Rise from a chair", "é".repeat(60), "é".repeat(61), :title)
   expect_edge("Stand tall", "é".repeat(70), "é".repeat(71), :caption)
+}
+
+// An unknown field can nest too deeply to be looked at, while the decoder just skips it.
+test "an old file whose values can't be looked at isn't opened" {
+  file = in_first_version(json.encode(Example.chair.exercise())).replace(`"top":450`, `"top":2000`)
+  nested = "[".repeat(300) + "]".repeat(300)
+  expect read_exercise(file.replace(`"title"`, "\"extra\":{nested},\"title\"")) == :unreadable
 }

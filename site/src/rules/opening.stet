@@ -1,7 +1,8 @@
-// Finds a value in a file that no field allows. No Exercise can have one, but a file of the first
-// version would be changed to fit as it's read, and a patient's limits mustn't change unnoticed.
+// Reads an exercise from a file. No Exercise can have a value that its field doesn't allow, but a
+// file of the first version would be changed to fit as it's decoded, and a patient's limits mustn't
+// change unnoticed. So a file only opens once its values have been looked at as they're written.
 import json { Json }
-import ./exercise { longest_caption, longest_title }
+import ./exercise { Exercise, longest_caption, longest_title }
 import ./joints { Limits, is_allowed_lean }
 import ./room { Room }
 import ./timeline { Keyframe }
@@ -16,10 +17,21 @@ pub table Excess | reason: Str {
   caption        | "a caption is too long"
 }
 
-pub fn excess_in(text: Str) -> Excess? {
+pub type Opening = opened(Exercise) | out_of_range(Excess) | unreadable
+
+pub fn read_exercise(text: Str) -> Opening {
+  file = as_written(text) else return :unreadable
+  if excess_in(file) is some(excess) { return :out_of_range(excess) }
+  :opened(json.try_decode<Exercise>(text) else return :unreadable)
+}
+
+fn as_written(text: Str) -> Unchecked? {
   var tree = try json.Tree.read_json(text)
   _ = tree.remove("stet_version")  // Both versions have these fields.
-  file = try json.try_decode<Unchecked>(tree.json())
+  json.try_decode<Unchecked>(tree.json())
+}
+
+fn excess_in(file: Unchecked) -> Excess? {
   if not file.limits.are_allowed() { return :limit }
   if not file.room.is_allowed() { return :furniture }
   if not file.keys.all(it => is_allowed_lean(it.pose.lean)) { return :lean }
