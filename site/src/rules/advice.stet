@@ -90,11 +90,21 @@ spec fn only_releases(after: [Clip], before: [Clip], clip: Clip, last: Int) -> B
   }
 }
 
-// No steady frame is lost, and no frame has more contacts out of reach than it had.
+// No frame's verdict gets worse, and no frame loses a contact that it had.
 spec fn spoils_nothing(before: [Frame], after: [Frame]) -> Bool {
   before.size == after.size and every number, frame in before {
     (frame.balance is not :steady or after[number].balance is :steady)
+      and (frame.balance is not :wobbly or after[number].balance is :steady | :wobbly)
+      and (frame.balance is :unsupported or after[number].balance is not :unsupported)
       and after[number].out_of_reach.size <= frame.out_of_reach.size
+      and loses_no_contact(frame, after[number])
+  }
+}
+
+// Only counting the missed contacts would allow a lean that reaches a rail but pulls a foot loose.
+spec fn loses_no_contact(before: Frame, after: Frame) -> Bool {
+  every clip in after.out_of_reach {
+    any was in before.out_of_reach { was.part == clip.part }
   }
 }
 
@@ -153,8 +163,10 @@ fn is_no_worse(before: [Frame], after: [Frame]) -> Bool {
   claim if result { spoils_nothing(before, after) }
 
   before.size == after.size and before.size.all_below(number => {
-    not after[number].balance.is_worse_than(before[number].balance)
-      and after[number].out_of_reach.size <= before[number].out_of_reach.size
+    (was, now) = (before[number], after[number])
+    not now.balance.is_worse_than(was.balance)
+      and now.out_of_reach.size <= was.out_of_reach.size
+      and now.out_of_reach.all(clip => was.out_of_reach.any(it => it.part == clip.part))
   })
 }
 
