@@ -1,11 +1,12 @@
 import ./body { Part }
+import ./contacts { set_last }
 import ./examples { Example }
 import ./findings { review }
 import ./helpers { at, on_both_feet, on_floor, set_range, standing, standing_with }
 import ./joints { Degrees, Joint, Range }
 import ./posing { drag, move_prop, set_lean }
 import ./room { furniture }
-import ./timeline { Pose }
+import ./timeline { FrameNumber, Pose }
 
 fn advice_on(exercise: Exercise) -> List<Suggestion> {
   frames = solve(exercise)
@@ -189,4 +190,77 @@ test "the best lean is offered after a slip on any key pose of any example" {
       }
     }
   }
+}
+
+data Hold { clip: Clip, last: Int, frames_left: Int }
+
+// Lists each later release in the search's range that cures or helps, the earliest first.
+fn useful_holds(exercise: Exercise, before: [Frame], finding: Finding) -> List<Hold> {
+  var holds = List<Hold>()
+  for last in finding.worst..=min(finding.last + 20, exercise.last_frame) {
+    for index, clip in exercise.clips {
+      if clip.last < finding.first - 20 or clip.last >= finding.worst { continue }
+      var held = copy exercise
+      if not held.set_clip(index, Clip { ..clip, last }) { continue }
+      after = solve(held)
+      frames_left = after.count(it => finding.covers(it.number) and it.balance != :steady)
+      helps = frames_left < before.count(it => finding.covers(it.number))
+        and before[finding.worst].balance.is_worse_than(after[finding.worst].balance)
+      if helps and not is_anything_worse(exercise, before, after) {
+        holds.push(Hold { clip, last, frames_left })
+      }
+    }
+  }
+
+  holds
+}
+
+fn expect_best_holds(exercise: Exercise) {
+  frames = solve(exercise)
+  for finding in review(frames, exercise.room) {
+    if finding.fault is not :unsteady(_) | :unsupported { continue }
+    suggestions = suggest(exercise, frames, finding)
+    offered = suggestions.filter_map(it => {
+      :release(clip, last) = it.change else return none
+      Hold { clip, last, frames_left: it.frames_left }
+    })
+
+    var useful = useful_holds(exercise, frames, finding)
+    if suggestions.any(it => it.frames_left == 0) { useful.retain(it => it.frames_left == 0) }
+    expect offered == [useful.min_by(it => (it.frames_left, it.last))].filter_map(it => it)
+  }
+}
+
+type Ends = List<(u8, FrameNumber)> where it.size <= 3
+
+test "the best later release is offered, wherever the contacts end" (example: Example, ends: Ends) {
+  set_time_limit(120s)
+  var exercise = example.exercise()
+  for (clip, frame) in ends {
+    set_last(edit exercise, Int(clip) % exercise.clips.size, frame % exercise.last_frame)
+  }
+
+  expect_best_holds(exercise)
+}
+
+test "the best later release is offered after any contact of any example is cut short" {
+  set_time_limit(120s)
+  for example in Example.all {
+    for index, clip in example.exercise().clips {
+      for early in [0, 8, 25] {
+        var exercise = example.exercise()
+        set_last(edit exercise, index, clip.last - early)
+        expect_best_holds(exercise)
+      }
+    }
+  }
+}
+
+test "a contact that ended up to a second before a fall is kept, and an earlier one isn't" {
+  (last, is_kept) = each((10, true), (9, false))
+  (far, near) = (on_floor(:far_foot, 0, last), on_floor(:near_foot, 0, 29, x: 1010))
+
+  // The near foot can't stay down, since its next clip is on a spot that it can't reach.
+  suggestions = advice_on(standing_with([far, near, on_floor(:near_foot, 30, 60, x: 2400)]))
+  expect suggestions.map(it => it.change) == [Change.release(far, 60)].filter(_ => is_kept)
 }
