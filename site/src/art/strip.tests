@@ -1,4 +1,5 @@
 import ../rules/examples { Example }
+import ../rules/room { Surface }
 
 test "each panel shows its own frame, whole, in reading order and clear of the others" {
   checkup = Checkup(Example.step.exercise())
@@ -43,4 +44,31 @@ test "the weight is red on just the poses that aren't steady" {
   are_red =
     List.filled_by(6, index => drawing.layers[2 + 2 * index].shapes.any(it => it.color == red))
   expect are_red == [false, false, true, false, false, false]
+}
+
+test "every panel has the furniture that's in the room, and no other" {
+  (example, present) =
+    each((Example.chair, "seat"), (Example.step, "step rail"), (Example.blank, ""))
+
+  exercise = example.exercise()
+  drawing = draw_strip(Checkup(exercise), Options { spacing: :six })
+  for index in 0..6 {
+    picture = drawing.layers[2 + 2 * index]
+    for surface in [Surface.seat, Surface.step, Surface.rail] {
+      expect prop_shapes(exercise.room, surface)
+        .all(shape => picture.shapes.has(shape) == present.contains(surface.name))
+    }
+  }
+}
+
+test "the weight's line hangs from its center, and misses the support in a fall" {
+  // These are the places that the stage shows as the seat is left.
+  frame = Checkup(Example.chair.exercise()).frames[31]
+  center = Point { x: 1112, y: frame.center.y }
+  expect balance_marks(frame) == [
+    block(1107, center.y, 10, center.y + 35, red),
+    disc(center, 44, "#ffffff"),
+    disc(center, 32, red),
+    block(1150, -35, 280, 30, green),
+  ]
 }

@@ -76,6 +76,9 @@ test "knees that can't bend enough leave the feet out of reach" {
   tab.click("Joint limits")
   enter(tab, "Knee, most", "60")
   expect problems(tab).has("Near foot out of reach") and problems(tab).has("Far foot out of reach")
+  tab.type("Playhead", "40")
+  expect tab.texts(css(".verdict em")) == ["Near foot out of reach", "Far foot out of reach"]
+  expect tab.count(css(".missed")) == 2
 }
 
 test "furniture is raised, taken away with its contacts, and brought back by undo" {
