@@ -3,7 +3,7 @@
 import json { Json }
 import ./body { Part }
 import ./joints { Joint, Limits, Range, is_allowed_lean }
-import ./room { Prop, Room, Surface }
+import ./room { Prop, Room, Surface, top_of }
 import ./timeline { Clip, FrameNumber, Keyframe, Pose, frames_a_second, most_frames }
 
 part first_version
@@ -71,6 +71,29 @@ pub proof fn contacts_are_real(exercise: Exercise, frame: Int) {
       :rail => exercise.room.rail.is_present and clip.part is :near_hand | :far_hand
     }
   }
+}
+
+// The claims above take their bounds from the tables that the fields use, so this says them again.
+pub proof fn values_are_in_range(exercise: Exercise) {
+  spec limits = exercise.limits
+  claim lies_within(limits.trunk, -45, 100) and lies_within(limits.hip, -45, 160)
+  claim lies_within(limits.knee, 0, 160) and lies_within(limits.ankle, -70, 50)
+  claim lies_within(limits.shoulder, -90, 180) and lies_within(limits.elbow, 0, 160)
+
+  spec room = exercise.room
+  claim 300 <= room.seat.top <= 650 and 50 <= room.step.top <= 300 and 650 <= room.rail.top <= 1300
+  claim every surface: Surface {
+    0 <= top_of(surface, room).left and top_of(surface, room).right <= 2400
+  }
+
+  claim exercise.title.char_count() <= 60
+  claim every keyframe in exercise.keys {
+    -45 <= keyframe.pose.lean <= 100 and keyframe.caption.char_count() <= 70
+  }
+}
+
+spec fn lies_within(range: Range, low: Int, high: Int) -> Bool {
+  low <= range.low <= range.high <= high
 }
 
 pub fn Exercise.new(title: Str, last_frame: Ending, room: Room, pose: Pose) -> Exercise {
