@@ -264,3 +264,15 @@ test "a contact that ended up to a second before a fall is kept, and an earlier 
   suggestions = advice_on(standing_with([far, near, on_floor(:near_foot, 30, 60, x: 2400)]))
   expect suggestions.map(it => it.change) == [Change.release(far, 60)].filter(_ => is_kept)
 }
+
+test "a contact is kept past the end of the fall, if letting go any sooner would do harm" {
+  var chair = Example.chair.exercise()
+  set_last(edit chair, 0, 66)
+  frames = solve(chair)
+  fall = review(frames, chair.room).first_where(it => it.fault is :unsteady(_))
+    else panic("it should fall")
+  expect fall.last < 80
+  expect suggest(chair, frames, fall).map(it => it.change)
+    == [Change.release(chair.clips[0], 90), Change.lean(66, 0, 40)]
+  expect_best_leans(chair)
+}
