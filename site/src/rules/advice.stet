@@ -26,6 +26,7 @@ pub fn suggest(exercise: Exercise, frames: [Frame], finding: Finding) -> List<Su
   problem = Problem { exercise, frames, finding }
   if problem.best_of(problem.releases()) is some(release) { found.push(release) }
   if problem.best_of(problem.leans()) is some(lean) { found.push(lean) }
+  prove every suggestion in found { is_safe(suggestion, exercise, frames, finding) }
   if found.any(it => it.frames_left == 0) { found.retain(it => it.frames_left == 0) }
   found
 }
