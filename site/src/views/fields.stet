@@ -1,7 +1,20 @@
-// A number field, whose entry counts once it's finished. Its owner keeps the nearest value that's
-// allowed, and the field then shows that.
+// What's typed in a field counts once the entry is finished, by Enter or by leaving the field.
+import browser
 import ../rules/geometry { whole }
 import ../rules/timeline { frames_a_second }
+
+// Call this before the playhead is moved by something that leaves the focus where it is. Otherwise
+// a caption would be lost with its field, and a lean would go to the next frame that's shown.
+pub fn finish_entry() {
+  if document.active_element?.as<HTMLInputElement>() is some(field) { field.blur() }
+}
+
+task finish_before_closing {
+  loop {
+    await Window.wait_for(["pagehide"])
+    finish_entry()
+  }
+}
 
 // `steps` is how many of the program's whole numbers make one of the unit that's shown.
 pub table Unit | symbol: Str | steps: Int      | arrow_step: F64 {
@@ -10,6 +23,7 @@ pub table Unit | symbol: Str | steps: Int      | arrow_step: F64 {
   centimeters  | "cm"        | 10              | 0.1
 }
 
+// Its owner keeps the nearest value that's allowed, and the field then shows that.
 pub view NumberField(label: Str, number: Int, unit: Unit, on.enter: Int) {
   <span class="input number-field {unit.name}">
     <input

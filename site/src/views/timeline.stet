@@ -8,6 +8,7 @@ import ../rules/body { Part }
 import ../rules/contacts
 import ../rules/timeline { Clip, frames_a_second }
 import ../words
+import ./fields { finish_entry }
 import ./graph { BalanceGraph }
 
 live frame_count = F64(editor.exercise.last_frame + 1)
@@ -17,7 +18,7 @@ fn edge(frame: Int) -> F64 { 100.0 * F64(frame) / @frame_count }
 fn middle(frame: Int) -> F64 { (edge(frame) + edge(frame + 1)) / 2.0 }
 
 pub view Timeline() {
-  <section class="timeline" aria-label="Timeline">
+  <section class="timeline" aria-label="Timeline" on.pointerdown={finish_entry()}>
     <div class="labels">
       <Transport/>
       <div class="graph-label">
