@@ -151,3 +151,15 @@ test "a single bad frame is listed, even if it's the first or the last" {
   expect tab.texts(css(".period")) == ["0.00 s", "4.00 s"]
   expect not tab.is_visible("Balanced on every frame")
 }
+
+test "Apply never takes a suggestion that came after it was pressed" {
+  tab = open_tab("/")
+  tab.click("Contacts")
+  tab.type("Hips on the seat, to", "3.3")
+
+  // The press finishes the entry, and so changes what's suggested.
+  tab.hover("Apply: Lean forward to 38° at 1.50 s, from 20°.")
+  tab.pointer_down()
+  tab.pointer_up()
+  expect tab.value("Hips on the seat, to") == "3.3" and problems(tab) == ["Topples backward"]
+}
