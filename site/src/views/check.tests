@@ -163,3 +163,36 @@ test "Apply never takes a suggestion that came after it was pressed" {
   tab.pointer_up()
   expect tab.value("Hips on the seat, to") == "3.3" and problems(tab) == ["Topples backward"]
 }
+
+test "with any entry unfinished, Apply does what it said, or nothing if that's no longer offered" {
+  set_time_limit(120s)
+  instruction = "Apply: Lean forward to 38° at 1.50 s, from 20°."
+  (topic, field, text, is_still_offered) = each(
+    ("Pose", "Title", "Sit to stand", true),
+    ("Joint limits", "Trunk, most", "38", true),
+    ("Joint limits", "Trunk, most", "37", false),
+    ("Room", "Seat height", "58", false),
+  )
+
+  tab = open_tab("/")
+  tab.click(topic)
+  tab.type(field, text)
+  tab.press("enter")
+  expect tab.is_visible(instruction) == is_still_offered
+  if is_still_offered { tab.click(instruction) }
+  expected = tab.stored(:local, "exercise")
+
+  for is_by_touch in [false, true] {
+    tab.store(:local, "exercise", none)
+    tab.type(field, text)
+    if is_by_touch {
+      tab.tap(instruction)
+    } else {
+      tab.hover(instruction)
+      tab.pointer_down()
+      tab.pointer_up()
+    }
+
+    expect tab.stored(:local, "exercise") == expected
+  }
+}
