@@ -58,7 +58,11 @@ view Problem(finding: Finding) {
 view Advice(finding: Finding) {
   live suggestions = suggest(editor.exercise, editor.solved, finding)
 
-  for index, suggestion in @suggestions key index { <Offer suggestion={suggestion}/> }
+  // A press can finish an entry, and so change the suggestions. With this key, a new one gets a new
+  // button, and not the rest of that press.
+  for suggestion in @suggestions key words.instruction(suggestion.change) {
+    <Offer suggestion={suggestion}/>
+  }
   if @suggestions.is_empty() {
     <p class="no-offer">
       "No lean within the limits, or later release, was found to steady this. "
