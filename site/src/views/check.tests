@@ -196,3 +196,16 @@ test "with any entry unfinished, Apply does what it said, or nothing if that's n
     expect tab.stored(:local, "exercise") == expected
   }
 }
+
+test "a preview doesn't outlast its suggestion" {
+  tab = open_tab("/")
+  tab.click(css(".offer button"))
+  tab.click("Undo")
+  tab.focus(css(".offer button"))
+  expect tab.count(css(".preview")) == 1
+
+  // The button goes without hearing that it has lost the focus, and a new one comes.
+  for shortcut in ["ctrl+shift+z", "ctrl+z"] { tab.press(shortcut) }
+  tab.focus("Play")
+  expect tab.count(css(".offer")) == 1 and tab.count(css(".preview")) == 0
+}
