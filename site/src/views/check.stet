@@ -3,20 +3,18 @@ import icons { Icon }
 import ../editor
 import ../playback
 import ../rules/advice { Suggestion, suggest }
-import ../rules/exercise { Exercise }
 import ../rules/findings { Finding }
 import ../rules/frames { Frame }
 import ../words
 
-data Preview { of: Exercise, frames: List<Frame> }
+// The frames of the suggestion that's being pointed at.
+pub var considered = List<Frame>()
 
-var preview: Preview? = none
+// A change can remove a suggestion, which then never hears that the pointer or the focus has left.
+task forget_preview {
+  restart on editor.exercise
 
-// The frames of the suggestion that's being pointed at, for as long as it still applies.
-pub live considered: List<Frame> = if @preview is some(shown) and shown.of == editor.exercise {
-  shown.frames
-} else {
-  []
+  @considered = []
 }
 
 pub view Check() {
@@ -72,26 +70,19 @@ view Advice(finding: Finding) {
 }
 
 view Offer(suggestion: Suggestion) {
-  fn consider() {
-    @preview = Preview { of: editor.exercise, frames: suggestion.frames }
-  }
-
-  fn apply() {
-    @preview = none
-    editor.replace_with(suggestion.exercise)
-  }
+  fn consider() { @considered = suggestion.frames }
 
   instruction = words.instruction(suggestion.change)
 
-  <div class="offer" on.pointerenter={consider()} on.pointerleave={@preview = none}>
+  <div class="offer" on.pointerenter={consider()} on.pointerleave={@considered = []}>
     <Icon name={icons.lightbulb}/>
     <p><b>{instruction}</b>" "<span class="muted">{words.outcome(suggestion)}</span></p>
     <button
       class="small primary"
       aria-label="Apply: {instruction}"
-      on.click={apply()}
+      on.click={editor.replace_with(suggestion.exercise)}
       on.focus={consider()}
-      on.blur={@preview = none}
+      on.blur={@considered = []}
     >
       "Apply"
     </button>
