@@ -75,6 +75,15 @@ test "staying seated until the last moment balances, but is turned down as a rus
   expect problem.vet(change, changed) is none
 }
 
+test "someone who's rising from a chair isn't told to stay in it" {
+  var chair = Example.chair.exercise()
+  set_last(edit chair, 0, 66)
+  frames = solve(chair)
+  fall = review(frames, chair.room).first_where(it => it.fault is :unsteady(_))
+    else panic("it should fall")
+  expect suggest(chair, frames, fall).map(it => it.change) == [Change.lean(66, 0, 40)]
+}
+
 test "a lean carries the hands along with the shoulders, on a key pose or between two" {
   chair = Example.chair.exercise()
   frame = each(30, 40)
