@@ -203,6 +203,19 @@ test "the best lean is offered after a slip on any key pose of any example" {
 
 data Hold { clip: Clip, last: Int, frames_left: Int }
 
+// How far a part gets from its contact, before it's next planted.
+fn travel(exercise: Exercise, frames: [Frame], clip: Clip) -> F64 {
+  landings = exercise.clips.filter(it => it.part == clip.part and it.first > clip.last)
+  landing = landings.map(it => Int(it.first)).min() else exercise.last_frame
+  places = frames[clip.last..landing + 1].map(it => it.body.place(clip.part))
+  var farthest = 0.0
+  for place in places {
+    farthest = max(farthest, place.distance_to(clip.anchor(exercise.room)))
+  }
+
+  farthest
+}
+
 // Lists each later release in the search's range that cures or helps, the earliest first.
 fn useful_holds(exercise: Exercise, before: [Frame], finding: Finding) -> List<Hold> {
   var holds = List<Hold>()
@@ -215,7 +228,9 @@ fn useful_holds(exercise: Exercise, before: [Frame], finding: Finding) -> List<H
       frames_left = after.count(it => finding.covers(it.number) and it.balance != :steady)
       helps = frames_left < before.count(it => finding.covers(it.number))
         and before[finding.worst].balance.is_worse_than(after[finding.worst].balance)
-      if helps and not is_anything_worse(exercise, before, after) {
+      still_moves = clip.part.is_hand()
+        or travel(exercise, after, clip) >= travel(exercise, before, clip) - 50.0
+      if helps and still_moves and not is_anything_worse(exercise, before, after) {
         holds.push(Hold { clip, last, frames_left })
       }
     }
@@ -252,17 +267,28 @@ test "the best later release is offered, wherever the contacts end" (example: Ex
   expect_best_holds(exercise)
 }
 
-test "the best later release is offered after any contact of any example is cut short" {
+test "the best later release is offered after any contact of any example is retimed" {
   set_time_limit(120s)
   for example in Example.all {
     for index, clip in example.exercise().clips {
-      for early in [0, 8, 25] {
+      for early in [-36, 0, 8, 25] {
         var exercise = example.exercise()
         set_last(edit exercise, index, clip.last - early)
         expect_best_holds(exercise)
       }
     }
   }
+}
+
+test "a raised knee is left raised, unless it's raised as high again before the foot lands" {
+  (second_height, is_kept) = each((260, true), (240, false))
+  var exercise = standing_with([on_floor(:near_foot, 0, 10), on_floor(:far_foot, 31, 60)])
+  for (frame, height) in [(25, 300), (45, second_height), (60, 80)] {
+    exercise.set_pose(frame, Pose { ..standing, near_foot: at(1000, height) })
+  }
+
+  expect advice_on(exercise).any(it => it.change is :release(_, _)) == is_kept
+  expect_best_holds(exercise)
 }
 
 test "a contact that ended up to a second before a fall is kept, and an earlier one isn't" {
