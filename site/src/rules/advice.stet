@@ -202,10 +202,37 @@ fn Problem.releases(self) -> List<Change> {
   ended = @exercise.clips.filter(clip => earliest <= clip.last < @finding.worst)
   var changes = List<Change>()
   for last in @finding.worst..=min(@finding.last + frames_a_second, @exercise.last_frame) {
-    for clip in ended { changes.push(:release(clip, last)) }
+    for clip in ended {
+      if not skips_a_move(@exercise, clip, last) { changes.push(:release(clip, last)) }
+    }
   }
 
   changes
+}
+
+// A move that's cut short by this many millimeters, or fewer, is still the same move.
+const shortfall = 50.0
+
+// A clip overrides the key poses that it covers, so staying seated would steady any rise. The hips
+// or a foot have to get as far after the hold as in it. A hand may hold on while the body moves.
+fn skips_a_move(exercise: Exercise, clip: Clip, last: Int) -> Bool {
+  if clip.part.is_hand() { return false }
+  anchor = clip.anchor(exercise.room)
+  later = exercise.clips.filter(it => it.part == clip.part and it.first > clip.last)
+  landing = later.min_by(it => it.first)
+  var skipped = 0.0, kept = landing.map(it => it.anchor(exercise.room).distance_to(anchor)) else 0.0
+  for keyframe in exercise.keys {
+    if keyframe.frame <= clip.last { continue }
+    if landing is some(next) and keyframe.frame >= next.first { break }
+    distance = anchor.distance_to(keyframe.pose.place(clip.part))
+    if keyframe.frame <= last {
+      skipped = max(skipped, distance)
+    } else {
+      kept = max(kept, distance)
+    }
+  }
+
+  skipped > kept + shortfall
 }
 
 // Tries leaning away from the fall on the key poses around the worst frame, and then on that frame

@@ -82,6 +82,7 @@ test "someone who's rising from a chair isn't told to stay in it" {
   fall = review(frames, chair.room).first_where(it => it.fault is :unsteady(_))
     else panic("it should fall")
   expect suggest(chair, frames, fall).map(it => it.change) == [Change.lean(66, 0, 40)]
+  expect_best_leans(chair)
 }
 
 test "a lean carries the hands along with the shoulders, on a key pose or between two" {
@@ -287,7 +288,7 @@ test "a raised knee is left raised, unless it's raised as high again before the 
     exercise.set_pose(frame, Pose { ..standing, near_foot: at(1000, height) })
   }
 
-  expect advice_on(exercise).any(it => it.change is :release(_, _)) == is_kept
+  expect advice_on(exercise).any(it => it.change is :release(_, last) and last >= 25) == is_kept
   expect_best_holds(exercise)
 }
 
@@ -301,13 +302,13 @@ test "a contact that ended up to a second before a fall is kept, and an earlier 
 }
 
 test "a contact is kept past the end of the fall, if letting go any sooner would do harm" {
-  var chair = Example.chair.exercise()
-  set_last(edit chair, 0, 66)
-  frames = solve(chair)
-  fall = review(frames, chair.room).first_where(it => it.fault is :unsteady(_))
-    else panic("it should fall")
-  expect fall.last < 80
-  expect suggest(chair, frames, fall).map(it => it.change)
-    == [Change.release(chair.clips[0], 90), Change.lean(66, 0, 40)]
-  expect_best_leans(chair)
+  left = on_floor(:far_foot, 0, 9)
+  var exercise = standing_with([left, on_floor(:near_foot, 15, 60)])
+
+  // The fall ends on frame 14. Until frame 30, the foot would have to rush to its next key pose.
+  raised = Pose { ..standing, far_foot: at(1000, 480) }
+  for frame in 17..=30 { exercise.set_pose(frame, raised) }
+  exercise.set_pose(50, raised)
+  expect advice_on(exercise).map(it => it.change) == [Change.release(left, 30)]
+  expect_best_holds(exercise)
 }
