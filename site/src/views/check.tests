@@ -209,3 +209,17 @@ test "a preview doesn't outlast its suggestion" {
   tab.focus("Play")
   expect tab.count(css(".offer")) == 1 and tab.count(css(".preview")) == 0
 }
+
+// This fails by running out of time. Solving every hold in full takes seconds for each edit.
+test "editing keeps up when a long exercise has no contact after its first second" {
+  tab = open_example("Squat at the rail")
+  tab.type("Playhead", "20")
+  for part in ["near hand", "near foot", "far foot"] { tab.click("Release {part}") }
+  for length in 0..20 {
+    enter(tab, "Length", if length % 2 == 0 { "14" } else { "15" })
+  }
+
+  expect offers(tab) == [
+    "Keep the near foot on the floor until 15.00 s, not 0.95 s. That steadies all of this stretch.",
+  ]
+}
