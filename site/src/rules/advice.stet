@@ -21,13 +21,21 @@ data Problem { exercise: Exercise, frames: [Frame], finding: Finding }
 pub fn suggest(exercise: Exercise, frames: [Frame], finding: Finding) -> List<Suggestion> {
   claim every suggestion in result { is_safe(suggestion, exercise, frames, finding) }
 
-  var found = List<Suggestion>()
-  if finding.fault is not :unsteady(_) | :unsupported { return found }
+  if finding.fault is not :unsteady(_) | :unsupported { return [] }
   problem = Problem { exercise, frames, finding }
-  if problem.best_of(problem.releases()) is some(release) { found.push(release) }
-  if problem.best_of(problem.leans()) is some(lean) { found.push(lean) }
-  prove every suggestion in found { is_safe(suggestion, exercise, frames, finding) }
-  if found.any(it => it.frames_left == 0) { found.retain(it => it.frames_left == 0) }
+
+  // A search for a cure is far quicker, since it can drop a change at its first unsteady frame.
+  cures = problem.search(1)
+  if cures.is_empty() { problem.search(finding.last - finding.first + 1) } else { cures }
+}
+
+// Finds the best release and the best lean that leave fewer than this many frames to mend.
+fn Problem.search(self, fewer_than: Int) -> List<Suggestion> {
+  claim every suggestion in result { is_safe(suggestion, @exercise, @frames, @finding) }
+
+  var found = List<Suggestion>()
+  if @best_of(@releases(), fewer_than) is some(release) { found.push(release) }
+  if @best_of(@leans(), fewer_than) is some(lean) { found.push(lean) }
   found
 }
 
@@ -116,13 +124,13 @@ fn leans_as_it_says(change: Change, after: [Frame]) -> Bool {
 }
 
 // The changes come smallest first, so this gives the smallest of those that leave the least wrong.
-fn Problem.best_of(self, changes: [Change]) -> Suggestion? {
+fn Problem.best_of(self, changes: [Change], fewer_than: Int) -> Suggestion? {
   proved require every change in changes { starts_from(change, @exercise) }
 
   claim if result is some(best) { is_safe(best, @exercise, @frames, @finding) }
 
   var best: Suggestion? = none
-  var fewest_left = @finding.last - @finding.first + 1
+  var fewest_left = fewer_than
   for change in changes {
     if fewest_left == 0 { break }
     changed = apply(@exercise, change) else continue
@@ -140,12 +148,15 @@ fn Problem.is_promising(self, changed: Exercise, fewest_left: Int) -> Bool {
   motion = Motion(changed)
   worst = solve_frame(motion, @finding.worst)
   if not @frames[@finding.worst].balance.is_worse_than(worst.balance) { return false }
+
+  // This starts from the end, which is where a hold that's too short leaves frames unsteady.
   var left = 0
-  for number in @finding.first..=@finding.last {
+  for number in reverse @finding.first..=@finding.last {
     if solve_frame(motion, number).balance != :steady { left += 1 }
+    if left >= fewest_left { return false }
   }
 
-  left < fewest_left
+  true
 }
 
 fn Problem.vet(self, change: Change, changed: Exercise) -> Suggestion? {
