@@ -66,3 +66,12 @@ test "a lean that the hip allows is taken exactly, right up to its limit" {
     expect Motion(exercise).posture(0).lean == F64(lean)
   }
 }
+
+test "the trunk stays where it's posed as a foot is kicked up behind, and over the hips" {
+  var exercise = standing_with([on_floor(:far_foot, 0, 60)])
+  set_range(edit exercise, :trunk, -20, 90)
+  for x in [990, 1005] {
+    exercise.set_pose(0, Pose { ..standing, lean: 90, near_foot: at(x, 1226) })
+    expect Motion(exercise).posture(0).lean == 90.0
+  }
+}
