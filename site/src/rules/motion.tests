@@ -1,5 +1,6 @@
 import ./body { Skeleton }
 import ./helpers { at, on_both_feet, on_floor, on_rail, set_range, standing, standing_with }
+import ./joints { ArmAngles, Joint, LegAngles }
 import ./timeline { Pose }
 
 fn body_at(exercise: Exercise, frame: Int) -> Skeleton { Skeleton(Motion(exercise).posture(frame)) }
@@ -73,5 +74,45 @@ test "the trunk stays where it's posed as a foot is kicked up behind, and over t
   for x in [990, 1005] {
     exercise.set_pose(0, Pose { ..standing, lean: 90, near_foot: at(x, 1226) })
     expect Motion(exercise).posture(0).lean == 90.0
+  }
+}
+
+fn drawn(low: Int, high: Int, seed: u8) -> Int { low + (high - low) * Int(seed) / 255 }
+
+// The hip keeps 5° from its limits, since rounding turns a nearly straight leg's thigh by up to 4°.
+test "the figure takes any pose that its limits allow" (seeds: [u8; 5], spare: u8) {
+  (lean, hip, knee) =
+    (drawn(-45, 100, seeds[0]), drawn(-40, 155, seeds[1]), drawn(0, 160, seeds[2]))
+  (shoulder, elbow) = (drawn(-90, 180, seeds[3]), drawn(0, 160, seeds[4]))
+  var exercise = standing_with([])
+  for (joint, angle) in [
+    (Joint.trunk, lean),
+    (Joint.hip, hip),
+    (Joint.knee, knee),
+    (Joint.shoulder, shoulder),
+    (Joint.elbow, elbow),
+  ] {
+    exercise.set_low(joint, -180)
+    exercise.set_high(joint, angle + 5 + Int(spare))
+    exercise.set_low(joint, angle - 5 - Int(spare))
+  }
+
+  leg = LegAngles { hip: F64(hip), knee: F64(knee) }
+  arm = ArmAngles { shoulder: F64(shoulder), elbow: F64(elbow) }
+  wanted = Skeleton(Posture {
+    hips: standing.hips,
+    lean: F64(lean),
+    near_leg: leg,
+    far_leg: leg,
+    near_arm: arm,
+    far_arm: arm,
+  })
+
+  var pose = Pose { ..standing, lean }
+  for part in Part.all { pose.put(part, wanted.place(part)) }
+  exercise.set_pose(0, pose)
+  expect Motion(exercise).posture(0).lean == F64(lean)
+  for part in Part.all {
+    expect body_at(exercise, 0).place(part).distance_to(wanted.place(part)) < 5.0
   }
 }
