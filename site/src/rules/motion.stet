@@ -83,7 +83,10 @@ fn Motion.lean(self, frame: Int, near: LegAim, far: LegAim) -> F64 {
   var lean = F64(from.pose.lean) + F64(to.pose.lean - from.pose.lean) * share
   range = @exercise.limits.hip
   for foot in [Part.far_foot, Part.near_foot].sorted_by(it => @is_planted(it, frame)) {
-    thigh = if foot == :near_foot { near.thigh } else { far.thigh }
+    aim = if foot == :near_foot { near } else { far }
+
+    // A direction is only known to within a whole turn, which matters once a foot is over the hips.
+    thigh = turned_near(aim.thigh, range.middle() - lean)
     allowed = range.nearest(thigh + lean) - thigh
     if not allowed.is_near(lean, rounding_error) { lean = allowed }
   }
