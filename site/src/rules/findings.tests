@@ -75,3 +75,9 @@ test "a foot that's through the floor is found" {
   exercise.set_pose(0, Pose { ..standing, hips: at(1000, 860), near_foot: at(1000, 50) })
   expect found_in(exercise) == [(Fault.inside(:floor), 0, 60)]
 }
+
+test "legs that stand through the seat are found" {
+  var exercise = on_both_feet()
+  exercise.set_prop(:seat, Prop { left: 800, top: 450 })
+  expect found_in(exercise) == [(Fault.inside(:seat), 0, 60)]
+}
