@@ -1,7 +1,9 @@
 import ./examples { Example }
 import ./exercise { Exercise }
 import ./frames { solve }
+import ./geometry { Point }
 import ./helpers { at, on_both_feet, on_floor, on_rail, standing, standing_with }
+import ./joints { ArmAngles, LegAngles, Posture }
 import ./room { Prop }
 import ./timeline { Pose }
 
@@ -80,4 +82,52 @@ test "legs that stand through the seat are found" {
   var exercise = on_both_feet()
   exercise.set_prop(:seat, Prop { left: 800, top: 450 })
   expect found_in(exercise) == [(Fault.inside(:seat), 0, 60)]
+}
+
+// Walks along each bone, at most a millimeter at a time, looking for a point that's in the box.
+fn enters(bones: [(Point, Point)], left: Int, right: Int, bottom: Int, top: Int) -> Bool {
+  bones.any(((from, to)) => 501.any_below(step => {
+    point = from.vector().part_way(to.vector(), F64(step) / 500.0)
+    F64(left) < point.x < F64(right) and F64(bottom) < point.y < F64(top)
+  }))
+}
+
+test "any bone that goes through the seat or the step is found, and no other" (seeds: [u8; 12]) {
+  angles = seeds.map(it => 1.4 * F64(it))
+  body = Skeleton(Posture {
+    hips: at(700 + 3 * Int(seeds[0]), 545 + 2 * Int(seeds[1])),
+    lean: angles[2],
+    near_leg: LegAngles { hip: angles[3], knee: angles[4], ankle: angles[5] },
+    far_leg: LegAngles { hip: angles[6], knee: angles[7] },
+    near_arm: ArmAngles { shoulder: angles[8], elbow: angles[9] },
+    far_arm: ArmAngles { shoulder: angles[10], elbow: angles[11] },
+  })
+
+  var bones: List<(Point, Point)> = [(body.hips, body.shoulder), (body.shoulder, body.head)]
+  for leg in [body.near_leg, body.far_leg] {
+    bones.extend([
+      (body.hips, leg.knee),
+      (leg.knee, leg.ankle),
+      (leg.ankle, leg.heel),
+      (leg.heel, leg.toe),
+    ])
+  }
+
+  // A bone has to be 15 mm deep. The seat is a board 48 mm thick, and the arms hang beside it.
+  room = Room { seat: Prop { left: 800, top: 450 }, step: Prop { left: 800, top: 300 } }
+  expect if is_inside(body, :seat, room) {
+    enters(bones, 814, 1226, 401, 436)
+  } else {
+    not enters(bones, 815, 1225, 402, 435)
+  }
+
+  for arm in [body.near_arm, body.far_arm] {
+    bones.extend([(body.shoulder, arm.elbow), (arm.elbow, arm.hand)])
+  }
+
+  expect if is_inside(body, :step, room) {
+    enters(bones, 814, 1306, -9999, 286)
+  } else {
+    not enters(bones, 815, 1305, -9999, 285)
+  }
 }
