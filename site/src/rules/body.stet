@@ -155,6 +155,21 @@ pub fn Skeleton.joints(self) -> List<Point> {
   joints
 }
 
+// These two give each bone as its ends.
+pub fn Skeleton.trunk_and_legs(self) -> List<(Point, Point)> {
+  var bones: List<(Point, Point)> = [(@hips, @shoulder), (@shoulder, @head)]
+  for leg in [@near_leg, @far_leg] {
+    Leg { knee, ankle, heel, toe } = leg
+    bones.extend([(@hips, knee), (knee, ankle), (ankle, heel), (heel, toe)])
+  }
+
+  bones
+}
+
+pub fn Skeleton.arms(self) -> List<(Point, Point)> {
+  [@near_arm, @far_arm].flat_map(arm => [(@shoulder, arm.elbow), (arm.elbow, arm.hand)])
+}
+
 // A segment has `weight` thousandths of the body's, centered `percent` of the way along it.
 data Segment { from: Point, to: Point, weight: Int, percent: Int }
 

@@ -111,9 +111,9 @@ fn balance_flaw(frame: Frame) -> Flaw? {
 fn is_inside(body: Skeleton, surface: Surface, room: Room) -> Bool {
   if room.is_inside(surface, body.hips.moved(0, -Part.hips.clearance)) { return true }
 
-  // The feet can tuck under a seat, and the arms hang beside it.
-  if surface == :seat { return false }
-  body.joints().any(joint => room.is_inside(surface, joint))
+  // The arms hang beside a seat.
+  body.trunk_and_legs().any(((from, to)) => room.blocks(surface, from, to))
+    or (surface != :seat and body.arms().any(((from, to)) => room.blocks(surface, from, to)))
 }
 
 // The balance check leaves momentum out, so it can't be trusted above these speeds, which are in

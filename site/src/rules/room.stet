@@ -105,6 +105,26 @@ pub fn Room.is_inside(self, surface: Surface, point: Point) -> Bool {
   }
 }
 
+// Feet can tuck under the seat, so only its board stops a bone.
+const seat_thickness = 48
+
+// Whether any point of a bone is inside the floor, the step or the seat's board.
+pub fn Room.blocks(self, surface: Surface, from: Point, to: Point) -> Bool {
+  if surface is :floor | :rail { return @is_inside(surface, from) or @is_inside(surface, to) }
+  prop = @prop(surface)
+  (left, right, top) = (prop.left + give, prop.left + surface.length - give, prop.top - give)
+  (lowest, highest) = (min(from.y, to.y), max(from.y, to.y))
+  bottom = if surface == :seat { prop.top - seat_thickness } else { lowest - 1 }
+  if not prop.is_present or lowest >= top or highest <= bottom { return false }
+  if max(from.x, to.x) <= left or min(from.x, to.x) >= right { return false }
+
+  // The bone's bounds overlap the solid, so it goes through unless every corner is on one side.
+  sides = [(left, top), (right, top), (left, bottom), (right, bottom)].map(
+    ((x, y)) => (to.x - from.x) * (y - from.y) - (to.y - from.y) * (x - from.x)
+  )
+  sides.any(it => it < 0) and sides.any(it => it > 0)
+}
+
 expect Surface.step.placed(9999, 0) == Prop { left: 1880, top: 50 }
 
 test "a step is solid only while it's in the room" {
