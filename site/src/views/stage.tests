@@ -1,4 +1,4 @@
-import test_tabs { BrowserTab, css, open_tab }
+import test_tabs { BoundingBox, BrowserTab, css, open_tab }
 import ./helpers { open_example, problems }
 
 with test_tabs
@@ -79,4 +79,22 @@ test "suggestions and playing both wait for a drag to end" {
   expect tab.count(css(".offer")) == 1
   tab.press("p")
   expect tab.is_visible("Pause")
+}
+
+fn is_on_stage(tab: BrowserTab, dot: BoundingBox) -> Bool {
+  stage = tab.bounding_box(css(".stage"))
+  stage.x <= dot.x
+    and dot.x + dot.width <= stage.x + stage.width
+    and stage.y <= dot.y
+    and dot.y + dot.height <= stage.y + stage.height
+}
+
+test "a hand that's raised overhead on the step stays in sight" {
+  tab = open_example("Step up")
+  tab.click("Key pose at 5.60 s")
+  tab.hover(css(".knob[aria-label='Far hand'] .dot"))
+  tab.pointer_down()
+  point_at(tab, 1490.0, 2300.0)
+  tab.pointer_up()
+  expect is_on_stage(tab, tab.bounding_box(css(".knob[aria-label='Far hand'] .dot")))
 }
