@@ -98,3 +98,18 @@ test "a hand that's raised overhead on the step stays in sight" {
   tab.pointer_up()
   expect is_on_stage(tab, tab.bounding_box(css(".knob[aria-label='Far hand'] .dot")))
 }
+
+test "wherever the figure is dragged, every dot can be taken hold of again" {
+  set_time_limit(120s)
+  tab = open_example("New exercise")
+  for foot in ["near", "far"] { tab.click("Release {foot} foot") }
+  hips = css(".knob[aria-label='Hips'] .dot")
+  for (x, y) in [(-950.0, 900.0), (3800.0, 900.0), (1200.0, 2200.0), (1200.0, -400.0)] {
+    tab.hover(hips)
+    tab.pointer_down()
+    point_at(tab, x, y)
+    tab.pointer_up()
+    expect tab.bounding_boxes(css(".knob .dot")).all(dot => is_on_stage(tab, dot))
+    tab.click("Undo")
+  }
+}
