@@ -3,31 +3,58 @@ import ../art/figure { figure_shapes }
 import ../dragging
 import ../editor
 import ../playback
+import ../rules/frames { Frame }
 import ../rules/room { room_width }
 import ../words
 import ./check
 import ./handles { Furniture, Handles }
 import ./marks { BalanceMarks, ContactMarks, Shapes, Trail }
 
-// How much of the room shows above the floor, and how much of the picture is below it.
-const above = 2080
-const below = 170
+// The part of the room that the stage shows.
+data Bounds { left: Int = 0, right: Int = room_width, bottom: Int = -170, top: Int = 2080 }
+
+// This leaves room around a joint for its flesh and its dot.
+const margin = 160
+
+fn bounds_around(frames: [Frame]) -> Bounds {
+  var bounds = Bounds {}
+  for joint in frames.flat_map(frame => frame.body.joints()) {
+    bounds.left = min(bounds.left, joint.x - margin)
+    bounds.right = max(bounds.right, joint.x + margin)
+    bounds.bottom = min(bounds.bottom, joint.y - margin)
+    bounds.top = max(bounds.top, joint.y + margin)
+  }
+
+  bounds
+}
+
+var shown = Bounds {}
+live width = @shown.right - @shown.left
+live height = @shown.top - @shown.bottom
+
+// The stage holds still during a drag, or the figure would slide from under the pointer.
+task keep_figure_in_sight {
+  run while not editor.has_draft
+  restart on editor.exercise
+
+  @shown = bounds_around(editor.solved)
+}
 
 // The drawing is scaled to fit whichever side of the stage is tighter.
 fn millimeters_a_pixel(event: PointerEvent) -> F64 {
-  max(F64(room_width) / event.width, F64(above + below) / event.height)
+  max(F64(@width) / event.width, F64(@height) / event.height)
 }
 
 pub view Stage() {
   <section class="stage light" aria-label="Stage">
     <svg
       id="stage"
-      viewBox="0 {-above} {room_width} {above + below}"
+      viewBox="{@shown.left} {-@shown.top} {@width} {@height}"
       role="group"
       aria-label="The figure at {words.time(playback.playhead)}"
       on.pointermove={dragging.follow(event, millimeters_a_pixel(event))}
     >
-      <rect class="floor" x="-5000" y="0" width="12400" height="2000"/>
+      <rect class="floor" x="-50000" y="0" width="100000" height="20000"/>
       <Furniture/>
       if check.considered.get(playback.playhead) is some(frame) {
         <g class="preview"><Shapes shapes={figure_shapes(frame.body)}/></g>
