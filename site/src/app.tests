@@ -113,6 +113,30 @@ test "if the first version kept such values in the browser, they become the near
     == chair.replace(`"high":135`, `"high":0`).replace(`"top":450`, `"top":650`)
 }
 
+test "the page says so if it has changed what the browser kept, or couldn't read it" {
+  old = old_chair.utf8_lossy()
+  changed = "The exercise that this browser kept was changed to fit, since"
+  unread = "The exercise that this browser kept couldn't be read, so this is an example."
+  (kept, notice) = each(
+    (old, ""),
+    (with_backward_knees(old), "{changed} a joint limit is beyond what can be entered."),
+    (with_tall_seat(old), "{changed} some furniture is too high, too low or outside the room."),
+    (old.first_bytes(200), unread),
+    ("\{\"stet_version\":3\}", unread),
+  )
+
+  tab = open_tab("/")
+  expect not tab.has_text(css("body"), "this browser kept")
+  tab.store(:local, "exercise", kept)
+  tab.reload()
+  wait(1m)
+  expect if notice == "" {
+    not tab.has_text(css("body"), "this browser kept")
+  } else {
+    tab.is_visible(notice)
+  }
+}
+
 test "every tab of settings fits a phone" {
   tab = open_example("Step up")
   tab.resize(360, 740)
