@@ -1,12 +1,16 @@
 // The exercise that's being edited, which is saved in the browser at each change, and its history.
 import storage
 import extra/undo
+import widgets/toasts
 import ./dragging
 import ./rules/checkup { Checkup }
 import ./rules/examples { Example }
 import ./rules/exercise { Exercise }
+import ./rules/opening { read_exercise }
 
-live saved = storage.slot("exercise", Example.chair.exercise(), on.outside_change: start_afresh())
+const slot_name = "exercise"
+
+live saved = storage.slot(slot_name, Example.chair.exercise(), on.outside_change: start_afresh())
 var history = undo.History<Exercise>.new()
 
 // What the exercise would be if the drag that's under way ended now.
@@ -19,6 +23,19 @@ pub live solved = @checkup.frames
 pub live problems = @checkup.findings
 pub live can_undo = @history.can_undo()
 pub live can_redo = @history.can_redo()
+
+// A patient's limits mustn't change unnoticed, so this stays until it's dismissed.
+task report_what_was_kept {
+  text = Storage.get(:local, slot_name) else return
+  outcome = if @saved.is_unreadable {
+    "couldn't be read, so this is an example"
+  } else {
+    :out_of_range(excess) = read_exercise(text) else return
+    "was changed to fit, since {excess.reason}"
+  }
+
+  toasts.show("The exercise that this browser kept {outcome}.", kind: :warning, duration: 0s)
+}
 
 // Makes a change as one step that can be undone.
 pub fn change(make_change: fn(edit Exercise)) {
