@@ -152,6 +152,78 @@ test "a single bad frame is listed, even if it's the first or the last" {
   expect not tab.is_visible("Balanced on every frame")
 }
 
+const about_hands = "Hands alone can't hold the figure up. Plant a foot or the hips."
+
+fn release(tab: BrowserTab, frame: Int, parts: [Str]) {
+  tab.type("Playhead", "{frame}")
+  for part in parts { tab.click("Release {part}") }
+}
+
+fn expect_no_support(tab: BrowserTab, tally: Str, period: Str) {
+  expect tab.texts(css(".tally")) == ["{tally} frames steady"]
+  expect problems(tab) == ["No support"] and tab.texts(css(".period")) == [period]
+}
+
+test "a figure on its hands alone has no support, wherever its weight is" {
+  (hands, lean) = each((1, "0"), (1, "2"), (2, "4"))
+  tab = open_example("New exercise")
+  tab.click("Room")
+  tab.click(role(:switch, "Rail"))
+  enter(tab, "Rail from the left", "90")
+  for hand in ["near", "far"][..hands] { tab.click("Plant {hand} hand") }
+  release(tab, 0, ["near foot", "far foot"])
+  tab.click("Pose")
+  enter(tab, "Lean", lean)
+
+  expect_no_support(tab, "0 of 81", "0.00–4.00 s")
+  expect tab.texts(css(".problem > .muted")) == [about_hands]
+  expect offers(tab) == [] and tab.count(css(".no-offer")) == 1
+  expect tab.texts(css(".verdict > *")) == ["No support", about_hands]
+  expect tab.count(css(".base")) == 0
+  tab.click("Pose strip")
+  expect tab.texts(css(".sheet text"))[0].starts_with("New exercise (draft: ")
+}
+
+test "a squat that's left hanging from the rail is mended by keeping a foot down" {
+  tab = open_example("Squat at the rail")
+  release(tab, 20, ["near foot", "far foot"])
+  expect_no_support(tab, "20 of 81", "1.00–4.00 s")
+  apply_only_cure(tab, "Keep the near foot on the floor until 4.00 s, not 0.95 s.", 81)
+  expect tab.is_visible("Balanced on every frame")
+}
+
+test "the reason about hands is given wherever one is planted with no foot or hips" {
+  about_contacts = "No contact is holding the figure up."
+  tab = open_example("Squat at the rail")
+  release(tab, 20, ["near hand", "near foot", "far foot"])
+  expect tab.texts(css(".problem > .muted")) == [about_contacts]
+
+  // The stretch now begins with no contact, and ends on a hand.
+  tab.type("Playhead", "60")
+  tab.click("Plant near hand")
+  expect_no_support(tab, "20 of 81", "1.00–4.00 s")
+  expect tab.texts(css(".problem > .muted")) == [about_hands]
+  expect tab.texts(css(".verdict span")) == [about_hands]
+  tab.type("Playhead", "59")
+  expect tab.texts(css(".verdict span")) == [about_contacts]
+
+  // Bringing this hand back within reach wouldn't help.
+  tab.type("Playhead", "60")
+  tab.click("Room")
+  enter(tab, "Rail from the left", "150")
+  expect tab.texts(css(".verdict > *")) == ["No support", about_hands, "Near hand out of reach"]
+}
+
+test "a hand widens the support alongside a foot" {
+  tab = open_example("Step up")
+  tab.click("Apply: Keep the far foot on the floor until 3.10 s, not 2.50 s.")
+  expect tab.texts(css(".tally")) == ["121 of 121 frames steady"]
+  tab.click("Contacts")
+  tab.click("Near hand on the rail, delete")
+  expect tab.texts(css(".tally")) == ["120 of 121 frames steady"]
+  expect problems(tab) == ["Wobbles backward"] and tab.texts(css(".period")) == ["3.15 s"]
+}
+
 test "Apply never takes a suggestion that came after it was pressed" {
   tab = open_tab("/")
   tab.click("Contacts")
