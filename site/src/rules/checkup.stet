@@ -26,6 +26,17 @@ pub fn Checkup.new(exercise: Exercise) -> Checkup {
 pub fn Checkup.passes(self) -> Bool {
   claim result == (holds_throughout(@frames) and not has_warning(@findings))
 
+  // Whatever the rule for balance is, no patient is shown hanging in the air or from their hands.
+  claim if result {
+    every frame in @frames {
+      any clip in @exercise.clips {
+        clip.part is :near_foot | :far_foot | :hips
+          and clip.first <= frame.number <= clip.last
+          and not frame.out_of_reach.has(clip)
+      }
+    }
+  }
+
   proof empty_means_sound(@findings, @frames)
   @findings.is_empty()
 }

@@ -138,11 +138,21 @@ spec fn is_near(point: Point, x: Int, y: Int) -> Bool {
   (x - point.x) * (x - point.x) + (y - point.y) * (y - point.y) <= 5 * 5
 }
 
+// Alongside a foot or the hips, a hand counts as any contact does. Without one, nothing counts.
 spec fn is_judged_fairly(frame: Frame, exercise: Exercise) -> Bool {
-  (frame.balance is :steady) == is_held_up(frame, exercise, 20)
-    and (frame.balance is :steady | :wobbly) == is_held_up(frame, exercise, 0)
-    and (frame.balance is :unsupported)
-      == every clip in exercise.clips { not bears(clip, frame, exercise.room) }
+  if is_on_foot_or_hips(frame, exercise) {
+    (frame.balance is :steady) == is_held_up(frame, exercise, 20)
+      and (frame.balance is :steady | :wobbly) == is_held_up(frame, exercise, 0)
+      and frame.balance is not :unsupported
+  } else {
+    frame.balance is :unsupported
+  }
+}
+
+spec fn is_on_foot_or_hips(frame: Frame, exercise: Exercise) -> Bool {
+  any clip in exercise.clips {
+    clip.part is :near_foot | :far_foot | :hips and bears(clip, frame, exercise.room)
+  }
 }
 
 // The contacts and the base that are drawn, and that tell which way a fall goes, are the true ones.
@@ -155,11 +165,8 @@ spec fn shows_its_support(frame: Frame, exercise: Exercise) -> Bool {
     and (every clip in exercise.clips {
       if bears(clip, frame, exercise.room) { frame.planted.has(clip) }
     })
-    and if frame.base is some(base) {
-      spans(base, frame.planted, exercise.room)
-    } else {
-      frame.planted.is_empty()
-    }
+    and (frame.base is not none) == is_on_foot_or_hips(frame, exercise)
+    and if frame.base is some(base) { spans(base, frame.planted, exercise.room) }
 }
 
 // Something bears weight at least `margin` behind the center, and something as far ahead of it.
