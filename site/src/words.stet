@@ -17,9 +17,18 @@ pub fn verdict(frame: Frame) -> Text {
 }
 
 pub fn reason(frame: Frame) -> Text {
-  margin = frame.margin() else return "No contact is holding the figure up."
+  margin = frame.margin() else return lack_of_support([frame])
   side = if margin < 0 { "outside" } else { "inside" }
   "The weight is {centimeters(margin.abs())} {side} the support."
+}
+
+// A hand that's out of reach counts here, since bringing it within reach wouldn't help.
+fn lack_of_support(frames: [Frame]) -> Text {
+  if frames.any(frame => (frame.planted + frame.out_of_reach).any(clip => clip.part.is_hand())) {
+    "Hands alone can't hold the figure up. Plant a foot or the hips."
+  } else {
+    "No contact is holding the figure up."
+  }
 }
 
 pub fn period(first: Int, last: Int) -> Text {
@@ -37,10 +46,11 @@ pub fn headline(finding: Finding, worst: Frame) -> Text {
   }
 }
 
-pub fn explanation(finding: Finding, worst: Frame) -> Text {
+pub fn explanation(finding: Finding, frames: [Frame]) -> Text {
+  worst = frames[finding.worst]
   match finding.fault {
     :unsteady(_) => "It's worst at {time(worst.number)}. {reason(worst)}"
-    :unsupported => reason(worst)
+    :unsupported => lack_of_support(frames.filter(it => finding.covers(it.number)))
     :out_of_reach(part) if part.is_foot() and finding.size <= 5 =>
       "The sole can't lie flat in its place, so it bears no weight. Check the ankle's limit."
     :out_of_reach(_) =>

@@ -54,12 +54,14 @@ pub spec fn front_of(clip: Clip, room: Room) -> Int {
   min(place_of(clip, room).0 + ahead, top_of(clip.surface, room).right)
 }
 
-// The base of support runs from the hindmost contact to the foremost.
+// The base of support runs from the hindmost contact to the foremost. Hands can widen one, but
+// never make one by themselves.
 pub fn base_of(contacts: [Clip], room: Room) -> Support? {
-  claim (result is none) == contacts.is_empty()
+  claim (result is none) == every clip in contacts { clip.part is :near_hand | :far_hand }
   claim if result is some(base) { spans(base, contacts, room) }
 
-  var base = footing(try contacts.first(), room)
+  if contacts.all(clip => clip.part.is_hand()) { return none }
+  var base = footing(contacts[0], room)
   for done in 1..contacts.size {
     next = footing(contacts[done], room)
     base = Support { back: min(base.back, next.back), front: max(base.front, next.front) }

@@ -44,7 +44,7 @@ view Problem(finding: Finding) {
       <strong>{words.headline(finding, worst)}</strong>
       <span class="period number">{words.period(finding.first, finding.last)}</span>
     </button>
-    <p class="muted">{words.explanation(finding, worst)}</p>
+    <p class="muted">{words.explanation(finding, editor.solved)}</p>
 
     // The search solves many versions of the exercise, so it waits for a drag to end.
     if finding.fault is :unsteady(_) | :unsupported and not editor.has_draft {
