@@ -1,4 +1,4 @@
-import test_tabs { BrowserTab, css, open_tab, role }
+import test_tabs { BrowserTab, css, open_tab, role, wait }
 import ./helpers { enter, open_example, problems }
 
 with test_tabs
@@ -294,4 +294,50 @@ test "editing keeps up when a long exercise has no contact after its first secon
   expect offers(tab) == [
     "Keep the near foot on the floor until 15.00 s, not 0.95 s. That steadies all of this stretch.",
   ]
+}
+
+const looking = "Looking for a lean or a later release…"
+
+fn long_fall() -> BrowserTab {
+  tab = open_example("Squat at the rail")
+  tab.click("Key pose at 4.00 s")
+  tab.click("Delete key pose")
+  set_most(tab, "Trunk", "10")
+  release(tab, 20, ["near hand", "near foot", "far foot"])
+  tab.click("Pose")
+  enter(tab, "Length", "15")
+  tab
+}
+
+fn advice(tab: BrowserTab) -> List<Text> { tab.texts(css(".looking, .offer p, .no-offer")) }
+
+test "each edit of a long fall shows before the search for a suggestion is over" {
+  tab = long_fall()
+  for draft in 0..10 {
+    enter(tab, "Title", "Draft {draft}")
+    expect_no_support(tab, "20 of 301", "1.00–15.00 s")
+    expect advice(tab) == [looking]
+  }
+
+  for (length, frames) in [(14, 281), (15, 301)] {
+    enter(tab, "Length", "{length}")
+    expect_no_support(tab, "20 of {frames}", "1.00–{length}.00 s")
+    expect advice(tab) == [looking]
+  }
+
+  wait(1s)
+  instruction = "Keep the near foot on the floor until 1.70 s, not 0.95 s."
+  expect advice(tab) == ["{instruction} That helps, and leaves 266 frames of this stretch to mend."]
+  tab.click("Apply: {instruction}")
+  expect tab.value("Title") == "Draft 9" and tab.texts(css(".tally")) == ["35 of 301 frames steady"]
+}
+
+test "a search that's overtaken by another exercise offers nothing for it" {
+  tab = long_fall()
+  enter(tab, "Length", "14")
+  tab.click("Start from")
+  tab.click("Rise from a chair")
+  instruction = "Lean forward to 38° at 1.50 s, from 20°."
+  always(() => tab.texts(css(".offer b")).all(it => it == instruction), () => wait(10s))
+  apply_only_cure(tab, instruction, 91)
 }
