@@ -2,6 +2,7 @@ import widgets/toasts
 import widgets/tooltips
 import ./commands
 import ./dragging
+import ./rules/advice
 import ./views/check { Check }
 import ./views/inspector { Inspector }
 import ./views/stage { Stage }
@@ -9,6 +10,9 @@ import ./views/timeline { Timeline }
 import ./views/top_bar { TopBar }
 
 view Page() {
+  // The search for suggestions can take seconds, so no drawing and no handler may run it.
+  claim never uses advice.suggest
+
   <main
     class="studio"
     on.pointerup={dragging.finish(event)}
