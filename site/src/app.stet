@@ -1,5 +1,6 @@
 import widgets/toasts
 import widgets/tooltips
+import ./advising
 import ./commands
 import ./dragging
 import ./rules/advice
@@ -10,8 +11,8 @@ import ./views/timeline { Timeline }
 import ./views/top_bar { TopBar }
 
 view Page() {
-  // The search for suggestions can take seconds, so no drawing and no handler may run it.
-  claim never uses advice.suggest
+  // The search for suggestions can take seconds, so only the task that has a worker may run it.
+  claim never uses advice.suggest except [advising.search]
 
   <main
     class="studio"

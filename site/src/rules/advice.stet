@@ -1,6 +1,7 @@
 // Looks for a lean or a later release that steadies the figure. The search only proposes changes.
 // Each is solved in full by `vet`, which is the one place that makes a Suggestion.
 import ./body { measures_within }
+import ./checkup { Checkup }
 import ./exercise { Exercise, has_same_setting, is_reposed }
 import ./findings { Finding, flaws_at }
 import ./frames { Frame, is_solution, solve, solve_frame }
@@ -15,13 +16,41 @@ pub type Change = lean(frame: Int, from: Int, to: Int) | release(clip: Clip, las
 // frames that would still not be steady.
 pub data Suggestion { change: Change, exercise: Exercise, frames: List<Frame>, frames_left: Int }
 
+// A search's answer, which may come after the exercise has changed. So it keeps the one that it's
+// about, and can only be read by `suggestions_for`.
+pub type Advice { exercise: Exercise, finding: Finding, suggestions: List<Suggestion> }
+  claim every suggestion in @suggestions { is_made_from(suggestion, @exercise) }
+
+pub fn Advice.new(checkup: Checkup, finding: Finding) -> Advice {
+  suggestions = suggest(checkup.exercise, checkup.frames, finding)
+  Advice { exercise: checkup.exercise, finding, suggestions }
+}
+
+pub fn suggestions_for(found: [Advice], exercise: Exercise, finding: Finding) -> List<Suggestion>? {
+  claim (result is not none)
+    == any advice in found { advice.finding == finding and advice.exercise == exercise }
+
+  // Nothing that was found for another version is shown, or can bring that version back.
+  claim if result is some(suggestions) {
+    every suggestion in suggestions { is_made_from(suggestion, exercise) }
+  }
+
+  found[try found.find_where(it => it.finding == finding and it.exercise == exercise)].suggestions
+}
+
+spec fn is_made_from(suggestion: Suggestion, exercise: Exercise) -> Bool {
+  starts_from(suggestion.change, exercise)
+    and changes_only(suggestion.change, exercise, suggestion.exercise)
+    and is_solution(suggestion.frames, suggestion.exercise)
+}
+
 data Problem { exercise: Exercise, frames: [Frame], finding: Finding }
 
 // Gives at most one release and one lean. One that only helps is left out if the other is a cure.
 pub fn suggest(exercise: Exercise, frames: [Frame], finding: Finding) -> List<Suggestion> {
   claim every suggestion in result { is_safe(suggestion, exercise, frames, finding) }
 
-  if finding.fault is not :unsteady(_) | :unsupported { return [] }
+  if not finding.fault.is_fall() { return [] }
   problem = Problem { exercise, frames, finding }
 
   // A search for a cure is far quicker, since it can drop a change at its first unsteady frame.
@@ -46,9 +75,7 @@ spec fn is_safe(
   finding: Finding,
 ) -> Bool {
   after = suggestion.frames
-  starts_from(suggestion.change, exercise)
-    and changes_only(suggestion.change, exercise, suggestion.exercise)
-    and is_solution(after, suggestion.exercise)
+  is_made_from(suggestion, exercise)
     and (every frame in after { is_within(frame.posture, exercise.limits) })
     and (every frame in after { measures_within(frame.body, exercise.limits) })
     and (if suggestion.change is :lean(frame, _, to) {

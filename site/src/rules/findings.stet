@@ -8,6 +8,8 @@ import ./timeline { frames_a_second }
 
 pub type Fault = unsteady(Way) | unsupported | out_of_reach(Part) | inside(Surface) | rushed
 
+pub fn Fault.is_fall(self) -> Bool { self is :unsteady(_) | :unsupported }
+
 // `size` says how bad the fault is, and is only compared among faults of one kind.
 pub data Flaw { fault: Fault, size: Int }
 

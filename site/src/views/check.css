@@ -11,7 +11,10 @@ p { margin: 0; }
 .problem > button { display: flex; justify-content: space-between; gap: 0.5rem; width: 100%; }
 .period { color: var(--primary-text); text-decoration: underline; white-space: nowrap; }
 
-.offer, .no-offer { padding: 0.625rem; border-radius: var(--radius); background: var(--muted); }
+.offer, .no-offer, .looking { padding: 0.625rem; border-radius: var(--radius); background: var(--muted); }
+
+/* This is about as tall as an answer, so that the list hardly moves when one comes. */
+.looking { display: grid; align-items: center; min-height: 5rem; color: var(--muted-foreground); }
 
 .offer {
   display: grid;

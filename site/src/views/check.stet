@@ -1,11 +1,13 @@
 // What's wrong with the movement, and what would mend it.
 import icons { Icon }
+import ../advising
 import ../editor
 import ../playback
-import ../rules/advice { Suggestion, suggest }
+import ../rules/advice { Suggestion }
 import ../rules/findings { Finding }
 import ../rules/frames { Frame }
 import ../words
+import ./fields { finish_entry, put_off_entry }
 
 // The frames of the suggestion that's being pointed at.
 pub var considered = List<Frame>()
@@ -37,40 +39,53 @@ pub view Check() {
 }
 
 view Problem(finding: Finding) {
+  action show_worst() {
+    restart if running
+
+    finish_entry()
+    await next_draw()
+    playback.go_to(finding.worst)
+  }
+
   worst = editor.solved.get(finding.worst) else return
 
   <article class="problem" class.mild={finding.fault is :unsteady(_) and worst.balance == :wobbly}>
-    <button class="plain" on.click={playback.go_to(finding.worst)}>
+    <button class="plain" on.mousedown={put_off_entry(event)} on.click={show_worst()}>
       <strong>{words.headline(finding, worst)}</strong>
       <span class="period number">{words.period(finding.first, finding.last)}</span>
     </button>
     <p class="muted">{words.explanation(finding, editor.solved)}</p>
 
     // The search solves many versions of the exercise, so it waits for a drag to end.
-    if finding.fault is :unsteady(_) | :unsupported and not editor.has_draft {
+    if finding.fault.is_fall() and not editor.has_draft {
       <Advice finding={finding}/>
     }
   </article>
 }
 
 view Advice(finding: Finding) {
-  live suggestions = suggest(editor.exercise, editor.solved, finding)
-
-  // A press can finish an entry, and so change the suggestions. With this key, a new one gets a new
-  // button, and not the rest of that press.
-  for suggestion in @suggestions key words.instruction(suggestion.change) {
-    <Offer suggestion={suggestion}/>
-  }
-  if @suggestions.is_empty() {
-    <p class="no-offer">
+  match advising.suggestions(finding) {
+    none => <p class="looking">"Looking for a lean or a later release…"</p>
+    some([]) => <p class="no-offer">
       "No lean within the limits, or later release, was found to steady this. "
       "Try moving the hips or feet, or adding a contact."
     </p>
+    some(suggestions) => for suggestion in suggestions key words.instruction(suggestion.change) {
+      <Offer suggestion={suggestion}/>
+    }
   }
 }
 
 view Offer(suggestion: Suggestion) {
   fn consider() { @considered = suggestion.frames }
+
+  action apply() {
+    restart if running
+
+    finish_entry()
+    await next_draw()
+    await advising.apply(words.instruction(suggestion.change))
+  }
 
   instruction = words.instruction(suggestion.change)
 
@@ -80,7 +95,8 @@ view Offer(suggestion: Suggestion) {
     <button
       class="small primary"
       aria-label="Apply: {instruction}"
-      on.click={editor.replace_with(suggestion.exercise)}
+      on.mousedown={put_off_entry(event)}
+      on.click={apply()}
       on.focus={consider()}
       on.blur={@considered = []}
     >

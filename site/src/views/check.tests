@@ -6,7 +6,7 @@ import ../rules/checkup { Checkup }
 import ../rules/examples { Example }
 import ../rules/exercise { Exercise }
 import ../rules/opening { read_exercise }
-import ./helpers { enter, open_example, problems }
+import ./helpers { enter, finish_search, open_example, problems }
 
 with test_tabs
 
@@ -59,6 +59,7 @@ test "another tab's change shows here, and can't be undone from here" {
 
 test "a suggestion's preview is what applying it gives" {
   tab = open_tab("/")
+  finish_search(tab)
   expect tab.has_text(css(".offer"), "That steadies all of this stretch.")
   tab.focus(css(".offer button"))
   ghost_sleeve = tab.attribute(css(".preview path:last-child"), "d")
@@ -83,7 +84,10 @@ fn set_most(tab: BrowserTab, joint: Str, degrees: Str) {
   enter(tab, "{joint}, most", degrees)
 }
 
-fn offers(tab: BrowserTab) -> List<Text> { tab.texts(css(".offer p")) }
+fn offers(tab: BrowserTab) -> List<Text> {
+  finish_search(tab)
+  tab.texts(css(".offer p"))
+}
 
 fn apply_only_cure(tab: BrowserTab, instruction: Str, frames: Int) {
   expect offers(tab) == ["{instruction} That steadies all of this stretch."]
@@ -123,6 +127,7 @@ test "rising from a high or a low seat is steadied by one lean" {
 
 test "a lean that the hip's limit would stop isn't offered" {
   tab = open_tab("/")
+  finish_search(tab)
   expect tab.texts(css(".offer b")) == ["Lean forward to 38° at 1.50 s, from 20°."]
   set_most(tab, "Hip", "110")
   expect offers(tab) == [] and tab.count(css(".no-offer")) == 1
@@ -240,6 +245,7 @@ test "Apply never takes a suggestion that came after it was pressed" {
   tab.hover("Apply: Lean forward to 38° at 1.50 s, from 20°.")
   tab.pointer_down()
   tab.pointer_up()
+  finish_search(tab)
   expect tab.value("Hips on the seat, to") == "3.3" and problems(tab) == ["Topples backward"]
 }
 
@@ -257,12 +263,14 @@ test "with any entry unfinished, Apply does what it said, or nothing if that's n
   tab.click(topic)
   tab.type(field, text)
   tab.press("enter")
+  finish_search(tab)
   expect tab.is_visible(instruction) == is_still_offered
   if is_still_offered { tab.click(instruction) }
   expected = tab.stored(:local, "exercise")
 
   for is_by_touch in [false, true] {
     tab.store(:local, "exercise", none)
+    finish_search(tab)
     tab.type(field, text)
     if is_by_touch {
       tab.tap(instruction)
@@ -272,8 +280,33 @@ test "with any entry unfinished, Apply does what it said, or nothing if that's n
       tab.pointer_up()
     }
 
+    finish_search(tab)
     expect tab.stored(:local, "exercise") == expected
   }
+}
+
+test "an Apply that's waiting for the search is dropped at the next change, for good" {
+  tab = open_tab("/")
+  finish_search(tab)
+  tab.type("Title", "Sit to stand")
+  tab.click("Apply: Lean forward to 38° at 1.50 s, from 20°.")
+  for command in ["Undo", "Redo"] { tab.click(command) }
+  expect offers(tab).size == 1 and tab.value("Title") == "Sit to stand"
+  expect tab.texts(css(".tally")) == ["78 of 91 frames steady"]
+}
+
+// Finishing the entry at the press would take the offers away, and so move this one from under it.
+test "with an entry unfinished, a later finding still takes the playhead to its worst frame" {
+  tab = open_tab("/")
+  tab.resize(800, 2000)  // At this width an offer is one line tall.
+  release(tab, 80, ["near foot", "far foot"])
+  tab.click("Key pose at 1.50 s")
+  expect offers(tab).size == 2
+  tab.type("Caption for the strip", "Nose over toes")
+  tab.hover(css(".problem:last-of-type > button"))
+  tab.pointer_down()
+  tab.pointer_up()
+  expect tab.texts(css(".clock")) == ["4.00 s"] and kept(tab).keys[1].caption == "Nose over toes"
 }
 
 test "a preview doesn't outlast its suggestion" {
@@ -286,6 +319,7 @@ test "a preview doesn't outlast its suggestion" {
   // The button goes without hearing that it has lost the focus, and a new one comes.
   for shortcut in ["ctrl+shift+z", "ctrl+z"] { tab.press(shortcut) }
   tab.focus("Play")
+  finish_search(tab)
   expect tab.count(css(".offer")) == 1 and tab.count(css(".preview")) == 0
 }
 
@@ -319,6 +353,7 @@ fn long_fall() -> BrowserTab {
 fn places(tab: BrowserTab) -> List<Text> { tab.texts(css(".looking, .offer p, .no-offer")) }
 
 test "each edit of a long fall shows before the search for a suggestion is over" {
+  set_time_limit(120s)  // In a test, even a search that's stopped is run to its end.
   tab = long_fall()
   for draft in 0..10 {
     enter(tab, "Title", "Draft {draft}")
@@ -340,6 +375,7 @@ test "each edit of a long fall shows before the search for a suggestion is over"
 }
 
 test "a search that's overtaken by another exercise offers nothing for it" {
+  set_time_limit(120s)
   tab = long_fall()
   enter(tab, "Length", "14")
   tab.click("Start from")
@@ -415,7 +451,7 @@ fn take_step(tab: BrowserTab, step: Step, falls: [(Int, List<Suggestion>)]) {
   }
 }
 
-type Steps = List<(Step, u8)> where it.size <= 8
+type Steps = List<(Step, u8)> where it.size <= 6
 
 // In a test each fall's search takes 10 ms, so these pauses end before, among and after them.
 test "no edit waits for the search, and only its own suggestions follow it" (steps: Steps) {

@@ -9,6 +9,12 @@ pub fn finish_entry() {
   if document.active_element?.as<HTMLInputElement>() is some(field) { field.blur() }
 }
 
+// This is for the mousedown of a button that an edit would move or take away before it's clicked.
+// It leaves the focus in the field, so the click has to finish the entry.
+pub fn put_off_entry(event: PointerEvent) {
+  if document.active_element?.as<HTMLInputElement>() is not none { event.prevent_default() }
+}
+
 task finish_before_closing {
   loop {
     await Window.wait_for(["pagehide"])

@@ -1,4 +1,4 @@
-import test_tabs { BrowserTab, css, open_tab }
+import test_tabs { BrowserTab, becomes_true, css, open_tab }
 
 pub fn open_example(title: Str) -> BrowserTab {
   tab = open_tab("/")
@@ -8,6 +8,10 @@ pub fn open_example(title: Str) -> BrowserTab {
 }
 
 pub fn problems(tab: BrowserTab) -> List<Text> { tab.texts(css(".problem strong")) }
+
+pub fn finish_search(tab: BrowserTab) {
+  expect becomes_true(1s, () => tab.count(css(".looking")) == 0)
+}
 
 pub fn enter(tab: BrowserTab, field: Str, text: Str) {
   tab.type(field, text)

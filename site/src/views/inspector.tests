@@ -1,5 +1,5 @@
 import test_tabs { css, open_tab, role, wait }
-import ./helpers { enter, open_example, problems }
+import ./helpers { enter, finish_search, open_example, problems }
 
 with test_tabs
 
@@ -60,10 +60,12 @@ test "a tighter limit takes away the suggestion that would break it" {
   tab.click("Joint limits")
   expect tab.texts(css(".limit-trunk small")) == ["Uses 0° to 20°"]
   enter(tab, "Trunk, most", "37")
+  finish_search(tab)
   expect tab.texts(css(".offer b")) == ["Lean forward to 37° at 1.50 s, from 20°."]
   expect tab.has_text(css(".offer"), "That helps, and leaves")
   enter(tab, "Trunk, most", "15")
   expect tab.texts(css(".limit-trunk small")) == ["Uses 0° to 15°"]
+  finish_search(tab)
   expect not tab.texts(css(".offer b")).any(it => it.starts_with("Lean"))
   enter(tab, "Trunk, least", "50")
   expect tab.value("Trunk, least") == "15"

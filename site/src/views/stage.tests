@@ -1,5 +1,5 @@
 import test_tabs { BoundingBox, BrowserTab, css, open_tab }
-import ./helpers { open_example, problems }
+import ./helpers { finish_search, open_example, problems }
 
 with test_tabs
 
@@ -74,8 +74,10 @@ test "suggestions and playing both wait for a drag to end" {
   tab.pointer_down()
   point_at(tab, 1000.0, 1035.0)
   tab.press("p")
+  finish_search(tab)
   expect tab.count(css(".offer")) == 0 and tab.is_visible("Play")
   tab.pointer_up()
+  finish_search(tab)
   expect tab.count(css(".offer")) == 1
   tab.press("p")
   expect tab.is_visible("Pause")
