@@ -1,0 +1,148 @@
+#!/usr/bin/env python3
+"""Edits the hardest exercises in a real Chromium, and fails if the page stalls for 1/3 s.
+
+A page test runs a worker's job on the page's own thread and clock, so it can't see a stall.
+From the project's top, on a machine that's otherwise idle: stet build && slow/keeps_up.py
+"""
+import fcntl, functools, http.server, json, os, subprocess, sys, tempfile, threading, time
+
+LONGEST_STALL_MS = 333
+PARTS = ["near_hand", "far_hand", "hips", "near_foot", "far_foot"]
+
+
+def key_pose(frame, lean=0, hips=(1030, 907)):
+    places = zip(PARTS, [(1060, 775), (1190, 795), hips, (1000, 80), (1030, 80)])
+    pose = {part: {"x": x, "y": y} for part, (x, y) in places}
+    return {"frame": frame, "pose": {"lean": lean, **pose}, "caption": "Sit back"}
+
+
+def clip(part, first, last):
+    surface, along = ("rail", 150) if "hand" in part else ("floor", 1000)
+    return {"part": part, "surface": surface, "along": along, "first": first, "last": last}
+
+
+def exercise(keys, clips, most_lean=60):
+    with open("site/src/samples/chair-version-1.json") as file:
+        draft = json.load(file)
+    draft["limits"]["trunk"]["high"] = most_lean
+    draft["room"]["seat"]["is_present"] = False
+    draft["room"]["rail"].update(top=980, is_present=True)
+    return {**draft, "stet_version": 2, "last_frame": 300, "keys": keys, "clips": clips}
+
+
+squatting = functools.partial(key_pose, lean=38, hips=(820, 640))
+EXERCISES = {
+    "a long fall with no cure": exercise(
+        [key_pose(0), squatting(40)],
+        [clip(part, 0, 19) for part in ["near_foot", "far_foot", "near_hand"]],
+        most_lean=10,
+    ),
+    "150 falls that each have a cure": exercise(
+        [key_pose(0)], [clip("near_foot", frame, frame) for frame in range(0, 300, 2)]
+    ),
+    "a key pose and five contacts on every frame": exercise(
+        [key_pose(frame, frame % 2 * 50, (1030 + frame % 2 * 60, 880)) for frame in range(300)],
+        [clip(part, frame, frame) for frame in range(300) for part in PARTS],
+    ),
+}
+
+# Takes each step, a moment apart, and then waits for the search. A timer measures the stalls.
+EDIT = """async steps => {
+  const sleep = ms => new Promise(done => setTimeout(done, ms))
+  let longest = 0, last = performance.now()
+  setInterval(() => { longest = Math.max(longest, -last + (last = performance.now())) }, 4)
+  for (const [label, text] of steps) {
+    const control = [...document.querySelectorAll("input, button")]
+      .find(it => (it.ariaLabel ?? it.textContent).endsWith(label))
+    if (text) {
+      control.value = text
+      for (const name of ["input", "change"]) control.dispatchEvent(new Event(name, { bubbles: true }))
+    } else control.click()
+    await sleep(300)
+  }
+  const edited = performance.now()
+  while (document.querySelector(".looking")) await sleep(50)
+  const count = selector => document.querySelectorAll(selector).length
+  return {
+    stall: longest, search: performance.now() - edited, answers: count(".offer, .no-offer"),
+    title: JSON.parse(localStorage.exercise).title,
+  }
+}"""
+STEPS = [["Title", f"Draft {number}"] for number in range(10)] + [
+    ["Length", "14"], ["Length", "15"], ["Lean", "5"], ["near foot"], ["Undo"], ["Undo"],
+    ["Contacts"], [", delete"], ["Undo"],
+]
+
+
+class Browser:
+    """Talks to Chromium's debugger, which reads from descriptor 3 and writes to 4."""
+
+    def __init__(self, profile):
+        (asked, self.requests), (replies, told) = os.pipe(), os.pipe()
+        ends = [fcntl.fcntl(end, fcntl.F_DUPFD, 10) for end in (asked, told)]
+        self.process = subprocess.Popen(
+            [os.environ.get("CHROME_PATH", "chromium"), "--headless", "--no-sandbox",
+             "--remote-debugging-pipe", "--window-size=1280,800", f"--user-data-dir={profile}"],
+            preexec_fn=lambda: (os.dup2(ends[0], 3), os.dup2(ends[1], 4)),
+            close_fds=False, stderr=subprocess.DEVNULL,
+        )
+        for end in [asked, told, *ends]:
+            os.close(end)
+        self.replies, self.session = open(replies, "rb"), {}
+        tab = self.call("Target.createTarget", url="about:blank")
+        self.session = self.call("Target.attachToTarget", flatten=True, **tab)
+
+    def call(self, method, **params):
+        request = {"id": 1, "method": method, "params": params, **self.session}
+        with open(self.requests, "wb", closefd=False) as pipe:
+            pipe.write(json.dumps(request).encode() + b"\0")
+        while True:
+            reply = json.loads(b"".join(iter(lambda: self.replies.read(1) or b"\0", b"\0")))
+            if "id" in reply:
+                return reply["result"]
+
+    def run(self, script):
+        reply = self.call("Runtime.evaluate", expression=script, awaitPromise=True, returnByValue=True)
+        assert "exceptionDetails" not in reply, reply
+        return reply["result"].get("value")
+
+    def visit(self, address):
+        self.call("Page.navigate", url=address)
+        while not self.run("!!document.querySelector('.tally')"):
+            time.sleep(0.1)
+
+
+class Site(http.server.SimpleHTTPRequestHandler):
+    def log_message(self, *_):
+        pass
+
+
+def main():
+    handler = functools.partial(Site, directory=os.environ.get("SITE", "site/tmp/site"))
+    server = http.server.ThreadingHTTPServer(("127.0.0.1", 0), handler)
+    threading.Thread(target=server.serve_forever, daemon=True).start()
+    address = f"http://127.0.0.1:{server.server_port}/"
+    has_failed = False
+    with tempfile.TemporaryDirectory(ignore_cleanup_errors=True) as profile:
+        browser = Browser(profile)
+        deadline = threading.Timer(500, browser.process.kill)
+        deadline.start()
+        try:
+            browser.visit(address)
+            for name, draft in EXERCISES.items():
+                browser.run(f"localStorage.exercise = {json.dumps(json.dumps(draft))}")
+                browser.visit(address)
+                assert browser.run("document.querySelector('.tally').textContent.includes('301')")
+                seen = browser.run(f"({EDIT})({json.dumps(STEPS)})")
+                print(f"{name}: longest stall {seen['stall']:.0f} ms, "
+                      f"{seen['answers']} answers after {seen['search'] / 1000:.1f} s more", flush=True)
+                assert seen["title"] == "Draft 9" and seen["answers"] > 0
+                has_failed |= seen["stall"] > LONGEST_STALL_MS
+        finally:
+            deadline.cancel()
+            browser.process.terminate()
+            browser.process.wait()
+    sys.exit(has_failed)
+
+
+main()
