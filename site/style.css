@@ -50,7 +50,7 @@
 .limits { gap: 0.5rem; }
 .second-label { margin-left: 0.75rem; }
 .number-field.centimeters { width: 5.75rem; }
-.contact-group { display: grid; gap: 0.25rem; }
+.contact-group .setting { padding-top: 0.25rem; }
 
 @media (width < 56rem) {
   .side-panel { grid-template-rows: 16rem auto; border-left: 0; border-top: 1px solid var(--border); contain: none; }

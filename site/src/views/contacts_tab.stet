@@ -17,8 +17,9 @@ pub view ContactsTab() {
       if editor.exercise.clips.any(clip => clip.part == part) {
         <div class="contact-group">
           <h2>{part.label}</h2>
-          for index, clip in editor.exercise.clips key index {
-            if clip.part == part { <ContactRow index={index} clip={clip}/> }
+          // There can be 301 of these, and drawing them all would hold up an edit.
+          for index, clip in editor.exercise.clips if clip.part == part key index row_height 36 {
+            <ContactRow index={index} clip={clip}/>
           }
         </div>
       }
