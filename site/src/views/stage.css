@@ -18,6 +18,7 @@ svg { position: absolute; inset: 0; width: 100%; height: 100%; touch-action: non
   position: absolute;
   top: 1rem;
   left: 1.25rem;
+  right: 21.5rem;
   display: grid;
   pointer-events: none;
   font-size: 0.875rem;
@@ -39,6 +40,7 @@ svg { position: absolute; inset: 0; width: 100%; height: 100%; touch-action: non
 }
 
 @media (width < 66rem) {
+  .verdict { right: 9rem; }
   .hint { top: 0.6rem; right: 0.75rem; width: 8rem; font-size: 0.6875rem; }
 }
 

@@ -115,3 +115,13 @@ test "wherever the figure is dragged, every dot can be taken hold of again" {
     tab.click("Undo")
   }
 }
+
+test "the longest reason stays clear of the hint, at any width" {
+  tab = open_example("Squat at the rail")
+  for foot in ["near", "far"] { tab.click("Release {foot} foot") }
+  expect tab.has_text(css(".verdict"), "Hands alone")
+  for width in [360, 900, 1060, 1280] {
+    tab.resize(width, 800)
+    expect not tab.bounding_box(css(".verdict")).overlaps(tab.bounding_box(css(".hint")))
+  }
+}
