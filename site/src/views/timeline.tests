@@ -78,3 +78,35 @@ test "dragging along the graph scrubs to the frame under the pointer" {
   tab.point_at(css(".tracks"), width * 80.5 / 91.0, 70.0)
   expect tab.texts(css(".clock")) == ["4.00 s"]
 }
+
+fn key_poses(tab: BrowserTab) -> List<Text> {
+  List.filled_by(tab.count(css(".key-pose")), index => {
+    tab.name_of(css(".key-pose:nth-of-type({index + 1})")).replace("Key pose at ", "")
+  })
+}
+
+test "a key pose drags straight after a caption is typed" {
+  tab = open_tab("/")
+  tab.click("Key pose at 1.50 s")
+  tab.type("Caption for the strip", "Nose over toes")
+  pull_along(tab, "Key pose at 4.20 s", -4.0)
+  tab.pointer_up()
+  expect key_poses(tab) == ["0.00 s", "1.50 s", "3.30 s", "4.00 s"]
+  expect tab.value("Caption for the strip") == "Stand tall"
+  tab.click("Key pose at 1.50 s")
+  expect tab.value("Caption for the strip") == "Nose over toes"
+}
+
+test "the key pose that was pressed drags, though finishing the entry adds one before it" {
+  tab = open_tab("/")
+  tab.type("Playhead", "20")
+  tab.type("Lean", "30")
+  pull_along(tab, "Key pose at 4.20 s", -4.0)
+  tab.pointer_up()
+  expect key_poses(tab) == ["0.00 s", "1.00 s", "1.50 s", "3.30 s", "4.00 s"]
+  expect tab.texts(css(".clock")) == ["4.00 s"] and tab.is_focused("Key pose at 4.00 s")
+  tab.click("Undo")
+  expect key_poses(tab) == ["0.00 s", "1.00 s", "1.50 s", "3.30 s", "4.20 s"]
+  tab.click("Undo")
+  expect key_poses(tab) == ["0.00 s", "1.50 s", "3.30 s", "4.20 s"]
+}
