@@ -69,3 +69,58 @@ test "however a field is left, the exercise is as it would be after Enter" {
 
   expect changed == []
 }
+
+// Presses something's middle, and moves this many pixels along before letting go.
+fn press_and_move(tab: BrowserTab, target: Str, across: F64, is_by_touch: Bool) {
+  (page, box) = (css("main"), tab.bounding_box(target))
+  (x, y) = (box.x + box.width / 2.0, box.y + box.height / 2.0)
+  if is_by_touch {
+    tab.finger_down(page, x, y)
+    if across != 0.0 { tab.finger_move(page, x + across, y) }
+    tab.finger_up()
+  } else {
+    tab.point_at(page, x, y)
+    tab.pointer_down()
+    tab.point_at(page, x + across, y)
+    tab.pointer_up()
+  }
+}
+
+test "any press on the timeline does what it would after Enter, and is a step of its own to undo" {
+  set_time_limit(120s)
+  is_by_touch = each(false, true)
+  (playhead, field, text) = each(
+    ("30", "Caption for the strip", "Nose over toes"),
+    ("20", "Lean", "30"),   // This one adds a key pose.
+    ("20", "Length", "5"),  // This one moves all that's on the timeline.
+  )
+
+  presses: List<(Text, F64)> = [
+    ("Key pose at 0.00 s", 40.0),
+    ("Key pose at 3.30 s", 40.0),
+    ("Key pose at 3.30 s", 0.0),
+    (css(".lane-hips .clip-start"), 40.0),
+    (css(".lane-hips .clip-body"), 40.0),
+    (css(".lane-hips .clip-end"), 40.0),
+  ]
+
+  tab = open_tab("/")
+  changed = presses.filter(((target, across)) => {
+    outcomes = [true, false].map(presses_enter => {
+      tab.focus("Play")
+      tab.store(:local, "exercise", none)
+      tab.type("Playhead", playhead)
+      tab.type(field, text)
+      if presses_enter { tab.press("enter") }
+      press_and_move(tab, target, across, is_by_touch)
+      (pressed, clock) = (tab.stored(:local, "exercise"), tab.texts(css(".clock")))
+      tab.click("Undo")
+      expect not presses_enter or tab.is_enabled("Undo") == (across != 0.0)
+      (pressed, clock, tab.stored(:local, "exercise"))
+    })
+
+    outcomes[1] != outcomes[0]
+  })
+
+  expect changed == []
+}
