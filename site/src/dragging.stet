@@ -16,6 +16,7 @@ pub fn begin(grip: Grip, event: PointerEvent) {
   if event.button != 0 or (@held is some(drag) and drag.pointer != event.id) { return }
   playback.pause()
   @held = Drag { grip, pointer: event.id, start_x: event.client_x, start_y: event.client_y }
+  keep_in_view(grip)
 }
 
 // `scale` is how many of the grip's own units there are to a pixel.
@@ -54,7 +55,7 @@ pub fn nudge(grip: Grip, event: KeyEvent, step: Int) {
   keep_in_view(grip)
 }
 
-// The playhead goes along with a key pose that's being moved.
+// The playhead goes along with a key pose that's held.
 fn keep_in_view(grip: Grip) {
   if grip is :key_pose(index) { playback.go_to(editor.exercise.keys[index].frame) }
 }

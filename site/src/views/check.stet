@@ -42,8 +42,7 @@ view Problem(finding: Finding) {
   action show_worst() {
     restart if running
 
-    finish_entry()
-    await next_draw()
+    await finish_entry()
     playback.go_to(finding.worst)
   }
 
@@ -82,8 +81,7 @@ view Offer(suggestion: Suggestion) {
   action apply() {
     restart if running
 
-    finish_entry()
-    await next_draw()
+    await finish_entry()
     await advising.apply(words.instruction(suggestion.change))
   }
 

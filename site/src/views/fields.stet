@@ -4,9 +4,13 @@ import ../rules/geometry { whole }
 import ../rules/timeline { frames_a_second }
 
 // Call this before the playhead is moved by something that leaves the focus where it is. Otherwise
-// a caption would be lost with its field, and a lean would go to the next frame that's shown.
+// a caption would be lost with its field, and a lean would go to the next frame that's shown. Call
+// it before a drag begins too, since any change ends one.
 pub fn finish_entry() {
   if document.active_element?.as<HTMLInputElement>() is some(field) { field.blur() }
+
+  // The field's own handler only runs once this code has given way.
+  await next_draw()
 }
 
 // This is for the mousedown of a button that an edit would move or take away before it's clicked.
@@ -18,7 +22,7 @@ pub fn put_off_entry(event: PointerEvent) {
 task finish_before_closing {
   loop {
     await Window.wait_for(["pagehide"])
-    finish_entry()
+    await finish_entry()
   }
 }
 

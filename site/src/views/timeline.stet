@@ -6,6 +6,7 @@ import ../editor
 import ../playback
 import ../rules/body { Part }
 import ../rules/contacts
+import ../rules/grips { Grip }
 import ../rules/timeline { Clip, frames_a_second }
 import ../words
 import ./fields { finish_entry }
@@ -18,7 +19,7 @@ fn edge(frame: Int) -> F64 { 100.0 * F64(frame) / @frame_count }
 fn middle(frame: Int) -> F64 { (edge(frame) + edge(frame + 1)) / 2.0 }
 
 pub view Timeline() {
-  <section class="timeline" aria-label="Timeline" on.pointerdown={finish_entry()}>
+  <section class="timeline" aria-label="Timeline" on.pointerdown={await finish_entry()}>
     <div class="labels">
       <Transport/>
       <div class="graph-label">
@@ -96,15 +97,29 @@ view Ruler() {
 }
 
 view KeyLane() {
+  // A button is known by its position, so that it keeps the pointer and the focus as its key pose
+  // moves. This is how far presses have shifted those positions.
+  var shift = 0
+
+  // Finishing an entry may add a key pose before this one, but never moves or removes any.
+  action take_key_pose(pressed_index: Int, frame: Int, event: PointerEvent) {
+    restart if running
+
+    await finish_entry()
+    index = editor.exercise.key_at(frame) else return
+    @shift += index - pressed_index
+    dragging.begin(:key_pose(index), event)
+  }
+
   <div class="lane">
-    for index, keyframe in editor.exercise.keys key index {
+    for index, keyframe in editor.exercise.keys key index - @shift {
       <button
         class="plain key-pose"
         class.current={keyframe.frame == playback.playhead}
         style.left="{middle(keyframe.frame)}%"
         aria-label="Key pose at {words.time(keyframe.frame)}"
         on.click={playback.go_to(keyframe.frame)}
-        on.pointerdown={dragging.begin(:key_pose(index), event)}
+        on.pointerdown={take_key_pose(index, keyframe.frame, event)}
         on.pointermove={}
         on.keydown={dragging.nudge(:key_pose(index), event, 1)}
       ></button>
@@ -131,6 +146,13 @@ view ContactLane(part: Part) {
 
 // The Contacts tab does all of this by keyboard.
 view ClipBar(index: Size, clip: Clip) {
+  action take_clip(grip: Grip, event: PointerEvent) {
+    restart if running
+
+    await finish_entry()
+    dragging.begin(grip, event)
+  }
+
   <div
     class="clip on-{clip.surface.name}"
     role="img"
@@ -140,15 +162,15 @@ view ClipBar(index: Size, clip: Clip) {
   >
     <span
       class="clip-start"
-      on.pointerdown={dragging.begin(:clip_start(index), event)}
+      on.pointerdown={take_clip(:clip_start(index), event)}
       on.pointermove={}
     ></span>
-    <span class="clip-body" on.pointerdown={dragging.begin(:clip(index), event)} on.pointermove={}>
+    <span class="clip-body" on.pointerdown={take_clip(:clip(index), event)} on.pointermove={}>
       {clip.surface.label}
     </span>
     <span
       class="clip-end"
-      on.pointerdown={dragging.begin(:clip_end(index), event)}
+      on.pointerdown={take_clip(:clip_end(index), event)}
       on.pointermove={}
     ></span>
   </div>
