@@ -70,6 +70,11 @@ test "an exercise is saved to a file and opened again, and a damaged file change
 // The first version of the page saved this.
 const old_chair: [u8] = embed "samples/chair-version-1.json"
 
+// The chair's third caption has been reworded since.
+fn as_first_worded(file: Str) -> Text {
+  file.replace("Steady yourself, arms out", "Push up through your feet")
+}
+
 fn with_backward_knees(file: Str) -> Text {
   file.replace(`"knee":{"low":0,"high":135}`, `"knee":{"low":-120,"high":-60}`)
 }
@@ -87,7 +92,7 @@ fn saved_copy(tab: BrowserTab) -> Text {
 }
 
 test "a file of either version opens, unless it has a value that no field allows" {
-  chair = saved_copy(open_tab("/", browser: "other"))
+  chair = as_first_worded(saved_copy(open_tab("/", browser: "other")))
   file = if each(true, false) { chair } else { old_chair.utf8_lossy() }
   tab = open_example("Step up")
   step = saved_copy(tab)
@@ -106,7 +111,7 @@ test "a file of either version opens, unless it has a value that no field allows
 
 test "if the first version kept such values in the browser, they become the nearest allowed" {
   tab = open_tab("/")
-  chair = saved_copy(tab)
+  chair = as_first_worded(saved_copy(tab))
   tab.store(:local, "exercise", with_backward_knees(with_tall_seat(old_chair.utf8_lossy())))
   tab.reload()
   expect saved_copy(tab)

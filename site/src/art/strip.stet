@@ -59,10 +59,12 @@ pub fn draw_strip(checkup: Checkup, options: Options) -> Drawing {
   claim title_of(result) is some(title) and is_marked_fairly(title, checkup)
 
   exercise = checkup.exercise
-  frames = chosen_frames(exercise, options.spacing).map(number => checkup.frames[number])
+  numbers = chosen_frames(exercise, options.spacing)
+  frames = numbers.map(number => checkup.frames[number])
   crop = crop_around(exercise, frames)
   line_length = crop.width / letter_width
-  captions = frames.map(frame => wrapped(caption(exercise, frame.number), line_length))
+  captions =
+    captions_under(numbers, exercise).map(texts => texts.flat_map(it => wrapped(it, line_length)))
   column_width = crop.width + gap
   row_height = crop.top + 260 + line_height * (captions.map(lines => lines.size).max() else 0)
   rows = frames.size.ceil_div(most_columns)
@@ -162,10 +164,23 @@ fn balance_marks(frame: Frame) -> List<Shape> {
   marks
 }
 
-// A frame with no caption is labeled with its time.
-fn caption(exercise: Exercise, frame: Int) -> Text {
-  keyframe = exercise.keys.first_where(it => it.frame == frame and not it.caption.is_blank())
-  if keyframe is some(captioned) { captioned.caption } else { words.time(frame) }
+// Each caption goes under the picture that's nearest its key pose, or the earlier of two. A picture
+// that gets none is labeled with its time.
+fn captions_under(pictures: [Int], exercise: Exercise) -> List<List<Text>> {
+  var captions = pictures.map(_ => List<Text>())
+  for keyframe in exercise.keys {
+    if keyframe.caption.is_blank() { continue }
+    gaps = pictures.map(picture => (picture - keyframe.frame).abs())
+    least = gaps.min()
+    nearest = gaps.find_where(it => least == it) else panic("a strip has a picture")
+    captions[nearest].push(keyframe.caption)
+  }
+
+  for index, picture in pictures {
+    if captions[index].is_empty() { captions[index].push(words.time(picture)) }
+  }
+
+  captions
 }
 
 // The most room that a letter is likely to take, in tenths of an ordinary small one.

@@ -72,3 +72,25 @@ test "the weight's line hangs from its center, and misses the support in a fall"
     block(1150, -35, 280, 30, green),
   ]
 }
+
+fn writing_under(exercise: Exercise, spacing: Spacing) -> List<Text> {
+  panels = draw_strip(Checkup(exercise), Options { spacing }).layers[1..].chunks(2)
+  panels.map(layers => layers[0].labels[1..].map(it => it.text).join(" "))
+}
+
+test "six evenly spaced pictures of stepping up have its six captions, in order" {
+  exercise = Example.step.exercise()
+  expect writing_under(exercise, :six) == exercise.keys.map(it => it.caption)
+}
+
+test "a caption goes to the nearest picture, the earlier on a tie, and several keep their order" {
+  // The pictures are of frames 0, 16, 32, 48, 64 and 80.
+  var exercise = Example.blank.exercise()
+  for (frame, caption) in [(8, "A"), (9, "B"), (16, "C"), (24, "D"), (48, " "), (73, "E")] {
+    exercise.set_pose(frame, copy exercise.keys[0].pose)
+    exercise.set_caption(frame, caption)
+  }
+
+  expect writing_under(exercise, :six) == ["A", "B C D", "1.60 s", "2.40 s", "3.20 s", "E"]
+  expect writing_under(exercise, :key_poses) == ["0.00 s", "A", "B", "C", "D", "2.40 s", "E"]
+}

@@ -32,7 +32,7 @@ fn chair_rise() -> Exercise {
     lean: 20,
   })
 
-  add_key(edit exercise, 66, "Push up through your feet", with_hands(stand(1210), 1700, 1010))
+  add_key(edit exercise, 66, "Steady yourself, arms out", with_hands(stand(1210), 1700, 1010))
   add_key(edit exercise, 84, "Stand tall", stand(1210))
   plant(edit exercise, :hips, :seat, 930, 0, 30)
   plant(edit exercise, :near_foot, :floor, 1210, 0, 90)

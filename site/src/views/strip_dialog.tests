@@ -38,7 +38,8 @@ test "a strip of a movement that topples says that it's a draft" {
   tab.type("Poses to show", "6 evenly spaced")
   expect writing(download(tab))
     == "Rise from a chair (draft: 1 problem to mend)"
-      + "|1|Sit tall near the front of|the seat|2|0.90 s|3|1.80 s|4|2.70 s|5|3.60 s|6|4.50 s"
+      + "|1|Sit tall near the front of|the seat|2|0.90 s|3|Lean forward and reach|4|2.70 s"
+      + "|5|Steady yourself, arms out|6|Stand tall"
 
   // The last four poses are on the feet alone.
   expect not download(tab).contains("M1150 35h280")
