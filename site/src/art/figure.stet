@@ -1,7 +1,7 @@
 // Puts flesh and clothes on a skeleton.
 import ../rules/body { Arm, Leg, Skeleton }
 import ../rules/geometry { Point }
-import ./shapes { Shape, blob, capsule }
+import ./shapes { Shape, blob, capsule, placed, smooth_inside }
 
 // The far limbs are in shadow, so that they can be told from the near ones.
 table Side | skin: Literal | sleeve: Literal | trousers: Literal | shoe: Literal {
@@ -31,9 +31,12 @@ const bun_outline: List<(Int, Int)> = [(-160, 20), (-160, 110), (-70, 110), (-70
 const eye_outline: List<(Int, Int)> = [(54, 2), (54, 24), (70, 24), (70, 2)]
 const mouth_outline: List<(Int, Int)> = [(46, -50), (70, -60), (94, -58), (92, -68), (62, -68)]
 
-const shoe_outline: List<(Int, Int)> = [
-  (-8, 0), (-8, 30), (8, 112), (98, 112), (140, 70), (256, 52), (256, 0), (225, 0), (20, 0),
+// The shoe bends at the ball, so its back is measured from the heel and its front from there.
+const shoe_back: List<(Int, Int)> = [
+  (160, 0), (20, 0), (-8, 0), (-8, 30), (8, 112), (98, 112), (140, 70),
 ]
+
+const shoe_front: List<(Int, Int)> = [(76, 52), (76, 0), (45, 0), (0, 0)]
 
 // The shapes run from the farthest to the nearest.
 pub fn figure_shapes(body: Skeleton) -> List<Shape> {
@@ -58,9 +61,11 @@ fn trunk_shapes(body: Skeleton) -> List<Shape> {
 }
 
 fn leg_shapes(hips: Point, leg: Leg, side: Side) -> List<Shape> {
+  shoe = placed(leg.heel, direction(leg.heel, leg.ball) + 90.0, shoe_back)
+    + placed(leg.ball, direction(leg.ball, leg.toe) + 90.0, shoe_front)
   [
     capsule(leg.knee, 40, leg.ankle, 34, side.skin),
-    blob(leg.heel, direction(leg.heel, leg.toe) + 90.0, shoe_outline, side.shoe),
+    smooth_inside(shoe, side.shoe),
     capsule(leg.knee, 60, part_way(leg.knee, leg.ankle, 0.78), 45, side.trousers),
     capsule(hips, 97, leg.knee, 60, side.trousers),
   ]

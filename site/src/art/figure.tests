@@ -22,13 +22,13 @@ fn has_capsule(shapes: [Shape], from: Point, to: Point, color: Literal) -> Bool 
 }
 
 test "the limbs are drawn on the skeleton's own bones, each in its side's colors" (
-  degrees: [Degrees; 11],
+  degrees: [Degrees; 12],
 ) {
   angles = degrees.map(it => F64(it))
   body = Skeleton(Posture {
     hips: Point { x: 1000, y: 900 },
     lean: angles[0],
-    near_leg: LegAngles { hip: angles[1], knee: angles[2], ankle: angles[3] },
+    near_leg: LegAngles { hip: angles[1], knee: angles[2], ankle: angles[3], toes: angles[11] },
     far_leg: LegAngles { hip: angles[4], knee: angles[5], ankle: angles[6] },
     near_arm: ArmAngles { shoulder: angles[7], elbow: angles[8] },
     far_arm: ArmAngles { shoulder: angles[9], elbow: angles[10] },
@@ -46,10 +46,10 @@ test "the limbs are drawn on the skeleton's own bones, each in its side's colors
     expect has_capsule(shapes, arm.elbow, wrist, side.skin)
     expect has_capsule(shapes, wrist, arm.hand, side.skin)
 
-    // The shoe has a corner just past each end of the sole.
+    // The shoe has a corner just past each end of the sole, and one at its ball.
     shoe = shapes.first_where(it => it.color == side.shoe) else panic("no shoe is drawn")
     corners =
       shoe.path.split('Q').list()[1..].map(it => end_of(it.words().list()[..2].join(" ")).point())
-    expect [leg.heel, leg.toe].all(end => corners.any(it => it.distance_to(end) < 10.0))
+    expect [leg.heel, leg.ball, leg.toe].all(end => corners.any(it => it.distance_to(end) < 10.0))
   }
 }

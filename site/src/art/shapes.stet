@@ -30,10 +30,16 @@ pub fn block(left: Int, top: Int, width: Int, height: Int, color: Literal) -> Sh
 // A smooth outline inside the given corners. Each is measured ahead of and above the origin, on
 // something whose top points in the direction `up`.
 pub fn blob(origin: Point, up: F64, corners: [(Int, Int)], color: Literal) -> Shape {
-  points = corners.map(((ahead, above)) => {
+  smooth_inside(placed(origin, up, corners), color)
+}
+
+pub fn placed(origin: Point, up: F64, corners: [(Int, Int)]) -> List<Vector> {
+  corners.map(((ahead, above)) => {
     origin.vector().plus(Vector.toward(up - 90.0, F64(ahead))).plus(Vector.toward(up, F64(above)))
   })
+}
 
+pub fn smooth_inside(points: [Vector], color: Literal) -> Shape {
   var path = "M{coordinates(points[points.size - 1].part_way(points[0], 0.5))}"
   for index, point in points {
     midpoint = point.part_way(points[(index + 1) % points.size], 0.5)

@@ -1,11 +1,14 @@
 // The bones of an adult who is 1.70 m tall, and where their weight is.
 import json { Json }
-import ./geometry { Point, are_apart, bone_end, hundredths, is_aimed, measured }
+import ./geometry {
+  Point, are_apart, bone_end, hundredths, is_aimed, measured, other_side, squared_distance,
+}
 import ./joints {
   ArmAngles, LegAngles, Limits, Posture, Range, is_arm_within, is_leg_within, is_within,
 }
 
 part proofs/angles
+part proofs/toes
 
 pub const trunk_length = 490
 pub const thigh_length = 415
@@ -13,6 +16,8 @@ pub const shin_length = 415
 pub const upper_arm_length = 310
 pub const forearm_length = 320  // This runs to the middle of the palm.
 pub const sole_length = 250
+pub const heel_to_ball = 180
+pub const toes_length = sole_length - heel_to_ball
 const neck_length = 195  // This runs from the shoulder to the middle of the head.
 
 // With the foot flat, the heel is this far below and behind the ankle.
@@ -36,14 +41,17 @@ pub Part is Json
 pub fn Part.is_foot(self) -> Bool { self is :near_foot | :far_foot }
 pub fn Part.is_hand(self) -> Bool { self is :near_hand | :far_hand }
 
-pub data Leg { knee: Point, ankle: Point, heel: Point, toe: Point }
+// `toe` is the foot's tip, and `is_bent` says whether the foot bends at its ball.
+pub data Leg { knee: Point, ankle: Point, heel: Point, ball: Point, toe: Point, is_bent: Bool }
 pub data Arm { elbow: Point, hand: Point }
 
 spec fn is_whole_leg(hips: Point, leg: Leg) -> Bool {
   are_apart(hips, leg.knee, thigh_length)
     and are_apart(leg.knee, leg.ankle, shin_length)
     and are_apart(leg.ankle, leg.heel, heel_length)
-    and are_apart(leg.heel, leg.toe, sole_length)
+    and are_apart(leg.heel, leg.ball, 180)
+    and 69 * 69 < squared_distance(leg.ball, leg.toe) < 71 * 71
+    and (leg.is_bent or are_apart(leg.heel, leg.toe, 250))
 }
 
 spec fn is_whole_arm(shoulder: Point, arm: Arm) -> Bool {
@@ -67,7 +75,7 @@ spec fn leg_measures_within(hips: Point, leg: Leg, trunk: Int, limits: Limits) -
   (thigh, shin) = (measured(hips, leg.knee), measured(leg.knee, leg.ankle))
   reads_within(thigh - trunk, limits.hip)
     and reads_within(thigh - shin, limits.knee)
-    and reads_within(measured(leg.heel, leg.toe) - shin - 9000, limits.ankle)
+    and reads_within(measured(leg.heel, leg.ball) - shin - 9000, limits.ankle)
 }
 
 spec fn arm_measures_within(shoulder: Point, arm: Arm, trunk: Int, limits: Limits) -> Bool {
@@ -127,7 +135,35 @@ fn leg_from(hips: Point, lean: F64, angles: LegAngles) -> Leg {
   knee = bone_end(hips, thigh_length, thigh)
   ankle = bone_end(knee, shin_length, shin)
   heel = bone_end(ankle, heel_length, heel_direction + tilt)
-  Leg { knee, ankle, heel, toe: bone_end(heel, sole_length, 90.0 + tilt) }
+  if angles.toes != 0.0 {
+    ball = bone_end(heel, heel_to_ball, 90.0 + tilt)
+    toe = bone_end(ball, toes_length, 90.0 + tilt + angles.toes)
+    return Leg { knee, ankle, heel, ball, toe, is_bent: true }
+  }
+
+  // A straight sole is rounded as one bone, so that having a ball changes none of its verdicts.
+  toe = bone_end(heel, sole_length, 90.0 + tilt)
+  ball = ball_between(heel, toe)
+  if not is_aimed(heel, ball, heel_to_ball, 90.0 + tilt) { panic("the ball isn't on the sole") }
+  Leg { knee, ankle, heel, ball, toe, is_bent: false }
+}
+
+// As with any bone, only the shorter side is rounded, and the longer one comes from Pythagoras.
+fn ball_between(heel: Point, toe: Point) -> Point {
+  proved require are_apart(heel, toe, sole_length)
+
+  claim are_apart(heel, result, heel_to_ball)
+  claim 69 * 69 < squared_distance(result, toe) < 71 * 71
+
+  (x, y) = (toe.x - heel.x, toe.y - heel.y)
+  short = (min(x.abs(), y.abs()) * heel_to_ball + sole_length / 2) / sole_length
+  long = other_side(heel_to_ball, short)
+  (across, up) = if x.abs() < y.abs() { (short, long) } else { (long, short) }
+  proof toes_fit(min(x.abs(), y.abs()), max(x.abs(), y.abs()), short, long)
+  ball = heel.moved(if x < 0 { -across } else { across }, if y < 0 { -up } else { up })
+  prove (toe.x - ball.x) * (toe.x - ball.x) == (x.abs() - across) * (x.abs() - across)
+  prove (toe.y - ball.y) * (toe.y - ball.y) == (y.abs() - up) * (y.abs() - up)
+  ball
 }
 
 fn arm_from(shoulder: Point, lean: F64, angles: ArmAngles) -> Arm {
@@ -150,7 +186,10 @@ pub fn Skeleton.place(self, part: Part) -> Point {
 
 pub fn Skeleton.joints(self) -> List<Point> {
   var joints: List<Point> = [@hips, @shoulder, @head]
-  for leg in [@near_leg, @far_leg] { joints.extend([leg.knee, leg.ankle, leg.heel, leg.toe]) }
+  for leg in [@near_leg, @far_leg] {
+    joints.extend([leg.knee, leg.ankle, leg.heel, leg.ball, leg.toe])
+  }
+
   for arm in [@near_arm, @far_arm] { joints.extend([arm.elbow, arm.hand]) }
   joints
 }
@@ -159,8 +198,9 @@ pub fn Skeleton.joints(self) -> List<Point> {
 pub fn Skeleton.trunk_and_legs(self) -> List<(Point, Point)> {
   var bones: List<(Point, Point)> = [(@hips, @shoulder), (@shoulder, @head)]
   for leg in [@near_leg, @far_leg] {
-    Leg { knee, ankle, heel, toe } = leg
-    bones.extend([(@hips, knee), (knee, ankle), (ankle, heel), (heel, toe)])
+    Leg { knee, ankle, heel, ball, toe, is_bent } = leg
+    bones.extend([(@hips, knee), (knee, ankle), (ankle, heel)])
+    if is_bent { bones.extend([(heel, ball), (ball, toe)]) } else { bones.push((heel, toe)) }
   }
 
   bones

@@ -4,6 +4,7 @@ test "standing straight, the soles are on the floor" {
   body = Skeleton(upright)
   expect body.shoulder == Point { x: 1000, y: 1400 }
   expect body.near_leg.heel == Point { x: 940, y: 0 }
+  expect body.near_leg.ball == Point { x: 1120, y: 0 }
   expect body.near_leg.toe == Point { x: 1190, y: 0 }
   expect body.place(:far_hand) == Point { x: 1000, y: 770 }
 }
@@ -36,12 +37,25 @@ test "holding both arms out brings the weight forward" {
 test "no bone comes near to failing the check on its aim, all the way round" {
   origin = Point { x: 0, y: 0 }
   length = each(
-    trunk_length, neck_length, thigh_length, shin_length, heel_length, sole_length,
-    upper_arm_length, forearm_length,
+    trunk_length, neck_length, thigh_length, shin_length, heel_length, sole_length, heel_to_ball,
+    toes_length, upper_arm_length, forearm_length,
   )
   for aim in 0..36_000 {
     reading = measured(origin, bone_end(origin, length, F64(aim) / 100.0))
     error = (reading - aim + 18_000).floor_mod(36_000) - 18_000
     expect error.abs() <= 9000 / length
   }
+}
+
+test "nor does the ball of a straight sole" {
+  heel = Point { x: 0, y: 0 }
+  for aim in 0..36_000 {
+    reading = measured(heel, ball_between(heel, bone_end(heel, sole_length, F64(aim) / 100.0)))
+    expect ((reading - aim + 18_000).floor_mod(36_000) - 18_000).abs() <= 9000 / heel_to_ball
+  }
+}
+
+test "with the heel up and the toes bent as far, the toes are level" {
+  leg = Skeleton(Posture { ..upright, near_leg: LegAngles { ankle: -30.0, toes: 30.0 } }).near_leg
+  expect leg.ball == leg.heel.moved(155, -90) and leg.toe == leg.ball.moved(70, 0)
 }

@@ -84,10 +84,11 @@ pub fn bone_end(start: Point, length: BoneLength, direction: F64) -> Point {
   end
 }
 
-fn other_side(length: BoneLength, side: Int) -> Int {
+pub fn other_side(length: BoneLength, side: Int) -> Int {
   require 0 <= side <= length
 
   claim (length - 1) * (length - 1) < side * side + result * result <= length * length
+  claim result >= 0 and length * length < side * side + (result + 1) * (result + 1)
 
   (length * length - side * side).isqrt()
 }

@@ -94,7 +94,8 @@ pub fn Limits.set_high(edit self, joint: Joint, degrees: Int) {
   range.high = max(min(degrees, widest(joint).high), range.low)
 }
 
-pub data LegAngles { hip: F64 = 0.0, knee: F64 = 0.0, ankle: F64 = 0.0 }
+// The ankle's angle is to the sole behind the ball, and `toes` is how far they bend up from that.
+pub data LegAngles { hip: F64 = 0.0, knee: F64 = 0.0, ankle: F64 = 0.0, toes: F64 = 0.0 }
 pub data ArmAngles { shoulder: F64 = 0.0, elbow: F64 = 0.0 }
 
 // The near limbs are those on the viewer's side.

@@ -7,7 +7,7 @@ spec fn is_leg_aimed(hips: Point, leg: Leg, lean: F64, angles: LegAngles) -> Boo
   shin = thigh - angles.knee
   is_aimed(hips, leg.knee, thigh_length, thigh)
     and is_aimed(leg.knee, leg.ankle, shin_length, shin)
-    and is_aimed(leg.heel, leg.toe, sole_length, 90.0 + (shin + angles.ankle))
+    and is_aimed(leg.heel, leg.ball, heel_to_ball, 90.0 + (shin + angles.ankle))
 }
 
 spec fn is_arm_aimed(shoulder: Point, arm: Arm, lean: F64, angles: ArmAngles) -> Bool {
@@ -16,10 +16,14 @@ spec fn is_arm_aimed(shoulder: Point, arm: Arm, lean: F64, angles: ArmAngles) ->
     and is_aimed(arm.elbow, arm.hand, forearm_length, upper_arm + angles.elbow)
 }
 
-// The sole is the shortest bone that's measured, and is off by at most 0.4°. The rest is for
-// rounding.
+// A limb's bone is off by at most 0.32°. The rest is for rounding.
 spec fn reads_as(reading: Int, direction: F64) -> Bool {
-  (reading - hundredths(direction) + 45).floor_mod(36_000) <= 90
+  (reading - hundredths(direction) + 35).floor_mod(36_000) <= 70
+}
+
+// The sole behind the ball is shorter, and is off by at most 0.55°.
+spec fn reads_roughly_as(reading: Int, direction: F64) -> Bool {
+  (reading - hundredths(direction) + 60).floor_mod(36_000) <= 120
 }
 
 proof fn aimed_body_is_within(body: Skeleton, posture: Posture, limits: Limits) {
@@ -57,7 +61,7 @@ proof fn leg_is_within(
 
   (thigh, thigh_reading) = (angles.hip - lean, measured(hips, leg.knee))
   (shin, shin_reading) = (thigh - angles.knee, measured(leg.knee, leg.ankle))
-  (tilt, tilt_reading) = (shin + angles.ankle, measured(leg.heel, leg.toe) - 9000)
+  (tilt, tilt_reading) = (shin + angles.ankle, measured(leg.heel, leg.ball) - 9000)
   leg_angles_are_kept(lean, angles.hip, angles.knee, angles.ankle)
   joint_is_within(thigh_reading, thigh, trunk, 0.0 - lean, angles.hip, limits.hip)
   joint_is_within(thigh_reading, thigh, shin_reading, shin, angles.knee, limits.knee)
@@ -87,7 +91,7 @@ proof fn arm_is_within(
 
 // Two bones are aimed in the directions a and b, which are a joint's angle apart.
 proof fn joint_is_within(a_reading: Int, a: F64, b_reading: Int, b: F64, angle: F64, range: Range) {
-  require reads_as(a_reading, a) and reads_as(b_reading, b)
+  require reads_roughly_as(a_reading, a) and reads_as(b_reading, b)
   require differ_by(a, b, angle) and range.has(angle)
 
   claim reads_within(a_reading - b_reading, range)
