@@ -142,6 +142,39 @@ test "the page says so if it has changed what the browser kept, or couldn't read
   }
 }
 
+fn without_tilts(file: Str) -> Text { file.replace(`,"near_tilt":0,"far_tilt":0`, "") }
+
+test "a file or a kept exercise from before there were tilts opens with each at 0, and no message" {
+  tab = open_tab("/")
+  chair = as_first_worded(saved_copy(tab))
+  old = if each(true, false) { without_tilts(chair) } else { old_chair.utf8_lossy() }
+  expect not old.contains("tilt")
+  if each(true, false) {
+    open_file(tab, old)
+  } else {
+    tab.store(:local, "exercise", old)
+    tab.reload()
+    expect tab.count(css(".toast")) == 0
+  }
+
+  expect saved_copy(tab) == chair and tab.texts(css(".tally")) == ["78 of 91 frames steady"]
+}
+
+test "a kept tilt or lean that's out of range becomes the nearest allowed, and the page says so" {
+  (from, beyond, nearest, reason) = each(
+    (`"far_tilt":0`, `"far_tilt":91`, `"far_tilt":90`, "a foot tilts too far"),
+    (`"near_tilt":0`, `"near_tilt":-120`, `"near_tilt":-90`, "a foot tilts too far"),
+    (`"lean":24`, `"lean":101`, `"lean":100`, "a key pose leans too far"),
+  )
+
+  tab = open_example("Step up")
+  step = saved_copy(tab)
+  tab.store(:local, "exercise", step.replace(from, beyond))
+  tab.reload()
+  expect tab.is_visible("The exercise that this browser kept was changed to fit, since {reason}.")
+  expect saved_copy(tab) == step.replace(from, nearest)
+}
+
 test "every tab of settings fits a phone" {
   tab = open_example("Step up")
   tab.resize(360, 740)

@@ -6,7 +6,7 @@ import ./dragging
 import ./rules/checkup { Checkup }
 import ./rules/examples { Example }
 import ./rules/exercise { Exercise }
-import ./rules/opening { read_exercise }
+import ./rules/opening { changed_to_fit, read_exercise }
 
 const slot_name = "exercise"
 
@@ -27,6 +27,7 @@ pub live can_redo = @history.can_redo()
 // A patient's limits mustn't change unnoticed, so this stays until it's dismissed.
 task report_what_was_kept {
   text = Storage.get(:local, slot_name) else return
+  if @saved.is_unreadable and changed_to_fit(text) is some(fitted) { @saved.set(fitted) }
   outcome = if @saved.is_unreadable {
     "couldn't be read, so this is an example"
   } else {

@@ -4,7 +4,7 @@ import json { Json }
 import ./body { Part }
 import ./joints { Joint, Limits, Range, is_allowed_lean }
 import ./room { Prop, Room, Surface, top_of }
-import ./timeline { Clip, FrameNumber, Keyframe, Pose, frames_a_second, most_frames }
+import ./timeline { Clip, FrameNumber, Keyframe, Pose, frames_a_second, most_frames, nearest_tilt }
 
 part first_version
 
@@ -37,6 +37,7 @@ pub type Exercise {
   claim @limits.are_allowed()
   claim @room.is_allowed()
   claim every keyframe in @keys { is_allowed_lean(keyframe.pose.lean) }
+  claim every keyframe in @keys { keyframe.pose.has_allowed_tilts() }
   claim @title.char_count() <= longest_title
   claim every keyframe in @keys { keyframe.caption.char_count() <= longest_caption }
 
@@ -90,6 +91,10 @@ pub proof fn values_are_in_range(exercise: Exercise) {
   claim every keyframe in exercise.keys {
     -45 <= keyframe.pose.lean <= 100 and keyframe.caption.char_count() <= 70
   }
+
+  claim every keyframe in exercise.keys {
+    -90 <= keyframe.pose.near_tilt <= 90 and -90 <= keyframe.pose.far_tilt <= 90
+  }
 }
 
 spec fn lies_within(range: Range, low: Int, high: Int) -> Bool {
@@ -98,6 +103,7 @@ spec fn lies_within(range: Range, low: Int, high: Int) -> Bool {
 
 pub fn Exercise.new(title: Str, last_frame: Ending, room: Room, pose: Pose) -> Exercise {
   require title.char_count() <= longest_title, room.is_allowed(), is_allowed_lean(pose.lean)
+  require pose.has_allowed_tilts()
 
   keys: List<Keyframe> = [Keyframe { frame: 0, pose }]
   Exercise { title, limits: Limits {}, last_frame, room, keys, clips: [] }
@@ -117,7 +123,7 @@ pub fn Exercise.clip_at(self, part: Part, frame: Int) -> Int? {
 
 // Changes the key pose on this frame, or adds one.
 pub fn Exercise.set_pose(edit self, frame: FrameNumber, pose: Pose) {
-  require frame <= @last_frame, is_allowed_lean(pose.lean)
+  require frame <= @last_frame, is_allowed_lean(pose.lean), pose.has_allowed_tilts()
 
   claim is_reposed(self, old self, frame)
   claim every keyframe in @keys {

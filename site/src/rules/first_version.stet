@@ -45,7 +45,12 @@ fn upgraded(was: ExerciseV1) -> Exercise {
 
   keys = was.keys.map(it => Keyframe {
     frame: it.frame,
-    pose: Pose { ..it.pose, lean: Joint.trunk.nearest_allowed(it.pose.lean) },
+    pose: Pose {
+      ..it.pose,
+      lean: Joint.trunk.nearest_allowed(it.pose.lean),
+      near_tilt: nearest_tilt(it.pose.near_tilt),
+      far_tilt: nearest_tilt(it.pose.far_tilt),
+    },
     caption: it.caption.first_chars(longest_caption),
   })
 

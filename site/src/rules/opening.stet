@@ -13,6 +13,7 @@ pub table Excess | reason: Str {
   limit          | "a joint limit is beyond what can be entered"
   furniture      | "some furniture is too high, too low or outside the room"
   lean           | "a key pose leans too far"
+  tilt           | "a foot tilts too far"
   title          | "its title is too long"
   caption        | "a caption is too long"
 }
@@ -25,6 +26,14 @@ pub fn read_exercise(text: Str) -> Opening {
   :opened(json.try_decode<Exercise>(text) else return :unreadable)
 }
 
+// Reads what the browser kept in this version as if it were the first, which makes each value the
+// nearest that's allowed. The decoder does that by itself for what the first version kept.
+pub fn changed_to_fit(text: Str) -> Exercise? {
+  var tree = try json.Tree.read_json(text)
+  if tree.remove("stet_version")?.as_int() != 2 { return none }
+  json.try_decode<Exercise>(tree.json())
+}
+
 fn as_written(text: Str) -> Unchecked? {
   var tree = try json.Tree.read_json(text)
   _ = tree.remove("stet_version")  // Both versions have these fields.
@@ -35,6 +44,7 @@ fn excess_in(file: Unchecked) -> Excess? {
   if not file.limits.are_allowed() { return :limit }
   if not file.room.is_allowed() { return :furniture }
   if not file.keys.all(it => is_allowed_lean(it.pose.lean)) { return :lean }
+  if not file.keys.all(it => it.pose.has_allowed_tilts()) { return :tilt }
   if file.title.char_count() > longest_title { return :title }
   if file.keys.any(it => it.caption.char_count() > longest_caption) { return :caption }
   none

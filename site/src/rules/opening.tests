@@ -76,6 +76,13 @@ test "a file's leans, title and captions go as far as the fields do" {
   expect_edge("Stand tall", "é".repeat(70), "é".repeat(71), :caption)
 }
 
+test "a file's tilts go as far as the fields do" {
+  for name in [`"near_tilt":`, `"far_tilt":`] {
+    expect_edge("{name}0", "{name}90", "{name}91", :tilt)
+    expect_edge("{name}0", "{name}-90", "{name}-91", :tilt)
+  }
+}
+
 // An unknown field can nest too deeply to be looked at, while the decoder just skips it.
 test "an old file whose values can't be looked at isn't opened" {
   file = in_first_version(json.encode(Example.chair.exercise())).replace(`"top":450`, `"top":2000`)

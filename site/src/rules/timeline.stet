@@ -20,6 +20,11 @@ pub fn nearest_place(to: Point) -> Place {
   Point { x: to.x.clamp(-farthest, farthest), y: to.y.clamp(-farthest, farthest) }
 }
 
+// A foot's tilt is from level. Above 0 its heel is up, and below 0 its toes are.
+pub const steepest_tilt = 90
+
+pub fn nearest_tilt(degrees: Int) -> Degrees { degrees.clamp(-steepest_tilt, steepest_tilt) }
+
 // A pose says where each part is wanted. The solver finds the knees and elbows.
 pub data Pose {
   lean: Degrees,
@@ -28,6 +33,21 @@ pub data Pose {
   far_foot: Place,
   near_hand: Place,
   far_hand: Place,
+  near_tilt: Degrees = 0,
+  far_tilt: Degrees = 0,
+}
+
+// Only a foot tilts.
+pub fn Pose.tilt(self, part: Part) -> Degrees {
+  match part {
+    :near_foot => @near_tilt
+    :far_foot => @far_tilt
+    else => 0
+  }
+}
+
+pub fn Pose.has_allowed_tilts(self) -> Bool {
+  -steepest_tilt <= @near_tilt <= steepest_tilt and -steepest_tilt <= @far_tilt <= steepest_tilt
 }
 
 pub fn Pose.place(self, part: Part) -> Point {
