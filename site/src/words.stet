@@ -51,6 +51,8 @@ pub fn explanation(finding: Finding, frames: [Frame]) -> Text {
   match finding.fault {
     :unsteady(_) => "It's worst at {time(worst.number)}. {reason(worst)}"
     :unsupported => lack_of_support(frames.filter(it => finding.covers(it.number)))
+    :out_of_reach(part) if worst.tilt(part) != 0.0 and finding.size <= 5 =>
+      "The foot can't take its tilt in its place, so it bears no weight. Check the ankle's limit."
     :out_of_reach(part) if part.is_foot() and finding.size <= 5 =>
       "The sole can't lie flat in its place, so it bears no weight. Check the ankle's limit."
     :out_of_reach(_) =>

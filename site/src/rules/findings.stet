@@ -86,7 +86,7 @@ pub fn flaws_at(frames: [Frame], number: Int, room: Room) -> List<Flaw> {
   var flaws = List<Flaw>()
   if balance_flaw(frame) is some(flaw) { flaws.push(flaw) }
   for clip in frame.out_of_reach {
-    gap = frame.body.place(clip.part).distance_to(clip.anchor(room))
+    gap = frame.body.place(clip.part).distance_to(frame.target(clip, room))
     flaws.push(Flaw { fault: :out_of_reach(clip.part), size: whole(gap) })
   }
 

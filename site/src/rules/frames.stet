@@ -1,18 +1,22 @@
 // Solves every frame of an exercise, and judges its contacts and its balance.
 import ./balance { Balance, Support, back_of, balance_over, base_of, front_of, spans }
 import ./body {
-  Leg, Skeleton, ankle_height, heel_setback, is_center_of, measures_within, sole_length,
+  Leg, Part, Skeleton, ankle_height, heel_setback, heel_to_ball, is_center_of, measures_within,
+  sole_length,
 }
 import ./exercise { Exercise }
 import ./geometry { Point }
 import ./joints { Posture, is_within }
-import ./motion { Motion }
+import ./motion { Motion, tilt_at }
 import ./room { Room }
 import ./timeline { Clip, place_of }
 
-// Each clip that's active on this frame is either planted or out of reach.
+// Each clip that's active on this frame is either planted or out of reach. The tilts are the ones
+// that are asked for, which the body may not be able to take.
 pub data Frame {
   number: Int,
+  near_tilt: F64,
+  far_tilt: F64,
   posture: Posture,
   body: Skeleton,
   center: Point,
@@ -23,6 +27,19 @@ pub data Frame {
 }
 
 pub fn Frame.margin(self) -> Int? { @base.map(base => base.margin(@center.x)) }
+
+pub fn Frame.tilt(self, part: Part) -> F64 {
+  match part {
+    :near_foot => @near_tilt
+    :far_foot => @far_tilt
+    else => 0.0
+  }
+}
+
+// Where a clip wants its part's joint on this frame.
+pub fn Frame.target(self, clip: Clip, room: Room) -> Point {
+  clip.target(room, @tilt(clip.part)).point()
+}
 
 pub fn solve(exercise: Exercise) -> List<Frame> {
   claim is_solution(result, exercise)
@@ -42,7 +59,9 @@ pub fn solve_frame(motion: Motion, number: Int) -> Frame {
   out_of_reach = contacts(exercise, number, body, false)
   base = base_of(planted, exercise.room)
   balance = balance_over(base, center.x)
-  Frame { number, posture, body, center, planted, out_of_reach, base, balance }
+  near_tilt = tilt_at(exercise, :near_foot, number)
+  far_tilt = tilt_at(exercise, :far_foot, number)
+  Frame { number, near_tilt, far_tilt, posture, body, center, planted, out_of_reach, base, balance }
 }
 
 // Of the clips that are active on a frame, gives those that the body touches, or those it doesn't.
@@ -50,37 +69,44 @@ fn contacts(exercise: Exercise, number: Int, body: Skeleton, are_touched: Bool) 
   claim every clip in result {
     exercise.clips.has(clip)
       and clip.is_active(number)
-      and stays_put(body, clip, exercise.room) == are_touched
+      and stays_put(body, clip, exercise, number) == are_touched
   }
 
   claim every clip in exercise.clips {
-    if clip.is_active(number) and stays_put(body, clip, exercise.room) == are_touched {
+    if clip.is_active(number) and stays_put(body, clip, exercise, number) == are_touched {
       result.has(clip)
     }
   }
 
   exercise.clips.filter(
-    clip => clip.is_active(number) and touches(body, clip, exercise.room) == are_touched
+    clip => clip.is_active(number) and touches(body, clip, exercise, number) == are_touched
   )
 }
 
 // Each bone is rounded to a millimeter, so a contact is allowed this many in all.
 const slack = 5
 
-fn touches(body: Skeleton, clip: Clip, room: Room) -> Bool {
-  claim result == stays_put(body, clip, room)
+fn touches(body: Skeleton, clip: Clip, exercise: Exercise, number: Int) -> Bool {
+  claim result == stays_put(body, clip, exercise, number)
 
-  anchor = clip.anchor(room)
+  anchor = clip.anchor(exercise.room)
   match clip.part {
-    :near_foot => is_flat_at(body.near_leg, anchor)
-    :far_foot => is_flat_at(body.far_leg, anchor)
+    :near_foot => stands_at(body.near_leg, anchor, tilt_at(exercise, :near_foot, number))
+    :far_foot => stands_at(body.far_leg, anchor, tilt_at(exercise, :far_foot, number))
     else => is_at(body.place(clip.part), anchor)
   }
 }
 
-fn is_flat_at(leg: Leg, ankle: Point) -> Bool {
-  heel = ankle.moved(-heel_setback, -ankle_height)
-  is_at(leg.heel, heel) and is_at(leg.toe, heel.moved(sole_length, 0))
+fn stands_at(leg: Leg, level_ankle: Point, tilt: F64) -> Bool {
+  heel = level_ankle.moved(-heel_setback, -ankle_height)
+  (ball, toe) = (heel.moved(heel_to_ball, 0), heel.moved(sole_length, 0))
+  if tilt > 0.0 {
+    is_at(leg.ball, ball) and is_at(leg.toe, toe) and leg.heel.y >= heel.y - slack
+  } else if tilt < 0.0 {
+    is_at(leg.heel, heel) and leg.toe.y >= toe.y - slack
+  } else {
+    is_at(leg.heel, heel) and is_at(leg.toe, toe)
+  }
 }
 
 fn is_at(a: Point, b: Point) -> Bool {
@@ -111,27 +137,30 @@ spec fn flags_what_slips(frame: Frame, exercise: Exercise) -> Bool {
     frame.out_of_reach.has(clip)
       == (exercise.clips.has(clip)
         and clip.first <= frame.number <= clip.last
-        and not stays_put(frame.body, clip, exercise.room))
+        and not stays_put(frame.body, clip, exercise, frame.number))
   }
 }
 
-// A hand or the hips are within 5 mm of their place, and so are both the heel and the toe of a
-// foot.
-spec fn stays_put(body: Skeleton, clip: Clip, room: Room) -> Bool {
+// A hand or the hips are within 5 mm of their place, and so is the part of a foot that's down.
+spec fn stays_put(body: Skeleton, clip: Clip, exercise: Exercise, number: Int) -> Bool {
   opaque
 
-  (x, y) = place_of(clip, room)
+  (x, y) = place_of(clip, exercise.room)
   match clip.part {
     :near_hand => is_near(body.near_arm.hand, x, y)
     :far_hand => is_near(body.far_arm.hand, x, y)
     :hips => is_near(body.hips, x, y)
-    :near_foot => is_sole_under(body.near_leg, x, y)
-    :far_foot => is_sole_under(body.far_leg, x, y)
+    :near_foot => is_sole_under(body.near_leg, x, y, tilt_at(exercise, :near_foot, number))
+    :far_foot => is_sole_under(body.far_leg, x, y, tilt_at(exercise, :far_foot, number))
   }
 }
 
-spec fn is_sole_under(leg: Leg, x: Int, y: Int) -> Bool {
-  is_near(leg.heel, x - 60, y - 80) and is_near(leg.toe, x + 190, y - 80)
+// With the heel up that's the ball and the tip, with the toes up the heel, and otherwise both ends.
+// The end that should be up mustn't have sunk instead.
+spec fn is_sole_under(leg: Leg, x: Int, y: Int, tilt: F64) -> Bool {
+  (if tilt > 0.0 { is_near(leg.ball, x + 120, y - 80) } else { is_near(leg.heel, x - 60, y - 80) })
+    and (tilt < 0.0 or is_near(leg.toe, x + 190, y - 80))
+    and min(leg.heel.y, leg.toe.y) >= y - 85
 }
 
 spec fn is_near(point: Point, x: Int, y: Int) -> Bool {
@@ -151,7 +180,7 @@ spec fn is_judged_fairly(frame: Frame, exercise: Exercise) -> Bool {
 
 spec fn is_on_foot_or_hips(frame: Frame, exercise: Exercise) -> Bool {
   any clip in exercise.clips {
-    clip.part is :near_foot | :far_foot | :hips and bears(clip, frame, exercise.room)
+    clip.part is :near_foot | :far_foot | :hips and bears(clip, frame, exercise)
   }
 }
 
@@ -159,11 +188,9 @@ spec fn is_on_foot_or_hips(frame: Frame, exercise: Exercise) -> Bool {
 spec fn shows_its_support(frame: Frame, exercise: Exercise) -> Bool {
   opaque
 
-  (every clip in frame.planted {
-    exercise.clips.has(clip) and bears(clip, frame, exercise.room)
-  })
+  (every clip in frame.planted { exercise.clips.has(clip) and bears(clip, frame, exercise) })
     and (every clip in exercise.clips {
-      if bears(clip, frame, exercise.room) { frame.planted.has(clip) }
+      if bears(clip, frame, exercise) { frame.planted.has(clip) }
     })
     and (frame.base is not none) == is_on_foot_or_hips(frame, exercise)
     and if frame.base is some(base) { spans(base, frame.planted, exercise.room) }
@@ -173,14 +200,14 @@ spec fn shows_its_support(frame: Frame, exercise: Exercise) -> Bool {
 spec fn is_held_up(frame: Frame, exercise: Exercise, margin: Int) -> Bool {
   (room, x) = (exercise.room, frame.center.x)
   (any clip in exercise.clips {
-    bears(clip, frame, room) and back_of(clip, room) <= x - margin
+    bears(clip, frame, exercise) and back_of(clip, room) <= x - margin
   })
     and any clip in exercise.clips {
-      bears(clip, frame, room) and front_of(clip, room) >= x + margin
+      bears(clip, frame, exercise) and front_of(clip, room) >= x + margin
     }
 }
 
 // A contact that has ended, hasn't begun or is out of reach never holds the figure up.
-spec fn bears(clip: Clip, frame: Frame, room: Room) -> Bool {
-  clip.first <= frame.number <= clip.last and stays_put(frame.body, clip, room)
+spec fn bears(clip: Clip, frame: Frame, exercise: Exercise) -> Bool {
+  clip.first <= frame.number <= clip.last and stays_put(frame.body, clip, exercise, frame.number)
 }

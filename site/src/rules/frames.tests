@@ -1,5 +1,7 @@
-import ./helpers { at, on_both_feet, on_floor, on_rail, set_range, standing, standing_with }
-import ./joints { LegAngles }
+import ./helpers {
+  at, on_both_feet, on_floor, on_rail, set_range, standing, standing_with, tilt_both,
+}
+import ./joints { Joint, LegAngles }
 import ./timeline { Pose }
 
 // The whole body is tipped forward, so that its weight is past the toes.
@@ -50,7 +52,52 @@ test "rounding never flags a foot that can reach" {
       // The deepest of these need more ankle than can be entered, so the sole is leveled by hand.
       level = LegAngles { ..leg, ankle: frame.posture.lean + leg.knee - leg.hip }
       body = Skeleton(Posture { ..frame.posture, near_leg: level, far_leg: level })
-      expect exercise.clips.all(clip => touches(body, clip, exercise.room))
+      expect exercise.clips.all(clip => touches(body, clip, exercise, frame.number))
     }
   }
+}
+
+test "at every tilt, a foot that can reach turns about its ball or its heel, and isn't flagged" {
+  var exercise = on_both_feet()
+  set_range(edit exercise, :ankle, -70, 50)
+  var reached = Set<Int>()
+  for x in 100..1500 by 37 {
+    for y in 200..980 by 53 {
+      for tilt in -90..=90 {
+        exercise.set_pose(0, Pose { ..standing, hips: at(x, y), near_tilt: tilt })
+        frame = solve_frame(Motion(exercise), 0)
+        leg = frame.body.near_leg
+        is_stretched = frame.target(exercise.clips[0], exercise.room).distance_to(at(x, y)) > 829.0
+        is_at_a_limit = [Joint.hip, Joint.knee, Joint.ankle].any(joint => {
+          range = exercise.limits.range(joint)
+          not (F64(range.low) + 0.01 < frame.posture.angles(joint)[0] < F64(range.high) - 0.01)
+        })
+
+        if is_stretched or is_at_a_limit { continue }
+
+        reached.add(tilt)
+        expect frame.planted.has(exercise.clips[0])
+        sine = F64(tilt).to_radians().sin()
+        expect F64(leg.heel.y).is_near(max(180.0 * sine, 0.0), 4.5)
+        expect F64(leg.toe.y).is_near(max(-250.0 * sine, 0.0), 4.5)
+      }
+    }
+  }
+
+  expect reached.size == 181
+}
+
+test "a tilt that the ankle's limit or the leg's length rules out is flagged" {
+  var stiff = on_both_feet()
+  set_range(edit stiff, :ankle, -5, 5)
+  tilt_both(edit stiff, 0, each(40, -20))
+  expect solve(stiff)[0].out_of_reach.size == 2
+
+  // Rocking this far back takes the ankles from under legs that were already straight.
+  var stretched = on_both_feet()
+  set_range(edit stretched, :ankle, -70, 50)
+  stretched.set_pose(0, Pose { ..standing, hips: at(1200, 884) })
+  expect solve(stretched)[0].out_of_reach.is_empty()
+  tilt_both(edit stretched, 0, -30)
+  expect solve(stretched)[0].out_of_reach.size == 2
 }

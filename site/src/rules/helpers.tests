@@ -2,6 +2,7 @@ import ./body { Part }
 import ./exercise { Exercise }
 import ./geometry { Point }
 import ./joints { Joint, Range }
+import ./posing { set_tilt }
 import ./room { Prop, Room }
 import ./timeline { Clip, Pose }
 
@@ -41,4 +42,8 @@ pub fn set_range(edit exercise: Exercise, joint: Joint, low: Int, high: Int) {
   exercise.set_low(joint, low)
   exercise.set_high(joint, high)
   expect exercise.limits.range(joint) == Range { low, high }
+}
+
+pub fn tilt_both(edit exercise: Exercise, frame: Int, degrees: Int) {
+  for foot in [Part.near_foot, Part.far_foot] { set_tilt(edit exercise, frame, foot, degrees) }
 }

@@ -96,6 +96,10 @@ pub fn Limits.set_high(edit self, joint: Joint, degrees: Int) {
 
 // The ankle's angle is to the sole behind the ball, and `toes` is how far they bend up from that.
 pub data LegAngles { hip: F64 = 0.0, knee: F64 = 0.0, ankle: F64 = 0.0, toes: F64 = 0.0 }
+
+// The tilt that the sole really has, which a limit may keep from the one that was asked for.
+pub fn LegAngles.tilt(self, lean: F64) -> F64 { lean + @knee - @hip - @ankle }
+
 pub data ArmAngles { shoulder: F64 = 0.0, elbow: F64 = 0.0 }
 
 // The near limbs are those on the viewer's side.

@@ -6,12 +6,12 @@
 import ./body { Part }
 import ./exercise { Exercise }
 import ./geometry { Vector, turned_near }
-import ./joints { Posture, is_within }
+import ./joints { LegAngles, Posture, is_leg_within, is_within }
 import ./reach { LegAim, aim_leg, solve_arm, solve_leg }
-import ./timeline { shoulder_above }
+import ./timeline { Clip, shoulder_above }
 
 // A hand's place is measured from the shoulder, so that a free arm goes along with the trunk.
-data Stop { frame: Int, place: Vector }
+data Stop { frame: Int, place: Vector, clip: Clip? = none }
 
 pub type Motion { pub readonly exercise: Exercise, tracks: Map<Part, List<Stop>> = Map() }
 
@@ -40,11 +40,27 @@ pub fn Motion.posture(self, frame: Int) -> Posture {
   Posture {
     hips: hips.point(),
     lean,
-    near_leg: solve_leg(near, lean, limits),
-    far_leg: solve_leg(far, lean, limits),
+    near_leg: @leg(:near_foot, frame, near, lean),
+    far_leg: @leg(:far_foot, frame, far, lean),
     near_arm: solve_arm(@hand(:near_hand, frame, shoulder), lean, limits),
     far_arm: solve_arm(@hand(:far_hand, frame, shoulder), lean, limits),
   }
+}
+
+// A tilt eases from one key pose to the next, whether or not the foot is planted.
+pub fn tilt_at(exercise: Exercise, part: Part, frame: Int) -> F64 {
+  (from, to, share) = around(exercise.keys, frame, it => it.frame)
+  F64(from.pose.tilt(part)) + F64(to.pose.tilt(part) - from.pose.tilt(part)) * share
+}
+
+// With the heel up, a planted foot's toes lie flat.
+fn Motion.leg(self, foot: Part, frame: Int, aim: LegAim, lean: F64) -> LegAngles {
+  claim is_leg_within(result, @exercise.limits)
+
+  tilt = tilt_at(@exercise, foot, frame)
+  leg = solve_leg(aim, lean, @exercise.limits, tilt: tilt)
+  if tilt == 0.0 or not @is_planted(foot, frame) { return leg }
+  LegAngles { ..leg, toes: max(min(leg.tilt(lean), tilt), 0.0) }
 }
 
 fn Motion.track(self, part: Part) -> List<Stop> {
@@ -58,14 +74,18 @@ fn Motion.track(self, part: Part) -> List<Stop> {
 
   for clip in @exercise.clips {
     if clip.part != part { continue }
-    anchor = clip.anchor(@exercise.room).vector()
     for frame in [clip.first, clip.last] {
-      place = if part.is_hand() { anchor.minus(@shoulder(frame)) } else { anchor }
-      stops.push(Stop { frame, place })
+      target = @target(clip, frame)
+      place = if part.is_hand() { target.minus(@shoulder(frame)) } else { target }
+      stops.push(Stop { frame, place, clip })
     }
   }
 
   stops.sorted_by(stop => stop.frame)
+}
+
+fn Motion.target(self, clip: Clip, frame: Int) -> Vector {
+  clip.target(@exercise.room, tilt_at(@exercise, clip.part, frame))
 }
 
 fn Motion.is_planted(self, part: Part, frame: Int) -> Bool {
@@ -103,9 +123,10 @@ fn Motion.shoulder(self, frame: Int) -> Vector {
   shoulder_above(@place(:hips, frame), @exercise.limits.trunk.nearest(lean))
 }
 
-// The hips and the feet go straight from one stop to the next.
+// The hips and the feet go straight from one stop to the next. A planted foot turns where it is.
 fn Motion.place(self, part: Part, frame: Int) -> Vector {
   (from, to, share) = @stops_around(part, frame)
+  if from.clip is some(clip) and clip.is_active(frame) { return @target(clip, frame) }
   from.place.part_way(to.place, share)
 }
 

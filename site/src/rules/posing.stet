@@ -29,6 +29,8 @@ pub fn shown_pose(exercise: Exercise, number: Int) -> Pose {
     far_foot: nearest_place(frame.body.place(:far_foot)),
     near_hand: nearest_place(frame.body.place(:near_hand)),
     far_hand: nearest_place(frame.body.place(:far_hand)),
+    near_tilt: whole(frame.near_tilt),
+    far_tilt: whole(frame.far_tilt),
   }
 }
 
@@ -111,6 +113,19 @@ fn carry_keys(edit exercise: Exercise, clip: Clip, across: Int, up: Int) {
 pub fn set_lean(edit exercise: Exercise, number: FrameNumber, lean: Int) {
   pose = shown_pose(exercise, number)
   settle(edit exercise, number, with_trunk(pose, pose.hips, Joint.trunk.nearest_allowed(lean)))
+}
+
+// The tilt is kept even if the leg can't take it, so that the check can say so. The rest of a key
+// pose stays as it is, except that a planted foot's ankle is keyed where the tilt takes it.
+pub fn set_tilt(edit exercise: Exercise, number: FrameNumber, foot: Part, degrees: Int) {
+  keyframe = exercise.keys.first_where(it => it.frame == number)
+  var pose = copy keyframe?.pose else shown_pose(exercise, number)
+  pose.set_tilt(foot, degrees)
+  if exercise.clip_at(foot, number) is some(index) {
+    pose.put(foot, exercise.clips[index].target(exercise.room, F64(pose.tilt(foot))).point())
+  }
+
+  exercise.set_pose(number, pose)
 }
 
 // Keeps what the body made of a pose, so that a key pose never hides a place that wasn't reached.

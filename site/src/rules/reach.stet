@@ -18,13 +18,13 @@ pub fn aim_leg(target: Vector, limits: Limits) -> LegAim {
   LegAim { target, thigh: leg.upper_direction(target, limits.knee) }
 }
 
-// The sole stays level if it can.
-pub fn solve_leg(aim: LegAim, lean: F64, limits: Limits) -> LegAngles {
+// The sole takes its tilt if it can.
+pub fn solve_leg(aim: LegAim, lean: F64, limits: Limits, tilt: F64 = 0.0) -> LegAngles {
   claim is_leg_within(result, limits)
 
   hip = fit(aim.thigh + lean, limits.hip)
   knee = fit(leg.bend_toward(aim.target, hip - lean), limits.knee)
-  LegAngles { hip, knee, ankle: fit(lean + knee - hip, limits.ankle) }
+  LegAngles { hip, knee, ankle: fit(lean + knee - hip - tilt, limits.ankle) }
 }
 
 // `target` is where the hand should be, measured from the shoulder.

@@ -1,6 +1,7 @@
 // The things that go on the timeline: key poses, and clips for contact.
 import json { Json }
 import ./body { Part, trunk_length }
+import ./foot { ankle_shift }
 import ./geometry { Point, Vector }
 import ./joints { Degrees }
 import ./room { Across, Room, Surface, top_of }
@@ -44,6 +45,13 @@ pub fn Pose.tilt(self, part: Part) -> Degrees {
     :far_foot => @far_tilt
     else => 0
   }
+}
+
+pub fn Pose.set_tilt(edit self, foot: Part, degrees: Int) {
+  require foot.is_foot()
+
+  tilt = nearest_tilt(degrees)
+  if foot == :near_foot { @near_tilt = tilt } else { @far_tilt = tilt }
 }
 
 pub fn Pose.has_allowed_tilts(self) -> Bool {
@@ -97,6 +105,11 @@ pub fn Clip.anchor(self, room: Room) -> Point {
 
   prop = room.prop(@surface)
   Point { x: prop.left + @along, y: prop.top + @part.clearance }
+}
+
+// Where that joint is wanted at a tilt. Only a foot has one that isn't 0.
+pub fn Clip.target(self, room: Room, tilt: F64) -> Vector {
+  @anchor(room).vector().plus(ankle_shift(tilt))
 }
 
 // Where a planted part belongs: a palm 25 mm above its surface, the hips 95 and an ankle 80.

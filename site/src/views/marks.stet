@@ -24,7 +24,7 @@ pub view ContactMarks(frame: Frame, room: Room) {
     <line class="footing" x1={support.back} x2={support.front} y1={y} y2={y}/>
   }
   for clip in frame.out_of_reach key clip.part {
-    anchor = clip.anchor(room)
+    anchor = frame.target(clip, room)
     <g class="missed">
       <path d={line_through([frame.body.place(clip.part), anchor])}/>
       <circle cx={anchor.x} cy={-anchor.y} r="62"/>

@@ -1,9 +1,10 @@
 // The pose under the playhead, and the length of the timeline.
 import ../editor
 import ../playback
+import ../rules/body { feet }
 import ../rules/exercise { longest_caption }
 import ../rules/geometry { whole }
-import ../rules/posing { set_lean, shown_pose }
+import ../rules/posing { set_lean, set_tilt, shown_pose }
 import ../words
 import ./fields { NumberField }
 
@@ -53,6 +54,17 @@ pub view PoseTab() {
         on.enter={editor.change(it => set_lean(edit it, frame, value))}
       />
     </div>
+    for foot in feet {
+      <div class="setting">
+        <span>"{foot.label} tilt" <small>"Heel up above 0°, and toes up below"</small></span>
+        <NumberField
+          label="{foot.label} tilt"
+          number={whole(playback.frame.tilt(foot))}
+          unit={:degrees}
+          on.enter={editor.change(it => set_tilt(edit it, frame, foot, value))}
+        />
+      </div>
+    }
     <div class="setting">
       <span>"Length of the exercise" <small>"From its last key pose up to 15 s"</small></span>
       <NumberField
