@@ -159,6 +159,10 @@ fn balance_marks(frame: Frame) -> List<Shape> {
   ]
   if frame.base is some(base) {
     marks.push(block(base.back, -35, base.front - base.back, 30, green))
+
+    // A heel bears weight at a point, which a bar can't show.
+    middle = Point { x: (base.back + base.front) / 2, y: -50 }
+    if base.front - base.back < 30 { marks.push(disc(middle, 15, green)) }
   }
 
   marks

@@ -1,4 +1,5 @@
 import ../rules/examples { Example }
+import ../rules/helpers { on_both_feet, tilt_both }
 import ../rules/room { Surface }
 
 test "each panel shows its own frame, whole, in reading order and clear of the others" {
@@ -93,4 +94,10 @@ test "a caption goes to the nearest picture, the earlier on a tie, and several k
 
   expect writing_under(exercise, :six) == ["A", "B C D", "1.60 s", "2.40 s", "3.20 s", "E"]
   expect writing_under(exercise, :key_poses) == ["0.00 s", "A", "B", "C", "D", "2.40 s", "E"]
+}
+
+test "a support that's only the heels' point is still marked" {
+  var exercise = on_both_feet()
+  tilt_both(edit exercise, 0, -10)
+  expect balance_marks(Checkup(exercise).frames[0]).has(disc(Point { x: 940, y: -50 }, 15, green))
 }

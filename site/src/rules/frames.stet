@@ -1,5 +1,7 @@
 // Solves every frame of an exercise, and judges its contacts and its balance.
-import ./balance { Balance, Support, back_of, balance_over, base_of, front_of, spans }
+import ./balance {
+  Balance, Support, back_of, balance_over, base_of, footing, front_of, has_footing, spans,
+}
 import ./body {
   Leg, Part, Skeleton, ankle_height, heel_setback, heel_to_ball, is_center_of, measures_within,
   sole_length,
@@ -57,7 +59,7 @@ pub fn solve_frame(motion: Motion, number: Int) -> Frame {
   center = body.center_of_weight()
   planted = contacts(exercise, number, body, true)
   out_of_reach = contacts(exercise, number, body, false)
-  base = base_of(planted, exercise.room)
+  base = base_of(with_footing(planted, body, exercise.room), body, exercise.room)
   balance = balance_over(base, center.x)
   near_tilt = tilt_at(exercise, :near_foot, number)
   far_tilt = tilt_at(exercise, :far_foot, number)
@@ -81,6 +83,16 @@ fn contacts(exercise: Exercise, number: Int, body: Skeleton, are_touched: Bool) 
   exercise.clips.filter(
     clip => clip.is_active(number) and touches(body, clip, exercise, number) == are_touched
   )
+}
+
+// A foot can be in its place with all of it that's down past the edge.
+fn with_footing(planted: [Clip], body: Skeleton, room: Room) -> List<Clip> {
+  claim every clip in result { planted.has(clip) and has_footing(clip, body, room) }
+  claim every clip in planted {
+    if has_footing(clip, body, room) { result.has(clip) }
+  }
+
+  planted.filter(clip => footing(clip, body, room) is not none)
 }
 
 // Each bone is rounded to a millimeter, so a contact is allowed this many in all.
@@ -188,26 +200,35 @@ spec fn is_on_foot_or_hips(frame: Frame, exercise: Exercise) -> Bool {
 spec fn shows_its_support(frame: Frame, exercise: Exercise) -> Bool {
   opaque
 
-  (every clip in frame.planted { exercise.clips.has(clip) and bears(clip, frame, exercise) })
+  (every clip in frame.planted {
+    exercise.clips.has(clip) and is_planted(clip, frame, exercise)
+  })
     and (every clip in exercise.clips {
-      if bears(clip, frame, exercise) { frame.planted.has(clip) }
+      if is_planted(clip, frame, exercise) { frame.planted.has(clip) }
     })
     and (frame.base is not none) == is_on_foot_or_hips(frame, exercise)
-    and if frame.base is some(base) { spans(base, frame.planted, exercise.room) }
+    and if frame.base is some(base) {
+      spans(base, with_footing(frame.planted, frame.body, exercise.room), frame.body, exercise.room)
+    }
 }
 
 // Something bears weight at least `margin` behind the center, and something as far ahead of it.
 spec fn is_held_up(frame: Frame, exercise: Exercise, margin: Int) -> Bool {
   (room, x) = (exercise.room, frame.center.x)
   (any clip in exercise.clips {
-    bears(clip, frame, exercise) and back_of(clip, room) <= x - margin
+    bears(clip, frame, exercise) and back_of(clip, frame.body, room) <= x - margin
   })
     and any clip in exercise.clips {
-      bears(clip, frame, exercise) and front_of(clip, room) >= x + margin
+      bears(clip, frame, exercise) and front_of(clip, frame.body, room) >= x + margin
     }
 }
 
-// A contact that has ended, hasn't begun or is out of reach never holds the figure up.
+// A contact that has ended, hasn't begun, is out of reach or is past its surface's edge never holds
+// the figure up.
 spec fn bears(clip: Clip, frame: Frame, exercise: Exercise) -> Bool {
+  is_planted(clip, frame, exercise) and has_footing(clip, frame.body, exercise.room)
+}
+
+spec fn is_planted(clip: Clip, frame: Frame, exercise: Exercise) -> Bool {
   clip.first <= frame.number <= clip.last and stays_put(frame.body, clip, exercise, frame.number)
 }

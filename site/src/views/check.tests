@@ -5,8 +5,7 @@ import ../rules/body { Part }
 import ../rules/checkup { Checkup }
 import ../rules/examples { Example }
 import ../rules/exercise { Exercise }
-import ../rules/opening { read_exercise }
-import ./helpers { enter, finish_search, open_example, problems }
+import ./helpers { enter, finish_search, kept, open_example, problems }
 
 with test_tabs
 
@@ -386,12 +385,6 @@ test "a search that's overtaken by another exercise offers nothing for it" {
 }
 
 // The rest of this file checks the page against a search that's waited for.
-
-fn kept(tab: BrowserTab) -> Exercise {
-  text = tab.stored(:local, "exercise") else return Example.chair.exercise()
-  :opened(exercise) = read_exercise(text) else panic("what's kept should open")
-  exercise
-}
 
 // Gives the suggestions for each fall, with its position in the Check list.
 fn waited_for(exercise: Exercise) -> List<(Int, List<Suggestion>)> {

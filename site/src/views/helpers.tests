@@ -1,4 +1,7 @@
 import test_tabs { BrowserTab, becomes_true, css, open_tab }
+import ../rules/examples { Example }
+import ../rules/exercise { Exercise }
+import ../rules/opening { read_exercise }
 
 pub fn open_example(title: Str) -> BrowserTab {
   tab = open_tab("/")
@@ -11,6 +14,12 @@ pub fn problems(tab: BrowserTab) -> List<Text> { tab.texts(css(".problem strong"
 
 pub fn finish_search(tab: BrowserTab) {
   expect becomes_true(1s, () => tab.count(css(".looking")) == 0)
+}
+
+pub fn kept(tab: BrowserTab) -> Exercise {
+  text = tab.stored(:local, "exercise") else return Example.chair.exercise()
+  :opened(exercise) = read_exercise(text) else panic("what's kept should open")
+  exercise
 }
 
 pub fn enter(tab: BrowserTab, field: Str, text: Str) {

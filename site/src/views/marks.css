@@ -4,7 +4,7 @@
 .missed { fill: none; stroke: var(--bad); stroke-width: 10; stroke-dasharray: 22 14; }
 
 .column { fill: var(--good); opacity: 0.09; }
-.base { fill: var(--good); }
+.base, .point { fill: var(--good); }
 text { fill: #5d6470; font-size: 60px; text-anchor: middle; }
 .plumb { stroke: var(--tone); stroke-width: 8; stroke-dasharray: 24 14; }
 .bob, .weight path { fill: var(--tone); }

@@ -19,7 +19,7 @@ pub view Trail(frames: [Frame]) {
 
 pub view ContactMarks(frame: Frame, room: Room) {
   for clip in frame.planted key clip.part {
-    support = footing(clip, room)
+    support = footing(clip, frame.body, room) else continue
     y = -room.prop(clip.surface).top
     <line class="footing" x1={support.back} x2={support.front} y1={y} y2={y}/>
   }
@@ -41,6 +41,11 @@ pub view BalanceMarks(frame: Frame) {
       width = base.front - base.back
       <rect class="column" x={base.back} y={min(y, 0)} width={width} height={55 - min(y, 0)}/>
       <rect class="base" x={base.back} y="55" width={width} height="26" rx="8"/>
+
+      // A heel bears weight at a point, which a bar can't show.
+      if width < 26 {
+        <circle class="point" cx={(base.back + base.front) / 2} cy="68" r="13"/>
+      }
       <text x={(base.back + base.front) / 2} y="142">"support"</text>
       if frame.balance == :toppling {
         facing = if base.nearer_edge(x) == :forward { 1 } else { -1 }
