@@ -1,7 +1,9 @@
-import ./body { Skeleton }
+import ./body { Leg, Skeleton }
 import ./helpers { at, on_both_feet, on_floor, on_rail, set_range, standing, standing_with }
 import ./joints { ArmAngles, Joint, LegAngles }
-import ./timeline { Pose }
+import ./posing { set_tilt }
+import ./room { Prop }
+import ./timeline { Clip, Pose }
 
 fn body_at(exercise: Exercise, frame: Int) -> Skeleton { Skeleton(Motion(exercise).posture(frame)) }
 
@@ -114,5 +116,114 @@ test "the figure takes any pose that its limits allow" (seeds: [u8; 5], spare: u
   expect Motion(exercise).posture(0).lean == F64(lean)
   for part in Part.all {
     expect body_at(exercise, 0).place(part).distance_to(wanted.place(part)) < 5.0
+  }
+}
+
+fn slope(leg: Leg) -> F64 {
+  90.0 - leg.ball.vector().minus(leg.heel.vector()).direction()
+}
+
+test "a free foot turns about its ankle, as far as the ankle's limits allow" {
+  var exercise = standing_with([on_floor(:near_foot, 0, 10)])
+  exercise.set_pose(30, Pose { ..standing, near_foot: at(1415, 493) })  // The shin hangs straight.
+  for (tilt, taken) in [(20, 20.0), (-20, -20.0), (90, 45.0), (-90, -35.0)] {
+    set_tilt(edit exercise, 30, :near_foot, tilt)
+    leg = body_at(exercise, 30).near_leg
+    expect leg.ankle == at(1415, 493) and slope(leg).is_near(taken, 0.6) and not leg.is_bent
+  }
+}
+
+test "a foot that's never planted turns about its ankle, even through the floor" {
+  var exercise = standing_with([on_floor(:far_foot, 0, 60)])
+  set_tilt(edit exercise, 0, :near_foot, 30)
+  expect body_at(exercise, 0).near_leg.ankle.distance_to(at(1000, 80)) < 3.0
+}
+
+// No joint of the near foot moves this far from one frame to the next.
+fn expect_smooth(exercise: Exercise, frames: [Int], most: F64) {
+  for frame in frames {
+    (was, now) = (body_at(exercise, frame - 1).near_leg, body_at(exercise, frame).near_leg)
+    for (from, to) in [(was.heel, now.heel), (was.ball, now.ball), (was.toe, now.toe)] {
+      expect from.distance_to(to) < most
+    }
+  }
+}
+
+// The foot leaves after frame 60 and lands on frame 240. That's so slow that any jump stands out.
+fn slow_stride(from: Clip, to: Clip, hips: Int) -> Exercise {
+  var exercise = standing_with([])
+  exercise.end_at(300)
+  exercise.set_prop(:step, Prop { left: 600, top: 150, is_present: from.surface != to.surface })
+  set_range(edit exercise, :ankle, -70, 50)
+  exercise.set_pose(0, Pose { ..standing, hips: at(hips, 840) })
+  expect exercise.add_clip(Clip { ..from, first: 0, last: 60 })
+  expect exercise.add_clip(Clip { ..to, first: 240, last: 300 })
+  exercise
+}
+
+test "a tilted foot leaves the floor and lands with no jump, and never dips into it" {
+  set_time_limit(120s)
+  height = each(80, 110, 250)
+  for before in [-20, 0, 3, 30, 60] {
+    for between in [-30, 0, 25, 70] {
+      var exercise =
+        slow_stride(on_floor(:near_foot, 0, 0, x: 850), on_floor(:near_foot, 0, 0), 1000)
+      set_tilt(edit exercise, 0, :near_foot, before)
+      exercise.set_pose(150, Pose {
+        ..exercise.keys[0].pose,
+        near_foot: at(950, height),
+        near_tilt: between,
+      })
+
+      set_tilt(edit exercise, 300, :near_foot, 45)
+      expect_smooth(exercise, List.filled_by(300, it => it + 1), 9.0)
+      for frame in 0..=300 {
+        leg = body_at(exercise, frame).near_leg
+        expect [leg.heel, leg.ball, leg.toe].all(it => it.y >= -3)
+      }
+    }
+  }
+}
+
+// The step runs from 600 to 1120. The foot gets past its edge before it goes below its top.
+test "nor does it jump or dip as it steps down from the step, or up onto it" {
+  set_time_limit(120s)
+  (along, is_down) = (each(250, 380), each(true, false))
+  for tilt in [20, 45] {
+    (step, floor) = (
+      Clip { ..on_floor(:near_foot, 0, 0), surface: :step, along },
+      on_floor(:near_foot, 0, 0, x: 1300),
+    )
+    var exercise = if is_down {
+      slow_stride(step, floor, 1200)
+    } else {
+      slow_stride(floor, step, 1200)
+    }
+
+    set_tilt(edit exercise, 0, :near_foot, tilt)
+    exercise.set_pose(150, Pose { ..exercise.keys[0].pose, near_foot: at(1330, 290) })
+    expect_smooth(exercise, List.filled_by(300, it => it + 1), 12.0)
+    expect body_at(exercise, 150).near_leg.ankle.distance_to(at(1330, 290)) < 3.0
+    for frame in 0..=300 {
+      leg = body_at(exercise, frame).near_leg
+      expect [leg.heel, leg.ball, leg.toe].all(it => it.y >= if it.x <= 1120 { 147 } else { -3 })
+    }
+  }
+}
+
+test "the toes stay out of the floor when the ankle's limit tips the foot past its tilt" {
+  var exercise = standing_with([on_floor(:near_foot, 0, 20, x: 700)])
+  exercise.set_pose(0, Pose { ..standing, hips: at(1000, 860), near_tilt: 15 })
+  exercise.set_pose(60, Pose {
+    ..standing,
+    hips: at(1150, 700),
+    near_foot: at(720, 130),
+    near_tilt: 15,
+  })
+
+  expect slope(body_at(exercise, 60).near_leg) > 25.0
+  for frame in 20..=60 {
+    leg = body_at(exercise, frame).near_leg
+    expect leg.ball.y >= -3 and leg.toe.y >= -3
   }
 }

@@ -123,3 +123,53 @@ test "a tilt that's out of range becomes the nearest that's allowed" {
     expect tab.value("Far foot tilt") == shown
   }
 }
+
+fn push_off() -> BrowserTab {
+  tab = open_example("Step up")
+  tab.click("Contacts")
+  enter(tab, "Far foot on the floor, to", "3.9")
+  expect problems(tab) == ["Far foot out of reach"] and tab.texts(css(".period")) == ["3.70–3.90 s"]
+  tilt(tab, 70, ["Far"], 45)
+  tab
+}
+
+test "pushing off from the toes keeps the back foot in reach, and out of the floor" {
+  tab = push_off()
+  expect is_about(body_at(tab, 70).far_leg.heel.y, 127) and support(tab) == (1090, 1490)
+  expect tab.is_visible("Balanced on every frame")
+  expect solve(kept(tab)).all(it => it.body.far_leg.toe.y >= -3)
+}
+
+test "a tilt is saved in a file, which is refused if the tilt is out of range" {
+  tab = push_off()
+  tab.click("Save a copy")
+  file = tab.downloads()[0].text()
+  tab.click("Undo")
+  tab.add_file(
+    "steep.json",
+    "application/json",
+    file.replace(`"far_tilt":45`, `"far_tilt":91`).bytes,
+  )
+  tab.type(css("input[type=file]"), "steep.json")
+  expect tab.is_visible("That file wasn't opened, since a foot tilts too far.")
+  expect tab.value("Far foot tilt") == "0"
+
+  tab.add_file("step.json", "application/json", file.bytes)
+  tab.type(css("input[type=file]"), "step.json")
+  tab.type("Playhead", "70")
+  expect tab.value("Far foot tilt") == "45" and tab.is_visible("Balanced on every frame")
+}
+
+test "a foot in the air tilts about its ankle, and other posing leaves its tilt alone" {
+  tab = open_example("Step up")
+  tilt(tab, 30, ["Near"], 20)
+  leg = body_at(tab, 30).near_leg
+  expect is_about(leg.ankle.x, 1020) and is_about(leg.ankle.y, 330)
+
+  // The sole is 250 mm long, so at 20° its heel is 86 mm above its tip.
+  expect is_about(leg.heel.y - leg.toe.y, 86) and tally(tab) == "109 of 121 frames steady"
+  tab.press_in(css(".knob[aria-label='Near hand']"), "shift+left")
+  enter(tab, "Lean", "12")
+  expect kept(tab).clips[0].along < 390 and tab.value("Lean") == "12"
+  expect tab.value("Near foot tilt") == "20"
+}
