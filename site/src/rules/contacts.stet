@@ -1,7 +1,7 @@
 // Ways to edit contact clips that always leave them fitting on the timeline.
 import ./body { Part }
 import ./exercise { Exercise }
-import ./posing { along, shown_pose }
+import ./posing { along, level_place, shown_pose }
 import ./room { Surface }
 import ./timeline { Clip, FrameNumber }
 
@@ -12,7 +12,7 @@ pub fn plant(edit exercise: Exercise, part: Part, frame: FrameNumber) {
     return set_last(edit exercise, just_ended, exercise.last_frame)
   }
 
-  place = shown_pose(exercise, frame).place(part)
+  place = level_place(exercise, part, frame, shown_pose(exercise, frame).place(part))
   choices = Surface.all.filter(surface => exercise.room.offers(part, surface)).map(surface => Clip {
     part,
     surface,

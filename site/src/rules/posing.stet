@@ -1,10 +1,12 @@
 // What a drag does to the exercise. Posing a frame makes it a key pose, starting from what's shown.
 import ./body { Part, shin_length, thigh_length }
 import ./exercise { Exercise }
+import ./foot { ankle_shift }
 import ./frames { Frame, solve_frame }
 import ./geometry { Point, Vector, turned_near, whole }
 import ./joints { Joint }
-import ./motion { Motion }
+import ./motion { Motion, tilt_at }
+import ./reach { aim_leg, ankle_strain }
 import ./room { Surface }
 import ./timeline { Clip, FrameNumber, Pose, nearest_place }
 
@@ -68,7 +70,8 @@ pub fn with_trunk(pose: Pose, hips: Point, lean: Int) -> Pose {
 pub fn drag(edit exercise: Exercise, number: FrameNumber, handle: Handle, to: Point) {
   if handle is :part(part) and exercise.clip_at(part, number) is some(index) {
     clip = exercise.clips[index]
-    slid = Clip { ..clip, along: along(exercise, clip.surface, to.x) }
+    x = level_place(exercise, part, number, to).x
+    slid = Clip { ..clip, along: along(exercise, clip.surface, x) }
     if exercise.set_clip(index, slid) {
       carry_keys(edit exercise, slid, slid.along - clip.along, 0)
     }
@@ -79,7 +82,7 @@ pub fn drag(edit exercise: Exercise, number: FrameNumber, handle: Handle, to: Po
   var pose = shown_pose(exercise, number)
   match handle {
     :shoulders => pose = with_trunk(pose, pose.hips, lean_toward(pose.hips, to))
-    :part(:hips) => pose = with_trunk(pose, within_reach(exercise, number, to), pose.lean)
+    :part(:hips) => pose = with_trunk(pose, within_reach(exercise, number, pose, to), pose.lean)
     :part(part) => pose.put(part, Point { x: to.x, y: max(to.y, part.clearance) })
   }
 
@@ -140,19 +143,44 @@ fn lean_toward(hips: Point, shoulder: Point) -> Int {
 }
 
 // Dragging the hips stops short of pulling a planted foot off the ground.
-fn within_reach(exercise: Exercise, number: Int, wanted: Point) -> Point {
+fn within_reach(exercise: Exercise, number: Int, pose: Pose, wanted: Point) -> Point {
   reach = F64(thigh_length + shin_length - 1)
+  planted = exercise.clips.filter(clip => clip.part.is_foot() and clip.is_active(number))
   var hips = wanted.vector()
   for _ in 0..8 {  // Drawing back toward one foot can overstretch the other leg.
-    for clip in exercise.clips {
-      if not (clip.part.is_foot() and clip.is_active(number)) { continue }
-      ankle = clip.anchor(exercise.room).vector()
+    for clip in planted {
+      ankle = clip.target(exercise.room, F64(pose.tilt(clip.part)))
       distance = hips.minus(ankle).length()
       if distance > reach { hips = ankle.part_way(hips, reach / distance) }
     }
   }
 
-  hips.point()
+  // A tilted foot's ankle can come to its limit first, so the hips then go back toward their start.
+  tilted = planted.filter(clip => pose.tilt(clip.part) != 0)
+  (start, steps) = (pose.hips.vector(), whole(hips.minus(pose.hips.vector()).length()) + 1)
+  for step in 0..steps {
+    place = hips.part_way(start, F64(step) / F64(steps)).point()
+    if not tilted.any(clip => overturns(exercise, clip, pose, place)) { return place }
+  }
+
+  pose.hips
+}
+
+// An ankle that's this many degrees past its limit has already let its foot go.
+const loose_strain = 2.0
+
+// Whether moving the hips would ask more of a planted foot's ankle than it has.
+fn overturns(exercise: Exercise, clip: Clip, pose: Pose, hips: Point) -> Bool {
+  (tilt, limits) = (F64(pose.tilt(clip.part)), exercise.limits)
+  ankle = clip.target(exercise.room, tilt)
+  before = ankle_strain(aim_leg(ankle.minus(pose.hips.vector()), limits), tilt, limits)
+  before < loose_strain
+    and ankle_strain(aim_leg(ankle.minus(hips.vector()), limits), tilt, limits) > before
+}
+
+// Where a part that's at this place would be with no tilt, which is what its clip goes by.
+pub fn level_place(exercise: Exercise, part: Part, number: Int, place: Point) -> Point {
+  place.vector().minus(ankle_shift(tilt_at(exercise, part, number))).point()
 }
 
 // How far along a surface x is, or its nearer end.

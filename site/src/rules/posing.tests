@@ -1,5 +1,7 @@
+import ./contacts { plant, release }
+import ./examples { Example }
 import ./frames { solve }
-import ./helpers { at, on_both_feet, on_floor }
+import ./helpers { at, on_both_feet, on_floor, tilt_both }
 
 test "dragging the shoulders makes a key pose, and the arms go along" {
   var exercise = on_both_feet()
@@ -56,4 +58,39 @@ test "tilting a foot changes nothing else, and tilting it back undoes it" {
 
   set_tilt(edit exercise, 0, :near_foot, 0)
   expect exercise == on_both_feet()
+}
+
+test "with the heels up at 30°, the hips can be dragged about 5 cm higher" {
+  var exercise = Example.blank.exercise()
+  tilt_both(edit exercise, 0, 30)
+  drag(edit exercise, 0, :part(:hips), at(1180, 1500))
+  frame = solve(exercise)[0]
+  expect 950 <= frame.body.hips.y <= 960 and frame.planted.size == 2
+}
+
+// With a level foot, a drag only stops for the leg's length, as it always has.
+test "at any tilt, dragging the hips up again and again pulls no foot off" {
+  for degrees in -20..=55 {
+    if degrees == 0 { continue }
+    for (across, up) in [(0, 10), (0, 900), (-200, 300), (300, 300)] {
+      var exercise = Example.blank.exercise()
+      tilt_both(edit exercise, 0, degrees)
+      if solve_frame(Motion(exercise), 0).planted.size < 2 { continue }
+      for _ in 0..12 {
+        drag(edit exercise, 0, :part(:hips), shown_pose(exercise, 0).hips.moved(across, up))
+        expect solve_frame(Motion(exercise), 0).planted.size == 2
+      }
+    }
+  }
+}
+
+test "a tilted foot slides just as far as it's dragged, and is planted where it's shown" {
+  var exercise = on_both_feet()
+  set_tilt(edit exercise, 0, :far_foot, each(40, -15))
+  ankle = shown_pose(exercise, 0).far_foot
+  drag(edit exercise, 0, :part(:far_foot), ankle.moved(-20, 0))
+  expect (exercise.clips[1].along - 980).abs() <= 2
+  release(edit exercise, :far_foot, 0)
+  plant(edit exercise, :far_foot, 0)
+  expect (exercise.clips[1].along - 980).abs() <= 3
 }

@@ -28,6 +28,13 @@ pub fn solve_leg(aim: LegAim, lean: F64, limits: Limits, tilt: F64 = 0.0) -> Leg
   LegAngles { hip, knee, ankle: fit(lean + knee - hip - tilt, limits.ankle) }
 }
 
+// How many degrees past its limit the ankle would have to go for the sole to take this tilt.
+pub fn ankle_strain(aim: LegAim, tilt: F64, limits: Limits) -> F64 {
+  shin = aim.thigh - leg.bend_toward(aim.target, aim.thigh)
+  needed = turned_near(-shin - tilt, limits.ankle.middle())
+  (needed - limits.ankle.nearest(needed)).abs()
+}
+
 // Where the ankle is, measured from the hips.
 pub fn ankle_of(angles: LegAngles, lean: F64) -> Vector {
   thigh = angles.hip - lean
