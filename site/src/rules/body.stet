@@ -38,7 +38,8 @@ pub table Part | label: Str  | clearance: Int {
 
 pub Part is Json
 
-pub const feet: List<Part> = [:near_foot, :far_foot]
+pub type Foot = Part where it is :near_foot | :far_foot
+pub const feet: List<Foot> = [:near_foot, :far_foot]
 
 pub fn Part.is_foot(self) -> Bool { self is :near_foot | :far_foot }
 pub fn Part.is_hand(self) -> Bool { self is :near_hand | :far_hand }

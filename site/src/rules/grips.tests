@@ -1,18 +1,20 @@
 // Makes any edits at all, and checks the rules on what comes out with plain arithmetic.
 import json
 import ./advice { suggest }
-import ./body { Part }
+import ./body { Foot, Part }
 import ./examples { Example }
 import ./findings { Finding, review }
 import ./frames { Frame, solve }
 import ./joints { Degrees, Joint }
 import ./opening { read_exercise }
+import ./posing { set_tilt }
 import ./room { Prop }
 
 type Distance = Int where -3000 <= it <= 3000
 
 type Edit =
   | pose(Handle, FrameNumber, Distance, Distance)
+  | tilt(Foot, FrameNumber, Degrees)
   | move_furniture(Surface, Distance, Distance)
   | remove_furniture(Surface)
   | plant(Part, FrameNumber)
@@ -27,6 +29,7 @@ fn make(edit exercise: Exercise, change: Edit) {
   match change {
     :pose(handle, frame, across, up) =>
       pull(edit exercise, :figure(handle, frame % frames, Point { x: 1200, y: 800 }), across, up)
+    :tilt(foot, frame, degrees) => set_tilt(edit exercise, frame % frames, foot, degrees)
     :move_furniture(surface, across, up) => pull(edit exercise, :prop(surface), across, up)
     :remove_furniture(surface) =>
       exercise.set_prop(surface, Prop { ..exercise.room.prop(surface), is_present: false })
@@ -80,4 +83,23 @@ test "whatever edits make can be saved, and opened again" (
   exercise.set_caption(0, words.repeat(20))
   for change in changes { make(edit exercise, change) }
   expect read_exercise(json.encode(exercise)) == :opened(exercise)
+}
+
+test "only tilting changes a tilt" (example: Example, changes: List<Edit>) {
+  set_time_limit(120s)
+  var exercise = example.exercise()
+  for change in changes {
+    (keys, frames) = (copy exercise.keys, solve(exercise))
+    make(edit exercise, change)
+    if change is :tilt(_, _, _) | :pose(:tilt(_), _, _, _) { continue }
+    for index, keyframe in exercise.keys {
+      (near, far) = (keyframe.pose.near_tilt, keyframe.pose.far_tilt)
+      if change is :move_key(_, _) {
+        expect near == keys[index].pose.near_tilt and far == keys[index].pose.far_tilt
+      } else {
+        was = frames[keyframe.frame]
+        expect F64(near) == was.near_tilt.round() and F64(far) == was.far_tilt.round()
+      }
+    }
+  }
 }

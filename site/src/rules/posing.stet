@@ -1,23 +1,37 @@
 // What a drag does to the exercise. Posing a frame makes it a key pose, starting from what's shown.
-import ./body { Part, shin_length, thigh_length }
+import ./body { Foot, Part, shin_length, thigh_length }
 import ./exercise { Exercise }
-import ./foot { ankle_shift }
+import ./foot { ankle_shift, on_sole }
 import ./frames { Frame, solve_frame }
 import ./geometry { Point, Vector, turned_near, whole }
 import ./joints { Joint }
 import ./motion { Motion, tilt_at }
 import ./reach { aim_leg, ankle_strain }
 import ./room { Surface }
-import ./timeline { Clip, FrameNumber, Pose, nearest_place }
+import ./timeline { Clip, FrameNumber, Pose, nearest_place, steepest_tilt }
 
-pub type Handle = shoulders | part(Part)
+pub type Handle = shoulders | part(Part) | tilt(Foot)
 
-pub fn Handle.label(self) -> Str {
-  if self is :part(part) { part.label } else { "Shoulders" }
+pub fn Handle.label(self) -> Text {
+  match self {
+    :shoulders => "Shoulders"
+    :part(part) => part.label
+    :tilt(foot) => "Tilt the {foot.label.lower_ascii()}"
+  }
 }
 
 pub fn Handle.place(self, frame: Frame) -> Point {
-  if self is :part(part) { frame.body.place(part) } else { frame.body.shoulder }
+  match self {
+    :shoulders => frame.body.shoulder
+    :part(part) => frame.body.place(part)
+    :tilt(foot) => lever_end(frame.body.place(foot).vector(), foot, frame.tilt(foot)).point()
+  }
+}
+
+// A foot is tilted by a lever that runs back from its heel. The feet are often side by side, so the
+// far one's is longer.
+fn lever_end(ankle: Vector, foot: Foot, tilt: F64) -> Vector {
+  ankle.plus(on_sole(if foot == :near_foot { -110 } else { -240 }, tilt))
 }
 
 pub fn shown_pose(exercise: Exercise, number: Int) -> Pose {
@@ -82,6 +96,8 @@ pub fn drag(edit exercise: Exercise, number: FrameNumber, handle: Handle, to: Po
   var pose = shown_pose(exercise, number)
   match handle {
     :shoulders => pose = with_trunk(pose, pose.hips, lean_toward(pose.hips, to))
+    :tilt(foot) =>
+      return set_tilt(edit exercise, number, foot, tilt_toward(exercise, number, foot, to))
     :part(:hips) => pose = with_trunk(pose, within_reach(exercise, number, pose, to), pose.lean)
     :part(part) => pose.put(part, Point { x: to.x, y: max(to.y, part.clearance) })
   }
@@ -120,7 +136,7 @@ pub fn set_lean(edit exercise: Exercise, number: FrameNumber, lean: Int) {
 
 // The tilt is kept even if the leg can't take it, so that the check can say so. The rest of a key
 // pose stays as it is, except that a planted foot's ankle is keyed where the tilt takes it.
-pub fn set_tilt(edit exercise: Exercise, number: FrameNumber, foot: Part, degrees: Int) {
+pub fn set_tilt(edit exercise: Exercise, number: FrameNumber, foot: Foot, degrees: Int) {
   keyframe = exercise.keys.first_where(it => it.frame == number)
   var pose = copy keyframe?.pose else shown_pose(exercise, number)
   pose.set_tilt(foot, degrees)
@@ -140,6 +156,18 @@ fn settle(edit exercise: Exercise, number: FrameNumber, wanted: Pose) {
 fn lean_toward(hips: Point, shoulder: Point) -> Int {
   lean = turned_near(180.0 - shoulder.vector().minus(hips.vector()).direction(), 0.0)
   Joint.trunk.nearest_allowed(whole(lean))
+}
+
+// Finds the tilt that brings the end of a foot's lever nearest to a place.
+fn tilt_toward(exercise: Exercise, number: Int, foot: Foot, to: Point) -> Int {
+  shown = shown_pose(exercise, number).place(foot)
+  is_planted = exercise.clip_at(foot, number) is not none
+  level = level_place(exercise, foot, number, shown).vector()
+  tilts = List.filled_by(2 * steepest_tilt + 1, it => it - steepest_tilt)
+  tilts.min_by(tilt => {
+    ankle = if is_planted { level.plus(ankle_shift(F64(tilt))) } else { shown.vector() }
+    lever_end(ankle, foot, F64(tilt)).minus(to.vector()).length()
+  }) else panic("there are tilts to choose from")
 }
 
 // Dragging the hips stops short of pulling a planted foot off the ground.

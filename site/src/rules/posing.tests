@@ -94,3 +94,11 @@ test "a tilted foot slides just as far as it's dragged, and is planted where it'
   plant(edit exercise, :far_foot, 0)
   expect (exercise.clips[1].along - 980).abs() <= 3
 }
+
+test "a foot in the air is tilted about its ankle by its dot" {
+  var exercise = Example.step.exercise()
+
+  // The dot is 170 mm behind the ankle and 80 below it, and this is a quarter turn from there.
+  drag(edit exercise, 30, :tilt(:near_foot), at(1020 - 80, 330 + 170))
+  expect exercise.keys[1].pose.near_tilt == 90 and exercise.keys[1].pose.near_foot == at(1020, 330)
+}

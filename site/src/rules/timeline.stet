@@ -1,6 +1,6 @@
 // The things that go on the timeline: key poses, and clips for contact.
 import json { Json }
-import ./body { Part, trunk_length }
+import ./body { Foot, Part, trunk_length }
 import ./foot { ankle_shift }
 import ./geometry { Point, Vector }
 import ./joints { Degrees }
@@ -47,9 +47,7 @@ pub fn Pose.tilt(self, part: Part) -> Degrees {
   }
 }
 
-pub fn Pose.set_tilt(edit self, foot: Part, degrees: Int) {
-  require foot.is_foot()
-
+pub fn Pose.set_tilt(edit self, foot: Foot, degrees: Int) {
   tilt = nearest_tilt(degrees)
   if foot == :near_foot { @near_tilt = tilt } else { @far_tilt = tilt }
 }

@@ -1,5 +1,6 @@
 .knob, .prop { cursor: grab; outline: none; }
 .knob.planted { cursor: ew-resize; }
+.lever { stroke: #26303f; stroke-width: 5; stroke-dasharray: 10 10; pointer-events: none; }
 .target { fill: transparent; }
 .dot { fill: #fff; stroke: #26303f; stroke-width: 7; }
 .planted .dot { fill: var(--good); stroke: #fff; }

@@ -1,19 +1,31 @@
 // The parts of the stage that can be dragged. The stage itself follows the pointer.
 import ../art/props { prop_shapes, props_in }
+import ../art/shapes { line_through }
 import ../dragging
 import ../editor
 import ../playback
+import ../rules/body { feet }
+import ../rules/geometry { Point, Vector }
 import ../rules/grips { Grip }
 import ../rules/posing { Handle }
 import ./marks { Shapes }
 
+// Where two overlap, the later one is on top.
 const handles: List<Handle> = [
-  :shoulders, :part(:hips), :part(:far_hand), :part(:near_hand), :part(:far_foot),
+  :tilt(:far_foot), :tilt(:near_foot), :shoulders, :part(:hips), :part(:far_hand), :part(:near_hand), :part(:far_foot),
   :part(:near_foot),
 ]
 
 pub view Handles() {
+  for foot in feet {
+    leg = if foot == :near_foot { playback.frame.body.near_leg } else { playback.frame.body.far_leg }
+    <path class="lever" d={line_through([leg.heel, Handle.tilt(foot).place(playback.frame)])}/>
+  }
   for index, handle in handles key index { <Knob handle={handle}/> }
+}
+
+fn toes_near(ankle: Point, tilt: F64) -> Point {
+  ankle.vector().plus(Vector.toward(90.0 - tilt, 130.0)).plus(Vector.toward(-tilt, 20.0)).point()
 }
 
 view Knob(handle: Handle) {
@@ -23,7 +35,7 @@ view Knob(handle: Handle) {
     handle is :part(part) and editor.exercise.clip_at(part, playback.playhead) is not none
 
   // The feet are often side by side, so the far one is held by its toes.
-  shown = if handle == :part(:far_foot) { place.moved(130, -20) } else { place }
+  shown = if handle == :part(:far_foot) { toes_near(place, playback.frame.far_tilt) } else { place }
 
   <g
     class="knob"
@@ -37,7 +49,7 @@ view Knob(handle: Handle) {
     on.keydown={dragging.nudge(grip, event, 10)}
   >
     <circle class="target" r="64"/>
-    <circle class="dot" r="22"/>
+    <circle class="dot" r={if handle is :tilt(_) { 15 } else { 22 }}/>
     <text y="-70">
       {handle.label()} if is_planted { " (planted)" }
     </text>

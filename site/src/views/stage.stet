@@ -3,7 +3,9 @@ import ../art/figure { figure_shapes }
 import ../dragging
 import ../editor
 import ../playback
+import ../rules/body { feet }
 import ../rules/frames { Frame }
+import ../rules/posing { Handle }
 import ../rules/room { room_width }
 import ../words
 import ./check
@@ -18,7 +20,8 @@ const margin = 160
 
 fn bounds_around(frames: [Frame]) -> Bounds {
   var bounds = Bounds {}
-  for joint in frames.flat_map(frame => frame.body.joints()) {
+  levers = frames.flat_map(frame => feet.map(foot => Handle.tilt(foot).place(frame)))
+  for joint in frames.flat_map(frame => frame.body.joints()) + levers {
     bounds.left = min(bounds.left, joint.x - margin)
     bounds.right = max(bounds.right, joint.x + margin)
     bounds.bottom = min(bounds.bottom, joint.y - margin)
@@ -67,7 +70,8 @@ pub view Stage() {
     </svg>
     <Verdict/>
     <p class="hint">
-      "Drag a white dot to pose this frame. A green dot is planted, and slides its contact. "
+      "Drag a white dot to pose this frame. A small one tilts a foot. "
+      "A green dot is planted, and slides its contact. "
       "The checkered disc is the center of weight."
     </p>
   </section>

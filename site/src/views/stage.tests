@@ -1,5 +1,5 @@
 import test_tabs { BoundingBox, BrowserTab, css, open_tab }
-import ./helpers { finish_search, open_example, problems }
+import ./helpers { enter, finish_search, open_example, problems }
 
 with test_tabs
 
@@ -123,5 +123,37 @@ test "the longest reason stays clear of the hint, at any width" {
   for width in [360, 900, 1060, 1280] {
     tab.resize(width, 800)
     expect not tab.bounding_box(css(".verdict")).overlaps(tab.bounding_box(css(".hint")))
+  }
+}
+
+test "dragging a heel's small dot tilts its foot, and makes the frame a key pose" {
+  tab = open_example("New exercise")
+  tab.type("Playhead", "20")
+  point_at(tab, 980.0, 0.0)
+  tab.pointer_down()
+
+  // The dot is 290 mm from the ball, which is at 1270.
+  point_at(tab, 1019.0, 145.0)
+  tab.pointer_up()
+  expect tab.value("Near foot tilt") == "30" and tab.value("Far foot tilt") == "0"
+  expect tab.is_visible("Key pose, at 1.00 s") and place_of(tab, "Hips") == "translate(1180 -907)"
+  tab.click("Undo")
+  expect tab.value("Near foot tilt") == "0" and tab.count(css(".key-pose")) == 1
+
+  // The far one is 240 mm behind the heel, which is at 1120.
+  point_at(tab, 880.0, 0.0)
+  tab.pointer_down()
+  point_at(tab, 884.0, -42.0)
+  tab.pointer_up()
+  expect tab.value("Near foot tilt") == "0" and tab.value("Far foot tilt") == "-10"
+  tab.press_in(css(".knob[aria-label='Tilt the far foot']"), "down")
+  expect tab.value("Far foot tilt") == "-12"
+}
+
+test "at the steepest tilts, every dot is still on the stage" {
+  tab = open_example("New exercise")
+  for degrees in ["90", "-90"] {
+    enter(tab, "Far foot tilt", degrees)
+    expect tab.bounding_boxes(css(".knob .dot")).all(dot => is_on_stage(tab, dot))
   }
 }
