@@ -1,5 +1,6 @@
-// Looks for a lean or a later release that steadies the figure. The search only proposes changes.
-// Each is solved in full by `vet`, which is the one place that makes a Suggestion.
+// Looks for a move of the hips, a lean or a later release that steadies the figure. The search only
+// proposes changes. Each is solved in full by `vet`, which is the one place that makes a
+// Suggestion.
 import ./body { measures_within }
 import ./checkup { Checkup }
 import ./exercise { Exercise, has_same_setting, is_reposed }
@@ -7,10 +8,14 @@ import ./findings { Finding, flaws_at }
 import ./frames { Frame, is_solution, solve, solve_frame }
 import ./joints { is_within }
 import ./motion { Motion }
-import ./posing { shown_pose, with_trunk }
+import ./posing { has_same_feet, shown_pose, with_trunk }
 import ./timeline { Clip, Pose, frames_a_second }
 
-pub type Change = lean(frame: Int, from: Int, to: Int) | release(clip: Clip, last: Int)
+// The hips move `ahead` by that many millimeters, or back if it's negative.
+pub type Change =
+  | hips(frame: Int, ahead: Int)
+  | lean(frame: Int, from: Int, to: Int)
+  | release(clip: Clip, last: Int)
 
 // `exercise` and `frames` are as they'd be after the change. `frames_left` counts the finding's
 // frames that would still not be steady.
@@ -46,7 +51,7 @@ spec fn is_made_from(suggestion: Suggestion, exercise: Exercise) -> Bool {
 
 data Problem { exercise: Exercise, frames: [Frame], finding: Finding }
 
-// Gives at most one release and one lean. One that only helps is left out if the other is a cure.
+// Gives at most one change of each kind. One that only helps is left out if another is a cure.
 pub fn suggest(exercise: Exercise, frames: [Frame], finding: Finding) -> List<Suggestion> {
   claim every suggestion in result { is_safe(suggestion, exercise, frames, finding) }
 
@@ -58,11 +63,12 @@ pub fn suggest(exercise: Exercise, frames: [Frame], finding: Finding) -> List<Su
   if cures.is_empty() { problem.search(finding.last - finding.first + 1) } else { cures }
 }
 
-// Finds the best release and the best lean that leave fewer than this many frames to mend.
+// Finds the best change of each kind that leaves fewer than this many frames to mend.
 fn Problem.search(self, fewer_than: Int) -> List<Suggestion> {
   claim every suggestion in result { is_safe(suggestion, @exercise, @frames, @finding) }
 
   var found = List<Suggestion>()
+  if @best_of(@hip_moves(), fewer_than) is some(hips) { found.push(hips) }
   if @best_of(@releases(), fewer_than) is some(release) { found.push(release) }
   if @best_of(@leans(), fewer_than) is some(lean) { found.push(lean) }
   found
@@ -81,6 +87,12 @@ spec fn is_safe(
     and (if suggestion.change is :lean(frame, _, to) {
       0 <= frame < after.size and after[frame].posture.lean == F64(to)
     })
+    and (if suggestion.change is :hips(frame, ahead) {
+      0 <= frame < after.size
+        and frame < before.size
+        and after[frame].body.hips.x == before[frame].body.hips.x + ahead
+        and after[frame].body.hips.y == before[frame].body.hips.y
+    })
     and spoils_nothing(before, after)
     and 0 <= finding.first <= finding.last + 1 <= after.size
     and suggestion.frames_left
@@ -91,8 +103,14 @@ spec fn is_safe(
 }
 
 // A lean is from the one that's shown, and a release is of a real contact and really is later.
+// The hips are free, and move by 1 to 15 whole centimeters.
 spec fn starts_from(change: Change, exercise: Exercise) -> Bool {
   match change {
+    :hips(frame, ahead) => 10 <= ahead.abs() <= 150
+      and ahead % 10 == 0
+      and every clip in exercise.clips {
+        not (clip.part is :hips and clip.first <= frame <= clip.last)
+      }
     :lean(frame, from, _) => from == shown_pose(exercise, frame).lean
     :release(clip, last) => exercise.clips.has(clip) and clip.last < last
   }
@@ -102,6 +120,11 @@ spec fn changes_only(change: Change, before: Exercise, after: Exercise) -> Bool 
   opaque
 
   match change {
+    :hips(frame, ahead) => is_reposed(after, before, frame) and every keyframe in after.keys {
+      if keyframe.frame == frame {
+        only_moves_hips(keyframe.pose, shown_pose(before, frame), ahead)
+      }
+    }
     :lean(frame, _, to) => is_reposed(after, before, frame) and every keyframe in after.keys {
       if keyframe.frame == frame { only_leans(keyframe.pose, shown_pose(before, frame), to) }
     }
@@ -113,10 +136,15 @@ spec fn changes_only(change: Change, before: Exercise, after: Exercise) -> Bool 
 
 // The hands go along with the shoulders. That takes a sine, so it's only tested.
 spec fn only_leans(pose: Pose, shown: Pose, to: Int) -> Bool {
-  pose.lean == to
-    and pose.hips == shown.hips
-    and pose.near_foot == shown.near_foot
-    and pose.far_foot == shown.far_foot
+  pose.lean == to and pose.hips == shown.hips and has_same_feet(pose, shown)
+}
+
+// A pose can't hold a place that's over 10 m away.
+spec fn only_moves_hips(pose: Pose, shown: Pose, ahead: Int) -> Bool {
+  pose.lean == shown.lean
+    and pose.hips.x == (shown.hips.x + ahead).clamp(-10_000, 10_000)
+    and pose.hips.y == shown.hips.y
+    and has_same_feet(pose, shown)
 }
 
 spec fn only_releases(after: [Clip], before: [Clip], clip: Clip, last: Int) -> Bool {
@@ -144,10 +172,14 @@ spec fn loses_no_contact(before: Frame, after: Frame) -> Bool {
   }
 }
 
-// The solver would quietly stop a lean at a limit, and that lean mustn't be suggested.
-fn leans_as_it_says(change: Change, after: [Frame]) -> Bool {
-  :lean(frame, _, to) = change else return true
-  0 <= frame < after.size and after[frame].posture.lean == F64(to)
+// The solver would quietly stop a lean at a limit, and no such change may be suggested.
+fn does_as_it_says(change: Change, before: [Frame], after: [Frame]) -> Bool {
+  match change {
+    :hips(frame, ahead) => 0 <= frame < min(before.size, after.size)
+      and after[frame].body.hips == before[frame].body.hips.moved(ahead, 0)
+    :lean(frame, _, to) => 0 <= frame < after.size and after[frame].posture.lean == F64(to)
+    :release(_, _) => true
+  }
 }
 
 // The changes come smallest first, so this gives the smallest of those that leave the least wrong.
@@ -192,7 +224,7 @@ fn Problem.vet(self, change: Change, changed: Exercise) -> Suggestion? {
   claim if result is some(vetted) { is_safe(vetted, @exercise, @frames, @finding) }
 
   after = solve(changed)
-  if not (leans_as_it_says(change, after) and is_no_worse(@frames, after)) { return none }
+  if not (does_as_it_says(change, @frames, after) and is_no_worse(@frames, after)) { return none }
   if after.size.any_below(number => @has_new_fault(after, number)) { return none }
   frames_left = after[@finding.first..@finding.last + 1].count(it => it.balance != :steady)
   Suggestion { change, exercise: changed, frames: after, frames_left }
@@ -220,6 +252,10 @@ fn apply(exercise: Exercise, change: Change) -> Exercise? {
 
   var changed = exercise
   match change {
+    :hips(frame, ahead) => {
+      pose = shown_pose(exercise, frame)
+      changed.set_pose(frame, with_trunk(pose, pose.hips.moved(ahead, 0), pose.lean))
+    }
     :lean(frame, _, to) => {
       pose = shown_pose(exercise, frame)
       changed.set_pose(frame, with_trunk(pose, pose.hips, to))
@@ -262,7 +298,10 @@ fn skips_a_move(exercise: Exercise, clip: Clip, last: Int) -> Bool {
   for keyframe in exercise.keys {
     if keyframe.frame <= clip.last { continue }
     if landing is some(next) and keyframe.frame >= next.first { break }
-    distance = anchor.distance_to(keyframe.pose.place(clip.part))
+
+    // A foot that's held still takes its tilt, so that much of the move isn't skipped.
+    held = clip.target(exercise.room, F64(keyframe.pose.tilt(clip.part))).point()
+    distance = held.distance_to(keyframe.pose.place(clip.part))
     if keyframe.frame <= last {
       skipped = max(skipped, distance)
     } else {
@@ -273,17 +312,45 @@ fn skips_a_move(exercise: Exercise, clip: Clip, last: Int) -> Bool {
   skipped > kept + shortfall
 }
 
-// Tries leaning away from the fall on the key poses around the worst frame, and then on that frame
-// itself, which takes a new key pose.
-fn Problem.leans(self) -> List<Change> {
-  claim every change in result { starts_from(change, @exercise) }
-
-  :unsteady(way) = @finding.fault else return []
+// A pose is changed on the key poses around the worst frame, and then on that frame itself, which
+// takes a new key pose.
+fn Problem.frames_to_pose(self) -> List<Int> {
   (keys, worst) = (@exercise.keys[..], @finding.worst)
   neighbors = [keys.last_where(it => it.frame <= worst), keys.first_where(it => it.frame > worst)]
   var frames = neighbors.filter_map(neighbor => neighbor.map(it => Int(it.frame)))
   if not frames.has(worst) { frames.push(worst) }
-  frames.flat_map(frame => @leans_at(frame, if way == :backward { 2 } else { -2 }))
+  frames
+}
+
+// Where a planted foot is tilted, tries moving the hips level and away from the fall.
+fn Problem.hip_moves(self) -> List<Change> {
+  claim every change in result { starts_from(change, @exercise) }
+
+  :unsteady(way) = @finding.fault else return []
+  worst = @frames[@finding.worst]
+  is_tilted =
+    @exercise.clips.any(clip => clip.is_active(@finding.worst) and worst.tilt(clip.part) != 0.0)
+  if not is_tilted { return [] }
+
+  var changes = List<Change>()
+  for frame in @frames_to_pose() {
+    if @exercise.clip_at(:hips, frame) is not none { continue }
+    for centimeters in 1..=15 {
+      changes.push(
+        :hips(frame, if way == :backward { 10 * centimeters } else { -10 * centimeters })
+      )
+    }
+  }
+
+  changes
+}
+
+// Tries leaning away from the fall.
+fn Problem.leans(self) -> List<Change> {
+  claim every change in result { starts_from(change, @exercise) }
+
+  :unsteady(way) = @finding.fault else return []
+  @frames_to_pose().flat_map(frame => @leans_at(frame, if way == :backward { 2 } else { -2 }))
 }
 
 fn Problem.leans_at(self, frame: Int, step: Int) -> List<Change> {

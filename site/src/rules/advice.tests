@@ -2,9 +2,9 @@ import ./body { Part }
 import ./contacts { set_last }
 import ./examples { Example }
 import ./findings { review }
-import ./helpers { at, on_both_feet, on_floor, set_range, standing, standing_with }
+import ./helpers { at, on_both_feet, on_floor, set_range, standing, standing_with, tilt_both }
 import ./joints { Degrees, Joint, Range }
-import ./posing { drag, move_prop, set_lean }
+import ./posing { drag, move_prop, set_lean, set_tilt }
 import ./room { furniture }
 import ./timeline { FrameNumber, Pose }
 
@@ -97,6 +97,46 @@ test "a lean carries the hands along with the shoulders, on a key pose or betwee
       expect pose.place(hand).vector().minus(pose.shoulder()).minus(was).length() < 1.0
     }
   }
+}
+
+test "moving the hips carries the hands along, and changes nothing else" {
+  var exercise = on_both_feet()
+  tilt_both(edit exercise, 0, 30)
+  shown = shown_pose(exercise, 0)
+  suggestion = advice_on(exercise)[0]
+  :hips(0, ahead) = suggestion.change else panic("expected the hips to move")
+  var expected = copy shown
+  for part in [Part.hips, Part.near_hand, Part.far_hand] {
+    expected.put(part, shown.place(part).moved(ahead, 0))
+  }
+
+  expect suggestion.exercise.keys.map(it => it.pose) == [expected]
+}
+
+test "planted hips aren't moved, and nor are they for a tilt that isn't on a planted foot" {
+  (foot, frame, is_tried) =
+    each((Part.near_foot, 30, true), (Part.far_foot, 30, false), (Part.near_foot, 0, false))
+  var chair = Example.chair.exercise()
+  chair.remove_clip(2)
+  set_tilt(edit chair, frame, foot, 5)
+  frames = solve(chair)
+  fall =
+    review(frames, chair.room).first_where(it => it.fault.is_fall()) else panic("it should fall")
+
+  // The hips are on the seat for the key pose on frame 30.
+  tried = Problem { exercise: chair, frames, finding: fall }.hip_moves()
+  expected = [66, fall.worst].flat_map(at => List.filled_by(15, i => Change.hips(at, 10 + 10 * i)))
+  expect tried == expected.filter(_ => is_tried)
+}
+
+test "a foot that's let go as its heel rises is kept down, since it still rises" {
+  var exercise = standing_with([on_floor(:near_foot, 0, 60, x: 850)])
+  exercise.set_pose(0, Pose { ..standing, hips: at(1000, 880) })
+  set_tilt(edit exercise, 60, :near_foot, 0)
+  set_tilt(edit exercise, 30, :near_foot, 35)
+  set_last(edit exercise, 0, 9)
+  expect advice_on(exercise).map(it => it.change) == [Change.release(exercise.clips[0], 60)]
+  expect_best_holds(exercise)
 }
 
 // The rest of this file checks the search against a plain one, which takes no shortcuts.
@@ -202,16 +242,95 @@ test "the best lean is offered after a slip on any key pose of any example" {
   }
 }
 
+// Lists each move of the hips that cures or helps, the smallest first on each frame. A trial's `to`
+// is how far ahead they go.
+fn useful_moves(exercise: Exercise, before: [Frame], finding: Finding) -> List<Trial> {
+  :unsteady(way) = finding.fault else return []
+  worst = before[finding.worst]
+  is_tilted = (worst.near_tilt != 0.0 and exercise.clip_at(:near_foot, worst.number) is not none)
+    or (worst.far_tilt != 0.0 and exercise.clip_at(:far_foot, worst.number) is not none)
+  keys = exercise.keys.map(it => Int(it.frame))
+  sides = [keys.last_where(it => it <= finding.worst), keys.first_where(it => it > finding.worst)]
+
+  var trials = List<Trial>()
+  for frame in sides.filter_map(it => it) + [finding.worst] {
+    if not is_tilted or exercise.clip_at(:hips, frame) is not none { continue }
+    for distance in 10..151 by 10 {
+      to = if way == :backward { distance } else { -distance }
+      var pose = shown_pose(exercise, frame), moved = copy exercise
+      for part in [Part.hips, Part.near_hand, Part.far_hand] {
+        pose.put(part, pose.place(part).moved(to, 0))
+      }
+
+      moved.set_pose(frame, pose)
+      after = solve(moved)
+      frames_left = after.count(it => finding.covers(it.number) and it.balance != :steady)
+      helps = frames_left < before.count(it => finding.covers(it.number))
+        and worst.balance.is_worse_than(after[finding.worst].balance)
+      if helps and not is_anything_worse(exercise, before, after) {
+        trials.push(Trial { frame, to, frames_left })
+      }
+    }
+  }
+
+  trials
+}
+
+fn expect_best_moves(exercise: Exercise) {
+  frames = solve(exercise)
+  for finding in review(frames, exercise.room) {
+    suggestions = suggest(exercise, frames, finding)
+    offered = suggestions.filter_map(it => {
+      :hips(frame, to) = it.change else return none
+      Trial { frame, to, frames_left: it.frames_left }
+    })
+
+    var useful = useful_moves(exercise, frames, finding)
+    if suggestions.any(it => it.frames_left == 0) { useful.retain(it => it.frames_left == 0) }
+    expect offered == [useful.min_by(it => it.frames_left)].filter_map(it => it)
+    expect offered.is_empty() or suggestions[0].change is :hips(_, _)
+  }
+}
+
+type Tilt = Int where -20 <= it <= 45
+
+test "the best move of the hips and the best lean are offered, however the feet are tilted" (
+  example: Example,
+  key: u8,
+  near: Tilt,
+  far: Tilt,
+  hips_shift: Shift,
+) {
+  set_time_limit(120s)
+  var exercise = example.exercise()
+  frame = exercise.keys[Int(key) % exercise.keys.size].frame
+  drag(edit exercise, frame, :part(:hips), shown_pose(exercise, frame).hips.moved(hips_shift, 0))
+  set_tilt(edit exercise, frame, :near_foot, near)
+  set_tilt(edit exercise, frame, :far_foot, far)
+  expect_best_moves(exercise)
+  expect_best_leans(exercise)
+}
+
+test "a figure that's on its heels is told to move its hips back" {
+  var exercise = Example.blank.exercise()
+  drag(edit exercise, 0, :part(:hips), at(1180, 890))
+  drag(edit exercise, 0, :part(:far_foot), at(1210, 80))
+  tilt_both(edit exercise, 0, -10)
+  suggestion = advice_on(exercise)[0]
+  expect suggestion.change is :hips(0, ahead) and ahead < 0 and is_flawless(suggestion.exercise)
+  expect_best_moves(exercise)
+}
+
 data Hold { clip: Clip, last: Int, frames_left: Int }
 
 // How far a part gets from its contact, before it's next planted.
 fn travel(exercise: Exercise, frames: [Frame], clip: Clip) -> F64 {
   landings = exercise.clips.filter(it => it.part == clip.part and it.first > clip.last)
   landing = landings.map(it => Int(it.first)).min() else exercise.last_frame
-  places = frames[clip.last..landing + 1].map(it => it.body.place(clip.part))
   var farthest = 0.0
-  for place in places {
-    farthest = max(farthest, place.distance_to(clip.anchor(exercise.room)))
+  for frame in frames[clip.last..landing + 1] {
+    place = frame.body.place(clip.part)
+    farthest = max(farthest, place.distance_to(frame.target(clip, exercise.room)))
   }
 
   farthest

@@ -65,10 +65,17 @@ spec fn is_kept(place: Point, joint: Point) -> Bool {
   place.x == joint.x.clamp(-10_000, 10_000) and place.y == joint.y.clamp(-10_000, 10_000)
 }
 
+pub spec fn has_same_feet(a: Pose, b: Pose) -> Bool {
+  a.near_foot == b.near_foot
+    and a.far_foot == b.far_foot
+    and a.near_tilt == b.near_tilt
+    and a.far_tilt == b.far_tilt
+}
+
 // Moves the trunk, and carries the hands along with the shoulders.
 pub fn with_trunk(pose: Pose, hips: Point, lean: Int) -> Pose {
   claim result.lean == lean and is_kept(result.hips, hips)
-  claim result.near_foot == pose.near_foot and result.far_foot == pose.far_foot
+  claim has_same_feet(result, pose)
 
   var moved = Pose { ..pose, lean }
   moved.put(:hips, hips)

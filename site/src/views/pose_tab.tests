@@ -47,6 +47,22 @@ test "a raised heel bears no weight, and with both up the figure topples" {
   expect tab.value("Near foot tilt") == "30" and tab.value("Far foot tilt") == "0"
 }
 
+test "a heel raise is steadied by moving the hips or by a lean, and neither changes a tilt" {
+  (hips, lean) =
+    ("Move the hips 10 cm forward at 0.00 s.", "Lean forward to 22° at 0.00 s, from 0°.")
+  chosen = each(hips, lean)
+  tab = open_example("New exercise")
+  tilt(tab, 0, ["Near", "Far"], 30)
+  expect offers(tab) == [hips, lean]
+  tab.focus("Apply: {chosen}")
+  sleeve = tab.attribute(css(".preview path:last-child"), "d")
+  expect sleeve != tab.attribute(css(".figure path:last-child"), "d")
+  tab.click("Apply: {chosen}")
+  expect sleeve == tab.attribute(css(".figure path:last-child"), "d")
+  expect tab.is_visible("Balanced on every frame")
+  expect tab.value("Near foot tilt") == "30" and tab.value("Far foot tilt") == "30"
+}
+
 test "the whole soles bear weight until the heels are over 5 mm up" {
   tab = open_example("New exercise")
   tilt(tab, 10, ["Near", "Far"], 25)
