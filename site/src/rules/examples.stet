@@ -10,6 +10,7 @@ pub table Example | title: Str          | note: Str {
   chair           | "Rise from a chair" | "A draft that needs more lean"
   step            | "Step up"           | "A draft that lifts a foot too soon"
   squat           | "Squat at the rail" | "Balanced from start to finish"
+  heel_raises     | "Heel raises at the rail" | "Up onto the toes, and down again"
   blank           | "New exercise"      | "A figure standing in an empty room"
 }
 
@@ -18,6 +19,7 @@ pub fn Example.exercise(self) -> Exercise {
     :chair => chair_rise()
     :step => step_up()
     :squat => rail_squat()
+    :heel_raises => heel_raises()
     :blank => standing_start(@title, Room {}, 1150)
   }
 }
@@ -70,6 +72,30 @@ fn rail_squat() -> Exercise {
   exercise.set_caption(0, "Stand tall and hold the rail")
   add_key(edit exercise, 40, "Sit back, reaching forward", low)
   add_key(edit exercise, 80, "Stand up slowly", stand(1000))
+  plant(edit exercise, :near_hand, :rail, 1400, 0, 80)
+  exercise
+}
+
+// The weight comes over the toes before the heels leave the floor, and stays until they're down.
+fn heel_raises() -> Exercise {
+  room = Room { rail: Prop { left: 800, top: 1020 } }
+  var exercise = standing_start(Example.heel_raises.title, room, 1000)
+  forward = Pose { ..stand(1000), hips: at(1155, 893), near_hand: at(1400, 1045), far_hand: at(1315, 781) }
+  raised = Pose {
+    ..forward,
+    hips: at(1155, 944),
+    far_hand: at(1315, 832),
+    near_foot: at(1045, 123),
+    far_foot: at(1075, 123),
+    near_tilt: 25,
+    far_tilt: 25,
+  }
+
+  exercise.set_caption(0, "Stand tall and hold the rail")
+  add_key(edit exercise, 16, "Bring your hips over your toes", forward)
+  add_key(edit exercise, 44, "Lift both heels", raised)
+  add_key(edit exercise, 64, "Lower them slowly", forward)
+  add_key(edit exercise, 80, "Stand tall", stand(1000))
   plant(edit exercise, :near_hand, :rail, 1400, 0, 80)
   exercise
 }

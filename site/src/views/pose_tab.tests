@@ -189,3 +189,18 @@ test "a foot in the air tilts about its ankle, and other posing leaves its tilt 
   expect kept(tab).clips[0].along < 390 and tab.value("Lean") == "12"
   expect tab.value("Near foot tilt") == "20"
 }
+
+test "the heel raises are upright, lift both heels and lower them, and pass the check" {
+  tab = open_example("Heel raises at the rail")
+  expect tab.is_visible("Balanced on every frame")
+  frames = solve(kept(tab))
+  expect frames.all(it => it.posture.lean == 0.0)
+
+  // At 25°, a heel that's 180 mm from its ball is 76 mm up.
+  for (frame, height, back) in [(0, 0, 940), (44, 76, 1120), (80, 0, 940)] {
+    tab.type("Playhead", "{frame}")
+    body = frames[frame].body
+    expect is_about(body.near_leg.heel.y, height) and is_about(body.far_leg.heel.y, height)
+    expect support(tab) == (back, 1440)
+  }
+}
