@@ -68,10 +68,19 @@ fn Problem.search(self, fewer_than: Int) -> List<Suggestion> {
   claim every suggestion in result { is_safe(suggestion, @exercise, @frames, @finding) }
 
   var found = List<Suggestion>()
-  if @best_of(@hip_moves(), fewer_than) is some(hips) { found.push(hips) }
-  if @best_of(@releases(), fewer_than) is some(release) { found.push(release) }
-  if @best_of(@leans(), fewer_than) is some(lean) { found.push(lean) }
+  @add_best(edit found, @hip_moves(), fewer_than)
+  @add_best(edit found, @releases(), fewer_than)
+  @add_best(edit found, @leans(), fewer_than)
   found
+}
+
+fn Problem.add_best(self, edit found: List<Suggestion>, changes: [Change], fewer_than: Int) {
+  proved require every change in changes { starts_from(change, @exercise) }
+  proved require every suggestion in found { is_safe(suggestion, @exercise, @frames, @finding) }
+
+  claim every suggestion in found { is_safe(suggestion, @exercise, @frames, @finding) }
+
+  if @best_of(changes, fewer_than) is some(best) { found.push(best) }
 }
 
 spec fn is_safe(

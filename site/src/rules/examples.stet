@@ -6,12 +6,12 @@ import ./geometry { Point }
 import ./room { Prop, Room, Surface }
 import ./timeline { Clip, Pose }
 
-pub table Example | title: Str          | note: Str {
-  chair           | "Rise from a chair" | "A draft that needs more lean"
-  step            | "Step up"           | "A draft that lifts a foot too soon"
-  squat           | "Squat at the rail" | "Balanced from start to finish"
+pub table Example | title: Str                | note: Str {
+  chair           | "Rise from a chair"       | "A draft that needs more lean"
+  step            | "Step up"                 | "A draft that lifts a foot too soon"
+  squat           | "Squat at the rail"       | "Balanced from start to finish"
   heel_raises     | "Heel raises at the rail" | "Up onto the toes, and down again"
-  blank           | "New exercise"      | "A figure standing in an empty room"
+  blank           | "New exercise"            | "A figure standing in an empty room"
 }
 
 pub fn Example.exercise(self) -> Exercise {
@@ -80,7 +80,13 @@ fn rail_squat() -> Exercise {
 fn heel_raises() -> Exercise {
   room = Room { rail: Prop { left: 800, top: 1020 } }
   var exercise = standing_start(Example.heel_raises.title, room, 1000)
-  forward = Pose { ..stand(1000), hips: at(1155, 893), near_hand: at(1400, 1045), far_hand: at(1315, 781) }
+  forward = Pose {
+    ..stand(1000),
+    hips: at(1155, 893),
+    near_hand: at(1400, 1045),
+    far_hand: at(1315, 781),
+  }
+
   raised = Pose {
     ..forward,
     hips: at(1155, 944),

@@ -10,7 +10,7 @@ import ./exercise { Exercise }
 import ./geometry { Point }
 import ./joints { Posture, is_within }
 import ./motion { Motion, tilt_at }
-import ./room { Room }
+import ./room { Room, top_of }
 import ./timeline { Clip, place_of }
 
 // Each clip that's active on this frame is either planted or out of reach. The tilts are the ones
@@ -110,6 +110,8 @@ fn touches(body: Skeleton, clip: Clip, exercise: Exercise, number: Int) -> Bool 
 }
 
 fn stands_at(leg: Leg, level_ankle: Point, tilt: F64) -> Bool {
+  claim result == is_sole_under(leg, level_ankle.x, level_ankle.y, tilt)
+
   heel = level_ankle.moved(-heel_setback, -ankle_height)
   (ball, toe) = (heel.moved(heel_to_ball, 0), heel.moved(sole_length, 0))
   if tilt > 0.0 {
@@ -170,12 +172,20 @@ spec fn stays_put(body: Skeleton, clip: Clip, exercise: Exercise, number: Int) -
 // With the heel up that's the ball and the tip, with the toes up the heel, and otherwise both ends.
 // The end that should be up mustn't have sunk instead.
 spec fn is_sole_under(leg: Leg, x: Int, y: Int, tilt: F64) -> Bool {
-  (if tilt > 0.0 { is_near(leg.ball, x + 120, y - 80) } else { is_near(leg.heel, x - 60, y - 80) })
-    and (tilt < 0.0 or is_near(leg.toe, x + 190, y - 80))
-    and min(leg.heel.y, leg.toe.y) >= y - 85
+  if tilt > 0.0 {
+    is_near(leg.ball, x + 120, y - 80)
+      and is_near(leg.toe, x + 190, y - 80)
+      and leg.heel.y >= y - 85
+  } else if tilt < 0.0 {
+    is_near(leg.heel, x - 60, y - 80) and leg.toe.y >= y - 85
+  } else {
+    is_near(leg.heel, x - 60, y - 80) and is_near(leg.toe, x + 190, y - 80)
+  }
 }
 
 spec fn is_near(point: Point, x: Int, y: Int) -> Bool {
+  claim if result { -5 <= point.y - y <= 5 }
+
   (x - point.x) * (x - point.x) + (y - point.y) * (y - point.y) <= 5 * 5
 }
 
@@ -231,4 +241,30 @@ spec fn bears(clip: Clip, frame: Frame, exercise: Exercise) -> Bool {
 
 spec fn is_planted(clip: Clip, frame: Frame, exercise: Exercise) -> Bool {
   clip.first <= frame.number <= clip.last and stays_put(frame.body, clip, exercise, frame.number)
+}
+
+// Whatever its tilt, a foot bears no weight on thin air. Anything behind its ball only bears while
+// the heel is at the surface, and anything ahead of its heel only while the tip is.
+pub proof fn only_what_is_down_bears(frame: Frame, clip: Clip, exercise: Exercise) {
+  require clip.part is :near_foot | :far_foot and bears(clip, frame, exercise)
+
+  spec leg = if clip.part is :near_foot { frame.body.near_leg } else { frame.body.far_leg }
+  spec heel = place_of(clip, exercise.room).0 - 60
+  spec surface = top_of(clip.surface, exercise.room).height
+  claim if back_of(clip, frame.body, exercise.room) < heel + 180 {
+    (leg.heel.y - surface).abs() <= 5
+  }
+
+  claim if front_of(clip, frame.body, exercise.room) > heel { (leg.toe.y - surface).abs() <= 5 }
+}
+
+// A foot with no tilt that's in its place bears weight along its whole sole, as it always has.
+pub proof fn a_level_sole_bears_throughout(frame: Frame, clip: Clip, exercise: Exercise) {
+  require clip.part is :near_foot | :far_foot and is_planted(clip, frame, exercise)
+  require tilt_at(exercise, clip.part, frame.number) == 0.0
+
+  spec ankle = place_of(clip, exercise.room).0
+  spec top = top_of(clip.surface, exercise.room)
+  claim back_of(clip, frame.body, exercise.room) == max(ankle - 60, top.left)
+  claim front_of(clip, frame.body, exercise.room) == min(ankle + 190, top.right)
 }

@@ -33,6 +33,12 @@ pub fn whole(number: F64) -> Int {
   number.round().to_int_clamped(-1_000_000, 1_000_000)
 }
 
+pub proof fn whole_numbers_are_kept(number: F64, degrees: Int) {
+  require -180 <= degrees <= 180 and number == F64(degrees)
+
+  claim whole(number) == degrees
+}
+
 // Gives the same direction, written within half a turn of `middle`.
 pub fn turned_near(direction: F64, middle: F64) -> F64 {
   direction - 360.0 * ((direction - middle) / 360.0).round()

@@ -51,6 +51,12 @@ pub fn Motion.posture(self, frame: Int) -> Posture {
 
 // A tilt eases from one key pose to the next, whether or not the foot is planted.
 pub fn tilt_at(exercise: Exercise, part: Part, frame: Int) -> F64 {
+  claim every keyframe in exercise.keys {
+    if keyframe.frame == frame { result == F64(keyframe.pose.tilt(part)) }
+  }
+
+  claim if every keyframe in exercise.keys { keyframe.pose.tilt(part) == 0 } { result == 0.0 }
+
   (from, to, share) = around(exercise.keys, frame, it => it.frame)
   F64(from.pose.tilt(part)) + F64(to.pose.tilt(part) - from.pose.tilt(part)) * share
 }

@@ -1,9 +1,9 @@
 // What a drag does to the exercise. Posing a frame makes it a key pose, starting from what's shown.
 import ./body { Foot, Part, shin_length, thigh_length }
-import ./exercise { Exercise }
+import ./exercise { Exercise, is_reposed }
 import ./foot { ankle_shift, on_sole }
 import ./frames { Frame, solve_frame }
-import ./geometry { Point, Vector, turned_near, whole }
+import ./geometry { Point, Vector, turned_near, whole, whole_numbers_are_kept }
 import ./joints { Joint }
 import ./motion { Motion, tilt_at }
 import ./reach { aim_leg, ankle_strain }
@@ -37,6 +37,13 @@ fn lever_end(ankle: Vector, foot: Foot, tilt: F64) -> Vector {
 pub fn shown_pose(exercise: Exercise, number: Int) -> Pose {
   claim shows(result, solve_frame(Motion(exercise), number))
 
+  // All posing and advice start from this, so it's why they leave a key pose's tilts alone.
+  claim every keyframe in exercise.keys {
+    if keyframe.frame == number {
+      result.near_tilt == keyframe.pose.near_tilt and result.far_tilt == keyframe.pose.far_tilt
+    }
+  }
+
   frame = solve_frame(Motion(exercise), number)
   Pose {
     lean: whole(frame.posture.lean),
@@ -45,9 +52,24 @@ pub fn shown_pose(exercise: Exercise, number: Int) -> Pose {
     far_foot: nearest_place(frame.body.place(:far_foot)),
     near_hand: nearest_place(frame.body.place(:near_hand)),
     far_hand: nearest_place(frame.body.place(:far_hand)),
-    near_tilt: whole(frame.near_tilt),
-    far_tilt: whole(frame.far_tilt),
+    near_tilt: whole_tilt(exercise, :near_foot, number),
+    far_tilt: whole_tilt(exercise, :far_foot, number),
   }
+}
+
+fn whole_tilt(exercise: Exercise, foot: Foot, number: Int) -> Int {
+  claim every keyframe in exercise.keys {
+    if keyframe.frame == number { result == keyframe.pose.tilt(foot) }
+  }
+
+  tilt = tilt_at(exercise, foot, number)
+  prove every keyframe in exercise.keys {
+    if keyframe.frame == number { whole(tilt) == keyframe.pose.tilt(foot) }
+  } by {
+    if keyframe.frame == number { whole_numbers_are_kept(tilt, keyframe.pose.tilt(foot)) }
+  }
+
+  whole(tilt)
 }
 
 spec fn shows(pose: Pose, frame: Frame) -> Bool {
@@ -144,6 +166,11 @@ pub fn set_lean(edit exercise: Exercise, number: FrameNumber, lean: Int) {
 // The tilt is kept even if the leg can't take it, so that the check can say so. The rest of a key
 // pose stays as it is, except that a planted foot's ankle is keyed where the tilt takes it.
 pub fn set_tilt(edit exercise: Exercise, number: FrameNumber, foot: Foot, degrees: Int) {
+  claim is_reposed(exercise, old exercise, number)
+  claim every now in exercise.keys {
+    if now.frame == number { now.pose.tilt(foot) == degrees.clamp(-90, 90) }
+  }
+
   keyframe = exercise.keys.first_where(it => it.frame == number)
   var pose = copy keyframe?.pose else shown_pose(exercise, number)
   pose.set_tilt(foot, degrees)

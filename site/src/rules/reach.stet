@@ -1,6 +1,8 @@
 // Solves a limb: finds the angles that bring its hand or foot to a target, or toward it if the
 // limb's length or its joint limits don't allow that.
-import ./body { forearm_length, heel_to_ball, shin_length, thigh_length, toes_length, upper_arm_length }
+import ./body {
+  forearm_length, heel_to_ball, shin_length, thigh_length, toes_length, upper_arm_length,
+}
 import ./foot { on_sole }
 import ./geometry { Vector, turned_near }
 import ./joints { ArmAngles, LegAngles, Limits, Range, is_arm_within, is_leg_within }
@@ -48,7 +50,13 @@ pub fn sole_height(angles: LegAngles, lean: F64, along: Int) -> F64 {
 
 // Keeps a free foot above `ground`, which is measured from the hips. The foot rises as far as its
 // heel or its ball needs to, and its toes bend as far as their tip needs to.
-pub fn kept_above(ground: F64, solved: LegAngles, lean: F64, tilt: F64, limits: Limits) -> LegAngles {
+pub fn kept_above(
+  ground: F64,
+  solved: LegAngles,
+  lean: F64,
+  tilt: F64,
+  limits: Limits,
+) -> LegAngles {
   proved require is_leg_within(solved, limits)
 
   claim is_leg_within(result, limits)

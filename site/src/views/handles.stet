@@ -12,13 +12,17 @@ import ./marks { Shapes }
 
 // Where two overlap, the later one is on top.
 const handles: List<Handle> = [
-  :tilt(:far_foot), :tilt(:near_foot), :shoulders, :part(:hips), :part(:far_hand), :part(:near_hand), :part(:far_foot),
-  :part(:near_foot),
+  :tilt(:far_foot), :tilt(:near_foot), :shoulders, :part(:hips), :part(:far_hand),
+  :part(:near_hand), :part(:far_foot), :part(:near_foot),
 ]
 
 pub view Handles() {
   for foot in feet {
-    leg = if foot == :near_foot { playback.frame.body.near_leg } else { playback.frame.body.far_leg }
+    leg = if foot == :near_foot {
+      playback.frame.body.near_leg
+    } else {
+      playback.frame.body.far_leg
+    }
     <path class="lever" d={line_through([leg.heel, Handle.tilt(foot).place(playback.frame)])}/>
   }
   for index, handle in handles key index { <Knob handle={handle}/> }
