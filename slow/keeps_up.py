@@ -10,9 +10,10 @@ LONGEST_STALL_MS = 333
 PARTS = ["near_hand", "far_hand", "hips", "near_foot", "far_foot"]
 
 
-def key_pose(frame, lean=0, hips=(1030, 907)):
+def key_pose(frame, lean=0, hips=(1030, 907), tilt=0):
     places = zip(PARTS, [(1060, 775), (1190, 795), hips, (1000, 80), (1030, 80)])
     pose = {part: {"x": x, "y": y} for part, (x, y) in places}
+    pose.update(near_tilt=tilt, far_tilt=tilt)
     return {"frame": frame, "pose": {"lean": lean, **pose}, "caption": "Sit back"}
 
 
@@ -44,6 +45,14 @@ EXERCISES = {
         [key_pose(frame, frame % 2 * 50, (1030 + frame % 2 * 60, 880)) for frame in range(300)],
         [clip(part, frame, frame) for frame in range(300) for part in PARTS],
     ),
+    "a long fall on the toes with no cure": exercise(
+        [key_pose(0), key_pose(40, hips=(930, 890), tilt=20), key_pose(280, hips=(930, 890), tilt=25)],
+        [clip(part, 0, 300) for part in ["near_foot", "far_foot"]],
+    ),
+    "a tilted key pose on every frame, with the feet taking turns": exercise(
+        [key_pose(frame, frame % 2 * 50, (1030 + frame % 2 * 60, 880), 20) for frame in range(300)],
+        [clip(part, frame, frame) for frame in range(300) for part in PARTS[:2] + [PARTS[3 + frame % 2]]],
+    ),
 }
 
 # Takes each step, a moment apart, and then waits for the search. A timer measures the stalls.
@@ -70,6 +79,7 @@ EDIT = """async steps => {
 }"""
 STEPS = [["Title", f"Draft {number}"] for number in range(10)] + [
     ["Length", "14"], ["Length", "15"], ["Lean", "5"], ["near foot"], ["Undo"], ["Undo"],
+    ["Far foot tilt", "30"], ["Undo"],
     ["Contacts"], [", delete"], ["Undo"],
 ]
 

@@ -57,6 +57,7 @@ pub fn tilt_at(exercise: Exercise, part: Part, frame: Int) -> F64 {
 
   claim if every keyframe in exercise.keys { keyframe.pose.tilt(part) == 0 } { result == 0.0 }
 
+  if not part.is_foot() { return 0.0 }
   (from, to, share) = around(exercise.keys, frame, it => it.frame)
   F64(from.pose.tilt(part)) + F64(to.pose.tilt(part) - from.pose.tilt(part)) * share
 }

@@ -107,7 +107,8 @@ pub fn Clip.anchor(self, room: Room) -> Point {
 
 // Where that joint is wanted at a tilt. Only a foot has one that isn't 0.
 pub fn Clip.target(self, room: Room, tilt: F64) -> Vector {
-  @anchor(room).vector().plus(ankle_shift(tilt))
+  level = @anchor(room).vector()
+  if tilt == 0.0 { level } else { level.plus(ankle_shift(tilt)) }
 }
 
 // Where a planted part belongs: a palm 25 mm above its surface, the hips 95 and an ankle 80.
