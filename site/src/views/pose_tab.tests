@@ -204,3 +204,33 @@ test "the heel raises are upright, lift both heels and lower them, and pass the 
     expect support(tab) == (back, 1440)
   }
 }
+
+fn plain_heel_raise() -> BrowserTab {
+  tab = open_example("New exercise")
+  tab.type("Playhead", "80")
+  tab.click("Add key pose")
+  tilt(tab, 40, ["Near", "Far"], 25)
+  tab
+}
+
+test "a plain heel raise is steadied by bringing the hips over the toes, and never bows" {
+  tab = plain_heel_raise()
+  expect tally(tab) == "12 of 81 frames steady"
+  expect problems(tab) == ["Topples backward"] and tab.texts(css(".period")) == ["0.30–3.70 s"]
+
+  first = "Move the hips 15 cm forward and a little down at 0.00 s."
+  expect offers(tab)[0] == first
+  expect tab.has_text(css(".check"), "{first} That helps, and leaves 60 frames of this stretch")
+  tab.click("Apply: {first}")
+  expect body_at(tab, 0).hips.x == 1330 and is_about(body_at(tab, 0).hips.y, 889)
+
+  for next in ["15 cm forward and a little down at 4.00 s", "10 cm forward at 2.00 s"] {
+    expect offers(tab)[0] == "Move the hips {next}."
+    tab.click("Apply: Move the hips {next}.")
+  }
+
+  expect tab.is_visible("Balanced on every frame")
+  expect solve(kept(tab)).all(it => it.posture.lean == 0.0)
+  tab.type("Playhead", "40")
+  expect tab.value("Near foot tilt") == "25" and tab.value("Far foot tilt") == "25"
+}
