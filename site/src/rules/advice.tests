@@ -1,11 +1,11 @@
 import ./body { Part }
-import ./contacts { set_last }
+import ./contacts { plant, set_last }
 import ./examples { Example }
 import ./findings { review }
 import ./helpers { at, on_both_feet, on_floor, set_range, standing, standing_with, tilt_both }
 import ./joints { Degrees, Joint, Range }
 import ./posing { drag, move_prop, set_lean, set_tilt }
-import ./room { furniture }
+import ./room { Prop, furniture }
 import ./timeline { FrameNumber, Pose }
 
 fn advice_on(exercise: Exercise) -> List<Suggestion> {
@@ -137,6 +137,38 @@ test "a foot that's let go as its heel rises is kept down, since it still rises"
   set_last(edit exercise, 0, 9)
   expect advice_on(exercise).map(it => it.change) == [Change.release(exercise.clips[0], 60)]
   expect_best_holds(exercise)
+}
+
+// Under 8° the heels barely lift, and a lean can still be the only offer, as the README says.
+type Raise = Int where 8 <= it <= 50
+type HalfSeconds = Int where 2 <= it <= 6
+type RailPlace = Int where it is 900 | 1100 | 1250 | 1400
+
+test "the first offers balance any plain heel raise, with the trunk upright and the heels up" (
+  tilt: Raise,
+  rising: HalfSeconds,
+  lowering: HalfSeconds,
+  rail: RailPlace?,
+) {
+  set_time_limit(120s)
+  (top, end) = (10 * rising, 10 * (rising + lowering))
+  var exercise = Example.blank.exercise()
+  exercise.end_at(end)
+  if rail is some(left) {
+    exercise.set_prop(:rail, Prop { left, top: 950 })
+    plant(edit exercise, :near_hand, 0)
+  }
+
+  exercise.set_pose(end, shown_pose(exercise, end))
+  tilt_both(edit exercise, top, tilt)
+  for _ in 0..8 {
+    if is_flawless(exercise) { break }
+    exercise = advice_on(exercise)[0].exercise
+    expect solve(exercise).all(it => it.posture.lean == 0.0)
+  }
+
+  raised = shown_pose(exercise, top)
+  expect is_flawless(exercise) and raised.near_tilt == tilt and raised.far_tilt == tilt
 }
 
 // The rest of this file checks the search against a plain one, which takes no shortcuts.
