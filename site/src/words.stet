@@ -64,9 +64,10 @@ pub fn explanation(finding: Finding, frames: [Frame]) -> Text {
 
 pub fn instruction(change: Change) -> Text {
   match change {
-    :hips(frame, ahead) => {
+    :hips(frame, ahead, down) => {
       way = if ahead > 0 { "forward" } else { "back" }
-      "Move the hips {ahead.abs() / 10} cm {way} at {time(frame)}."
+      sinking = if down > 0 { " and a little down" } else { "" }
+      "Move the hips {ahead.abs() / 10} cm {way}{sinking} at {time(frame)}."
     }
     :lean(frame, from, to) => {
       way = if to > from { "forward" } else { "back" }
@@ -78,7 +79,8 @@ pub fn instruction(change: Change) -> Text {
 }
 
 expect instruction(:lean(30, 45, -3)) == "Lean back to -3° at 1.50 s, from 45°."
-expect instruction(:hips(30, -70)) == "Move the hips 7 cm back at 1.50 s."
+expect instruction(:hips(30, -70, 0)) == "Move the hips 7 cm back at 1.50 s."
+expect instruction(:hips(30, -70, 1)) == "Move the hips 7 cm back and a little down at 1.50 s."
 
 pub fn outcome(suggestion: Suggestion) -> Text {
   if suggestion.frames_left == 0 { return "That steadies all of this stretch." }

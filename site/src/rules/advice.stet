@@ -6,14 +6,15 @@ import ./checkup { Checkup }
 import ./exercise { Exercise, has_same_setting, is_reposed }
 import ./findings { Finding, flaws_at }
 import ./frames { Frame, is_solution, solve, solve_frame }
+import ./geometry { Point }
 import ./joints { is_within }
 import ./motion { Motion }
-import ./posing { has_same_feet, shown_pose, with_trunk }
+import ./posing { has_same_feet, leg_reach, shown_pose, with_trunk }
 import ./timeline { Clip, Pose, frames_a_second }
 
-// The hips move `ahead` by that many millimeters, or back if it's negative.
+// The hips move `ahead` by that many millimeters, or back if it's negative, and sink by `down`.
 pub type Change =
-  | hips(frame: Int, ahead: Int)
+  | hips(frame: Int, ahead: Int, down: Int)
   | lean(frame: Int, from: Int, to: Int)
   | release(clip: Clip, last: Int)
 
@@ -96,11 +97,11 @@ spec fn is_safe(
     and (if suggestion.change is :lean(frame, _, to) {
       0 <= frame < after.size and after[frame].posture.lean == F64(to)
     })
-    and (if suggestion.change is :hips(frame, ahead) {
+    and (if suggestion.change is :hips(frame, ahead, down) {
       0 <= frame < after.size
         and frame < before.size
         and after[frame].body.hips.x == before[frame].body.hips.x + ahead
-        and after[frame].body.hips.y == before[frame].body.hips.y
+        and after[frame].body.hips.y == before[frame].body.hips.y - down
     })
     and spoils_nothing(before, after)
     and 0 <= finding.first <= finding.last + 1 <= after.size
@@ -112,11 +113,12 @@ spec fn is_safe(
 }
 
 // A lean is from the one that's shown, and a release is of a real contact and really is later.
-// The hips are free, and move by 1 to 15 whole centimeters.
+// The hips are free, and move by 1 to 15 whole centimeters. They never rise, or sink by over 3 cm.
 spec fn starts_from(change: Change, exercise: Exercise) -> Bool {
   match change {
-    :hips(frame, ahead) => 10 <= ahead.abs() <= 150
+    :hips(frame, ahead, down) => 10 <= ahead.abs() <= 150
       and ahead % 10 == 0
+      and 0 <= down <= 30
       and every clip in exercise.clips {
         not (clip.part is :hips and clip.first <= frame <= clip.last)
       }
@@ -129,9 +131,9 @@ spec fn changes_only(change: Change, before: Exercise, after: Exercise) -> Bool 
   opaque
 
   match change {
-    :hips(frame, ahead) => is_reposed(after, before, frame) and every keyframe in after.keys {
+    :hips(frame, ahead, down) => is_reposed(after, before, frame) and every keyframe in after.keys {
       if keyframe.frame == frame {
-        only_moves_hips(keyframe.pose, shown_pose(before, frame), ahead)
+        only_moves_hips(keyframe.pose, shown_pose(before, frame), ahead, down)
       }
     }
     :lean(frame, _, to) => is_reposed(after, before, frame) and every keyframe in after.keys {
@@ -149,10 +151,10 @@ spec fn only_leans(pose: Pose, shown: Pose, to: Int) -> Bool {
 }
 
 // A pose can't hold a place that's over 10 m away.
-spec fn only_moves_hips(pose: Pose, shown: Pose, ahead: Int) -> Bool {
+spec fn only_moves_hips(pose: Pose, shown: Pose, ahead: Int, down: Int) -> Bool {
   pose.lean == shown.lean
     and pose.hips.x == (shown.hips.x + ahead).clamp(-10_000, 10_000)
-    and pose.hips.y == shown.hips.y
+    and pose.hips.y == (shown.hips.y - down).clamp(-10_000, 10_000)
     and has_same_feet(pose, shown)
 }
 
@@ -184,8 +186,8 @@ spec fn loses_no_contact(before: Frame, after: Frame) -> Bool {
 // The solver would quietly stop a lean at a limit, and no such change may be suggested.
 fn does_as_it_says(change: Change, before: [Frame], after: [Frame]) -> Bool {
   match change {
-    :hips(frame, ahead) => 0 <= frame < min(before.size, after.size)
-      and after[frame].body.hips == before[frame].body.hips.moved(ahead, 0)
+    :hips(frame, ahead, down) => 0 <= frame < min(before.size, after.size)
+      and after[frame].body.hips == before[frame].body.hips.moved(ahead, -down)
     :lean(frame, _, to) => 0 <= frame < after.size and after[frame].posture.lean == F64(to)
     :release(_, _) => true
   }
@@ -261,9 +263,9 @@ fn apply(exercise: Exercise, change: Change) -> Exercise? {
 
   var changed = exercise
   match change {
-    :hips(frame, ahead) => {
+    :hips(frame, ahead, down) => {
       pose = shown_pose(exercise, frame)
-      changed.set_pose(frame, with_trunk(pose, pose.hips.moved(ahead, 0), pose.lean))
+      changed.set_pose(frame, with_trunk(pose, pose.hips.moved(ahead, -down), pose.lean))
     }
     :lean(frame, _, to) => {
       pose = shown_pose(exercise, frame)
@@ -331,7 +333,7 @@ fn Problem.frames_to_pose(self) -> List<Int> {
   frames
 }
 
-// Where a planted foot is tilted, tries moving the hips level and away from the fall.
+// Where a planted foot is tilted, tries moving the hips away from the fall.
 fn Problem.hip_moves(self) -> List<Change> {
   claim every change in result { starts_from(change, @exercise) }
 
@@ -344,14 +346,37 @@ fn Problem.hip_moves(self) -> List<Change> {
   var changes = List<Change>()
   for frame in @frames_to_pose() {
     if @exercise.clip_at(:hips, frame) is not none { continue }
-    for centimeters in 1..=15 {
-      changes.push(
-        :hips(frame, if way == :backward { 10 * centimeters } else { -10 * centimeters })
-      )
-    }
+    changes.extend(@hip_moves_at(frame, if way == :backward { 10 } else { -10 }))
   }
 
   changes
+}
+
+// The hips may sink by this many millimeters.
+const deepest_sink = 30
+
+// A foot that's already out of reach is no reason to sink. A new key pose rounds its frame's tilts,
+// so the ankles go by the pose's.
+fn Problem.hip_moves_at(self, frame: Int, step: Int) -> List<Change> {
+  pose = shown_pose(@exercise, frame)
+  feet = @frames[frame].planted.filter(it => it.part.is_foot())
+  ankles = feet.map(it => it.target(@exercise.room, F64(pose.tilt(it.part))).point())
+  var changes = List<Change>()
+  for centimeters in 1..=15 {
+    ahead = step * centimeters
+    down = least_sink(pose.hips.moved(ahead, 0), ankles) else continue
+    changes.push(:hips(frame, ahead, down))
+  }
+
+  changes
+}
+
+fn least_sink(hips: Point, ankles: [Point]) -> Int? {
+  for down in 0..=deepest_sink {
+    if ankles.all(it => it.distance_to(hips.moved(0, -down)) <= F64(leg_reach)) { return down }
+  }
+
+  none
 }
 
 // Tries leaning away from the fall.

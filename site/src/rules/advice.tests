@@ -100,14 +100,17 @@ test "a lean carries the hands along with the shoulders, on a key pose or betwee
 }
 
 test "moving the hips carries the hands along, and changes nothing else" {
+  (tilt, sinks) = each((30, false), (3, true))
   var exercise = on_both_feet()
-  tilt_both(edit exercise, 0, 30)
+  if sinks { drag(edit exercise, 0, :part(:hips), at(1040, 908)) }
+  tilt_both(edit exercise, 0, tilt)
   shown = shown_pose(exercise, 0)
   suggestion = advice_on(exercise)[0]
-  :hips(0, ahead) = suggestion.change else panic("expected the hips to move")
+  :hips(0, ahead, down) = suggestion.change else panic("expected the hips to move")
+  expect (down > 0) == sinks
   var expected = copy shown
   for part in [Part.hips, Part.near_hand, Part.far_hand] {
-    expected.put(part, shown.place(part).moved(ahead, 0))
+    expected.put(part, shown.place(part).moved(ahead, -down))
   }
 
   expect suggestion.exercise.keys.map(it => it.pose) == [expected]
@@ -124,9 +127,43 @@ test "planted hips aren't moved, and nor are they for a tilt that isn't on a pla
     review(frames, chair.room).first_where(it => it.fault.is_fall()) else panic("it should fall")
 
   // The hips are on the seat for the key pose on frame 30.
-  tried = Problem { exercise: chair, frames, finding: fall }.hip_moves()
-  expected = [66, fall.worst].flat_map(at => List.filled_by(15, i => Change.hips(at, 10 + 10 * i)))
+  tried = Problem { exercise: chair, frames, finding: fall }.hip_moves().map(it => {
+    :hips(on, ahead, _) = it else panic("expected a move of the hips")
+    (on, ahead)
+  })
+
+  expected = [66, fall.worst].flat_map(on => List.filled_by(15, i => (on, 10 + 10 * i)))
   expect tried == expected.filter(_ => is_tried)
+}
+
+// Gives how far the hips would sink on the first frame, for each centimeter that they may move.
+fn sinks_for(exercise: Exercise, step: Int) -> List<Int> {
+  finding = Finding { fault: :unsteady(:backward), first: 0, last: 0, worst: 0, size: 1 }
+  Problem { exercise, frames: solve(exercise), finding }.hip_moves_at(0, step).map(it => {
+    :hips(_, _, down) = it else panic("expected a move of the hips")
+    down
+  })
+}
+
+fn astride(near: Int, far: Int, height: Int) -> Exercise {
+  var exercise =
+    standing_with([on_floor(:near_foot, 0, 60, x: near), on_floor(:far_foot, 0, 60, x: far)])
+  exercise.set_pose(0, Pose { ..standing, hips: at(1000, height) })
+  exercise
+}
+
+// With the ankle 220 mm behind the hips they can be 879 mm up, at 290 mm 856, and at 300 mm 852.
+test "the hips sink as little as the trailing leg needs, and by 3 cm at most" {
+  (near, far, step) = each((840, 1000, 10), (1000, 840, 10), (1160, 1000, -10))
+  expect sinks_for(astride(near, far, 882), step)
+    == [0, 0, 0, 0, 1, 3, 6, 9, 12, 15, 19, 22, 26, 30]
+  expect sinks_for(astride(near, far, 883), step).size == 13
+}
+
+test "the hips don't sink for a foot that's already out of reach, however near it is" {
+  exercise = astride(1000, each(700, 100), 880)
+  expect solve(exercise)[0].out_of_reach.map(it => it.part) == [Part.far_foot]
+  for step in [10, -10] { expect sinks_for(exercise, step) == List.filled(15, 0) }
 }
 
 test "a foot that's let go as its heel rises is kept down, since it still rises" {
@@ -163,6 +200,7 @@ test "the first offers balance any plain heel raise, with the trunk upright and 
   tilt_both(edit exercise, top, tilt)
   for _ in 0..8 {
     if is_flawless(exercise) { break }
+    expect_best_moves(exercise)
     exercise = advice_on(exercise)[0].exercise
     expect solve(exercise).all(it => it.posture.lean == 0.0)
   }
@@ -173,7 +211,7 @@ test "the first offers balance any plain heel raise, with the trunk upright and 
 
 // The rest of this file checks the search against a plain one, which takes no shortcuts.
 
-data Trial { frame: Int, to: Int, frames_left: Int }
+data Trial { frame: Int, to: Int, down: Int = 0, frames_left: Int }
 
 // Lists each lean in the search's range that cures or helps, the smallest first on each frame.
 fn useful_leans(exercise: Exercise, before: [Frame], finding: Finding) -> List<Trial> {
@@ -274,6 +312,20 @@ test "the best lean is offered after a slip on any key pose of any example" {
   }
 }
 
+// How far the hips are above the highest place that each planted leg allows, going by Pythagoras.
+fn excess_height(exercise: Exercise, frame: Frame, pose: Pose, ahead: Int) -> Int {
+  var excess = 0
+  for foot in [Part.near_foot, Part.far_foot] {
+    clip = exercise.clips[exercise.clip_at(foot, frame.number) else continue]
+    if frame.out_of_reach.has(clip) { continue }
+    ankle = clip.target(exercise.room, F64(pose.tilt(foot))).point()
+    across = pose.hips.x + ahead - ankle.x
+    excess = max(excess, pose.hips.y - ankle.y - (829 * 829 - across * across).isqrt())
+  }
+
+  excess
+}
+
 // Lists each move of the hips that cures or helps, the smallest first on each frame. A trial's `to`
 // is how far ahead they go.
 fn useful_moves(exercise: Exercise, before: [Frame], finding: Finding) -> List<Trial> {
@@ -290,8 +342,10 @@ fn useful_moves(exercise: Exercise, before: [Frame], finding: Finding) -> List<T
     for distance in 10..151 by 10 {
       to = if way == :backward { distance } else { -distance }
       var pose = shown_pose(exercise, frame), moved = copy exercise
+      down = excess_height(exercise, before[frame], pose, to)
+      if down > 30 { continue }
       for part in [Part.hips, Part.near_hand, Part.far_hand] {
-        pose.put(part, pose.place(part).moved(to, 0))
+        pose.put(part, pose.place(part).moved(to, -down))
       }
 
       moved.set_pose(frame, pose)
@@ -300,7 +354,7 @@ fn useful_moves(exercise: Exercise, before: [Frame], finding: Finding) -> List<T
       helps = frames_left < before.count(it => finding.covers(it.number))
         and worst.balance.is_worse_than(after[finding.worst].balance)
       if helps and not is_anything_worse(exercise, before, after) {
-        trials.push(Trial { frame, to, frames_left })
+        trials.push(Trial { frame, to, down, frames_left })
       }
     }
   }
@@ -313,14 +367,14 @@ fn expect_best_moves(exercise: Exercise) {
   for finding in review(frames, exercise.room) {
     suggestions = suggest(exercise, frames, finding)
     offered = suggestions.filter_map(it => {
-      :hips(frame, to) = it.change else return none
-      Trial { frame, to, frames_left: it.frames_left }
+      :hips(frame, to, down) = it.change else return none
+      Trial { frame, to, down, frames_left: it.frames_left }
     })
 
     var useful = useful_moves(exercise, frames, finding)
     if suggestions.any(it => it.frames_left == 0) { useful.retain(it => it.frames_left == 0) }
     expect offered == [useful.min_by(it => it.frames_left)].filter_map(it => it)
-    expect offered.is_empty() or suggestions[0].change is :hips(_, _)
+    expect offered.is_empty() or suggestions[0].change is :hips(_, _, _)
   }
 }
 
@@ -349,7 +403,7 @@ test "a figure that's on its heels is told to move its hips back" {
   drag(edit exercise, 0, :part(:far_foot), at(1210, 80))
   tilt_both(edit exercise, 0, -10)
   suggestion = advice_on(exercise)[0]
-  expect suggestion.change is :hips(0, ahead) and ahead < 0 and is_flawless(suggestion.exercise)
+  expect suggestion.change is :hips(0, ahead, _) and ahead < 0 and is_flawless(suggestion.exercise)
   expect_best_moves(exercise)
 }
 

@@ -204,9 +204,12 @@ fn tilt_toward(exercise: Exercise, number: Int, foot: Foot, to: Point) -> Int {
   }) else panic("there are tilts to choose from")
 }
 
+// The farthest that the hips are posed from a planted ankle, which leaves a millimeter for rounding.
+pub const leg_reach = thigh_length + shin_length - 1
+
 // Dragging the hips stops short of pulling a planted foot off the ground.
 fn within_reach(exercise: Exercise, number: Int, pose: Pose, wanted: Point) -> Point {
-  reach = F64(thigh_length + shin_length - 1)
+  reach = F64(leg_reach)
   planted = exercise.clips.filter(clip => clip.part.is_foot() and clip.is_active(number))
   var hips = wanted.vector()
   for _ in 0..8 {  // Drawing back toward one foot can overstretch the other leg.

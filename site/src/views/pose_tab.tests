@@ -61,6 +61,7 @@ test "a heel raise is steadied by moving the hips or by a lean, and neither chan
   expect sleeve == tab.attribute(css(".figure path:last-child"), "d")
   expect tab.is_visible("Balanced on every frame")
   expect tab.value("Near foot tilt") == "30" and tab.value("Far foot tilt") == "30"
+  expect body_at(tab, 0).hips.y == 907
 }
 
 test "the whole soles bear weight until the heels are over 5 mm up" {
@@ -233,4 +234,40 @@ test "a plain heel raise is steadied by bringing the hips over the toes, and nev
   expect solve(kept(tab)).all(it => it.posture.lean == 0.0)
   tab.type("Playhead", "40")
   expect tab.value("Near foot tilt") == "25" and tab.value("Far foot tilt") == "25"
+}
+
+fn heel_raises_without(time: Str) -> BrowserTab {
+  tab = open_example("Heel raises at the rail")
+  tab.click("Key pose at {time}")
+  tab.click("Delete key pose")
+  tab
+}
+
+test "a move that sinks is previewed, keeps a hand on the rail, and is undone in one step" {
+  tab = heel_raises_without("0.80 s")
+  hips = "Move the hips 12 cm forward and a little down at 0.00 s."
+  expect tally(tab) == "53 of 81 frames steady"
+  expect offers(tab) == [hips, "Lean forward to 28° at 0.00 s, from 0°."]
+
+  before = kept(tab)
+  tab.type("Playhead", "0")
+  tab.focus("Apply: {hips}")
+  sleeve = tab.attribute(css(".preview path:last-child"), "d")
+  expect sleeve != tab.attribute(css(".figure path:last-child"), "d")
+  tab.click("Apply: {hips}")
+  expect sleeve == tab.attribute(css(".figure path:last-child"), "d")
+  body = body_at(tab, 0)
+  expect is_about(body.hips.y, 907 - 12) and tab.is_visible("Balanced on every frame")
+  expect is_about(body.near_arm.hand.x, 1400) and is_about(body.near_arm.hand.y, 1045)
+  tab.click("Undo")
+  expect kept(tab) == before
+}
+
+test "heels that come down as the hips go back are steadied by a move that sinks, or by a lean" {
+  hips = "Move the hips 12 cm forward and a little down at 4.00 s."
+  lean = "Lean forward to 28° at 4.00 s, from 0°."
+  tab = heel_raises_without("3.20 s")
+  expect tally(tab) == "58 of 81 frames steady" and offers(tab) == [hips, lean]
+  tab.click("Apply: {each(hips, lean)}")
+  expect tab.is_visible("Balanced on every frame")
 }
