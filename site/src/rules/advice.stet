@@ -70,8 +70,11 @@ fn Problem.search(self, fewer_than: Int) -> List<Suggestion> {
 
   var found = List<Suggestion>()
   @add_best(edit found, @hip_moves(), fewer_than)
+
+  // Beside a move of the hips, a lean that only helps would have the figure bow for nothing.
+  wants_lean = found.is_empty() or fewer_than == 1
   @add_best(edit found, @releases(), fewer_than)
-  @add_best(edit found, @leans(), fewer_than)
+  if wants_lean { @add_best(edit found, @leans(), fewer_than) }
   found
 }
 

@@ -262,7 +262,10 @@ fn expect_best_leans(exercise: Exercise) {
     })
 
     var best = useful_leans(exercise, frames, finding)
-    if suggestions.any(it => it.frames_left == 0) { best.retain(it => it.frames_left == 0) }
+    if suggestions.any(it => it.frames_left == 0 or it.change is :hips(_, _, _)) {
+      best.retain(it => it.frames_left == 0)
+    }
+
     fewest_left = best.map(it => it.frames_left).min()
     best.retain(it => fewest_left == it.frames_left)
 
@@ -395,6 +398,16 @@ test "the best move of the hips and the best lean are offered, however the feet 
   set_tilt(edit exercise, frame, :far_foot, far)
   expect_best_moves(exercise)
   expect_best_leans(exercise)
+}
+
+test "beside a move of the hips, a lean that only helps is left out" {
+  var exercise = Example.blank.exercise()
+  exercise.set_pose(80, shown_pose(exercise, 80))
+  tilt_both(edit exercise, 40, 25)
+  frames = solve(exercise)
+  leans = useful_leans(exercise, frames, review(frames, exercise.room)[0])
+  expect not leans.is_empty() and leans.all(it => it.frames_left > 0)
+  expect advice_on(exercise).map(it => it.change) == [Change.hips(0, 150, 18)]
 }
 
 test "a figure that's on its heels is told to move its hips back" {

@@ -220,7 +220,7 @@ test "a plain heel raise is steadied by bringing the hips over the toes, and nev
   expect problems(tab) == ["Topples backward"] and tab.texts(css(".period")) == ["0.30–3.70 s"]
 
   first = "Move the hips 15 cm forward and a little down at 0.00 s."
-  expect offers(tab)[0] == first
+  expect offers(tab) == [first]
   expect tab.has_text(css(".check"), "{first} That helps, and leaves 60 frames of this stretch")
   tab.click("Apply: {first}")
   expect body_at(tab, 0).hips.x == 1330 and is_about(body_at(tab, 0).hips.y, 889)
