@@ -328,31 +328,29 @@ fn skips_a_move(exercise: Exercise, clip: Clip, last: Int) -> Bool {
 
 // A pose is changed on the key poses around the worst frame, and then on that frame itself, which
 // takes a new key pose.
-fn Problem.frames_to_pose(self) -> List<Int> {
-  (keys, worst) = (@exercise.keys[..], @finding.worst)
+fn frames_to_pose(exercise: Exercise, worst: Int) -> List<Int> {
+  keys = exercise.keys[..]
   neighbors = [keys.last_where(it => it.frame <= worst), keys.first_where(it => it.frame > worst)]
   var frames = neighbors.filter_map(neighbor => neighbor.map(it => Int(it.frame)))
   if not frames.has(worst) { frames.push(worst) }
   frames
 }
 
-// Where a planted foot is tilted, tries moving the hips away from the fall.
+// The hips are tried where they're free, if the figure tips over a planted foot that's tilted.
+pub fn frames_to_move_hips(exercise: Exercise, frames: [Frame], finding: Finding) -> List<Int> {
+  worst = frames[finding.worst]
+  is_tilted =
+    exercise.clips.any(clip => clip.is_active(finding.worst) and worst.tilt(clip.part) != 0.0)
+  if finding.fault is not :unsteady(_) or not is_tilted { return [] }
+  frames_to_pose(exercise, finding.worst).filter(frame => exercise.clip_at(:hips, frame) is none)
+}
+
+// Tries moving the hips away from the fall.
 fn Problem.hip_moves(self) -> List<Change> {
   claim every change in result { starts_from(change, @exercise) }
 
-  :unsteady(way) = @finding.fault else return []
-  worst = @frames[@finding.worst]
-  is_tilted =
-    @exercise.clips.any(clip => clip.is_active(@finding.worst) and worst.tilt(clip.part) != 0.0)
-  if not is_tilted { return [] }
-
-  var changes = List<Change>()
-  for frame in @frames_to_pose() {
-    if @exercise.clip_at(:hips, frame) is not none { continue }
-    changes.extend(@hip_moves_at(frame, if way == :backward { 10 } else { -10 }))
-  }
-
-  changes
+  step = if @finding.fault == :unsteady(:backward) { 10 } else { -10 }
+  frames_to_move_hips(@exercise, @frames, @finding).flat_map(frame => @hip_moves_at(frame, step))
 }
 
 // The hips may sink by this many millimeters.
@@ -387,7 +385,8 @@ fn Problem.leans(self) -> List<Change> {
   claim every change in result { starts_from(change, @exercise) }
 
   :unsteady(way) = @finding.fault else return []
-  @frames_to_pose().flat_map(frame => @leans_at(frame, if way == :backward { 2 } else { -2 }))
+  step = if way == :backward { 2 } else { -2 }
+  frames_to_pose(@exercise, @finding.worst).flat_map(frame => @leans_at(frame, step))
 }
 
 fn Problem.leans_at(self, frame: Int, step: Int) -> List<Change> {

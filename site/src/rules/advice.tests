@@ -136,6 +136,15 @@ test "planted hips aren't moved, and nor are they for a tilt that isn't on a pla
   expect tried == expected.filter(_ => is_tried)
 }
 
+test "the hips aren't tried at all if they're planted on each frame that could be posed" {
+  var chair = Example.chair.exercise()
+  tilt_both(edit chair, 0, 20)
+  fall = Finding { fault: :unsteady(:backward), first: 10, last: 10, worst: 10, size: 1 }
+  expect frames_to_move_hips(chair, solve(chair), fall) == []
+  set_last(edit chair, 0, 29)
+  expect frames_to_move_hips(chair, solve(chair), fall) == [30]
+}
+
 // Gives how far the hips would sink on the first frame, for each centimeter that they may move.
 fn sinks_for(exercise: Exercise, step: Int) -> List<Int> {
   finding = Finding { fault: :unsteady(:backward), first: 0, last: 0, worst: 0, size: 1 }

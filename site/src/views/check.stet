@@ -3,7 +3,7 @@ import icons { Icon }
 import ../advising
 import ../editor
 import ../playback
-import ../rules/advice { Suggestion }
+import ../rules/advice { Suggestion, frames_to_move_hips }
 import ../rules/findings { Finding }
 import ../rules/frames { Frame }
 import ../words
@@ -64,10 +64,15 @@ view Problem(finding: Finding) {
 
 view Advice(finding: Finding) {
   match advising.suggestions(finding) {
-    none => <p class="looking">"Looking for a lean or a later release…"</p>
+    none => <p class="looking">"Looking for a way to steady this…"</p>
     some([]) => <p class="no-offer">
-      "No lean within the limits, or later release, was found to steady this. "
-      "Try moving the hips or feet, or adding a contact."
+      if frames_to_move_hips(editor.exercise, editor.solved, finding).is_empty() {
+        "No lean within the limits, or later release, was found to steady this. "
+        "Try moving the hips or feet, or adding a contact."
+      } else {
+        "No move of the hips, lean within the limits, or later release was found to steady this. "
+        "Try moving the feet, or adding a contact."
+      }
     </p>
     some(suggestions) => for suggestion in suggestions key words.instruction(suggestion.change) {
       <Offer suggestion={suggestion}/>

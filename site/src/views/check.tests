@@ -336,7 +336,7 @@ test "editing keeps up when a long exercise has no contact after its first secon
   ]
 }
 
-const looking = "Looking for a lean or a later release…"
+const looking = "Looking for a way to steady this…"
 
 fn long_fall() -> BrowserTab {
   tab = open_example("Squat at the rail")

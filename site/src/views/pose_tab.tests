@@ -114,6 +114,7 @@ test "heels that overhang the step bear nothing once the toes are up" {
   tilt(tab, 0, ["Near", "Far"], -5)
   expect tally(tab) == "0 of 81 frames steady" and tab.count(css(".footing")) == 0
   expect problems(tab) == ["No support"] and tab.texts(css(".period")) == ["0.00–4.00 s"]
+  expect no_offer(tab) == [hips_untried]
 }
 
 test "a seated figure's heel rises as far as the ankle's limit allows" {
@@ -270,4 +271,30 @@ test "heels that come down as the hips go back are steadied by a move that sinks
   expect tally(tab) == "58 of 81 frames steady" and offers(tab) == [hips, lean]
   tab.click("Apply: {each(hips, lean)}")
   expect tab.is_visible("Balanced on every frame")
+}
+
+fn no_offer(tab: BrowserTab) -> List<Text> {
+  expect offers(tab) == []
+  tab.texts(css(".no-offer"))
+}
+
+test "where the hips were tried and nothing was found, the message says so" {
+  tab = open_example("New exercise")
+  tilt(tab, 0, ["Near", "Far"], -10)
+  expect tally(tab) == "0 of 81 frames steady" and problems(tab) == ["Topples forward"]
+  expect tab.texts(css(".looking")) == ["Looking for a way to steady this…"]
+  outcome =
+    "No move of the hips, lean within the limits, or later release was found to steady this."
+  expect no_offer(tab) == ["{outcome} Try moving the feet, or adding a contact."]
+}
+
+const hips_untried = "No lean within the limits, or later release, was found to steady this. "
+  + "Try moving the hips or feet, or adding a contact."
+
+test "the hips aren't said to have been tried for a fall on level feet" {
+  tab = open_example("Rise from a chair")
+  tilt(tab, 0, ["Near"], 30)
+  tab.click("Joint limits")
+  enter(tab, "Hip, most", "110")
+  expect no_offer(tab) == [hips_untried]
 }
