@@ -93,6 +93,8 @@ spec fn is_safe(
   before: [Frame],
   finding: Finding,
 ) -> Bool {
+  opaque
+
   after = suggestion.frames
   is_made_from(suggestion, exercise)
     and (every frame in after { is_within(frame.posture, exercise.limits) })
@@ -359,6 +361,10 @@ const deepest_sink = 30
 // A foot that's already out of reach is no reason to sink. A new key pose rounds its frame's tilts,
 // so the ankles go by the pose's.
 fn Problem.hip_moves_at(self, frame: Int, step: Int) -> List<Change> {
+  proved require step.abs() == 10 and @exercise.clip_at(:hips, frame) is none
+
+  claim every change in result { starts_from(change, @exercise) }
+
   pose = shown_pose(@exercise, frame)
   feet = @frames[frame].planted.filter(it => it.part.is_foot())
   ankles = feet.map(it => it.target(@exercise.room, F64(pose.tilt(it.part))).point())
@@ -373,11 +379,25 @@ fn Problem.hip_moves_at(self, frame: Int, step: Int) -> List<Change> {
 }
 
 fn least_sink(hips: Point, ankles: [Point]) -> Int? {
+  // The legs are long enough at this depth and at none that's less, so the hips stay level if they
+  // can. There's no answer only if 3 cm isn't enough.
+  claim if result is some(down) { 0 <= down <= 30 and are_in_reach(ankles, hips, down) }
+  claim every depth in 0..(result else 31) { not are_in_reach(ankles, hips, depth) }
+
   for down in 0..=deepest_sink {
-    if ankles.all(it => it.distance_to(hips.moved(0, -down)) <= F64(leg_reach)) { return down }
+    if ankles.all(it => leg_spans(hips.x - it.x, hips.y - down - it.y)) { return down }
   }
 
   none
+}
+
+fn leg_spans(across: Int, up: Int) -> Bool { across * across + up * up <= leg_reach * leg_reach }
+
+spec fn are_in_reach(ankles: [Point], hips: Point, depth: Int) -> Bool {
+  every ankle in ankles {
+    (across, up) = (hips.x - ankle.x, hips.y - depth - ankle.y)
+    across * across + up * up <= 829 * 829
+  }
 }
 
 // Tries leaning away from the fall.

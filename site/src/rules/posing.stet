@@ -204,7 +204,7 @@ fn tilt_toward(exercise: Exercise, number: Int, foot: Foot, to: Point) -> Int {
   }) else panic("there are tilts to choose from")
 }
 
-// The farthest that the hips are posed from a planted ankle, which leaves a millimeter for rounding.
+// The hips are posed no farther than this from a planted ankle. It spares a millimeter of rounding.
 pub const leg_reach = thigh_length + shin_length - 1
 
 // Dragging the hips stops short of pulling a planted foot off the ground.
