@@ -49,6 +49,10 @@ EXERCISES = {
         [key_pose(0), key_pose(40, hips=(930, 890), tilt=20), key_pose(280, hips=(930, 890), tilt=25)],
         [clip(part, 0, 300) for part in ["near_foot", "far_foot"]],
     ),
+    "a long heel raise whose hips have to sink": exercise(
+        [key_pose(0), key_pose(150, tilt=25), key_pose(300)],
+        [clip(part, 0, 300) for part in ["near_foot", "far_foot"]],
+    ),
     "a tilted key pose on every frame, with the feet taking turns": exercise(
         [key_pose(frame, frame % 2 * 50, (1030 + frame % 2 * 60, 880), 20) for frame in range(300)],
         [clip(part, frame, frame) for frame in range(300) for part in PARTS[:2] + [PARTS[3 + frame % 2]]],
