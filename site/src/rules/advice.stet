@@ -93,8 +93,6 @@ spec fn is_safe(
   before: [Frame],
   finding: Finding,
 ) -> Bool {
-  opaque
-
   after = suggestion.frames
   is_made_from(suggestion, exercise)
     and (every frame in after { is_within(frame.posture, exercise.limits) })
