@@ -6,7 +6,7 @@ import ./joints { Joint, Limits, Range, is_allowed_lean }
 import ./room { Prop, Room, Surface, top_of }
 import ./timeline { Clip, FrameNumber, Keyframe, Pose, frames_a_second, most_frames, nearest_tilt }
 
-part first_version
+part first_version, retiming
 
 pub type Ending = Int where frames_a_second <= it <= most_frames
 
