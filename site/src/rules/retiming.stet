@@ -19,8 +19,7 @@ fn retimed_clip(clip: Clip, from: Ending, to: Ending) -> Clip {
   Clip { ..clip, first: retimed(clip.first, from, to), last: retimed(clip.last, from, to) }
 }
 
-// It depends on the rounding whether a length fits, so a shorter one may where a longer one
-// doesn't.
+// Whether a length fits depends on the rounding, so a shorter one may where a longer one doesn't.
 fn Exercise.nearest_fit(self, wanted: Int) -> Ending {
   middle = wanted.clamp(frames_a_second, most_frames)
   for distance in 0..(@last_frame - middle).abs() {

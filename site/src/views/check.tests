@@ -413,6 +413,7 @@ fn expect_answers(tab: BrowserTab, falls: [(Int, List<Suggestion>)]) -> Int {
 
 type Step =
   | retitle(u8)
+  | retime(seconds: u8)
   | lean(frame: u8, degrees: u8)
   | plant_or_release(Part, frame: u8)
   | start_from(Example)
@@ -425,6 +426,8 @@ fn take_step(tab: BrowserTab, step: Step, falls: [(Int, List<Suggestion>)]) {
   shown = tab.texts(css(".offer b")).first()
   match step {
     :retitle(number) => enter(tab, "Title", "Draft {number}")
+    // The other steps need 81 frames.
+    :retime(seconds) => enter(tab, "Retime to", "{4 + seconds % 3}")
     :lean(frame, degrees) => {
       tab.type("Playhead", "{frame % 81}")
       enter(tab, "Lean", "{degrees % 60}")

@@ -1,8 +1,8 @@
-// The pose under the playhead, and the length of the timeline.
+// The pose under the playhead, and the length and pace of the timeline.
 import ../editor
 import ../playback
 import ../rules/body { feet }
-import ../rules/exercise { longest_caption }
+import ../rules/exercise { longest_caption, retimed }
 import ../rules/geometry { whole }
 import ../rules/posing { set_lean, set_tilt, shown_pose }
 import ../words
@@ -11,6 +11,13 @@ import ./fields { NumberField }
 fn add_key_pose(frame: Int) {
   pose = shown_pose(editor.exercise, frame)
   editor.change(it => it.set_pose(frame, pose))
+}
+
+// The playhead goes along, so that it shows the same moment.
+fn retime(wanted: Int) {
+  (frame, from) = (playback.playhead, editor.exercise.last_frame)
+  editor.change(it => it.retime(wanted))
+  playback.go_to(retimed(frame, from, editor.exercise.last_frame))
 }
 
 pub view PoseTab() {
@@ -72,6 +79,15 @@ pub view PoseTab() {
         number={editor.exercise.last_frame}
         unit={:seconds}
         on.enter={editor.change(it => it.end_at(value))}
+      />
+    </div>
+    <div class="setting">
+      <span>"Retime to" <small>"Slows down or speeds up the whole exercise"</small></span>
+      <NumberField
+        label="Retime to"
+        number={editor.exercise.last_frame}
+        unit={:seconds}
+        on.enter={retime(value)}
       />
     </div>
   </div>
