@@ -1,10 +1,14 @@
 // The playhead, and playing the exercise in a loop.
 import ./editor
+import ./rules/exercise { retimed }
 import ./rules/timeline { FrameNumber, frames_a_second }
 
 // This is in frames, and has a fraction while playing.
 var position = 0.0
 pub var is_playing = false
+
+// Code that holds a frame's number across a wait can tell from this count that the frame has moved.
+pub var retimings = 0
 
 // An edit or an undo can shorten the exercise, so the position is only a wish.
 pub live playhead: FrameNumber = @position.floor().to_int_clamped(0, editor.exercise.last_frame)
@@ -17,6 +21,14 @@ pub fn go_to(number: Int) {
 
 pub fn pause() { go_to(@playhead) }
 pub fn toggle() { @is_playing = not @is_playing }
+
+// Retimes the exercise. The playhead goes along, so that it shows the same moment.
+pub fn retime(wanted: Int) {
+  (number, from) = (@playhead, editor.exercise.last_frame)
+  editor.change(it => it.retime(wanted))
+  go_to(retimed(number, from, editor.exercise.last_frame))
+  @retimings += 1
+}
 
 // Goes to the middle of the first problem, or to the start if there's none.
 pub fn show_first_problem() {

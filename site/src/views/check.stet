@@ -7,7 +7,7 @@ import ../rules/advice { Suggestion, frames_to_move_hips }
 import ../rules/findings { Finding }
 import ../rules/frames { Frame }
 import ../words
-import ./fields { finish_entry, put_off_entry }
+import ./fields { finish_entry, finish_entry_at, put_off_entry }
 
 // The frames of the suggestion that's being pointed at.
 pub var considered = List<Frame>()
@@ -42,8 +42,8 @@ view Problem(finding: Finding) {
   action show_worst() {
     restart if running
 
-    await finish_entry()
-    playback.go_to(finding.worst)
+    frame = await finish_entry_at(finding.worst)
+    playback.go_to(frame)
   }
 
   worst = editor.solved.get(finding.worst) else return

@@ -1,7 +1,10 @@
 // What's typed in a field counts once the entry is finished, by Enter or by leaving the field.
 import browser
+import ../editor
+import ../playback
+import ../rules/exercise { retimed }
 import ../rules/geometry { whole }
-import ../rules/timeline { frames_a_second }
+import ../rules/timeline { FrameNumber, frames_a_second }
 
 // Call this before the playhead is moved by something that leaves the focus where it is. Otherwise
 // a caption would be lost with its field, and a lean would go to the next frame that's shown. Call
@@ -11,6 +14,15 @@ pub fn finish_entry() {
 
   // The field's own handler only runs once this code has given way.
   await next_draw()
+}
+
+// This is for a press on something at one frame. The entry may be a retiming, so it returns where
+// that frame is afterward.
+pub fn finish_entry_at(frame: FrameNumber) -> FrameNumber {
+  (from, retimings) = (editor.exercise.last_frame, playback.retimings)
+  await finish_entry()
+  if playback.retimings == retimings { return frame }
+  retimed(frame, from, editor.exercise.last_frame)
 }
 
 // This is for the mousedown of a button that an edit would move or take away before it's clicked.

@@ -2,7 +2,7 @@
 import ../editor
 import ../playback
 import ../rules/body { feet }
-import ../rules/exercise { longest_caption, retimed }
+import ../rules/exercise { longest_caption }
 import ../rules/geometry { whole }
 import ../rules/posing { set_lean, set_tilt, shown_pose }
 import ../words
@@ -11,13 +11,6 @@ import ./fields { NumberField }
 fn add_key_pose(frame: Int) {
   pose = shown_pose(editor.exercise, frame)
   editor.change(it => it.set_pose(frame, pose))
-}
-
-// The playhead goes along, so that it shows the same moment.
-fn retime(wanted: Int) {
-  (frame, from) = (playback.playhead, editor.exercise.last_frame)
-  editor.change(it => it.retime(wanted))
-  playback.go_to(retimed(frame, from, editor.exercise.last_frame))
 }
 
 pub view PoseTab() {
@@ -43,8 +36,9 @@ pub view PoseTab() {
     </div>
     <label>
       "Caption for the strip"
+      // This goes by the key pose and not its time, so that a retiming doesn't take the focus away.
       <input
-        key={frame}
+        key={editor.exercise.key_at(frame)}
         maxlength={longest_caption}
         disabled={keyframe is none}
         placeholder={if keyframe is none { "Only a key pose has one" } else { "What to do here" }}
@@ -87,7 +81,7 @@ pub view PoseTab() {
         label="Retime to"
         number={editor.exercise.last_frame}
         unit={:seconds}
-        on.enter={retime(value)}
+        on.enter={playback.retime(value)}
       />
     </div>
   </div>

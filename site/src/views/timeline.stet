@@ -9,7 +9,7 @@ import ../rules/contacts
 import ../rules/grips { Grip }
 import ../rules/timeline { Clip, frames_a_second }
 import ../words
-import ./fields { finish_entry }
+import ./fields { finish_entry, finish_entry_at }
 import ./graph { BalanceGraph }
 
 live frame_count = F64(editor.exercise.last_frame + 1)
@@ -101,12 +101,12 @@ view KeyLane() {
   // moves. This is how far presses have shifted those positions.
   var shift = 0
 
-  // Finishing an entry may add a key pose before this one, but never moves or removes any.
+  // Finishing an entry may retime this key pose or add one before it, but never removes any.
   action take_key_pose(pressed_index: Int, frame: Int, event: PointerEvent) {
     restart if running
 
-    await finish_entry()
-    index = editor.exercise.key_at(frame) else return
+    moved = await finish_entry_at(frame)
+    index = editor.exercise.key_at(moved) else return
     @shift += index - pressed_index
     dragging.begin(:key_pose(index), event)
   }
