@@ -45,6 +45,11 @@ EXERCISES = {
         [key_pose(frame, frame % 2 * 50, (1030 + frame % 2 * 60, 880)) for frame in range(300)],
         [clip(part, frame, frame) for frame in range(300) for part in PARTS],
     ),
+    "many contacts, of which only the last stop a squeeze": exercise(
+        [key_pose(0)],
+        [clip(part, frame, frame) for part in PARTS[:4] for frame in range(0, 300, 2)]
+        + [clip("far_foot", frame, frame) for frame in range(301)],
+    ),
     "a long fall on the toes with no cure": exercise(
         [key_pose(0), key_pose(40, hips=(930, 890), tilt=20), key_pose(280, hips=(930, 890), tilt=25)],
         [clip(part, 0, 300) for part in ["near_foot", "far_foot"]],
@@ -81,7 +86,9 @@ EDIT = """async steps => {
     title: JSON.parse(localStorage.exercise).title,
   }
 }"""
-STEPS = [["Title", f"Draft {number}"] for number in range(10)] + [
+# A crowded exercise can't be squeezed, so these come first, where a spare Undo does nothing.
+RETIMING = [["Retime to", "1"], ["Retime to", "15"], ["Undo"], ["Undo"]]
+STEPS = RETIMING + [["Title", f"Draft {number}"] for number in range(10)] + [
     ["Length", "14"], ["Length", "15"], ["Lean", "5"], ["near foot"], ["Undo"], ["Undo"],
     ["Far foot tilt", "30"], ["Undo"],
     ["Contacts"], [", delete"], ["Undo"],
