@@ -76,7 +76,7 @@ pub view PoseTab() {
       />
     </div>
     <div class="setting">
-      <span>"Retime to" <small>"Slows down or speeds up the whole exercise"</small></span>
+      <span>"Retime to" <small>"Stretches or squeezes all of it to fit"</small></span>
       <NumberField
         label="Retime to"
         number={editor.exercise.last_frame}
