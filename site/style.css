@@ -44,7 +44,7 @@
 .setting { display: flex; align-items: center; gap: 0.375rem; }
 .setting > :first-child { flex: 1; min-width: 0; }
 .setting small { display: block; color: var(--muted-foreground); }
-.number-field { flex: none; width: 4.75rem; }
+.number-field { flex: none; width: 5.25rem; }
 .number-field input { width: 100%; min-width: 0; text-align: right; appearance: textfield; }
 .number-field input::-webkit-inner-spin-button { display: none; }
 .limits { gap: 0.5rem; }

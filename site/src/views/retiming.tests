@@ -175,6 +175,11 @@ test "a squeeze that can get no nearer shows the old length again, and adds no s
   expect has_key_poses(tab, ["0.00", "0.50"])
 }
 
+test "a length of four digits fits its fields" {
+  tab = retimed_example("Step up", "14.45")
+  for field in ["Length", "Retime to"] { expect not tab.overflows_horizontally(field) }
+}
+
 // The rest of this file leaves the entry unfinished, so that a press has to finish it.
 
 fn press(tab: BrowserTab, target: Str, is_by_touch: Bool) {
