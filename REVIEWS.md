@@ -63,3 +63,57 @@ The README names the first five of these gaps. I tried each, and it could mislea
   the hand at 5.50 s. Enter 5 and then 6, and the hand holds on to the end.
 - **Should the strip print its times?** The retiming ticket's case 2 says that it "shows those times", but
   a picture with a caption has none, so the strip doesn't tell a patient that the pace has changed.
+
+## 2027-01-09, a second look, at f6e0930
+
+The code is as it was above, so those bugs are still open. I drove the built page in Chromium, and
+looked at the limbs between key poses, at printing and at the proved rules that weren't measured.
+
+- I read the skeleton off the stage on about 113,000 frames, of 812 random drafts with tilted feet and
+  odd limits. The bones, the joints' angles, the out-of-reach flags and the verdicts matched my own sums,
+  to the millimeter or so that a drawn shoe can be read to. None of 418 applied suggestions made a
+  verdict worse. In 287 slow steps up and down with tilted feet, the largest jump was 3 cm, by a toe.
+- These were all handled well: a worker's script that's missing, cut off or the wrong file; drags by
+  touch; keys pressed during a drag, and letting go outside the window; empty and huge numbers; 260
+  Undos in a row; and captions in six languages.
+
+### Bugs, worst first
+
+1. **An arm that reaches behind the neck goes the wrong way round, and then snaps into place.** In "New
+   exercise" at 4.00 s, drag the near hand to just behind the neck (`"x": 1010, "y": 1550` in a file).
+   That's 157° at the shoulder and 137° at the elbow, within the usual limits.
+   - Right: the arm rises by way of the front, as it does for a hand overhead. The spec asks for movements
+     that a body could really make.
+   - Seen: it swings backward to the shoulder's limit. At 2.20 s the shoulder goes from -60° to 170° in one
+     frame, and the hand jumps 54 cm. The check says "Too quick to judge" and "Give this part more time".
+   - A key pose with the hand overhead doesn't help, as in a triceps stretch. The arm then drops from
+     overhead to behind the waist before it snaps, and an evenly spaced strip draws that. Retimed to 15 s,
+     it jumps just as far, so the strip stays a draft.
+2. **Each edit of a key pose shifts its free limbs a little, and that adds up.** In "Rise from a chair"
+   at 1.50 s, click in Lean, and press Up ten times and then Down ten times.
+   - Right: the lean is 20° again, and the pose is as it was.
+   - Seen: the far hand has moved 3.4 cm, and its elbow is bent 37° where it was 18°. After a second round
+     that's 6.9 cm and 51°, and the suggestion has changed from a lean of 38° to one of 40°.
+   - It happens to a limb that the edit has nothing to do with. In "Squat at the rail" at 0.00 s, release the
+     near foot, and drag it forward and up until the leg is straight. Then click the far hand's dot and press
+     Right ten times. The near knee goes from 6° to 23°. Ten drags of that hand take it to 17°.
+3. **A tall strip prints with blank sheets.** In "Step up", add a key pose at 0.50 s, open the strip, and
+   print it in landscape, on A4 or Letter. I used Chromium's printing to PDF.
+   - Right: one sheet, since the README says that a printout has the whole strip on one and nothing else.
+   - Seen: there are three, and the first and last are blank. So it is with 8 key poses, and with 1 or 2 in
+     "New exercise". In portrait, "New exercise" as it comes has a blank second sheet.
+
+### For the owner to decide
+
+- **Should a free foot swing, as a free hand does?** It goes in a straight line, which the README doesn't
+  say. Between standing and a straight leg raised to 62°, the knee bends to 63° and straightens again. In
+  a seated knee extension, the knee rises 12 cm higher than in either key pose. Both pass, so the
+  animation can show another exercise than the one that was posed.
+- **Should Plant go by the pose on the frame just after a contact?** In "Squat at the rail" at 2.00 s,
+  release the hand, drag it 20 cm along the rail, and press Plant. It goes back to its old place, with no
+  word, though the Contacts tab says to "pose the part near a surface and press its Plant button".
+- **Should one patient's limits change the poses for good?** In "Rise from a chair", limit the shoulder to
+  40°, apply the lean that's offered, and reset the limits. The reach is gone: the far elbow is bent 83°,
+  where it's 18° if the shoulder was never limited. Entering a lean by hand loses the reach too.
+- **Should a foot be able to stand on the step's edge?** Its ankle can't be slid off the step, so the heel
+  overhangs by 6 cm at most. A heel raise or a heel drop from the edge of a step can't be drawn.
