@@ -1,7 +1,6 @@
 import test_tabs { BrowserTab, css, role }
-import ../rules/body { Skeleton }
 import ../rules/frames { solve }
-import ./helpers { enter, finish_search, kept, open_example, problems }
+import ./helpers { body_at, enter, finish_search, kept, offers, open_example, problems, tally }
 
 with test_tabs
 
@@ -11,21 +10,12 @@ fn tilt(tab: BrowserTab, frame: Int, sides: [Str], degrees: Int) {
   for side in sides { enter(tab, "{side} foot tilt", "{degrees}") }
 }
 
-fn body_at(tab: BrowserTab, frame: Int) -> Skeleton { solve(kept(tab))[frame].body }
-
 // Places are right to within 3 mm.
 fn is_about(millimeters: Int, expected: Int) -> Bool { (millimeters - expected).abs() <= 3 }
 
 fn support(tab: BrowserTab) -> (Int, Int) {
   back = tab.attribute(css(".base"), "x")?.to_int() else panic("no support is marked")
   (back, back + (tab.attribute(css(".base"), "width")?.to_int() else panic("it has no width")))
-}
-
-fn tally(tab: BrowserTab) -> Text { tab.texts(css(".tally")).join("") }
-
-fn offers(tab: BrowserTab) -> List<Text> {
-  finish_search(tab)
-  tab.texts(css(".offer b"))
 }
 
 test "a raised heel bears no weight, and with both up the figure topples" {

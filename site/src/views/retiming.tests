@@ -1,5 +1,5 @@
 import test_tabs { BrowserTab, css, role }
-import ./helpers { enter, finish_search, kept, open_example, problems }
+import ./helpers { enter, finish_search, kept, open_example, problems, tally }
 
 with test_tabs
 
@@ -22,7 +22,6 @@ fn has_length(tab: BrowserTab, seconds: Str) -> Bool {
   tab.value("Length") == seconds and tab.value("Retime to") == seconds
 }
 
-fn tally(tab: BrowserTab) -> Text { tab.texts(css(".tally")).join("") }
 fn clock(tab: BrowserTab) -> Text { tab.texts(css(".clock")).join("") }
 
 fn periods_of(tab: BrowserTab, problem: Str) -> List<Text> {
