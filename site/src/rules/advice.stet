@@ -9,7 +9,7 @@ import ./frames { Frame, is_solution, solve, solve_frame }
 import ./geometry { Point }
 import ./joints { is_within }
 import ./motion { Motion }
-import ./posing { has_same_feet, leg_reach, shown_pose, with_trunk }
+import ./posing { has_same_feet, key_pose, leg_reach, shown_pose, trunk_moved }
 import ./timeline { Clip, Pose, frames_a_second }
 
 // The hips move `ahead` by that many millimeters, or back if it's negative, and sink by `down`.
@@ -137,10 +137,14 @@ spec fn changes_only(change: Change, before: Exercise, after: Exercise) -> Bool 
     :hips(frame, ahead, down) => is_reposed(after, before, frame) and every keyframe in after.keys {
       if keyframe.frame == frame {
         only_moves_hips(keyframe.pose, shown_pose(before, frame), ahead, down)
+          and spares_feet(keyframe.pose, before, frame)
       }
     }
     :lean(frame, _, to) => is_reposed(after, before, frame) and every keyframe in after.keys {
-      if keyframe.frame == frame { only_leans(keyframe.pose, shown_pose(before, frame), to) }
+      if keyframe.frame == frame {
+        only_leans(keyframe.pose, shown_pose(before, frame), to)
+          and spares_feet(keyframe.pose, before, frame)
+      }
     }
     :release(clip, last) => has_same_setting(after, before)
       and after.keys == before.keys
@@ -150,7 +154,7 @@ spec fn changes_only(change: Change, before: Exercise, after: Exercise) -> Bool 
 
 // The hands go along with the shoulders. That takes a sine, so it's only tested.
 spec fn only_leans(pose: Pose, shown: Pose, to: Int) -> Bool {
-  pose.lean == to and pose.hips == shown.hips and has_same_feet(pose, shown)
+  pose.lean == to and pose.hips == shown.hips
 }
 
 // A pose can't hold a place that's over 10 m away.
@@ -158,7 +162,11 @@ spec fn only_moves_hips(pose: Pose, shown: Pose, ahead: Int, down: Int) -> Bool 
   pose.lean == shown.lean
     and pose.hips.x == (shown.hips.x + ahead).clamp(-10_000, 10_000)
     and pose.hips.y == (shown.hips.y - down).clamp(-10_000, 10_000)
-    and has_same_feet(pose, shown)
+}
+
+// The feet stay as they were posed, or for a new key pose as they were shown.
+spec fn spares_feet(pose: Pose, before: Exercise, frame: Int) -> Bool {
+  has_same_feet(pose, key_pose(before, frame) else shown_pose(before, frame))
 }
 
 spec fn only_releases(after: [Clip], before: [Clip], clip: Clip, last: Int) -> Bool {
@@ -267,12 +275,13 @@ fn apply(exercise: Exercise, change: Change) -> Exercise? {
   var changed = exercise
   match change {
     :hips(frame, ahead, down) => {
-      pose = shown_pose(exercise, frame)
-      changed.set_pose(frame, with_trunk(pose, pose.hips.moved(ahead, -down), pose.lean))
+      shown = shown_pose(exercise, frame)
+      hips = shown.hips.moved(ahead, -down)
+      changed.set_pose(frame, trunk_moved(exercise, frame, shown, hips, shown.lean))
     }
     :lean(frame, _, to) => {
-      pose = shown_pose(exercise, frame)
-      changed.set_pose(frame, with_trunk(pose, pose.hips, to))
+      shown = shown_pose(exercise, frame)
+      changed.set_pose(frame, trunk_moved(exercise, frame, shown, shown.hips, to))
     }
     :release(clip, last) => {
       if not changed.set_clip(try exercise.clips.find(clip), Clip { ..clip, last }) { return none }

@@ -93,8 +93,8 @@ test "a lean carries the hands along with the shoulders, on a key pose or betwee
     leaned = apply(chair, :lean(frame, shown.lean, to)) else panic("any frame can be posed")
     pose = leaned.keys[leaned.key_at(frame) else panic("it has no key pose")].pose
     for hand in [Part.near_hand, Part.far_hand] {
-      was = shown.place(hand).vector().minus(shown.shoulder())
-      expect pose.place(hand).vector().minus(pose.shoulder()).minus(was).length() < 1.0
+      (from, now) = (shown.shoulder().point(), pose.shoulder().point())
+      expect pose.place(hand) == shown.place(hand).moved(now.x - from.x, now.y - from.y)
     }
   }
 }
@@ -356,8 +356,13 @@ fn useful_moves(exercise: Exercise, before: [Frame], finding: Finding) -> List<T
       var pose = shown_pose(exercise, frame), moved = copy exercise
       down = excess_height(exercise, before[frame], pose, to)
       if down > 30 { continue }
-      for part in [Part.hips, Part.near_hand, Part.far_hand] {
-        pose.put(part, pose.place(part).moved(to, -down))
+      posed = copy exercise.keys.first_where(it => it.frame == frame)?.pose else pose
+      for part in Part.all {
+        goes_along = part == :hips or (part.is_hand() and exercise.clip_at(part, frame) is none)
+        pose.put(
+          part,
+          if goes_along { pose.place(part).moved(to, -down) } else { posed.place(part) },
+        )
       }
 
       moved.set_pose(frame, pose)

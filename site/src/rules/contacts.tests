@@ -5,9 +5,7 @@ test "a hand is planted on the nearest part of the rail, until its next clip" {
   var exercise = standing_with([on_rail(1250, 40, 50)])
   exercise.set_pose(10, Pose { ..standing, near_hand: at(1400, 1100) })
   plant(edit exercise, :near_hand, 10)
-
-  // With its bones rounded, the arm shows the hand a millimeter short.
-  expect exercise.clips[1] == on_rail(1399, 10, 39)
+  expect exercise.clips[1] == on_rail(1400, 10, 39)
 }
 
 test "releasing and planting again leaves the clip as it was" {

@@ -121,6 +121,11 @@ pub fn Exercise.clip_at(self, part: Part, frame: Int) -> Int? {
   @clips.find_where(clip => clip.part == part and clip.is_active(frame))
 }
 
+// Only a free hand goes along with the trunk.
+pub fn Exercise.is_carried(self, part: Part, frame: Int) -> Bool {
+  part.is_hand() and @clip_at(part, frame) is none
+}
+
 // Changes the key pose on this frame, or adds one.
 pub fn Exercise.set_pose(edit self, frame: FrameNumber, pose: Pose) {
   require frame <= @last_frame, is_allowed_lean(pose.lean), pose.has_allowed_tilts()

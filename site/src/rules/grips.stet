@@ -1,13 +1,12 @@
 // The things that can be taken hold of, and what pulling each one does.
 import ./contacts
 import ./exercise { Exercise }
-import ./geometry { Point }
 import ./posing { Handle, drag, move_prop }
 import ./room { Surface }
 import ./timeline { FrameNumber }
 
 pub type Grip =
-  | figure(handle: Handle, frame: FrameNumber, from: Point)
+  | figure(handle: Handle, frame: FrameNumber)
   | prop(Surface)
   | key_pose(index: Size)
   | clip(index: Size)
@@ -18,7 +17,8 @@ pub type Grip =
 // timeline.
 pub fn pull(edit exercise: Exercise, grip: Grip, across: Int, up: Int) {
   match grip {
-    :figure(handle, frame, from) => drag(edit exercise, frame, handle, from.moved(across, up))
+    :figure(handle, frame) =>
+      drag(edit exercise, frame, handle, handle.origin(exercise, frame).moved(across, up))
     :key_pose(index) => exercise.move_key(index, exercise.keys[index].frame + across)
     :clip(index) => contacts.shift(edit exercise, index, across)
     :clip_start(index) =>

@@ -28,7 +28,7 @@ fn make(edit exercise: Exercise, change: Edit) {
   frames = exercise.last_frame + 1
   match change {
     :pose(handle, frame, across, up) =>
-      pull(edit exercise, :figure(handle, frame % frames, Point { x: 1200, y: 800 }), across, up)
+      pull(edit exercise, :figure(handle, frame % frames), across, up)
     :tilt(foot, frame, degrees) => set_tilt(edit exercise, frame % frames, foot, degrees)
     :move_furniture(surface, across, up) => pull(edit exercise, :prop(surface), across, up)
     :remove_furniture(surface) =>

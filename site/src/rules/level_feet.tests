@@ -1,5 +1,6 @@
-// An exercise whose tilts are all 0 is judged and advised exactly as it was before feet could tilt.
-// The digests were taken from the program as it was then.
+// An exercise whose tilts are all 0 is judged and advised as it was before feet could tilt. The
+// digests were taken by giving these drafts to the program as it was then, at commit 6f5373a. If a
+// change to posing changes the drafts, take them from that program again.
 import codec
 import random
 import sha256
@@ -70,5 +71,5 @@ fn digest(first: Int, count: Int) -> Text {
 test "drafts with level feet are judged and advised as they always were" {
   set_time_limit(120s)
   expect [0, 20, 40].map(first => digest(first, 20))
-    == ["3d6cc4f74bd47748", "df9163714927cdd7", "cd0b924a048d0294"]
+    == ["26bd6929b197c43e", "7a9ef3d0928abac9", "09c83132d46470da"]
 }

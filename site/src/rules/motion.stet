@@ -49,6 +49,12 @@ pub fn Motion.posture(self, frame: Int) -> Posture {
   }
 }
 
+// Where a part is wanted, whether or not it can get there. A free hand's place is measured from the
+// shoulder.
+pub fn Motion.wanted(self, part: Part, frame: Int) -> Vector {
+  if @exercise.is_carried(part, frame) { @swing(part, frame) } else { @place(part, frame) }
+}
+
 // A tilt eases from one key pose to the next, whether or not the foot is planted.
 pub fn tilt_at(exercise: Exercise, part: Part, frame: Int) -> F64 {
   claim every keyframe in exercise.keys {
@@ -183,12 +189,13 @@ fn Motion.place(self, part: Part, frame: Int) -> Vector {
   from.place.part_way(to.place, share)
 }
 
-// A free hand swings round the shoulder, by way of the front.
 fn Motion.hand(self, part: Part, frame: Int, shoulder: Vector) -> Vector {
-  if @exercise.clip_at(part, frame) is some(index) {
-    return @exercise.clips[index].anchor(@exercise.room).vector().minus(shoulder)
-  }
+  index = @exercise.clip_at(part, frame) else return @swing(part, frame)
+  @exercise.clips[index].anchor(@exercise.room).vector().minus(shoulder)
+}
 
+// A free hand swings round the shoulder, by way of the front.
+fn Motion.swing(self, part: Part, frame: Int) -> Vector {
   (from, to, share) = @stops_around(part, frame)
   start = turned_near(from.place.direction(), middle_of_swing)
   end = turned_near(to.place.direction(), middle_of_swing)

@@ -1,5 +1,6 @@
 // What a drag does to the exercise. Posing a frame makes it a key pose, starting from what's shown.
-import ./body { Foot, Part, shin_length, thigh_length }
+// An edit of a key pose only changes the places that it has to do with.
+import ./body { Foot, Part, feet, shin_length, thigh_length }
 import ./exercise { Exercise, is_reposed }
 import ./foot { ankle_shift, on_sole }
 import ./frames { Frame, solve_frame }
@@ -8,7 +9,7 @@ import ./joints { Joint }
 import ./motion { Motion, tilt_at }
 import ./reach { aim_leg, ankle_strain }
 import ./room { Surface }
-import ./timeline { Clip, FrameNumber, Pose, nearest_place, steepest_tilt }
+import ./timeline { Clip, FrameNumber, Place, Pose, nearest_place, shoulder_above, steepest_tilt }
 
 pub type Handle = shoulders | part(Part) | tilt(Foot)
 
@@ -28,6 +29,12 @@ pub fn Handle.place(self, frame: Frame) -> Point {
   }
 }
 
+// Where a drag is measured from. A dot is drawn a little off its part's place, which would add up.
+pub fn Handle.origin(self, exercise: Exercise, number: Int) -> Point {
+  if self is :part(part) { return shown_pose(exercise, number).place(part) }
+  @place(solve_frame(Motion(exercise), number))
+}
+
 // A foot is tilted by a lever that runs back from its heel. The feet are often side by side, so the
 // far one's is longer.
 fn lever_end(ankle: Vector, foot: Foot, tilt: F64) -> Vector {
@@ -35,7 +42,7 @@ fn lever_end(ankle: Vector, foot: Foot, tilt: F64) -> Vector {
 }
 
 pub fn shown_pose(exercise: Exercise, number: Int) -> Pose {
-  claim shows(result, solve_frame(Motion(exercise), number))
+  claim shows(result, solve_frame(Motion(exercise), number), exercise)
 
   // All posing and advice start from this, so it's why they leave a key pose's tilts alone.
   claim every keyframe in exercise.keys {
@@ -44,17 +51,46 @@ pub fn shown_pose(exercise: Exercise, number: Int) -> Pose {
     }
   }
 
-  frame = solve_frame(Motion(exercise), number)
+  motion = Motion(exercise)
+  frame = solve_frame(motion, number)
+  (lean, hips) = (whole(frame.posture.lean), nearest_place(frame.body.hips))
+  shoulder = shoulder_above(hips.vector(), F64(lean)).point()
   Pose {
-    lean: whole(frame.posture.lean),
-    hips: nearest_place(frame.body.hips),
-    near_foot: nearest_place(frame.body.place(:near_foot)),
-    far_foot: nearest_place(frame.body.place(:far_foot)),
-    near_hand: nearest_place(frame.body.place(:near_hand)),
-    far_hand: nearest_place(frame.body.place(:far_hand)),
+    lean,
+    hips,
+    near_foot: shown_place(motion, frame, :near_foot, shoulder),
+    far_foot: shown_place(motion, frame, :far_foot, shoulder),
+    near_hand: shown_place(motion, frame, :near_hand, shoulder),
+    far_hand: shown_place(motion, frame, :far_hand, shoulder),
     near_tilt: whole_tilt(exercise, :near_foot, number),
     far_tilt: whole_tilt(exercise, :far_foot, number),
   }
+}
+
+// The drawn bones are a little short, so a limb that was read back off them would shrink with each
+// edit. One that gets to where it's wanted keeps that very place. A free hand goes by `shoulder`,
+// which is the pose's own, so that rounding the lean doesn't bend its arm.
+fn shown_place(motion: Motion, frame: Frame, limb: Part, shoulder: Point) -> Place {
+  claim shows_limb(result, limb, shoulder, frame, motion.exercise)
+
+  var drawn = frame.body.place(limb), wanted = motion.wanted(limb, frame.number).point()
+  if motion.exercise.is_carried(limb, frame.number) {
+    drawn = drawn.moved(shoulder.x - frame.body.shoulder.x, shoulder.y - frame.body.shoulder.y)
+    wanted = wanted.moved(shoulder.x, shoulder.y)
+  }
+
+  nearest_place(if is_same_place(wanted, drawn) { wanted } else { drawn })
+}
+
+// Rounding a limb's bones and its shoulder moves its end by up to this many millimeters each way.
+const rounding = 5
+
+fn is_same_place(a: Point, b: Point) -> Bool {
+  (a.x - b.x).abs() <= rounding and (a.y - b.y).abs() <= rounding
+}
+
+pub fn key_pose(exercise: Exercise, number: Int) -> Pose? {
+  exercise.keys.first_where(it => it.frame == number)?.pose
 }
 
 fn whole_tilt(exercise: Exercise, foot: Foot, number: Int) -> Int {
@@ -72,14 +108,36 @@ fn whole_tilt(exercise: Exercise, foot: Foot, number: Int) -> Int {
   whole(tilt)
 }
 
-spec fn shows(pose: Pose, frame: Frame) -> Bool {
-  body = frame.body
+spec fn shows(pose: Pose, frame: Frame, exercise: Exercise) -> Bool {
+  shoulder = pose.shoulder().point()
   (F64(pose.lean) - frame.posture.lean).abs() <= 0.51
-    and is_kept(pose.hips, body.hips)
-    and is_kept(pose.near_foot, body.near_leg.ankle)
-    and is_kept(pose.far_foot, body.far_leg.ankle)
-    and is_kept(pose.near_hand, body.near_arm.hand)
-    and is_kept(pose.far_hand, body.far_arm.hand)
+    and is_kept(pose.hips, frame.body.hips)
+    and shows_limb(pose.near_foot, :near_foot, shoulder, frame, exercise)
+    and shows_limb(pose.far_foot, :far_foot, shoulder, frame, exercise)
+    and shows_limb(pose.near_hand, :near_hand, shoulder, frame, exercise)
+    and shows_limb(pose.far_hand, :far_hand, shoulder, frame, exercise)
+}
+
+spec fn shows_limb(
+  place: Point,
+  limb: Part,
+  shoulder: Point,
+  frame: Frame,
+  exercise: Exercise,
+) -> Bool {
+  opaque
+
+  (joint, drawn) = (frame.body.place(limb), frame.body.shoulder)
+  if exercise.is_carried(limb, frame.number) {
+    is_about(place, joint.x + shoulder.x - drawn.x, joint.y + shoulder.y - drawn.y)
+  } else {
+    is_about(place, joint.x, joint.y)
+  }
+}
+
+spec fn is_about(place: Point, x: Int, y: Int) -> Bool {
+  (place.x - x.clamp(-10_000, 10_000)).abs() <= 5
+    and (place.y - y.clamp(-10_000, 10_000)).abs() <= 5
 }
 
 // A pose can't hold a place that's over 10 m away.
@@ -94,16 +152,29 @@ pub spec fn has_same_feet(a: Pose, b: Pose) -> Bool {
     and a.far_tilt == b.far_tilt
 }
 
-// Moves the trunk, and carries the hands along with the shoulders.
-pub fn with_trunk(pose: Pose, hips: Point, lean: Int) -> Pose {
+// Moves the trunk, and carries the hands along with the shoulders. Each shoulder is rounded by
+// itself, so that small moves add up to just what one large one does.
+fn with_trunk(pose: Pose, hips: Point, lean: Int) -> Pose {
   claim result.lean == lean and is_kept(result.hips, hips)
   claim has_same_feet(result, pose)
 
   var moved = Pose { ..pose, lean }
   moved.put(:hips, hips)
-  shift = moved.shoulder().minus(pose.shoulder())
+  (from, to) = (pose.shoulder().point(), moved.shoulder().point())
   for hand in [Part.near_hand, Part.far_hand] {
-    moved.put(hand, pose.place(hand).vector().plus(shift).point())
+    moved.put(hand, pose.place(hand).moved(to.x - from.x, to.y - from.y))
+  }
+
+  moved
+}
+
+// What a lean or a move of the hips makes of a frame. It carries the free hands along from where
+// they're shown, and leaves the other limbs as they were posed.
+pub fn trunk_moved(exercise: Exercise, number: Int, shown: Pose, hips: Point, lean: Int) -> Pose {
+  posed = key_pose(exercise, number) else shown
+  var moved = with_trunk(shown, hips, lean)
+  for limb in [Part.near_hand, Part.far_hand, Part.near_foot, Part.far_foot] {
+    if not exercise.is_carried(limb, number) { moved.put(limb, posed.place(limb)) }
   }
 
   moved
@@ -111,6 +182,17 @@ pub fn with_trunk(pose: Pose, hips: Point, lean: Int) -> Pose {
 
 // A planted part slides along its surface, for the whole of its clip.
 pub fn drag(edit exercise: Exercise, number: FrameNumber, handle: Handle, to: Point) {
+  // Moving a free hand or foot changes no other place in its key pose, and nothing else at all.
+  claim if handle is :part(limb)
+      and limb != :hips
+      and (old exercise).clip_at(limb, number) is none {
+    is_reposed(exercise, old exercise, number) and every was in old exercise.keys {
+      every now in exercise.keys {
+        if was.frame == number and now.frame == number { differs_only_at(now.pose, was.pose, limb) }
+      }
+    }
+  }
+
   if handle is :part(part) and exercise.clip_at(part, number) is some(index) {
     clip = exercise.clips[index]
     x = level_place(exercise, part, number, to).x
@@ -122,16 +204,27 @@ pub fn drag(edit exercise: Exercise, number: FrameNumber, handle: Handle, to: Po
     return
   }
 
-  var pose = shown_pose(exercise, number)
+  shown = shown_pose(exercise, number)
   match handle {
-    :shoulders => pose = with_trunk(pose, pose.hips, lean_toward(pose.hips, to))
-    :tilt(foot) =>
-      return set_tilt(edit exercise, number, foot, tilt_toward(exercise, number, foot, to))
-    :part(:hips) => pose = with_trunk(pose, within_reach(exercise, number, pose, to), pose.lean)
-    :part(part) => pose.put(part, Point { x: to.x, y: max(to.y, part.clearance) })
+    :shoulders => move_trunk(edit exercise, number, shown, shown.hips, lean_toward(shown.hips, to))
+    :tilt(foot) => set_tilt(edit exercise, number, foot, tilt_toward(exercise, number, foot, to))
+    :part(:hips) => move_trunk(
+      edit exercise,
+      number,
+      shown,
+      within_reach(exercise, number, shown, to),
+      shown.lean,
+    )
+    :part(limb) =>
+      move_limb(edit exercise, number, shown, limb, Point { x: to.x, y: max(to.y, limb.clearance) })
   }
+}
 
-  settle(edit exercise, number, pose)
+spec fn differs_only_at(a: Pose, b: Pose, limb: Part) -> Bool {
+  a.lean == b.lean
+    and a.near_tilt == b.near_tilt
+    and a.far_tilt == b.far_tilt
+    and every part: Part { part == limb or a.place(part) == b.place(part) }
 }
 
 pub fn move_prop(edit exercise: Exercise, surface: Surface, left: Int, top: Int) {
@@ -159,8 +252,8 @@ fn carry_keys(edit exercise: Exercise, clip: Clip, across: Int, up: Int) {
 }
 
 pub fn set_lean(edit exercise: Exercise, number: FrameNumber, lean: Int) {
-  pose = shown_pose(exercise, number)
-  settle(edit exercise, number, with_trunk(pose, pose.hips, Joint.trunk.nearest_allowed(lean)))
+  shown = shown_pose(exercise, number)
+  move_trunk(edit exercise, number, shown, shown.hips, Joint.trunk.nearest_allowed(lean))
 }
 
 // The tilt is kept even if the leg can't take it, so that the check can say so. The rest of a key
@@ -171,8 +264,7 @@ pub fn set_tilt(edit exercise: Exercise, number: FrameNumber, foot: Foot, degree
     if now.frame == number { now.pose.tilt(foot) == degrees.clamp(-90, 90) }
   }
 
-  keyframe = exercise.keys.first_where(it => it.frame == number)
-  var pose = copy keyframe?.pose else shown_pose(exercise, number)
+  var pose = key_pose(exercise, number) else shown_pose(exercise, number)
   pose.set_tilt(foot, degrees)
   if exercise.clip_at(foot, number) is some(index) {
     pose.put(foot, exercise.clips[index].target(exercise.room, F64(pose.tilt(foot))).point())
@@ -181,10 +273,32 @@ pub fn set_tilt(edit exercise: Exercise, number: FrameNumber, foot: Foot, degree
   exercise.set_pose(number, pose)
 }
 
-// Keeps what the body made of a pose, so that a key pose never hides a place that wasn't reached.
-fn settle(edit exercise: Exercise, number: FrameNumber, wanted: Pose) {
-  exercise.set_pose(number, wanted)
-  exercise.set_pose(number, shown_pose(exercise, number))
+// These two keep what the body made of the edit, so that it hides no place that wasn't reached.
+fn move_limb(edit exercise: Exercise, number: FrameNumber, shown: Pose, limb: Part, to: Point) {
+  posed = key_pose(exercise, number) else shown
+  var wanted = copy shown
+  wanted.put(limb, to)
+  exercise.set_pose(number, with_limb(posed, limb, wanted))
+  exercise.set_pose(number, with_limb(posed, limb, shown_pose(exercise, number)))
+}
+
+fn move_trunk(edit exercise: Exercise, number: FrameNumber, shown: Pose, hips: Point, lean: Int) {
+  exercise.set_pose(number, trunk_moved(exercise, number, shown, hips, lean))
+  taken = shown_pose(exercise, number)
+  var pose = trunk_moved(exercise, number, taken, taken.hips, taken.lean)
+  for foot in feet.filter(it => exercise.clip_at(it, number) is none) {
+    is_pulled_along = not is_same_place(shown.place(foot), taken.place(foot))
+    if is_pulled_along { pose.put(foot, taken.place(foot)) }
+  }
+
+  exercise.set_pose(number, pose)
+}
+
+// Gives a pose one limb of another. A limit or a contact may have put that one's trunk elsewhere.
+fn with_limb(pose: Pose, limb: Part, other: Pose) -> Pose {
+  var changed = pose
+  changed.put(limb, with_trunk(other, pose.hips, pose.lean).place(limb))
+  changed
 }
 
 fn lean_toward(hips: Point, shoulder: Point) -> Int {

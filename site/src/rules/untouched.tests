@@ -10,8 +10,8 @@ import ./grips { pull }
 import ./helpers { at, on_floor, standing, standing_with }
 import ./joints { ArmAngles, LegAngles, Posture }
 import ./motion { Motion }
-import ./posing { Handle, set_lean, set_tilt, shown_pose }
-import ./timeline { Clip, Pose }
+import ./posing { set_lean, set_tilt, shown_pose }
+import ./timeline { Pose }
 
 type Limb = Part where it != :hips
 type Distance = Int where -400 <= it <= 400
@@ -24,8 +24,7 @@ fn body_at(exercise: Exercise, frame: Int) -> Skeleton { solve_frame(Motion(exer
 
 // This is what an arrow key or a drag does to a dot.
 fn nudge(edit exercise: Exercise, frame: Int, part: Part, across: Int, up: Int) {
-  from = Handle.part(part).place(solve_frame(Motion(exercise), frame))
-  pull(edit exercise, :figure(:part(part), frame, from), across, up)
+  pull(edit exercise, :figure(:part(part), frame), across, up)
 }
 
 // No lean takes these joints to a limit. A bend of 0 is a straight limb, which shows creep the

@@ -34,7 +34,7 @@ fn toes_near(ankle: Point, tilt: F64) -> Point {
 
 view Knob(handle: Handle) {
   place = handle.place(playback.frame)
-  grip = Grip.figure(handle, playback.playhead, place)
+  grip = Grip.figure(handle, playback.playhead)
   is_planted =
     handle is :part(part) and editor.exercise.clip_at(part, playback.playhead) is not none
 
