@@ -2,9 +2,11 @@ import test_tabs { css }
 import ../rules/body { Part }
 import ../rules/contacts { release }
 import ../rules/examples { Example }
+import ../rules/exercise { Exercise }
+import ../rules/frames { solve }
 import ../rules/geometry { Point }
 import ../rules/timeline { Pose }
-import ./helpers { body_at, offers, open_draft, open_example, tally }
+import ./helpers { body_at, kept, offers, open_draft, open_example, tally }
 
 with test_tabs
 
@@ -52,4 +54,32 @@ test "ten nudges or drags of a hand leave a raised, straight leg exactly where i
 
   expect body_at(tab, 0).far_arm.hand.x > before.far_arm.hand.x + 80
   expect body_at(tab, 0).near_leg == before.near_leg
+}
+
+fn with_near_hand(exercise: Exercise, frame: Int, x: Int, y: Int) -> Exercise {
+  var changed = exercise
+  changed.set_pose(frame, Pose { ..exercise.keys[0].pose, near_hand: Point { x, y } })
+  changed
+}
+
+fn behind_the_neck() -> Exercise { with_near_hand(Example.blank.exercise(), 80, 1010, 1550) }
+
+test "a hand gets behind the neck by way of the front, with no jump" {
+  tab = open_draft(behind_the_neck())
+  frames = solve(kept(tab))
+  shoulders = frames.map(it => it.posture.near_arm.shoulder)
+  expect shoulders[0].is_near(-6.0, 1.0) and shoulders[80].is_near(157.0, 1.0)
+  expect shoulders.all(it => it >= -15.0)
+  for number in 1..=80 {
+    expect frames[number].body.near_arm.hand.distance_to(frames[number - 1].body.near_arm.hand)
+      <= 60.0
+  }
+
+  expect tab.is_visible("Balanced on every frame")
+}
+
+test "from overhead, a hand goes behind the neck without dropping" {
+  tab = open_draft(with_near_hand(behind_the_neck(), 40, 1280, 2015))
+  expect solve(kept(tab))[40..].all(it => it.body.near_arm.hand.y > it.body.shoulder.y)
+  expect tab.is_visible("Balanced on every frame")
 }
