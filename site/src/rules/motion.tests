@@ -1,6 +1,7 @@
 import ./body { Leg, Skeleton }
+import ./frames { solve_frame }
 import ./helpers { at, on_both_feet, on_floor, on_rail, set_range, standing, standing_with }
-import ./joints { ArmAngles, Joint, LegAngles }
+import ./joints { ArmAngles, Joint, LegAngles, Limits }
 import ./posing { set_tilt }
 import ./room { Prop }
 import ./timeline { Clip, Pose }
@@ -116,6 +117,89 @@ test "the figure takes any pose that its limits allow" (seeds: [u8; 5], spare: u
   expect Motion(exercise).posture(0).lean == F64(lean)
   for part in Part.all {
     expect body_at(exercise, 0).place(part).distance_to(wanted.place(part)) < 5.0
+  }
+}
+
+// A lean and a near arm that the limits allow, with a degree to spare at the shoulder for rounding.
+fn with_arm(pose: Pose, limits: Limits, seeds: [u8; 3]) -> Pose {
+  lean = drawn(limits.trunk.low, limits.trunk.high, seeds[0])
+  shoulder = drawn(limits.shoulder.low + 1, limits.shoulder.high - 1, seeds[1])
+  elbow = drawn(limits.elbow.low, limits.elbow.high, seeds[2])
+  hand = shoulder_above(pose.hips.vector(), F64(lean))
+    .plus(Vector.toward(F64(shoulder - lean), 310.0))
+    .plus(Vector.toward(F64(shoulder - lean + elbow), 320.0))
+  Pose { ..pose, lean, near_hand: hand.point() }
+}
+
+// The longest exercise, with no contacts, and any shoulder from a stiff one to the most supple.
+fn with_supple_trunk(seeds: [u8; 2]) -> Exercise {
+  var exercise = standing_with([])
+  exercise.end_at(300)
+  set_range(edit exercise, :trunk, -45, 100)
+  set_range(edit exercise, :hip, -45, 105)
+  set_range(edit exercise, :shoulder, drawn(-90, 0, seeds[0]), drawn(180, 20, seeds[1]))
+  set_range(edit exercise, :elbow, 0, 160)
+  exercise
+}
+
+// The move is so slow that any jump stands out. An arm that set out the wrong way round would have
+// to jump across what its shoulder doesn't allow.
+fn expect_steady_swing(exercise: Exercise, first: Int) {
+  motion = Motion(exercise)
+  arms = List.filled_by(301 - first, it => motion.posture(first + it).near_arm)
+  for index in 1..arms.size {
+    expect (arms[index].shoulder - arms[index - 1].shoulder).abs() < 8.0
+    expect (arms[index].elbow - arms[index - 1].elbow).abs() < 8.0
+  }
+
+  expect body_at(exercise, 300).near_arm.hand.distance_to(exercise.keys[1].pose.near_hand) < 6.0
+}
+
+test "a free arm never jumps between poses that the limits allow, at any lean" (
+  shoulder: [u8; 2],
+  from: [u8; 3],
+  to: [u8; 3],
+) {
+  var exercise = with_supple_trunk(shoulder)
+  exercise.set_pose(0, with_arm(standing, exercise.limits, from))
+  exercise.set_pose(300, with_arm(standing, exercise.limits, to))
+  expect_steady_swing(exercise, 0)
+}
+
+test "nor does it where the trunk gives way on the way" (
+  shoulder: [u8; 2],
+  from: [u8; 3],
+  to: [u8; 3],
+) {
+  var exercise = with_supple_trunk(shoulder)
+  exercise.set_pose(0, with_arm(standing, exercise.limits, from))
+  exercise.set_pose(300, with_arm(standing, exercise.limits, to))
+
+  // A foot is put up in front for a while, which the hip only allows with the trunk nearly upright.
+  exercise.set_prop(:step, Prop { left: 1400, top: 300 })
+  for clip in [
+    on_floor(:near_foot, 0, 0),
+    Clip { part: :near_foot, surface: :step, along: 0, first: 150, last: 150 },
+    on_floor(:near_foot, 300, 300),
+  ] {
+    expect exercise.add_clip(clip)
+  }
+
+  expect_steady_swing(exercise, 0)
+}
+
+test "nor once it lets go of the rail, part of the way through a lean" (
+  from: [u8; 3],
+  to: [u8; 3],
+  grip: u8,
+) {
+  var exercise = with_supple_trunk([0, 0])
+  exercise.set_pose(0, with_arm(standing, exercise.limits, from))
+  exercise.set_pose(300, with_arm(standing, exercise.limits, to))
+  exercise.set_prop(:rail, Prop { left: 700, top: 1100 })
+  expect exercise.add_clip(Clip { ..on_rail(1200, 0, 100), along: drawn(0, 900, grip) })
+  if solve_frame(Motion(exercise), 100).out_of_reach.is_empty() {
+    expect_steady_swing(exercise, 100)
   }
 }
 
