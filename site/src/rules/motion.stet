@@ -8,12 +8,13 @@ import ./exercise { Exercise }
 import ./foot { on_sole }
 import ./geometry { Vector, turned_near }
 import ./joints { LegAngles, Posture, is_leg_within, is_within }
-import ./reach { LegAim, aim_leg, ankle_of, kept_above, sole_height, solve_arm, solve_leg }
+import ./reach { LegAim, Reach, aim_leg, ankle_of, kept_above, sole_height, solve_arm, solve_leg }
 import ./room { Surface }
 import ./timeline { Clip, shoulder_above }
 
-// A hand's place is measured from the shoulder, so that a free arm goes along with the trunk.
-data Stop { frame: Int, place: Vector, clip: Clip? = none }
+// A hand's place is measured from the shoulder, so that a free arm goes along with the trunk. Only
+// a hand's stop has the trunk's lean.
+data Stop { frame: Int, place: Vector, clip: Clip? = none, lean: F64 = 0.0 }
 
 pub type Motion { pub readonly exercise: Exercise, tracks: Map<Part, List<Stop>> = Map() }
 
@@ -44,15 +45,16 @@ pub fn Motion.posture(self, frame: Int) -> Posture {
     lean,
     near_leg: @leg(:near_foot, frame, near, lean),
     far_leg: @leg(:far_foot, frame, far, lean),
-    near_arm: solve_arm(@hand(:near_hand, frame, shoulder), lean, limits),
-    far_arm: solve_arm(@hand(:far_hand, frame, shoulder), lean, limits),
+    near_arm: solve_arm(@hand(:near_hand, frame, shoulder, lean), lean, limits),
+    far_arm: solve_arm(@hand(:far_hand, frame, shoulder, lean), lean, limits),
   }
 }
 
 // Where a part is wanted, whether or not it can get there. A free hand's place is measured from the
 // shoulder.
 pub fn Motion.wanted(self, part: Part, frame: Int) -> Vector {
-  if @exercise.is_carried(part, frame) { @swing(part, frame) } else { @place(part, frame) }
+  if not @exercise.is_carried(part, frame) { return @place(part, frame) }
+  @swing(part, frame, @shown_lean(frame))
 }
 
 // A tilt eases from one key pose to the next, whether or not the foot is planted.
@@ -126,17 +128,25 @@ fn Motion.track(self, part: Part) -> List<Stop> {
   var stops = List<Stop>()
   for keyframe in @exercise.keys {
     if @is_planted(part, keyframe.frame) { continue }
-    wanted = keyframe.pose.place(part).vector()
-    place = if part.is_hand() { wanted.minus(keyframe.pose.shoulder()) } else { wanted }
-    stops.push(Stop { frame: keyframe.frame, place })
+    var stop = Stop { frame: keyframe.frame, place: keyframe.pose.place(part).vector() }
+    if part.is_hand() {
+      stop.lean = @shown_lean(stop.frame)
+      stop.place = stop.place.minus(keyframe.pose.shoulder())
+    }
+
+    stops.push(stop)
   }
 
   for clip in @exercise.clips {
     if clip.part != part { continue }
     for frame in [clip.first, clip.last] {
-      target = @target(clip, frame)
-      place = if part.is_hand() { target.minus(@shoulder(frame)) } else { target }
-      stops.push(Stop { frame, place, clip })
+      var stop = Stop { frame, place: @target(clip, frame), clip }
+      if part.is_hand() {
+        stop.lean = @shown_lean(frame)
+        stop.place = stop.place.minus(shoulder_above(@place(:hips, frame), stop.lean))
+      }
+
+      stops.push(stop)
     }
   }
 
@@ -177,9 +187,8 @@ fn Motion.lean(self, frame: Int, near: LegAim, far: LegAim) -> F64 {
 // it was posed, since that's how the advice tells that the figure takes it.
 const rounding_error = 1e-9
 
-fn Motion.shoulder(self, frame: Int) -> Vector {
-  lean = @lean(frame, @aim(:near_foot, frame), @aim(:far_foot, frame))
-  shoulder_above(@place(:hips, frame), @exercise.limits.trunk.nearest(lean))
+fn Motion.shown_lean(self, frame: Int) -> F64 {
+  @exercise.limits.trunk.nearest(@lean(frame, @aim(:near_foot, frame), @aim(:far_foot, frame)))
 }
 
 // The hips and the feet go straight from one stop to the next. A planted foot turns where it is.
@@ -189,21 +198,18 @@ fn Motion.place(self, part: Part, frame: Int) -> Vector {
   from.place.part_way(to.place, share)
 }
 
-fn Motion.hand(self, part: Part, frame: Int, shoulder: Vector) -> Vector {
-  index = @exercise.clip_at(part, frame) else return @swing(part, frame)
+fn Motion.hand(self, part: Part, frame: Int, shoulder: Vector, lean: F64) -> Vector {
+  index = @exercise.clip_at(part, frame) else return @swing(part, frame, lean)
   @exercise.clips[index].anchor(@exercise.room).vector().minus(shoulder)
 }
 
-// A free hand swings round the shoulder, by way of the front.
-fn Motion.swing(self, part: Part, frame: Int) -> Vector {
+// A free hand swings round the shoulder, the way that the shoulder allows.
+fn Motion.swing(self, part: Part, frame: Int, lean: F64) -> Vector {
   (from, to, share) = @stops_around(part, frame)
-  start = turned_near(from.place.direction(), middle_of_swing)
-  end = turned_near(to.place.direction(), middle_of_swing)
-  length = from.place.length() + (to.place.length() - from.place.length()) * share
-  Vector.toward(start + (end - start) * share, length)
+  limits = @exercise.limits
+  Reach(from.place, from.lean, limits)
+    .part_way(Reach(to.place, to.lean, limits), share, lean, limits)
 }
-
-const middle_of_swing = 45.0
 
 fn Motion.stops_around(self, part: Part, frame: Int) -> (Stop, Stop, F64) {
   around(@tracks.get(part) else panic("the track isn't laid yet"), frame, it => it.frame)

@@ -131,14 +131,14 @@ fn with_arm(pose: Pose, limits: Limits, seeds: [u8; 3]) -> Pose {
   Pose { ..pose, lean, near_hand: hand.point() }
 }
 
-// The longest exercise, with no contacts, and any shoulder from a stiff one to the most supple.
-fn with_supple_trunk(seeds: [u8; 2]) -> Exercise {
+// The longest exercise, with no contacts, and any arm from a stiff one to the most supple.
+fn with_supple_trunk(seeds: [u8; 4]) -> Exercise {
   var exercise = standing_with([])
   exercise.end_at(300)
   set_range(edit exercise, :trunk, -45, 100)
   set_range(edit exercise, :hip, -45, 105)
   set_range(edit exercise, :shoulder, drawn(-90, 0, seeds[0]), drawn(180, 20, seeds[1]))
-  set_range(edit exercise, :elbow, 0, 160)
+  set_range(edit exercise, :elbow, drawn(0, 80, seeds[2]), drawn(160, 80, seeds[3]))
   exercise
 }
 
@@ -156,22 +156,22 @@ fn expect_steady_swing(exercise: Exercise, first: Int) {
 }
 
 test "a free arm never jumps between poses that the limits allow, at any lean" (
-  shoulder: [u8; 2],
+  limits: [u8; 4],
   from: [u8; 3],
   to: [u8; 3],
 ) {
-  var exercise = with_supple_trunk(shoulder)
+  var exercise = with_supple_trunk(limits)
   exercise.set_pose(0, with_arm(standing, exercise.limits, from))
   exercise.set_pose(300, with_arm(standing, exercise.limits, to))
   expect_steady_swing(exercise, 0)
 }
 
 test "nor does it where the trunk gives way on the way" (
-  shoulder: [u8; 2],
+  limits: [u8; 4],
   from: [u8; 3],
   to: [u8; 3],
 ) {
-  var exercise = with_supple_trunk(shoulder)
+  var exercise = with_supple_trunk(limits)
   exercise.set_pose(0, with_arm(standing, exercise.limits, from))
   exercise.set_pose(300, with_arm(standing, exercise.limits, to))
 
@@ -193,7 +193,7 @@ test "nor once it lets go of the rail, part of the way through a lean" (
   to: [u8; 3],
   grip: u8,
 ) {
-  var exercise = with_supple_trunk([0, 0])
+  var exercise = with_supple_trunk([0; 4])
   exercise.set_pose(0, with_arm(standing, exercise.limits, from))
   exercise.set_pose(300, with_arm(standing, exercise.limits, to))
   exercise.set_prop(:rail, Prop { left: 700, top: 1100 })

@@ -83,20 +83,53 @@ pub fn solve_arm(target: Vector, lean: F64, limits: Limits) -> ArmAngles {
   ArmAngles { shoulder, elbow: fit(arm.bend_toward(target, shoulder - lean), limits.elbow) }
 }
 
+// A hand that's `length` from the shoulder points this way while the shoulder is at 0°.
+fn resting_direction(length: F64, lean: F64, limits: Limits) -> F64 {
+  arm.offset(length, limits.elbow) - lean
+}
+
+// One end of a swing. `shoulder` is the angle that it asks for, whether or not that's allowed, and
+// `direction` is the hand's. That's written with as many turns as the shoulder needs to get there.
+pub data Reach { length: F64, direction: F64, shoulder: F64 }
+
+// `target` is where the hand should be, measured from the shoulder.
+pub fn Reach.new(target: Vector, lean: F64, limits: Limits) -> Reach {
+  resting = resting_direction(target.length(), lean, limits)
+  direction = turned_near(target.direction(), resting + limits.shoulder.middle())
+  Reach { length: target.length(), direction, shoulder: direction - resting }
+}
+
+// On its way, a hand may be wanted this many degrees past the shoulder's limit, and the forearm
+// then points at it. Much farther, and `solve_arm` would find it nearer the other way round.
+const most_overshoot = 20.0
+
+// Where a hand is wanted, part of the way through a swing round the shoulder. The trunk may not
+// have kept pace with it, so this goes by the lean as it is now.
+pub fn Reach.part_way(self, to: Reach, share: F64, lean: F64, limits: Limits) -> Vector {
+  length = @length + (to.length - @length) * share
+  direction = @direction + (to.direction - @direction) * share
+  resting = resting_direction(length, lean, limits)
+  low = min(F64(limits.shoulder.low) - most_overshoot, min(@shoulder, to.shoulder))
+  high = max(F64(limits.shoulder.high) + most_overshoot, max(@shoulder, to.shoulder))
+  Vector.toward(direction.clamp(resting + low, resting + high), length)
+}
+
 fn fit(angle: F64, range: Range) -> F64 {
   claim range.has(result)
 
   range.nearest(turned_near(angle, range.middle()))
 }
 
+fn Limb.upper_direction(self, target: Vector, bends: Range) -> F64 {
+  target.direction() - @turn * @offset(target.length(), bends)
+}
+
 // The law of cosines gives the bend that spans the distance. The upper bone then points to one
 // side of the target, by as much as that bend brings the limb's end back.
-fn Limb.upper_direction(self, target: Vector, bends: Range) -> F64 {
-  distance = target.length()
+fn Limb.offset(self, distance: F64, bends: Range) -> F64 {
   cosine = (distance * distance - @upper * @upper - @lower * @lower) / (2.0 * @upper * @lower)
   bend = bends.nearest(cosine.clamp(-1.0, 1.0).acos().to_degrees()).to_radians()
-  offset = (@lower * bend.sin()).atan2(@upper + @lower * bend.cos()).to_degrees()
-  target.direction() - @turn * offset
+  (@lower * bend.sin()).atan2(@upper + @lower * bend.cos()).to_degrees()
 }
 
 fn Limb.bend_toward(self, target: Vector, upper_direction: F64) -> F64 {
