@@ -174,6 +174,25 @@ test "a squeeze that can get no nearer shows the old length again, and adds no s
   expect has_key_poses(tab, ["0.00", "0.50"])
 }
 
+test "the arrow keys only change the number, which is then one retiming and one step to undo" {
+  set_time_limit(120s)
+  tab = open_example("Rise from a chair")
+  tab.click("Retime to")
+  for _ in 0..90 { tab.press("up") }
+  expect tab.value("Retime to") == "9" and tab.value("Length") == "4.5"
+  tab.press("enter")
+  expect has_key_poses(tab, ["0.00", "3.00", "6.60", "8.40"])
+  tab.click("Undo")
+  expect has_key_poses(tab, ["0.00", "1.50", "3.30", "4.20"]) and tab.is_disabled("Undo")
+
+  tab.click("Retime to")
+  for _ in 0..30 { tab.press("down") }
+  expect tab.value("Retime to") == "3"
+  tab.click(css("h1"))
+  expect has_key_poses(tab, ["0.00", "1.00", "2.20", "2.80"])
+  expect tally(tab) == "53 of 61 frames steady" and problems(tab) == ["Topples backward"]
+}
+
 test "a length of four digits fits its fields" {
   tab = retimed_example("Step up", "14.45")
   for field in ["Length", "Retime to"] { expect not tab.overflows_horizontally(field) }
