@@ -13,7 +13,7 @@ test "a caption that's left by scrubbing is kept" {
   expect tab.value("Caption for the strip") == "Nose over toes"
 }
 
-type Exit = click_graph | touch_graph | drag_key_pose | touch_key_pose | tab_key | reload
+type Exit = click_graph | touch_graph | drag_key_pose | touch_key_pose | drag_dot | tab_key | reload
 
 // A place on the timeline, measured from the corner of its tracks.
 fn middle_of(tab: BrowserTab, target: Str) -> (F64, F64) {
@@ -26,6 +26,7 @@ fn leave(tab: BrowserTab, exit: Exit) {
   (x, y) = match exit {
     :tab_key => return tab.press("tab")
     :reload => return tab.reload()
+    :drag_dot => return press_and_move(tab, css(".knob[aria-label='Far hand'] .dot"), -30.0, false)
     :click_graph | :touch_graph => middle_of(tab, "Playhead")
     :drag_key_pose | :touch_key_pose => middle_of(tab, "Key pose at 4.20 s")
   }
@@ -123,4 +124,53 @@ test "any press on the timeline does what it would after Enter, and is a step of
   })
 
   expect changed == []
+}
+
+test "however Retime to is left, a number that was stepped to counts just as a typed one does" {
+  set_time_limit(120s)
+  (typed, keys, number) = each(
+    ("", ["up", "up", "up", "down", "up", "up", "up"][..], "4.75"),
+    ("2.02", ["down", "shift+down", "down"][..], "1.9"),
+    ("15", ["up", "up"][..], "15.1"),
+  )
+
+  tab = open_tab("/")
+  changed = Exit.all.filter(exit => {
+    outcomes = [true, false].map(is_stepped => {
+      tab.focus("Play")
+      tab.store(:local, "exercise", none)
+      tab.type("Playhead", "30")
+      tab.focus("Retime to")
+      if not is_stepped {
+        tab.type("Retime to", number)
+      } else {
+        if typed != "" { tab.type("Retime to", typed) }
+        for key in keys { tab.press(key) }
+      }
+
+      expect tab.value("Retime to") == number and tab.value("Length") == "4.5"
+      leave(tab, exit)
+      (tab.stored(:local, "exercise"), tab.texts(css(".clock")), tab.value("Retime to"))
+    })
+
+    outcomes[0].0 is none or outcomes[0] != outcomes[1]
+  })
+
+  expect changed == []
+}
+
+test "the other fields' arrows act at once" {
+  (topic, field) = each(
+    ("Pose", "Lean"),
+    ("Pose", "Near foot tilt"),
+    ("Pose", "Length"),
+    ("Contacts", "Hips on the seat, to"),
+    ("Joint limits", "Knee, most"),
+    ("Room", "Seat height"),
+  )
+
+  tab = open_tab("/")
+  tab.click(topic)
+  tab.press_in(field, "up")
+  expect tab.is_enabled("Undo")
 }
