@@ -6,11 +6,19 @@ import ../rules/exercise { retimed }
 import ../rules/geometry { whole }
 import ../rules/timeline { FrameNumber, frames_a_second }
 
+fn focused_field() -> HTMLInputElement? { document.active_element?.as<HTMLInputElement>() }
+
+// Setting the field's value wouldn't make an entry of it, so Enter or leaving would then do nothing.
+fn type_over(field: HTMLInputElement, text: Str) {
+  field.select()
+  _ = document.exec_command(:insert_text, text)
+}
+
 // Call this before the playhead is moved by something that leaves the focus where it is. Otherwise
 // a caption would be lost with its field, and a lean would go to the next frame that's shown. Call
 // it before a drag begins too, since any change ends one.
 pub fn finish_entry() {
-  if document.active_element?.as<HTMLInputElement>() is some(field) { field.blur() }
+  if focused_field() is some(field) { field.blur() }
 
   // The field's own handler only runs once this code has given way.
   await next_draw()
@@ -28,7 +36,7 @@ pub fn finish_entry_at(frame: FrameNumber) -> FrameNumber {
 // This is for the mousedown of a button that an edit would move or take away before it's clicked.
 // It leaves the focus in the field, so the click has to finish the entry.
 pub fn put_off_entry(event: PointerEvent) {
-  if document.active_element?.as<HTMLInputElement>() is not none { event.prevent_default() }
+  if focused_field() is not none { event.prevent_default() }
 }
 
 task finish_before_closing {
@@ -45,9 +53,19 @@ pub table Unit | symbol: Str | steps: Int      | arrow_step: F64 {
   centimeters  | "cm"        | 10              | 0.1
 }
 
-// Its owner keeps the nearest value that's allowed, and the field then shows that.
-pub view NumberField(label: Str, number: Int, unit: Unit, on.enter: Int) {
-  <span class="input number-field {unit.name}">
+// Its owner keeps the nearest value that's allowed, and the field then shows that. An arrow key
+// finishes the entry, unless `arrows_wait`.
+pub view NumberField(label: Str, number: Int, unit: Unit, arrows_wait: Bool = false, on.enter: Int) {
+  fn step(event: KeyEvent) {
+    if event.key is not "ArrowUp" | "ArrowDown" { return }
+    field = focused_field() else return
+    event.prevent_default()
+    now = field.value.to_float().map(it => it * F64(unit.steps)) else F64(number)
+    next = if event.key == "ArrowUp" { now.floor() + 1.0 } else { now.ceil() - 1.0 }
+    type_over(field, "{next / F64(unit.steps)}")
+  }
+
+  <span class="input number-field {unit.name}" on.keydown={if arrows_wait { step(event) }}>
     <input
       type="number"
       aria-label={label}

@@ -81,6 +81,7 @@ pub view PoseTab() {
         label="Retime to"
         number={editor.exercise.last_frame}
         unit={:seconds}
+        arrows_wait={true}
         on.enter={playback.retime(value)}
       />
     </div>
