@@ -5,6 +5,7 @@ import ./commands
 import ./dragging
 import ./rules/advice
 import ./views/check { Check }
+import ./views/fields { forget_undone_entry }
 import ./views/inspector { Inspector }
 import ./views/stage { Stage }
 import ./views/timeline { Timeline }
@@ -19,6 +20,7 @@ view Page() {
     on.pointerup={dragging.finish(event)}
     on.pointercancel={dragging.cancel()}
     on.keydown={commands.hear(event)}
+    on.focusout={forget_undone_entry()}
   >
     <TopBar/>
     <Stage/>

@@ -3,6 +3,7 @@ import widgets/shortcuts
 import ./dragging
 import ./editor
 import ./playback
+import ./views/fields { forget_undone_entry, redo_entry, undo_entry }
 
 pub table Command | label: Str          | keys: Str {
   play            | "Play or pause"     | "p"
@@ -21,7 +22,13 @@ pub const all: List<shortcuts.Command<Command>> =
 var listener = shortcuts.Listener()
 
 pub fn hear(event: KeyEvent) {
-  if @listener.press(event, all) is some(command) { run(command) }
+  keys = shortcuts.keys_of(event) else return
+  if keys != Command.redo.keys { forget_undone_entry() }
+
+  // The listener would leave these two to the browser in a text field.
+  is_undoing = keys == Command.undo.keys or keys == Command.redo.keys
+  heard = KeyEvent { ..event, in_text_field: event.in_text_field and not is_undoing }
+  if @listener.press(heard, all) is some(command) { run(command) }
 }
 
 fn run(command: Command) {
@@ -33,8 +40,8 @@ fn run(command: Command) {
     :next_frame => playback.go_to(now + 1)
     :previous_key => playback.go_to(key_frames.last_where(frame => frame < now) else now)
     :next_key => playback.go_to(key_frames.first_where(frame => frame > now) else now)
-    :undo => editor.step_back()
-    :redo => editor.step_forward()
+    :undo => if not undo_entry() { editor.step_back() }
+    :redo => if not redo_entry() { editor.step_forward() }
     :cancel => dragging.cancel()
   }
 }

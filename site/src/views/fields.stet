@@ -1,4 +1,5 @@
 // What's typed in a field counts once the entry is finished, by Enter or by leaving the field.
+// Each field to type in has a `data-kept`, which is the text that the exercise has for it.
 import browser
 import ../editor
 import ../playback
@@ -8,7 +9,8 @@ import ../rules/timeline { FrameNumber, frames_a_second }
 
 fn focused_field() -> HTMLInputElement? { document.active_element?.as<HTMLInputElement>() }
 
-// Setting the field's value wouldn't make an entry of it, so Enter or leaving would then do nothing.
+// Setting the field's value wouldn't make an entry of it, so Enter or leaving would then do
+// nothing.
 fn type_over(field: HTMLInputElement, text: Str) {
   field.select()
   _ = document.exec_command(:insert_text, text)
@@ -46,6 +48,35 @@ task finish_before_closing {
   }
 }
 
+// Gives the field that has the focus and what's kept for it, if it shows something else. A file may
+// have line breaks, which no field shows.
+fn unfinished_entry() -> (HTMLInputElement, Text)? {
+  field = try focused_field()
+  kept = (try field.get_attribute("data-kept")).replace("\n", "").replace("\r", "")
+  if field.value == kept { none } else { (field, kept) }
+}
+
+// The entry that was just undone, until any key but Redo is pressed or its field is left.
+var undone: Text? = none
+
+pub fn forget_undone_entry() { @undone = none }
+
+// These two return false if there's no entry for them to be about. The browser's own undo isn't
+// used, since it goes back past finished entries, and makes a new one of their old text.
+pub fn undo_entry() -> Bool {
+  (field, kept) = unfinished_entry() else return false
+  @undone = field.value
+  field.value = kept
+  true
+}
+
+pub fn redo_entry() -> Bool {
+  if unfinished_entry() is not none { return true }
+  text = @undone.take() else return false
+  type_over(focused_field() else return false, text)
+  true
+}
+
 // `steps` is how many of the program's whole numbers make one of the unit that's shown.
 pub table Unit | symbol: Str | steps: Int      | arrow_step: F64 {
   degrees      | "°"         | 1               | 1.0
@@ -55,7 +86,13 @@ pub table Unit | symbol: Str | steps: Int      | arrow_step: F64 {
 
 // Its owner keeps the nearest value that's allowed, and the field then shows that. An arrow key
 // finishes the entry, unless `arrows_wait`.
-pub view NumberField(label: Str, number: Int, unit: Unit, arrows_wait: Bool = false, on.enter: Int) {
+pub view NumberField(
+  label: Str,
+  number: Int,
+  unit: Unit,
+  arrows_wait: Bool = false,
+  on.enter: Int,
+) {
   fn step(event: KeyEvent) {
     if event.key is not "ArrowUp" | "ArrowDown" { return }
     field = focused_field() else return
@@ -65,12 +102,15 @@ pub view NumberField(label: Str, number: Int, unit: Unit, arrows_wait: Bool = fa
     type_over(field, "{next / F64(unit.steps)}")
   }
 
+  shown = F64(number) / F64(unit.steps)
+
   <span class="input number-field {unit.name}" on.keydown={if arrows_wait { step(event) }}>
     <input
       type="number"
       aria-label={label}
       step={unit.arrow_step}
-      value={F64(number) / F64(unit.steps)}
+      value={shown}
+      data-kept="{shown}"
       on.change={on.enter(whole(value * F64(unit.steps)))}
     />
     <span class="muted">{unit.symbol}</span>

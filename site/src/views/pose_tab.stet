@@ -43,6 +43,7 @@ pub view PoseTab() {
         disabled={keyframe is none}
         placeholder={if keyframe is none { "Only a key pose has one" } else { "What to do here" }}
         value={keyframe?.caption else ""}
+        data-kept={keyframe?.caption else ""}
         on.change={editor.change(it => it.set_caption(frame, value.trim()))}
       />
     </label>

@@ -51,6 +51,7 @@ pub view TopBar() {
       placeholder="Name this exercise"
       maxlength={longest_title}
       value={editor.exercise.title}
+      data-kept={editor.exercise.title}
       on.change={editor.change(it => it.set_title(value.trim()))}
     />
     <div class="commands">

@@ -115,6 +115,10 @@ test "an entry that's no number is taken back too, and one that's typed again co
   tab.press_in("Retime to", "up")
   for keys in ["ctrl+z", "ctrl+shift+z", "enter"] { tab.press(keys) }
   expect tab.value("Length") == "4.55"
+
+  // It's only typed again straight afterward.
+  for keys in ["up", "ctrl+z", "down", "enter", "ctrl+shift+z"] { tab.press(keys) }
+  expect tab.value("Retime to") == "4.5" and tab.value("Length") == "4.5"
 }
 
 test "the keys undo from a switch, a menu of surfaces and the playhead" {
