@@ -4,7 +4,10 @@
 A page test runs a worker's job on the page's own thread and clock, so it can't see a stall.
 From the project's top, on a machine that's otherwise idle: stet build && slow/keeps_up.py
 """
-import fcntl, functools, http.server, json, os, subprocess, sys, tempfile, threading, time
+import functools, json, sys
+
+sys.path.insert(0, "test")
+from chromium import open_page
 
 LONGEST_STALL_MS = 333
 PARTS = ["near_hand", "far_hand", "hips", "near_foot", "far_foot"]
@@ -95,74 +98,18 @@ STEPS = RETIMING + [["Title", f"Draft {number}"] for number in range(10)] + [
 ]
 
 
-class Browser:
-    """Talks to Chromium's debugger, which reads from descriptor 3 and writes to 4."""
-
-    def __init__(self, profile):
-        (asked, self.requests), (replies, told) = os.pipe(), os.pipe()
-        ends = [fcntl.fcntl(end, fcntl.F_DUPFD, 10) for end in (asked, told)]
-        self.process = subprocess.Popen(
-            [os.environ.get("CHROME_PATH", "chromium"), "--headless", "--no-sandbox",
-             "--remote-debugging-pipe", "--window-size=1280,800", f"--user-data-dir={profile}"],
-            preexec_fn=lambda: (os.dup2(ends[0], 3), os.dup2(ends[1], 4)),
-            close_fds=False, stderr=subprocess.DEVNULL,
-        )
-        for end in [asked, told, *ends]:
-            os.close(end)
-        self.replies, self.session = open(replies, "rb"), {}
-        tab = self.call("Target.createTarget", url="about:blank")
-        self.session = self.call("Target.attachToTarget", flatten=True, **tab)
-
-    def call(self, method, **params):
-        request = {"id": 1, "method": method, "params": params, **self.session}
-        with open(self.requests, "wb", closefd=False) as pipe:
-            pipe.write(json.dumps(request).encode() + b"\0")
-        while True:
-            reply = json.loads(b"".join(iter(lambda: self.replies.read(1) or b"\0", b"\0")))
-            if "id" in reply:
-                return reply["result"]
-
-    def run(self, script):
-        reply = self.call("Runtime.evaluate", expression=script, awaitPromise=True, returnByValue=True)
-        assert "exceptionDetails" not in reply, reply
-        return reply["result"].get("value")
-
-    def visit(self, address):
-        self.call("Page.navigate", url=address)
-        while not self.run("!!document.querySelector('.tally')"):
-            time.sleep(0.1)
-
-
-class Site(http.server.SimpleHTTPRequestHandler):
-    def log_message(self, *_):
-        pass
-
-
 def main():
-    handler = functools.partial(Site, directory=os.environ.get("SITE", "site/tmp/site"))
-    server = http.server.ThreadingHTTPServer(("127.0.0.1", 0), handler)
-    threading.Thread(target=server.serve_forever, daemon=True).start()
-    address = f"http://127.0.0.1:{server.server_port}/"
     has_failed = False
-    with tempfile.TemporaryDirectory(ignore_cleanup_errors=True) as profile:
-        browser = Browser(profile)
-        deadline = threading.Timer(500, browser.process.kill)
-        deadline.start()
-        try:
-            browser.visit(address)
-            for name, draft in EXERCISES.items():
-                browser.run(f"localStorage.exercise = {json.dumps(json.dumps(draft))}")
-                browser.visit(address)
-                assert browser.run("document.querySelector('.tally').textContent.includes('301')")
-                seen = browser.run(f"({EDIT})({json.dumps(STEPS)})")
-                print(f"{name}: longest stall {seen['stall']:.0f} ms, "
-                      f"{seen['answers']} answers after {seen['search'] / 1000:.1f} s more", flush=True)
-                assert seen["title"] == "Draft 9" and seen["answers"] > 0
-                has_failed |= seen["stall"] > LONGEST_STALL_MS
-        finally:
-            deadline.cancel()
-            browser.process.terminate()
-            browser.process.wait()
+    with open_page(most_seconds=500) as browser:
+        for name, draft in EXERCISES.items():
+            browser.run(f"localStorage.exercise = {json.dumps(json.dumps(draft))}")
+            browser.visit()
+            assert browser.run("document.querySelector('.tally').textContent.includes('301')")
+            seen = browser.run(f"({EDIT})({json.dumps(STEPS)})")
+            print(f"{name}: longest stall {seen['stall']:.0f} ms, "
+                  f"{seen['answers']} answers after {seen['search'] / 1000:.1f} s more", flush=True)
+            assert seen["title"] == "Draft 9" and seen["answers"] > 0
+            has_failed |= seen["stall"] > LONGEST_STALL_MS
     sys.exit(has_failed)
 
 
