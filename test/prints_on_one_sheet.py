@@ -3,18 +3,19 @@
 
 A page test applies the print styles, but doesn't break the page into sheets.
 """
-import base64, json, re, sys
+import base64, itertools, json, re, sys
 
 from chromium import open_page
 
 PAPERS = {"A4": (8.27, 11.69), "Letter": (8.5, 11)}
 
-# Each strip is an example, with key poses added on some frames.
-STRIPS = [
-    ("Step up", [10]),
-    ("Step up", [10, 20]),
-    ("New exercise", []),
-    ("New exercise", [40]),
+# In inches. These are none, the browser's own, and wide ones.
+MARGINS = [0, 0.4, 1]
+
+# Each strip is an example, with key poses added on some frames. A row holds up to six pictures, so
+# these have every shape from one tall picture to fourteen rows.
+STRIPS = [("Step up", [10]), ("Step up", [10, 20]), ("New exercise", [40])] + [
+    ("New exercise", list(range(1, poses))) for poses in [1, 3, 4, 5, 6, 7, 9, 12, 13, 19, 37, 81]
 ]
 
 OPEN_STRIP = """async (example, frames) => {
@@ -35,9 +36,12 @@ OPEN_STRIP = """async (example, frames) => {
 }"""
 
 
-def count_sheets(browser, paper, is_landscape):
+def count_sheets(browser, paper, way, margin):
     width, height = PAPERS[paper]
-    reply = browser.call("Page.printToPDF", paperWidth=width, paperHeight=height, landscape=is_landscape)
+    margins = {f"margin{side}": margin for side in ["Top", "Bottom", "Left", "Right"]}
+    reply = browser.call(
+        "Page.printToPDF", paperWidth=width, paperHeight=height, landscape=way == "landscape", **margins
+    )
     return len(re.findall(rb"/Type /Page\b", base64.b64decode(reply["data"])))
 
 
@@ -48,12 +52,11 @@ def main():
             browser.visit()
             poses = browser.run(f"({OPEN_STRIP})({json.dumps(example)}, {frames})")
             assert poses > len(frames)
-            for paper in PAPERS:
-                for way in ["portrait", "landscape"]:
-                    sheets = count_sheets(browser, paper, way == "landscape")
-                    if sheets != 1:
-                        print(f"{example}, {poses} poses, {paper} {way}: {sheets} sheets")
-                        has_failed = True
+            for setup in itertools.product(PAPERS, ["portrait", "landscape"], MARGINS):
+                sheets = count_sheets(browser, *setup)
+                if sheets != 1:
+                    print(f"{example}, {poses} poses, {setup}: {sheets} sheets")
+                    has_failed = True
     sys.exit(has_failed)
 
 

@@ -103,6 +103,24 @@ test "a printout has the whole strip on one sheet, and nothing else" {
   expect tab.texts(css(".sheet text[text-anchor=middle]")) == List.filled_by(poses, i => "{i + 1}")
 }
 
+test "so does the printout of a tall strip" {
+  set_time_limit(120s)
+
+  // These are for A4 upright, and for Letter on its side.
+  (width, height) = each((718, 1047), (980, 740))
+  (title, added) = each(("New exercise", false), ("Step up", true))
+  tab = open_example(title)
+  tab.type("Playhead", "10")
+  if added { tab.click("Add key pose") }
+  tab.resize(width, height)
+  tab.click("Pose strip")
+  tab.set_printing(true)
+  paper = BoundingBox { x: 0.0, y: 0.0, width: F64(width), height: F64(height) }
+  drawn = tab.bounding_box(css(".sheet > g:first-child"))
+  expect is_inside(tab.bounding_box(css(".strip")), paper) and is_inside(drawn, paper)
+  expect max(drawn.width / paper.width, drawn.height / paper.height) > 0.85
+}
+
 test "wide letters don't push the draft mark off the strip, or a caption out of its panel" {
   set_time_limit(120s)
   text = each(
