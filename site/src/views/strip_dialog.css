@@ -7,5 +7,8 @@ select { width: auto; }
 
 @media print {
   header, footer, .alert { display: none; }
-  .sheet { border: 0; max-height: 95vh; }
+
+  /* A tall strip takes nearly the whole sheet, so any room above or below it would run on to another. */
+  .strip { padding-block: 0; }
+  .sheet { margin-block: 0; border: 0; max-height: 95vh; }
 }
