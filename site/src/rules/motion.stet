@@ -12,9 +12,8 @@ import ./reach { LegAim, Reach, aim_leg, ankle_of, kept_above, sole_height, solv
 import ./room { Surface }
 import ./timeline { Clip, shoulder_above }
 
-// A hand's place is measured from the shoulder, so that a free arm goes along with the trunk. Only
-// a hand's stop has the trunk's lean.
-data Stop { frame: Int, place: Vector, clip: Clip? = none, lean: F64 = 0.0 }
+// A hand's stop also has its reach from the shoulder, so that a free arm goes along with the trunk.
+data Stop { frame: Int, place: Vector, clip: Clip? = none, reach: Reach? = none }
 
 pub type Motion { pub readonly exercise: Exercise, tracks: Map<Part, List<Stop>> = Map() }
 
@@ -126,12 +125,13 @@ fn Motion.gap_to_step(self, foot: Part, frame: Int) -> F64 {
 
 fn Motion.track(self, part: Part) -> List<Stop> {
   var stops = List<Stop>()
+  limits = @exercise.limits
   for keyframe in @exercise.keys {
     if @is_planted(part, keyframe.frame) { continue }
     var stop = Stop { frame: keyframe.frame, place: keyframe.pose.place(part).vector() }
     if part.is_hand() {
-      stop.lean = @shown_lean(stop.frame)
-      stop.place = stop.place.minus(keyframe.pose.shoulder())
+      stop.reach =
+        Reach(stop.place.minus(keyframe.pose.shoulder()), @shown_lean(stop.frame), limits)
     }
 
     stops.push(stop)
@@ -142,8 +142,9 @@ fn Motion.track(self, part: Part) -> List<Stop> {
     for frame in [clip.first, clip.last] {
       var stop = Stop { frame, place: @target(clip, frame), clip }
       if part.is_hand() {
-        stop.lean = @shown_lean(frame)
-        stop.place = stop.place.minus(shoulder_above(@place(:hips, frame), stop.lean))
+        lean = @shown_lean(frame)
+        stop.reach =
+          Reach(stop.place.minus(shoulder_above(@place(:hips, frame), lean)), lean, limits)
       }
 
       stops.push(stop)
@@ -206,9 +207,8 @@ fn Motion.hand(self, part: Part, frame: Int, shoulder: Vector, lean: F64) -> Vec
 // A free hand swings round the shoulder, the way that the shoulder allows.
 fn Motion.swing(self, part: Part, frame: Int, lean: F64) -> Vector {
   (from, to, share) = @stops_around(part, frame)
-  limits = @exercise.limits
-  Reach(from.place, from.lean, limits)
-    .part_way(Reach(to.place, to.lean, limits), share, lean, limits)
+  (some(start), some(end)) = (from.reach, to.reach) else panic("only a hand swings")
+  start.part_way(end, share, lean, @exercise.limits)
 }
 
 fn Motion.stops_around(self, part: Part, frame: Int) -> (Stop, Stop, F64) {
