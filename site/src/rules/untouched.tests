@@ -11,6 +11,7 @@ import ./helpers { at, on_floor, standing, standing_with }
 import ./joints { ArmAngles, LegAngles, Posture }
 import ./motion { Motion }
 import ./posing { set_lean, set_tilt, shown_pose }
+import ./room { Prop, Surface }
 import ./timeline { Pose }
 
 type Limb = Part where it != :hips
@@ -154,6 +155,26 @@ test "a limb that a contact overrides is still as it was posed once it's release
     release(edit exercise, part, 0)
     expect exercise.keys[0].pose.place(part) == draft.exercise().keys[0].pose.place(part)
   }
+}
+
+test "a planted hand goes along with its own surface, and not with hips that are on the seat" (
+  across: Step,
+  up: Step,
+  is_on_seat: Bool,
+) {
+  var chair = Example.chair.exercise()
+  chair.set_prop(:rail, Prop { left: 1200, top: 700 })
+  chair.set_pose(0, Pose {
+    ..chair.keys[0].pose,
+    near_hand: at(if is_on_seat { 950 } else { 1300 }, 543),
+  })
+
+  plant(edit chair, :near_hand, 0)
+  expect chair.clips[3].surface == if is_on_seat { Surface.seat } else { Surface.rail }
+  posed = chair.keys[0].pose.near_hand
+  pull(edit chair, :prop(:seat), across, up)
+  nudge(edit chair, 0, :hips, -20, 0)
+  expect chair.keys[0].pose.near_hand == if is_on_seat { posed.moved(across, up) } else { posed }
 }
 
 test "a foot that's shown higher to clear the floor isn't left there by a move of the hips" {
