@@ -169,10 +169,10 @@ fn with_trunk(pose: Pose, hips: Point, lean: Int) -> Pose {
 }
 
 // What a lean or a move of the hips makes of a frame. It carries the free hands along from where
-// they're shown, and leaves the other limbs as they were posed.
-pub fn trunk_moved(exercise: Exercise, number: Int, shown: Pose, hips: Point, lean: Int) -> Pose {
-  posed = key_pose(exercise, number) else shown
-  var moved = with_trunk(shown, hips, lean)
+// they are in `start`, and leaves the other limbs as they were posed.
+pub fn trunk_moved(exercise: Exercise, number: Int, start: Pose, hips: Point, lean: Int) -> Pose {
+  posed = key_pose(exercise, number) else start
+  var moved = with_trunk(start, hips, lean)
   for limb in [Part.near_hand, Part.far_hand, Part.near_foot, Part.far_foot] {
     if not exercise.is_carried(limb, number) { moved.put(limb, posed.place(limb)) }
   }
@@ -242,7 +242,7 @@ fn carry_keys(edit exercise: Exercise, clip: Clip, across: Int, up: Int) {
     var pose = copy keyframe.pose
     place = pose.place(clip.part).moved(across, up)
     if clip.part == :hips {
-      pose = with_trunk(pose, place, pose.lean)
+      pose = trunk_moved(exercise, keyframe.frame, pose, place, pose.lean)
     } else {
       pose.put(clip.part, place)
     }
