@@ -1,41 +1,42 @@
-// An exercise whose tilts are all 0 is judged and advised as it was before feet could tilt. The
-// digests were taken by giving these drafts to the program as it was then, at commit 6f5373a. If a
-// change to posing changes the drafts, take them from that program again.
+// Sixty drafts whose tilts are all 0 have to be judged and advised as their digests record. The
+// drafts are written out, so that a change to posing or to the examples can't change them. The
+// digests come from commit 6f5373a, which knows nothing of tilts.
 import codec
-import random
+import json { Json }
 import sha256
 import ./advice { suggest }
 import ./body { Part }
 import ./checkup { Checkup }
-import ./contacts { plant, release }
-import ./examples { Example }
 import ./exercise { Exercise }
-import ./joints { Joint }
-import ./posing { drag, move_prop, set_lean, shown_pose }
-import ./room { furniture }
+import ./helpers { at, set_range, standing }
+import ./room { Room, Surface }
+import ./timeline { Clip, Pose }
 import ../words
 
-// Stiff ankles leave soles at a slant, where a millimeter decides whether they're in reach.
-fn draft(seed: Int) -> Exercise {
-  var rng = random.new(seed)
-  var exercise = [Example.chair, Example.step, Example.squat, Example.blank][seed % 4].exercise()
-  exercise.set_high(Joint.ankle, rng.between(0, 40))
-  for _ in 0..5 {
-    (frame, part) = (rng.below(exercise.last_frame + 1), Part.all[rng.below(5)])
-    (across, up) = (rng.between(-150, 150), rng.between(-150, 150))
-    match rng.below(7) {
-      0 => plant(edit exercise, part, frame)
-      1 => release(edit exercise, part, frame)
-      2 => set_lean(edit exercise, frame, across / 4)
-      3 => for surface in furniture.filter(it => exercise.room.prop(it).is_present) {
-        prop = copy exercise.room.prop(surface)
-        move_prop(edit exercise, surface, prop.left + across, prop.top + up)
-      }
-      else => {
-        to = shown_pose(exercise, frame).place(part).moved(across, up)
-        drag(edit exercise, frame, :part(part), to)
-      }
-    }
+// Each line is an example after five random edits. Their stiff ankles leave soles at a slant, where
+// a millimeter decides whether they're in reach.
+const drafts: [u8] = embed "../samples/level-drafts.jsonl"
+
+// A key pose is its frame, its lean and each part's place, and a clip is its fields in order.
+data Draft is Json {
+  most_ankle: Int,
+  last_frame: Int,
+  room: Room,
+  keys: List<(Int, Int, List<(Int, Int)>)>,
+  clips: List<(Part, Surface, Int, Int, Int)>,
+}
+
+fn Draft.exercise(self) -> Exercise {
+  var exercise = Exercise("Draft", @last_frame, @room, standing)
+  set_range(edit exercise, :ankle, -45, @most_ankle)
+  for (frame, lean, places) in @keys {
+    var pose = Pose { ..standing, lean }
+    for index, (x, y) in places { pose.put(Part.all[index], at(x, y)) }
+    exercise.set_pose(frame, pose)
+  }
+
+  for (part, surface, along, first, last) in @clips {
+    expect exercise.add_clip(Clip { part, surface, along, first, last })
   }
 
   exercise
@@ -63,13 +64,13 @@ fn judgment(exercise: Exercise) -> Text {
   text
 }
 
-fn digest(first: Int, count: Int) -> Text {
-  text = List.filled_by(count, index => judgment(draft(first + index))).join("")
+fn digest(lines: [Str]) -> Text {
+  text = lines.map(line => judgment(json.decode<Draft>(line).exercise())).join("")
   codec.hex(sha256.sha256(text)[..8])
 }
 
-test "drafts with level feet are judged and advised as they always were" {
+test "sixty drafts with level feet get the verdicts and the advice that are on record" {
   set_time_limit(120s)
-  expect [0, 20, 40].map(first => digest(first, 20))
+  expect drafts.utf8_lossy().lines().chunks(20).map(lines => digest(lines))
     == ["26bd6929b197c43e", "c2baeb8b2fb813bb", "09c83132d46470da"]
 }
