@@ -1,5 +1,5 @@
-import test_tabs { BrowserTab, css, open_tab, wait }
-import ./views/helpers { enter, open_example }
+import test_tabs { css, open_tab, wait }
+import ./views/helpers { clock, enter, open_example, open_file, saved_copy, tally }
 
 with test_tabs
 
@@ -31,12 +31,12 @@ test "it plays in real time, loops, and stops when it's scrubbed" {
   tab.type("Playhead", "0")
   tab.click("Play")
   wait(2040ms)
-  expect tab.texts(css(".clock")) == ["2.00 s"]
+  expect clock(tab) == "2.00 s"
   wait(3s)
-  expect tab.texts(css(".clock")) == ["0.45 s"]
+  expect clock(tab) == "0.45 s"
   tab.type("Playhead", "20")
   wait(1s)
-  expect tab.texts(css(".clock")) == ["1.00 s"] and tab.is_visible("Play")
+  expect clock(tab) == "1.00 s" and tab.is_visible("Play")
 }
 
 test "the keys step through frames and key poses, and undo" {
@@ -46,7 +46,7 @@ test "the keys step through frames and key poses, and undo" {
     ("k", "1.50 s"), ("right", "1.55 s"), ("k", "2.20 s"), ("left", "2.15 s"), ("j", "1.50 s"),
   ] {
     tab.press(name)
-    expect tab.texts(css(".clock")) == [time]
+    expect clock(tab) == time
   }
 
   tab.press("ctrl+z")
@@ -80,16 +80,6 @@ fn with_backward_knees(file: Str) -> Text {
 }
 
 fn with_tall_seat(file: Str) -> Text { file.replace(`"top":450`, `"top":2000`) }
-
-fn open_file(tab: BrowserTab, text: Str) {
-  tab.add_file("chair.json", "application/json", text.bytes)
-  tab.type(css("input[type=file]"), "chair.json")
-}
-
-fn saved_copy(tab: BrowserTab) -> Text {
-  tab.click("Save a copy")
-  (tab.downloads().last() else panic("nothing was saved")).text()
-}
 
 test "a file of either version opens, unless it has a value that no field allows" {
   chair = as_first_worded(saved_copy(open_tab("/", browser: "other")))
@@ -157,7 +147,7 @@ test "a file or a kept exercise from before there were tilts opens with each at 
     expect tab.count(css(".toast")) == 0
   }
 
-  expect saved_copy(tab) == chair and tab.texts(css(".tally")) == ["78 of 91 frames steady"]
+  expect saved_copy(tab) == chair and tally(tab) == "78 of 91 frames steady"
 }
 
 test "a kept tilt or lean that's out of range becomes the nearest allowed, and the page says so" {

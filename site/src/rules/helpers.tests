@@ -1,7 +1,9 @@
-import ./body { Part }
+import ./body { Part, Skeleton }
 import ./exercise { Exercise }
+import ./frames { solve_frame }
 import ./geometry { Point }
 import ./joints { Joint, Range }
+import ./motion { Motion }
 import ./posing { set_tilt }
 import ./room { Prop, Room }
 import ./timeline { Clip, Pose }
@@ -46,4 +48,8 @@ pub fn set_range(edit exercise: Exercise, joint: Joint, low: Int, high: Int) {
 
 pub fn tilt_both(edit exercise: Exercise, frame: Int, degrees: Int) {
   for foot in [Part.near_foot, Part.far_foot] { set_tilt(edit exercise, frame, foot, degrees) }
+}
+
+pub fn body_at(exercise: Exercise, frame: Int) -> Skeleton {
+  solve_frame(Motion(exercise), frame).body
 }

@@ -1,12 +1,12 @@
 import ./body { Leg, Skeleton }
 import ./frames { solve_frame }
-import ./helpers { at, on_both_feet, on_floor, on_rail, set_range, standing, standing_with }
+import ./helpers {
+  at, body_at, on_both_feet, on_floor, on_rail, set_range, standing, standing_with,
+}
 import ./joints { ArmAngles, Joint, LegAngles, Limits }
 import ./posing { set_tilt }
 import ./room { Prop }
 import ./timeline { Clip, Pose }
-
-fn body_at(exercise: Exercise, frame: Int) -> Skeleton { Skeleton(Motion(exercise).posture(frame)) }
 
 const squat = Pose { ..standing, hips: at(800, 650), lean: 35 }
 

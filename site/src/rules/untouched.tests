@@ -7,7 +7,7 @@ import ./examples { Example }
 import ./exercise { Exercise }
 import ./frames { solve_frame }
 import ./grips { pull }
-import ./helpers { at, on_floor, standing, standing_with }
+import ./helpers { at, body_at, on_floor, standing, standing_with }
 import ./joints { ArmAngles, LegAngles, Posture }
 import ./motion { Motion }
 import ./posing { set_lean, set_tilt, shown_pose }
@@ -20,8 +20,6 @@ type Step = Int where -25 <= it <= 25
 type Lean = Int where -20 <= it <= 60
 
 const limbs: List<Limb> = [:near_hand, :far_hand, :near_foot, :far_foot]
-
-fn body_at(exercise: Exercise, frame: Int) -> Skeleton { solve_frame(Motion(exercise), frame).body }
 
 // This is what an arrow key or a drag does to a dot.
 fn nudge(edit exercise: Exercise, frame: Int, part: Part, across: Int, up: Int) {

@@ -5,19 +5,22 @@ import ../rules/body { Part }
 import ../rules/checkup { Checkup }
 import ../rules/examples { Example }
 import ../rules/exercise { Exercise }
-import ./helpers { enter, finish_search, kept, open_example, problems }
+import ./helpers {
+  clock, enter, finish_search, kept, offers, offers_with_outcomes, open_example, periods, problems,
+  tally,
+}
 
 with test_tabs
 
 test "the page opens on a fall, and a suggested lean mends it" {
   tab = open_tab("/")
   expect tab.texts(css(".verdict strong")) == ["Topples backward"]
-  expect problems(tab) == ["Topples backward"] and tab.texts(css(".period")) == ["1.55–2.15 s"]
-  expect tab.texts(css(".tally")) == ["78 of 91 frames steady"]
+  expect problems(tab) == ["Topples backward"] and periods(tab) == ["1.55–2.15 s"]
+  expect tally(tab) == "78 of 91 frames steady"
 
   tab.click("Apply: Lean forward to 38° at 1.50 s, from 20°.")
   expect problems(tab) == [] and tab.is_visible("Balanced on every frame")
-  expect tab.texts(css(".tally")) == ["91 of 91 frames steady"]
+  expect tally(tab) == "91 of 91 frames steady"
   expect tab.texts(css(".verdict strong")) == ["Steady"]
 
   tab.click("Undo")
@@ -30,7 +33,7 @@ test "the page opens on a fall, and a suggested lean mends it" {
 test "stepping up is mended by a later release" {
   tab = open_example("Step up")
   tab.click("Apply: Keep the far foot on the floor until 3.10 s, not 2.50 s.")
-  expect tab.texts(css(".tally")) == ["121 of 121 frames steady"]
+  expect tally(tab) == "121 of 121 frames steady"
 }
 
 test "pointing at a suggestion shows it without making it" {
@@ -45,7 +48,7 @@ test "a finding takes the playhead to its worst frame" {
   tab = open_tab("/")
   tab.type("Playhead", "80")
   tab.click(css(".problem > button"))
-  expect tab.texts(css(".clock")) == ["1.55 s"]
+  expect clock(tab) == "1.55 s"
 }
 
 test "another tab's change shows here, and can't be undone from here" {
@@ -53,7 +56,7 @@ test "another tab's change shows here, and can't be undone from here" {
   tab.type("Playhead", "120")
   _ = open_example("Squat at the rail")
   expect tab.value("Title") == "Squat at the rail" and tab.is_disabled("Undo")
-  expect tab.texts(css(".clock")) == ["4.00 s"]
+  expect clock(tab) == "4.00 s"
 }
 
 test "a suggestion's preview is what applying it gives" {
@@ -83,22 +86,17 @@ fn set_most(tab: BrowserTab, joint: Str, degrees: Str) {
   enter(tab, "{joint}, most", degrees)
 }
 
-fn offers(tab: BrowserTab) -> List<Text> {
-  finish_search(tab)
-  tab.texts(css(".offer p"))
-}
-
 fn apply_only_cure(tab: BrowserTab, instruction: Str, frames: Int) {
-  expect offers(tab) == ["{instruction} That steadies all of this stretch."]
+  expect offers_with_outcomes(tab) == ["{instruction} That steadies all of this stretch."]
   tab.click("Apply: {instruction}")
-  expect tab.texts(css(".tally")) == ["{frames} of {frames} frames steady"] and problems(tab) == []
+  expect tally(tab) == "{frames} of {frames} frames steady" and problems(tab) == []
 }
 
 test "an upright squat is offered the smallest lean that steadies it" {
   (lean, problem, period) =
     each(("0", "Topples backward", "1.30–2.70 s"), ("12", "Wobbles backward", "1.85–2.15 s"))
   tab = squat_leaning(lean)
-  expect problems(tab) == [problem] and tab.texts(css(".period")) == [period]
+  expect problems(tab) == [problem] and periods(tab) == [period]
   apply_only_cure(tab, "Lean forward to 14° at 2.00 s, from {lean}°.", 81)
   expect tab.value("Lean") == "14"
 }
@@ -113,7 +111,7 @@ test "if the trunk's limit rules out a cure, a lean that helps is offered" {
   tab = squat_leaning("0")
   set_most(tab, "Trunk", "12")
   outcome = "That helps, and leaves 7 frames of this stretch to mend."
-  expect offers(tab) == ["Lean forward to 12° at 2.00 s, from 0°. {outcome}"]
+  expect offers_with_outcomes(tab) == ["Lean forward to 12° at 2.00 s, from 0°. {outcome}"]
 }
 
 test "rising from a high or a low seat is steadied by one lean" {
@@ -126,8 +124,7 @@ test "rising from a high or a low seat is steadied by one lean" {
 
 test "a lean that the hip's limit would stop isn't offered" {
   tab = open_tab("/")
-  finish_search(tab)
-  expect tab.texts(css(".offer b")) == ["Lean forward to 38° at 1.50 s, from 20°."]
+  expect offers(tab) == ["Lean forward to 38° at 1.50 s, from 20°."]
   set_most(tab, "Hip", "110")
   expect offers(tab) == [] and tab.count(css(".no-offer")) == 1
 }
@@ -143,7 +140,7 @@ test "with every frame steady, a missed contact or a warning still makes it a dr
   tab.click(role(:switch, "Step"))
   expect tab.is_visible("Balanced on every frame")
   enter(tab, field, entry)
-  expect tab.texts(css(".tally")) == ["81 of 81 frames steady"] and problems(tab).has(problem)
+  expect tally(tab) == "81 of 81 frames steady" and problems(tab).has(problem)
   expect not tab.is_visible("Balanced on every frame")
   tab.click("Pose strip")
   expect tab.count(css(".alert")) == 1
@@ -159,7 +156,7 @@ test "a single bad frame is listed, even if it's the first or the last" {
   }
 
   expect problems(tab) == ["No support", "No support"]
-  expect tab.texts(css(".period")) == ["0.00 s", "4.00 s"]
+  expect periods(tab) == ["0.00 s", "4.00 s"]
   expect not tab.is_visible("Balanced on every frame")
 }
 
@@ -170,9 +167,9 @@ fn release(tab: BrowserTab, frame: Int, parts: [Str]) {
   for part in parts { tab.click("Release {part}") }
 }
 
-fn expect_no_support(tab: BrowserTab, tally: Str, period: Str) {
-  expect tab.texts(css(".tally")) == ["{tally} frames steady"]
-  expect problems(tab) == ["No support"] and tab.texts(css(".period")) == [period]
+fn expect_no_support(tab: BrowserTab, steady: Str, period: Str) {
+  expect tally(tab) == "{steady} frames steady"
+  expect problems(tab) == ["No support"] and periods(tab) == [period]
 }
 
 test "a figure on its hands alone has no support, wherever its weight is" {
@@ -228,11 +225,11 @@ test "the reason about hands is given wherever one is planted with no foot or hi
 test "a hand widens the support alongside a foot" {
   tab = open_example("Step up")
   tab.click("Apply: Keep the far foot on the floor until 3.10 s, not 2.50 s.")
-  expect tab.texts(css(".tally")) == ["121 of 121 frames steady"]
+  expect tally(tab) == "121 of 121 frames steady"
   tab.click("Contacts")
   tab.click("Near hand on the rail, delete")
-  expect tab.texts(css(".tally")) == ["120 of 121 frames steady"]
-  expect problems(tab) == ["Wobbles backward"] and tab.texts(css(".period")) == ["3.15 s"]
+  expect tally(tab) == "120 of 121 frames steady"
+  expect problems(tab) == ["Wobbles backward"] and periods(tab) == ["3.15 s"]
 }
 
 test "Apply never takes a suggestion that came after it was pressed" {
@@ -291,7 +288,7 @@ test "an Apply that's waiting for the search is dropped at the next change, for 
   tab.click("Apply: Lean forward to 38° at 1.50 s, from 20°.")
   for command in ["Undo", "Redo"] { tab.click(command) }
   expect offers(tab).size == 1 and tab.value("Title") == "Sit to stand"
-  expect tab.texts(css(".tally")) == ["78 of 91 frames steady"]
+  expect tally(tab) == "78 of 91 frames steady"
 }
 
 // Finishing the entry at the press would take the offers away, and so move this one from under it.
@@ -305,7 +302,7 @@ test "with an entry unfinished, a later finding still takes the playhead to its 
   tab.hover(css(".problem:last-of-type > button"))
   tab.pointer_down()
   tab.pointer_up()
-  expect tab.texts(css(".clock")) == ["4.00 s"] and kept(tab).keys[1].caption == "Nose over toes"
+  expect clock(tab) == "4.00 s" and kept(tab).keys[1].caption == "Nose over toes"
 }
 
 test "a preview doesn't outlast its suggestion" {
@@ -331,7 +328,7 @@ test "editing keeps up when a long exercise has no contact after its first secon
     enter(tab, "Length", if length % 2 == 0 { "14" } else { "15" })
   }
 
-  expect offers(tab) == [
+  expect offers_with_outcomes(tab) == [
     "Keep the near foot on the floor until 15.00 s, not 0.95 s. That steadies all of this stretch.",
   ]
 }
@@ -370,7 +367,7 @@ test "each edit of a long fall shows before the search for a suggestion is over"
   instruction = "Keep the near foot on the floor until 1.70 s, not 0.95 s."
   expect places(tab) == ["{instruction} That helps, and leaves 266 frames of this stretch to mend."]
   tab.click("Apply: {instruction}")
-  expect tab.value("Title") == "Draft 9" and tab.texts(css(".tally")) == ["35 of 301 frames steady"]
+  expect tab.value("Title") == "Draft 9" and tally(tab) == "35 of 301 frames steady"
 }
 
 test "a search that's overtaken by another exercise offers nothing for it" {

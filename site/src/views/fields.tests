@@ -1,4 +1,5 @@
 import test_tabs { BrowserTab, css, open_tab }
+import ./helpers { clock, dot }
 
 with test_tabs
 
@@ -26,7 +27,7 @@ fn leave(tab: BrowserTab, exit: Exit) {
   (x, y) = match exit {
     :tab_key => return tab.press("tab")
     :reload => return tab.reload()
-    :drag_dot => return press_and_move(tab, css(".knob[aria-label='Far hand'] .dot"), -30.0, false)
+    :drag_dot => return press_and_move(tab, dot("Far hand"), -30.0, false)
     :click_graph | :touch_graph => middle_of(tab, "Playhead")
     :drag_key_pose | :touch_key_pose => middle_of(tab, "Key pose at 4.20 s")
   }
@@ -114,7 +115,7 @@ test "any press on the timeline does what it would after Enter, and is a step of
       tab.type(field, text)
       if presses_enter { tab.press("enter") }
       press_and_move(tab, target, across, is_by_touch)
-      (pressed, clock) = (tab.stored(:local, "exercise"), tab.texts(css(".clock")))
+      (pressed, clock) = (tab.stored(:local, "exercise"), clock(tab))
       tab.click("Undo")
       expect not presses_enter or tab.is_enabled("Undo") == (across != 0.0)
       (pressed, clock, tab.stored(:local, "exercise"))
@@ -150,7 +151,7 @@ test "however Retime to is left, a number that was stepped to counts just as a t
 
       expect tab.value("Retime to") == number and tab.value("Length") == "4.5"
       leave(tab, exit)
-      (tab.stored(:local, "exercise"), tab.texts(css(".clock")), tab.value("Retime to"))
+      (tab.stored(:local, "exercise"), clock(tab), tab.value("Retime to"))
     })
 
     outcomes[0].0 is none or outcomes[0] != outcomes[1]

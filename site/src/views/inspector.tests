@@ -2,7 +2,7 @@ import json
 import test_tabs { css, open_tab, role, wait }
 import ../rules/examples { Example }
 import ../rules/timeline { Clip }
-import ./helpers { enter, finish_search, open_example, problems }
+import ./helpers { enter, offers, open_example, place_of, problems }
 
 with test_tabs
 
@@ -86,13 +86,11 @@ test "a tighter limit takes away the suggestion that would break it" {
   tab.click("Joint limits")
   expect tab.texts(css(".limit-trunk small")) == ["Uses 0° to 20°"]
   enter(tab, "Trunk, most", "37")
-  finish_search(tab)
-  expect tab.texts(css(".offer b")) == ["Lean forward to 37° at 1.50 s, from 20°."]
+  expect offers(tab) == ["Lean forward to 37° at 1.50 s, from 20°."]
   expect tab.has_text(css(".offer"), "That helps, and leaves")
   enter(tab, "Trunk, most", "15")
   expect tab.texts(css(".limit-trunk small")) == ["Uses 0° to 15°"]
-  finish_search(tab)
-  expect not tab.texts(css(".offer b")).any(it => it.starts_with("Lean"))
+  expect not offers(tab).any(it => it.starts_with("Lean"))
   enter(tab, "Trunk, least", "50")
   expect tab.value("Trunk, least") == "15"
   tab.click("Reset limits")
@@ -114,7 +112,7 @@ test "furniture is raised, taken away with its contacts, and brought back by und
   tab.type("Playhead", "0")
   tab.click("Room")
   enter(tab, "Seat height", "52")
-  expect tab.attribute(css(".knob[aria-label='Hips']"), "transform") == "translate(930 -615)"
+  expect place_of(tab, "Hips") == "translate(930 -615)"
   tab.click(role(:switch, "Seat"))
   expect tab.count(css(".prop-seat")) == 0 and tab.count(css(".on-seat")) == 0
   tab.click("Undo")

@@ -1,6 +1,9 @@
 import test_tabs { BrowserTab, css, role }
 import ../rules/frames { solve }
-import ./helpers { body_at, enter, finish_search, kept, offers, open_example, problems, tally }
+import ./helpers {
+  body_at, enter, kept, knob, offers, open_example, open_file, periods, place_of, problems,
+  saved_copy, tally,
+}
 
 with test_tabs
 
@@ -23,7 +26,7 @@ test "a raised heel bears no weight, and with both up the figure topples" {
   tilt(tab, 0, ["Near"], 30)
   body = body_at(tab, 0)
   expect is_about(body.near_leg.heel.y, 90) and is_about(body.near_leg.ball.x, 1270)
-  expect tab.attribute(css(".knob[aria-label='Hips']"), "transform") == "translate(1180 -907)"
+  expect place_of(tab, "Hips") == "translate(1180 -907)"
   expect support(tab) == (1120, 1370) and tally(tab) == "81 of 81 frames steady"
   expect tab.count(css(".footing[x1='1270'][x2='1340']")) == 1
 
@@ -64,7 +67,7 @@ test "the whole soles bear weight until the heels are over 5 mm up" {
   }
 
   expect tally(tab) == "2 of 81 frames steady"
-  expect problems(tab) == ["Topples backward"] and tab.texts(css(".period")) == ["0.10–4.00 s"]
+  expect problems(tab) == ["Topples backward"] and periods(tab) == ["0.10–4.00 s"]
 }
 
 test "with the toes up only the heels bear weight, so it takes a hand on the rail" {
@@ -103,7 +106,7 @@ test "heels that overhang the step bear nothing once the toes are up" {
 
   tilt(tab, 0, ["Near", "Far"], -5)
   expect tally(tab) == "0 of 81 frames steady" and tab.count(css(".footing")) == 0
-  expect problems(tab) == ["No support"] and tab.texts(css(".period")) == ["0.00–4.00 s"]
+  expect problems(tab) == ["No support"] and periods(tab) == ["0.00–4.00 s"]
   expect no_offer(tab) == [hips_untried]
 }
 
@@ -116,7 +119,7 @@ test "a seated figure's heel rises as far as the ankle's limit allows" {
 
   tilt(tab, 0, ["Near"], 60)
   expect problems(tab) == ["Near foot out of reach", "Topples backward"]
-  expect tab.texts(css(".period"))[0].starts_with("0.00–") and tab.value("Near foot tilt") == "60"
+  expect periods(tab)[0].starts_with("0.00–") and tab.value("Near foot tilt") == "60"
   expect tab.has_text(css(".check"), "The foot can't take its tilt in its place")
   tab.click("Joint limits")
   enter(tab, "Ankle, least", "-70")
@@ -136,7 +139,7 @@ fn push_off() -> BrowserTab {
   tab = open_example("Step up")
   tab.click("Contacts")
   enter(tab, "Far foot on the floor, to", "3.9")
-  expect problems(tab) == ["Far foot out of reach"] and tab.texts(css(".period")) == ["3.70–3.90 s"]
+  expect problems(tab) == ["Far foot out of reach"] and periods(tab) == ["3.70–3.90 s"]
   tilt(tab, 70, ["Far"], 45)
   tab
 }
@@ -150,20 +153,13 @@ test "pushing off from the toes keeps the back foot in reach, and out of the flo
 
 test "a tilt is saved in a file, which is refused if the tilt is out of range" {
   tab = push_off()
-  tab.click("Save a copy")
-  file = tab.downloads()[0].text()
+  file = saved_copy(tab)
   tab.click("Undo")
-  tab.add_file(
-    "steep.json",
-    "application/json",
-    file.replace(`"far_tilt":45`, `"far_tilt":91`).bytes,
-  )
-  tab.type(css("input[type=file]"), "steep.json")
+  open_file(tab, file.replace(`"far_tilt":45`, `"far_tilt":91`))
   expect tab.is_visible("That file wasn't opened, since a foot tilts too far.")
   expect tab.value("Far foot tilt") == "0"
 
-  tab.add_file("step.json", "application/json", file.bytes)
-  tab.type(css("input[type=file]"), "step.json")
+  open_file(tab, file)
   tab.type("Playhead", "70")
   expect tab.value("Far foot tilt") == "45" and tab.is_visible("Balanced on every frame")
 }
@@ -176,7 +172,7 @@ test "a foot in the air tilts about its ankle, and other posing leaves its tilt 
 
   // The sole is 250 mm long, so at 20° its heel is 86 mm above its tip.
   expect is_about(leg.heel.y - leg.toe.y, 86) and tally(tab) == "109 of 121 frames steady"
-  tab.press_in(css(".knob[aria-label='Near hand']"), "shift+left")
+  tab.press_in(knob("Near hand"), "shift+left")
   enter(tab, "Lean", "12")
   expect kept(tab).clips[0].along < 390 and tab.value("Lean") == "12"
   expect tab.value("Near foot tilt") == "20"
@@ -208,7 +204,7 @@ fn plain_heel_raise() -> BrowserTab {
 test "a plain heel raise is steadied by bringing the hips over the toes, and never bows" {
   tab = plain_heel_raise()
   expect tally(tab) == "12 of 81 frames steady"
-  expect problems(tab) == ["Topples backward"] and tab.texts(css(".period")) == ["0.30–3.70 s"]
+  expect problems(tab) == ["Topples backward"] and periods(tab) == ["0.30–3.70 s"]
 
   first = "Move the hips 15 cm forward and a little down at 0.00 s."
   expect offers(tab) == [first]

@@ -6,7 +6,7 @@ import ../rules/exercise { Exercise }
 import ../rules/frames { solve }
 import ../rules/geometry { Point }
 import ../rules/timeline { Pose }
-import ./helpers { body_at, kept, offers, open_draft, open_example, tally }
+import ./helpers { body_at, dot, kept, offers, open_draft, open_example, tally }
 
 with test_tabs
 
@@ -38,12 +38,11 @@ test "ten nudges or drags of a hand leave a raised, straight leg exactly where i
   tab = open_draft(squat)
   tab.click("Key pose at 0.00 s")
   before = body_at(tab, 0)
-  dot = css(".knob[aria-label='Far hand'] .dot")
-  tab.click(dot)
+  tab.click(dot("Far hand"))
   for _ in 0..10 {
     if is_dragged {
       hand = body_at(tab, 0).far_arm.hand
-      tab.hover(dot)
+      tab.hover(dot("Far hand"))
       tab.pointer_down()
       tab.point_at(css("#stage"), F64(hand.x + 30), F64(-hand.y - 10))
       tab.pointer_up()

@@ -1,5 +1,7 @@
 import test_tabs { BrowserTab, css, role }
-import ./helpers { enter, finish_search, kept, open_example, problems, tally }
+import ./helpers {
+  clock, enter, finish_search, kept, key_times, offers, open_example, periods, problems, tally,
+}
 
 with test_tabs
 
@@ -7,11 +9,6 @@ fn retimed_example(title: Str, seconds: Str) -> BrowserTab {
   tab = open_example(title)
   enter(tab, "Retime to", seconds)
   tab
-}
-
-fn has_key_poses(tab: BrowserTab, times: [Str]) -> Bool {
-  tab.count(css(".key-pose")) == times.size
-    and times.all(time => tab.is_visible("Key pose at {time} s"))
 }
 
 fn has_contacts(tab: BrowserTab, labels: [Str]) -> Bool {
@@ -22,13 +19,10 @@ fn has_length(tab: BrowserTab, seconds: Str) -> Bool {
   tab.value("Length") == seconds and tab.value("Retime to") == seconds
 }
 
-fn clock(tab: BrowserTab) -> Text { tab.texts(css(".clock")).join("") }
-
 fn periods_of(tab: BrowserTab, problem: Str) -> List<Text> {
-  periods = tab.texts(css(".problem .period"))
   var found = List<Text>()
   for index, headline in problems(tab) {
-    if headline == problem { found.push(periods[index]) }
+    if headline == problem { found.push(periods(tab)[index]) }
   }
 
   found
@@ -36,7 +30,7 @@ fn periods_of(tab: BrowserTab, problem: Str) -> List<Text> {
 
 test "a rise from a chair is slowed down and checked afresh, and one Undo brings it back" {
   tab = retimed_example("Rise from a chair", "9")
-  expect has_length(tab, "9") and has_key_poses(tab, ["0.00", "3.00", "6.60", "8.40"])
+  expect has_length(tab, "9") and key_times(tab) == ["0.00", "3.00", "6.60", "8.40"]
   expect has_contacts(tab, [
     "Hips on the seat, 0.00–3.00 s",
     "Near foot on the floor, 0.00–9.00 s",
@@ -45,8 +39,7 @@ test "a rise from a chair is slowed down and checked afresh, and one Undo brings
 
   expect tally(tab) == "155 of 181 frames steady"
   expect periods_of(tab, "Topples backward") == ["3.05–4.30 s"]
-  finish_search(tab)
-  expect tab.texts(css(".offer b")) == ["Lean forward to 38° at 3.00 s, from 20°."]
+  expect offers(tab) == ["Lean forward to 38° at 3.00 s, from 20°."]
 
   tab.click("Undo")
   expect has_length(tab, "4.5") and tally(tab) == "78 of 91 frames steady"
@@ -65,8 +58,8 @@ test "a step up is slowed down with its contacts, and its strip keeps its captio
   tab = open_example("Step up")
   before = strip_writing(tab)
   enter(tab, "Retime to", "9")
-  times = ["0.00", "2.25", "3.30", "5.25", "6.90", "8.40"]
-  expect has_key_poses(tab, times) and tally(tab) == "163 of 181 frames steady"
+  times: List<Text> = ["0.00", "2.25", "3.30", "5.25", "6.90", "8.40"]
+  expect key_times(tab) == times and tally(tab) == "163 of 181 frames steady"
   expect has_contacts(tab, [
     "Near hand on the rail, 1.35–9.00 s",
     "Near foot on the floor, 0.00–1.20 s",
@@ -96,38 +89,38 @@ test "the playhead stays on its key pose, which takes the later frame on a tie" 
   tab = open_example("Heel raises at the rail")
   tab.click("Key pose at 2.20 s")
   enter(tab, "Retime to", "4.5")
-  expect has_key_poses(tab, ["0.00", "0.90", "2.50", "3.60", "4.50"]) and clock(tab) == "2.50 s"
+  expect key_times(tab) == ["0.00", "0.90", "2.50", "3.60", "4.50"] and clock(tab) == "2.50 s"
   expect tab.value("Near foot tilt") == "25" and tab.value("Far foot tilt") == "25"
   expect tally(tab) == "91 of 91 frames steady" and tab.is_visible("Balanced on every frame")
 }
 
 test "retiming stops at 15 s, and the length that's already there adds no step to undo" {
   tab = retimed_example("Squat at the rail", "20")
-  expect has_length(tab, "15") and has_key_poses(tab, ["0.00", "7.50", "15.00"])
+  expect has_length(tab, "15") and key_times(tab) == ["0.00", "7.50", "15.00"]
   expect tally(tab) == "301 of 301 frames steady"
   for seconds in ["15", "20"] { enter(tab, "Retime to", seconds) }
   expect has_length(tab, "15")
   tab.click("Undo")
-  expect has_length(tab, "4") and has_key_poses(tab, ["0.00", "2.00", "4.00"])
+  expect has_length(tab, "4") and key_times(tab) == ["0.00", "2.00", "4.00"]
 }
 
 test "retiming stops at 1 s, and has no memory of earlier times" {
   tab = retimed_example("Rise from a chair", "0.5")
-  expect has_length(tab, "1") and has_key_poses(tab, ["0.00", "0.35", "0.75", "0.95"])
+  expect has_length(tab, "1") and key_times(tab) == ["0.00", "0.35", "0.75", "0.95"]
   expect tally(tab) == "19 of 21 frames steady"
   expect periods_of(tab, "Too quick to judge") == ["0.50–0.65 s", "0.85–0.90 s"]
   enter(tab, "Retime to", "4.5")
-  expect has_key_poses(tab, ["0.00", "1.60", "3.40", "4.30"])
+  expect key_times(tab) == ["0.00", "1.60", "3.40", "4.30"]
   expect tab.is_visible(role(:img, "Hips on the seat, 0.00–1.60 s"))
 }
 
 test "time that Length added is retimed too, and it's the same after a reload" {
   tab = open_example("Squat at the rail")
   enter(tab, "Length", "6")
-  expect has_length(tab, "6") and has_key_poses(tab, ["0.00", "2.00", "4.00"])
+  expect has_length(tab, "6") and key_times(tab) == ["0.00", "2.00", "4.00"]
   enter(tab, "Retime to", "3")
   for _ in 0..2 {
-    expect has_length(tab, "3") and has_key_poses(tab, ["0.00", "1.00", "2.00"])
+    expect has_length(tab, "3") and key_times(tab) == ["0.00", "1.00", "2.00"]
     expect has_contacts(tab, [
       "Near hand on the rail, 0.00–3.00 s",
       "Near foot on the floor, 0.00–3.00 s",
@@ -153,12 +146,12 @@ test "a squeeze that would lose a key pose shows the length that it took, as doe
   tab.click("Add key pose")
   tab.type("Playhead", "40")
   enter(tab, "Retime to", "1")
-  expect has_length(tab, "2") and has_key_poses(tab, ["0.00", "0.05", "1.00", "2.00"])
+  expect has_length(tab, "2") and key_times(tab) == ["0.00", "0.05", "1.00", "2.00"]
   expect clock(tab) == "1.00 s"
 
   // From the new times, the second key pose is on a tie, and so stays clear of the first.
   enter(tab, "Retime to", "1")
-  expect has_length(tab, "1") and has_key_poses(tab, ["0.00", "0.05", "0.50", "1.00"])
+  expect has_length(tab, "1") and key_times(tab) == ["0.00", "0.05", "0.50", "1.00"]
 }
 
 test "a squeeze that can get no nearer shows the old length again, and adds no step to undo" {
@@ -169,9 +162,9 @@ test "a squeeze that can get no nearer shows the old length again, and adds no s
   }
 
   enter(tab, "Retime to", "1")
-  expect has_length(tab, "1.05") and has_key_poses(tab, ["0.00", "0.50", "0.55"])
+  expect has_length(tab, "1.05") and key_times(tab) == ["0.00", "0.50", "0.55"]
   tab.click("Undo")
-  expect has_key_poses(tab, ["0.00", "0.50"])
+  expect key_times(tab) == ["0.00", "0.50"]
 }
 
 test "the arrow keys only change the number, which is then one retiming and one step to undo" {
@@ -181,15 +174,15 @@ test "the arrow keys only change the number, which is then one retiming and one 
   for _ in 0..90 { tab.press("up") }
   expect tab.value("Retime to") == "9" and tab.value("Length") == "4.5"
   tab.press("enter")
-  expect has_key_poses(tab, ["0.00", "3.00", "6.60", "8.40"])
+  expect key_times(tab) == ["0.00", "3.00", "6.60", "8.40"]
   tab.click("Undo")
-  expect has_key_poses(tab, ["0.00", "1.50", "3.30", "4.20"]) and tab.is_disabled("Undo")
+  expect key_times(tab) == ["0.00", "1.50", "3.30", "4.20"] and tab.is_disabled("Undo")
 
   tab.click("Retime to")
   for _ in 0..30 { tab.press("down") }
   expect tab.value("Retime to") == "3"
   tab.click(css("h1"))
-  expect has_key_poses(tab, ["0.00", "1.00", "2.20", "2.80"])
+  expect key_times(tab) == ["0.00", "1.00", "2.20", "2.80"]
   expect tally(tab) == "53 of 61 frames steady" and problems(tab) == ["Topples backward"]
 }
 
@@ -226,9 +219,9 @@ test "the key pose that's pressed is the one that's dragged, though the entry mo
     tab.pointer_up()
   }
 
-  expect has_key_poses(tab, ["0.00", "4.00", "7.00"]) and clock(tab) == "7.00 s"
+  expect key_times(tab) == ["0.00", "4.00", "7.00"] and clock(tab) == "7.00 s"
   tab.click("Undo")
-  expect has_key_poses(tab, ["0.00", "4.00", "8.00"])
+  expect key_times(tab) == ["0.00", "4.00", "8.00"]
 }
 
 test "a press on a key pose, the graph or a finding goes to its new time" {
@@ -255,7 +248,7 @@ test "Apply doesn't take a suggestion for the old times" {
   tab.type("Retime to", "9")
   press(tab, "Apply: Lean forward to 38° at 1.50 s, from 20°.", each(false, true))
   finish_search(tab)
-  expect has_key_poses(tab, ["0.00", "3.00", "6.60", "8.40"]) and kept(tab).keys[1].pose.lean == 20
+  expect key_times(tab) == ["0.00", "3.00", "6.60", "8.40"] and kept(tab).keys[1].pose.lean == 20
 }
 
 test "a press on the caption leaves the focus there, though its key pose moves" {

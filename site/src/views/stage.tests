@@ -1,14 +1,12 @@
-import test_tabs { BoundingBox, BrowserTab, css, open_tab }
-import ./helpers { enter, finish_search, open_example, problems }
+import test_tabs { BrowserTab, css, open_tab }
+import ./helpers {
+  clock, dot, enter, finish_search, is_inside, knob, open_example, place_of, problems,
+}
 
 with test_tabs
 
 // Points at a place in the room.
 fn point_at(tab: BrowserTab, x: F64, y: F64) { tab.point_at(css("#stage"), x, -y) }
-
-fn place_of(tab: BrowserTab, label: Str) -> Text? {
-  tab.attribute(css(".knob[aria-label='{label}']"), "transform")
-}
 
 fn begin_to_bow(tab: BrowserTab) {
   point_at(tab, 1180.0, 1397.0)
@@ -41,15 +39,15 @@ test "Escape abandons a drag, even if the pointer goes on moving" {
 
 test "clicking a dot changes nothing" {
   tab = open_tab("/")
-  tab.click(css(".knob[aria-label='Hips']"))
+  tab.click(knob("Hips"))
   expect tab.is_disabled("Undo")
 }
 
 test "the arrow keys move a dot, and leave the playhead alone" {
   tab = open_example("New exercise")
-  tab.press_in(css(".knob[aria-label='Hips']"), "shift+down")
+  tab.press_in(knob("Hips"), "shift+down")
   tab.press("right")
-  expect place_of(tab, "Hips") == "translate(1190 -857)" and tab.texts(css(".clock")) == ["0.00 s"]
+  expect place_of(tab, "Hips") == "translate(1190 -857)" and clock(tab) == "0.00 s"
 }
 
 test "a hand is flagged when its rail is dragged out of reach" {
@@ -83,35 +81,32 @@ test "suggestions and playing both wait for a drag to end" {
   expect tab.is_visible("Pause")
 }
 
-fn is_on_stage(tab: BrowserTab, dot: BoundingBox) -> Bool {
+fn expect_every_dot_on_stage(tab: BrowserTab) {
   stage = tab.bounding_box(css(".stage"))
-  stage.x <= dot.x
-    and dot.x + dot.width <= stage.x + stage.width
-    and stage.y <= dot.y
-    and dot.y + dot.height <= stage.y + stage.height
+  expect tab.bounding_boxes(css(".knob .dot")).all(it => is_inside(it, stage))
 }
 
 test "a hand that's raised overhead on the step stays in sight" {
   tab = open_example("Step up")
   tab.click("Key pose at 5.60 s")
-  tab.hover(css(".knob[aria-label='Far hand'] .dot"))
+  tab.hover(dot("Far hand"))
   tab.pointer_down()
   point_at(tab, 1490.0, 2300.0)
   tab.pointer_up()
-  expect is_on_stage(tab, tab.bounding_box(css(".knob[aria-label='Far hand'] .dot")))
+  expect is_inside(tab.bounding_box(dot("Far hand")), tab.bounding_box(css(".stage")))
 }
 
 test "wherever the figure is dragged, every dot can be taken hold of again" {
   set_time_limit(120s)
   tab = open_example("New exercise")
   for foot in ["near", "far"] { tab.click("Release {foot} foot") }
-  hips = css(".knob[aria-label='Hips'] .dot")
+  hips = dot("Hips")
   for (x, y) in [(-950.0, 900.0), (3800.0, 900.0), (1200.0, 2200.0), (1200.0, -400.0)] {
     tab.hover(hips)
     tab.pointer_down()
     point_at(tab, x, y)
     tab.pointer_up()
-    expect tab.bounding_boxes(css(".knob .dot")).all(dot => is_on_stage(tab, dot))
+    expect_every_dot_on_stage(tab)
     tab.click("Undo")
   }
 }
@@ -146,7 +141,7 @@ test "dragging a heel's small dot tilts its foot, and makes the frame a key pose
   point_at(tab, 884.0, -42.0)
   tab.pointer_up()
   expect tab.value("Near foot tilt") == "0" and tab.value("Far foot tilt") == "-10"
-  tab.press_in(css(".knob[aria-label='Tilt the far foot']"), "down")
+  tab.press_in(knob("Tilt the far foot"), "down")
   expect tab.value("Far foot tilt") == "-12"
 }
 
@@ -154,6 +149,6 @@ test "at the steepest tilts, every dot is still on the stage" {
   tab = open_example("New exercise")
   for degrees in ["90", "-90"] {
     enter(tab, "Far foot tilt", degrees)
-    expect tab.bounding_boxes(css(".knob .dot")).all(dot => is_on_stage(tab, dot))
+    expect_every_dot_on_stage(tab)
   }
 }

@@ -1,5 +1,5 @@
 import test_tabs { BoundingBox, BrowserTab, css, open_tab }
-import ./helpers { enter, open_example }
+import ./helpers { enter, is_inside, open_example }
 
 with test_tabs
 
@@ -65,13 +65,6 @@ test "a title can't put markup in the strip" {
   enter(tab, "Title", "<b>Sit & stand")
   tab.click("Pose strip")
   expect writing(download(tab)) == "&lt;b&gt;Sit &amp; stand|1|0.00 s"
-}
-
-fn is_inside(inner: BoundingBox, outer: BoundingBox) -> Bool {
-  outer.x <= inner.x
-    and inner.x + inner.width <= outer.x + outer.width
-    and outer.y <= inner.y
-    and inner.y + inner.height <= outer.y + outer.height
 }
 
 test "a printout has the whole strip on one sheet, and nothing else" {

@@ -1,5 +1,5 @@
 import test_tabs { BrowserTab, css, open_tab, role }
-import ./helpers { open_example, problems }
+import ./helpers { clock, key_times, open_example, periods, problems }
 
 with test_tabs
 
@@ -45,7 +45,7 @@ test "dragging a key pose takes the playhead along, and a rushed rise is reporte
   tab = open_tab("/")
   pull_along(tab, "Key pose at 3.30 s", -26.0)
   tab.pointer_up()
-  expect tab.is_visible("Key pose at 2.00 s") and tab.texts(css(".clock")) == ["2.00 s"]
+  expect tab.is_visible("Key pose at 2.00 s") and clock(tab) == "2.00 s"
   expect problems(tab).has("Too quick to judge")
 }
 
@@ -63,7 +63,7 @@ test "releasing both feet leaves no support, and planting one brings it back" {
   tab.type("Playhead", "40")
   tab.click("Release near foot")
   tab.click("Release far foot")
-  expect problems(tab) == ["No support"] and tab.texts(css(".period")) == ["2.00–4.00 s"]
+  expect problems(tab) == ["No support"] and periods(tab) == ["2.00–4.00 s"]
   expect tab.count(css(".base")) == 0
   tab.click("Plant far foot")
   expect problems(tab) == [] and tab.is_visible(role(:img, "Far foot on the floor, 0.00–4.00 s"))
@@ -74,15 +74,9 @@ test "dragging along the graph scrubs to the frame under the pointer" {
   width = tab.bounding_box(css(".tracks")).width
   tab.point_at(css(".tracks"), width * 10.5 / 91.0, 70.0)
   tab.pointer_down()
-  expect tab.texts(css(".clock")) == ["0.50 s"]
+  expect clock(tab) == "0.50 s"
   tab.point_at(css(".tracks"), width * 80.5 / 91.0, 70.0)
-  expect tab.texts(css(".clock")) == ["4.00 s"]
-}
-
-fn key_poses(tab: BrowserTab) -> List<Text> {
-  List.filled_by(tab.count(css(".key-pose")), index => {
-    tab.name_of(css(".key-pose:nth-of-type({index + 1})")).replace("Key pose at ", "")
-  })
+  expect clock(tab) == "4.00 s"
 }
 
 test "a key pose drags straight after a caption is typed" {
@@ -91,7 +85,7 @@ test "a key pose drags straight after a caption is typed" {
   tab.type("Caption for the strip", "Nose over toes")
   pull_along(tab, "Key pose at 4.20 s", -4.0)
   tab.pointer_up()
-  expect key_poses(tab) == ["0.00 s", "1.50 s", "3.30 s", "4.00 s"]
+  expect key_times(tab) == ["0.00", "1.50", "3.30", "4.00"]
   expect tab.value("Caption for the strip") == "Stand tall"
   tab.click("Key pose at 1.50 s")
   expect tab.value("Caption for the strip") == "Nose over toes"
@@ -103,10 +97,10 @@ test "the key pose that was pressed drags, though finishing the entry adds one b
   tab.type("Lean", "30")
   pull_along(tab, "Key pose at 4.20 s", -4.0)
   tab.pointer_up()
-  expect key_poses(tab) == ["0.00 s", "1.00 s", "1.50 s", "3.30 s", "4.00 s"]
-  expect tab.texts(css(".clock")) == ["4.00 s"] and tab.is_focused("Key pose at 4.00 s")
+  expect key_times(tab) == ["0.00", "1.00", "1.50", "3.30", "4.00"]
+  expect clock(tab) == "4.00 s" and tab.is_focused("Key pose at 4.00 s")
   tab.click("Undo")
-  expect key_poses(tab) == ["0.00 s", "1.00 s", "1.50 s", "3.30 s", "4.20 s"]
+  expect key_times(tab) == ["0.00", "1.00", "1.50", "3.30", "4.20"]
   tab.click("Undo")
-  expect key_poses(tab) == ["0.00 s", "1.50 s", "3.30 s", "4.20 s"]
+  expect key_times(tab) == ["0.00", "1.50", "3.30", "4.20"]
 }

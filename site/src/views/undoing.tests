@@ -1,22 +1,20 @@
 import test_tabs { BrowserTab, css, open_tab }
 import ../rules/examples { Example }
 import ../rules/exercise { Exercise }
-import ./helpers { enter, kept, open_example, tally }
+import ./helpers { enter, kept, key_times, open_example, tally }
 
 with test_tabs
-
-fn key_frames(tab: BrowserTab) -> List<Int> { kept(tab).keys.map(it => Int(it.frame)) }
 
 test "Ctrl+Z after Enter undoes a retiming for good, and Ctrl+Shift+Z redoes it" {
   tab = open_example("Rise from a chair")
   enter(tab, "Retime to", "1")
   tab.press("ctrl+z")
   expect tab.value("Retime to") == "4.5" and tab.value("Length") == "4.5"
-  expect key_frames(tab) == [0, 30, 66, 84]
+  expect key_times(tab) == ["0.00", "1.50", "3.30", "4.20"]
   if each(false, true) {
     tab.press("ctrl+shift+z")
     expect tab.value("Retime to") == "1" and tab.value("Length") == "1"
-    expect key_frames(tab) == [0, 7, 15, 19]
+    expect key_times(tab) == ["0.00", "0.35", "0.75", "0.95"]
   } else {
     tab.click("Play")
     expect kept(tab) == Example.chair.exercise()
