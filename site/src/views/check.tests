@@ -6,8 +6,8 @@ import ../rules/checkup { Checkup }
 import ../rules/examples { Example }
 import ../rules/exercise { Exercise }
 import ./helpers {
-  clock, enter, finish_search, kept, offers, offers_with_outcomes, open_example, periods, problems,
-  tally,
+  Pointer, clock, enter, finish_search, kept, offers, offers_with_outcomes, open_example, periods,
+  press, problems, tally,
 }
 
 with test_tabs
@@ -238,9 +238,7 @@ test "Apply never takes a suggestion that came after it was pressed" {
   tab.type("Hips on the seat, to", "3.3")
 
   // The press finishes the entry, and so changes what's suggested.
-  tab.hover("Apply: Lean forward to 38° at 1.50 s, from 20°.")
-  tab.pointer_down()
-  tab.pointer_up()
+  press(tab, "Apply: Lean forward to 38° at 1.50 s, from 20°.")
   finish_search(tab)
   expect tab.value("Hips on the seat, to") == "3.3" and problems(tab) == ["Topples backward"]
 }
@@ -264,18 +262,11 @@ test "with any entry unfinished, Apply does what it said, or nothing if that's n
   if is_still_offered { tab.click(instruction) }
   expected = tab.stored(:local, "exercise")
 
-  for is_by_touch in [false, true] {
+  for pointer in Pointer.all {
     tab.store(:local, "exercise", none)
     finish_search(tab)
     tab.type(field, text)
-    if is_by_touch {
-      tab.tap(instruction)
-    } else {
-      tab.hover(instruction)
-      tab.pointer_down()
-      tab.pointer_up()
-    }
-
+    press(tab, instruction, pointer)
     finish_search(tab)
     expect tab.stored(:local, "exercise") == expected
   }
@@ -299,9 +290,7 @@ test "with an entry unfinished, a later finding still takes the playhead to its 
   tab.click("Key pose at 1.50 s")
   expect offers(tab).size == 2
   tab.type("Caption for the strip", "Nose over toes")
-  tab.hover(css(".problem:last-of-type > button"))
-  tab.pointer_down()
-  tab.pointer_up()
+  press(tab, css(".problem:last-of-type > button"))
   expect clock(tab) == "4.00 s" and kept(tab).keys[1].caption == "Nose over toes"
 }
 

@@ -88,3 +88,62 @@ pub fn is_inside(inner: BoundingBox, outer: BoundingBox) -> Bool {
     and outer.y <= inner.y
     and inner.y + inner.height <= outer.y + outer.height
 }
+
+pub type Pointer = mouse | finger
+
+// The pointer goes down on the first of these places in `area`, and moves through the others.
+pub data Stroke { area: Text, places: List<(F64, F64)>, pointer: Pointer = :mouse }
+
+// Goes down on something's middle, and moves to each of these distances to its right, in pixels.
+pub fn from_middle(tab: BrowserTab, target: Str, pointer: Pointer, moves: [F64]) -> Stroke {
+  // This fails if the target is covered, so that a press can't miss it unnoticed.
+  if pointer == :mouse { tab.hover(target) }
+  (page, box) = (tab.bounding_box(css("main")), tab.bounding_box(target))
+  (x, y) = (box.x + box.width / 2.0 - page.x, box.y + box.height / 2.0 - page.y)
+  Stroke { area: css("main"), places: [(x, y)] + moves.map(across => (x + across, y)), pointer }
+}
+
+// Leaves the pointer down at the end of the stroke.
+pub fn hold(tab: BrowserTab, stroke: Stroke) {
+  for index, (x, y) in stroke.places {
+    match stroke.pointer {
+      :finger if index == 0 => tab.finger_down(stroke.area, x, y)
+      :finger => tab.finger_move(stroke.area, x, y)
+      :mouse => {
+        tab.point_at(stroke.area, x, y)
+        if index == 0 { tab.pointer_down() }
+      }
+    }
+  }
+}
+
+pub fn drag(tab: BrowserTab, stroke: Stroke) {
+  hold(tab, stroke)
+  if stroke.pointer == :finger { tab.finger_up() } else { tab.pointer_up() }
+}
+
+pub fn press(tab: BrowserTab, target: Str, pointer: Pointer = :mouse, moves: [F64] = []) {
+  drag(tab, from_middle(tab, target, pointer, moves))
+}
+
+// These places are in the room, where y grows upward.
+pub fn on_stage(places: [(Int, Int)]) -> Stroke {
+  Stroke { area: css("#stage"), places: places.map(((x, y)) => (F64(x), F64(-y))) }
+}
+
+// Drags a dot from wherever it is to a place in the room.
+pub fn drag_dot(tab: BrowserTab, label: Str, x: Int, y: Int) {
+  hold(tab, from_middle(tab, dot(label), :mouse, []))
+  tab.point_at(css("#stage"), F64(x), F64(-y))
+  tab.pointer_up()
+}
+
+// How many pixels this many frames take on a timeline that has `frame_count` in all.
+pub fn width_of(tab: BrowserTab, frames: F64, frame_count: Int) -> F64 {
+  frames * tab.bounding_box(css(".tracks")).width / F64(frame_count)
+}
+
+// Goes along the chair example's timeline, which has 91 frames.
+pub fn by_frames(tab: BrowserTab, target: Str, frames: F64) -> Stroke {
+  from_middle(tab, target, :mouse, [width_of(tab, frames, 91)])
+}

@@ -1,4 +1,4 @@
-import test_tabs { css }
+import test_tabs
 import ../rules/body { Part }
 import ../rules/contacts { release }
 import ../rules/examples { Example }
@@ -6,7 +6,7 @@ import ../rules/exercise { Exercise }
 import ../rules/frames { solve }
 import ../rules/geometry { Point }
 import ../rules/timeline { Pose }
-import ./helpers { body_at, dot, kept, offers, open_draft, open_example, tally }
+import ./helpers { body_at, dot, drag_dot, kept, offers, open_draft, open_example, tally }
 
 with test_tabs
 
@@ -42,10 +42,7 @@ test "ten nudges or drags of a hand leave a raised, straight leg exactly where i
   for _ in 0..10 {
     if is_dragged {
       hand = body_at(tab, 0).far_arm.hand
-      tab.hover(dot("Far hand"))
-      tab.pointer_down()
-      tab.point_at(css("#stage"), F64(hand.x + 30), F64(-hand.y - 10))
-      tab.pointer_up()
+      drag_dot(tab, "Far hand", hand.x + 30, hand.y + 10)
     } else {
       tab.press("right")
     }

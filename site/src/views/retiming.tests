@@ -1,6 +1,7 @@
 import test_tabs { BrowserTab, css, role }
 import ./helpers {
-  clock, enter, finish_search, kept, key_times, offers, open_example, periods, problems, tally,
+  Pointer, clock, enter, finish_search, kept, key_times, offers, open_example, periods, press,
+  problems, tally, width_of,
 }
 
 with test_tabs
@@ -193,32 +194,12 @@ test "a length of four digits fits its fields" {
 
 // The rest of this file leaves the entry unfinished, so that a press has to finish it.
 
-fn press(tab: BrowserTab, target: Str, is_by_touch: Bool) {
-  if is_by_touch { return tab.tap(target) }
-  tab.hover(target)
-  tab.pointer_down()
-  tab.pointer_up()
-}
-
 test "the key pose that's pressed is the one that's dragged, though the entry moves it" {
   tab = open_example("Squat at the rail")
   tab.type("Retime to", "8")
 
   // The last key pose is pressed, and the entry puts the middle one at its time.
-  (box, tracks) = (tab.bounding_box("Key pose at 4.00 s"), tab.bounding_box(css(".tracks")))
-  (x, y) = (box.x + box.width / 2.0, box.y + box.height / 2.0)
-  to = x - 20.0 * tracks.width / 161.0
-  if each(false, true) {
-    tab.finger_down(css("main"), x, y)
-    tab.finger_move(css("main"), to, y)
-    tab.finger_up()
-  } else {
-    tab.point_at(css("main"), x, y)
-    tab.pointer_down()
-    tab.point_at(css("main"), to, y)
-    tab.pointer_up()
-  }
-
+  press(tab, "Key pose at 4.00 s", each(Pointer.all), [width_of(tab, -20.0, 161)])
   expect key_times(tab) == ["0.00", "4.00", "7.00"] and clock(tab) == "7.00 s"
   tab.click("Undo")
   expect key_times(tab) == ["0.00", "4.00", "8.00"]
@@ -226,19 +207,19 @@ test "the key pose that's pressed is the one that's dragged, though the entry mo
 
 test "a press on a key pose, the graph or a finding goes to its new time" {
   set_time_limit(120s)
-  is_by_touch = each(false, true)
+  pointer = each(Pointer.all)
   tab = open_example("Rise from a chair")
   tab.type("Retime to", "9")
-  press(tab, "Key pose at 3.30 s", is_by_touch)
+  press(tab, "Key pose at 3.30 s", pointer)
   expect has_length(tab, "9") and clock(tab) == "6.60 s"
 
   tab.type("Retime to", "6")
-  press(tab, "Playhead", is_by_touch)
+  press(tab, "Playhead", pointer)
   expect has_length(tab, "6") and clock(tab) == "3.00 s"
 
   expect tab.has_text(css(".problem"), "It's worst at 2.05 s.")
   tab.type("Retime to", "12")
-  press(tab, css(".problem > button"), is_by_touch)
+  press(tab, css(".problem > button"), pointer)
   expect has_length(tab, "12") and clock(tab) == "4.10 s"
 }
 
@@ -246,7 +227,7 @@ test "Apply doesn't take a suggestion for the old times" {
   tab = open_example("Rise from a chair")
   finish_search(tab)
   tab.type("Retime to", "9")
-  press(tab, "Apply: Lean forward to 38° at 1.50 s, from 20°.", each(false, true))
+  press(tab, "Apply: Lean forward to 38° at 1.50 s, from 20°.", each(Pointer.all))
   finish_search(tab)
   expect key_times(tab) == ["0.00", "3.00", "6.60", "8.40"] and kept(tab).keys[1].pose.lean == 20
 }
@@ -255,6 +236,6 @@ test "a press on the caption leaves the focus there, though its key pose moves" 
   tab = open_example("Rise from a chair")
   tab.click("Key pose at 1.50 s")
   tab.type("Retime to", "9")
-  press(tab, "Caption for the strip", each(false, true))
+  press(tab, "Caption for the strip", each(Pointer.all))
   expect clock(tab) == "3.00 s" and tab.is_focused("Caption for the strip")
 }

@@ -1,24 +1,16 @@
 import test_tabs { BrowserTab, css, open_tab }
 import ./helpers {
-  clock, dot, enter, finish_search, is_inside, knob, open_example, place_of, problems,
+  clock, dot, drag, drag_dot, enter, finish_search, hold, is_inside, knob, on_stage, open_example,
+  place_of, problems,
 }
 
 with test_tabs
 
-// Points at a place in the room.
-fn point_at(tab: BrowserTab, x: F64, y: F64) { tab.point_at(css("#stage"), x, -y) }
-
-fn begin_to_bow(tab: BrowserTab) {
-  point_at(tab, 1180.0, 1397.0)
-  tab.pointer_down()
-  point_at(tab, 1900.0, 950.0)
-}
+const bow: List<(Int, Int)> = [(1180, 1397), (1900, 950)]
 
 test "dragging the shoulders leans the trunk as far as its limit, in one step of undo" {
   tab = open_example("New exercise")
-  begin_to_bow(tab)
-  point_at(tab, 2000.0, 900.0)
-  tab.pointer_up()
+  drag(tab, on_stage(bow + [(2000, 900)]))
 
   // The trunk is 490 mm long, and is at 60° from the hips at (1180, 907).
   expect place_of(tab, "Shoulders") == "translate(1604 -1152)"
@@ -29,10 +21,10 @@ test "dragging the shoulders leans the trunk as far as its limit, in one step of
 
 test "Escape abandons a drag, even if the pointer goes on moving" {
   tab = open_example("New exercise")
-  begin_to_bow(tab)
+  hold(tab, on_stage(bow))
   expect place_of(tab, "Shoulders") == "translate(1604 -1152)"
   tab.press("escape")
-  point_at(tab, 1800.0, 1000.0)
+  tab.point_at(css("#stage"), 1800.0, -1000.0)
   tab.pointer_up()
   expect place_of(tab, "Shoulders") == "translate(1180 -1397)"
 }
@@ -53,10 +45,7 @@ test "the arrow keys move a dot, and leave the playhead alone" {
 test "a hand is flagged when its rail is dragged out of reach" {
   tab = open_example("Squat at the rail")
   expect tab.count(css(".missed")) == 0
-  point_at(tab, 1900.0, 962.0)
-  tab.pointer_down()
-  point_at(tab, 2300.0, 962.0)
-  tab.pointer_up()
+  drag(tab, on_stage([(1900, 962), (2300, 962)]))
   expect tab.texts(css(".verdict em")) == ["Near hand out of reach"]
   expect tab.attribute(css(".missed circle"), "cx") == "1650"
   expect problems(tab).has("Near hand out of reach")
@@ -68,9 +57,7 @@ test "a hand is flagged when its rail is dragged out of reach" {
 test "suggestions and playing both wait for a drag to end" {
   tab = open_tab("/")
   tab.type("Playhead", "0")
-  point_at(tab, 947.0, 1035.0)
-  tab.pointer_down()
-  point_at(tab, 1000.0, 1035.0)
+  hold(tab, on_stage([(947, 1035), (1000, 1035)]))
   tab.press("p")
   finish_search(tab)
   expect tab.count(css(".offer")) == 0 and tab.is_visible("Play")
@@ -89,10 +76,7 @@ fn expect_every_dot_on_stage(tab: BrowserTab) {
 test "a hand that's raised overhead on the step stays in sight" {
   tab = open_example("Step up")
   tab.click("Key pose at 5.60 s")
-  tab.hover(dot("Far hand"))
-  tab.pointer_down()
-  point_at(tab, 1490.0, 2300.0)
-  tab.pointer_up()
+  drag_dot(tab, "Far hand", 1490, 2300)
   expect is_inside(tab.bounding_box(dot("Far hand")), tab.bounding_box(css(".stage")))
 }
 
@@ -100,12 +84,8 @@ test "wherever the figure is dragged, every dot can be taken hold of again" {
   set_time_limit(120s)
   tab = open_example("New exercise")
   for foot in ["near", "far"] { tab.click("Release {foot} foot") }
-  hips = dot("Hips")
-  for (x, y) in [(-950.0, 900.0), (3800.0, 900.0), (1200.0, 2200.0), (1200.0, -400.0)] {
-    tab.hover(hips)
-    tab.pointer_down()
-    point_at(tab, x, y)
-    tab.pointer_up()
+  for (x, y) in [(-950, 900), (3800, 900), (1200, 2200), (1200, -400)] {
+    drag_dot(tab, "Hips", x, y)
     expect_every_dot_on_stage(tab)
     tab.click("Undo")
   }
@@ -124,22 +104,16 @@ test "the longest reason stays clear of the hint, at any width" {
 test "dragging a heel's small dot tilts its foot, and makes the frame a key pose" {
   tab = open_example("New exercise")
   tab.type("Playhead", "20")
-  point_at(tab, 980.0, 0.0)
-  tab.pointer_down()
 
   // The dot is 290 mm from the ball, which is at 1270.
-  point_at(tab, 1019.0, 145.0)
-  tab.pointer_up()
+  drag(tab, on_stage([(980, 0), (1019, 145)]))
   expect tab.value("Near foot tilt") == "30" and tab.value("Far foot tilt") == "0"
   expect tab.is_visible("Key pose, at 1.00 s") and place_of(tab, "Hips") == "translate(1180 -907)"
   tab.click("Undo")
   expect tab.value("Near foot tilt") == "0" and tab.count(css(".key-pose")) == 1
 
   // The far one is 240 mm behind the heel, which is at 1120.
-  point_at(tab, 880.0, 0.0)
-  tab.pointer_down()
-  point_at(tab, 884.0, -42.0)
-  tab.pointer_up()
+  drag(tab, on_stage([(880, 0), (884, -42)]))
   expect tab.value("Near foot tilt") == "0" and tab.value("Far foot tilt") == "-10"
   tab.press_in(knob("Tilt the far foot"), "down")
   expect tab.value("Far foot tilt") == "-12"

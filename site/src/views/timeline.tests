@@ -1,16 +1,9 @@
 import test_tabs { BrowserTab, css, open_tab, role }
-import ./helpers { clock, key_times, open_example, periods, problems }
+import ./helpers {
+  Stroke, by_frames, clock, drag, hold, key_times, open_example, periods, problems, width_of,
+}
 
 with test_tabs
-
-// Presses something, and moves the pointer along the chair example's 91 frames.
-fn pull_along(tab: BrowserTab, target: Str, frames: F64) {
-  (box, tracks) = (tab.bounding_box(target), tab.bounding_box(css(".tracks")))
-  (x, y) = (box.x + box.width / 2.0 - tracks.x, box.y + box.height / 2.0 - tracks.y)
-  tab.point_at(css(".tracks"), x, y)
-  tab.pointer_down()
-  tab.point_at(css(".tracks"), x + frames * tracks.width / 91.0, y)
-}
 
 fn seat_clip(tab: BrowserTab) -> Text? { tab.attribute(css(".lane-hips .clip"), "aria-label") }
 
@@ -27,31 +20,27 @@ test "the graph has a bar for each frame, and a fall hangs below the line" {
 
 test "a clip is dragged by either end, or as a whole" {
   tab = open_tab("/")
-  pull_along(tab, css(".lane-hips .clip-end"), 10.0)
-  tab.pointer_up()
+  drag(tab, by_frames(tab, css(".lane-hips .clip-end"), 10.0))
   expect seat_clip(tab) == "Hips on the seat, 0.00–2.00 s"
-  pull_along(tab, css(".lane-hips .clip-body"), 20.0)
-  tab.pointer_up()
-  pull_along(tab, css(".lane-hips .clip-start"), -4.0)
-  tab.pointer_up()
+  drag(tab, by_frames(tab, css(".lane-hips .clip-body"), 20.0))
+  drag(tab, by_frames(tab, css(".lane-hips .clip-start"), -4.0))
   expect seat_clip(tab) == "Hips on the seat, 0.80–3.00 s"
 
   (bar, tracks) = (tab.bounding_box(css(".lane-hips .clip")), tab.bounding_box(css(".tracks")))
-  expect (bar.x - tracks.x).is_near(tracks.width * 16.0 / 91.0, 0.5)
-  expect bar.width.is_near(tracks.width * 45.0 / 91.0, 0.5)
+  expect (bar.x - tracks.x).is_near(width_of(tab, 16.0, 91), 0.5)
+  expect bar.width.is_near(width_of(tab, 45.0, 91), 0.5)
 }
 
 test "dragging a key pose takes the playhead along, and a rushed rise is reported" {
   tab = open_tab("/")
-  pull_along(tab, "Key pose at 3.30 s", -26.0)
-  tab.pointer_up()
+  drag(tab, by_frames(tab, "Key pose at 3.30 s", -26.0))
   expect tab.is_visible("Key pose at 2.00 s") and clock(tab) == "2.00 s"
   expect problems(tab).has("Too quick to judge")
 }
 
 test "a drag ends if another tab takes its clip away" {
   tab = open_tab("/")
-  pull_along(tab, css(".lane-far_foot .clip-end"), -10.0)
+  hold(tab, by_frames(tab, css(".lane-far_foot .clip-end"), -10.0))
   _ = open_example("New exercise")
   tab.point_at(css(".tracks"), 50.0, 150.0)
   tab.pointer_up()
@@ -71,11 +60,9 @@ test "releasing both feet leaves no support, and planting one brings it back" {
 
 test "dragging along the graph scrubs to the frame under the pointer" {
   tab = open_tab("/")
-  width = tab.bounding_box(css(".tracks")).width
-  tab.point_at(css(".tracks"), width * 10.5 / 91.0, 70.0)
-  tab.pointer_down()
+  hold(tab, Stroke { area: css(".tracks"), places: [(width_of(tab, 10.5, 91), 70.0)] })
   expect clock(tab) == "0.50 s"
-  tab.point_at(css(".tracks"), width * 80.5 / 91.0, 70.0)
+  tab.point_at(css(".tracks"), width_of(tab, 80.5, 91), 70.0)
   expect clock(tab) == "4.00 s"
 }
 
@@ -83,8 +70,7 @@ test "a key pose drags straight after a caption is typed" {
   tab = open_tab("/")
   tab.click("Key pose at 1.50 s")
   tab.type("Caption for the strip", "Nose over toes")
-  pull_along(tab, "Key pose at 4.20 s", -4.0)
-  tab.pointer_up()
+  drag(tab, by_frames(tab, "Key pose at 4.20 s", -4.0))
   expect key_times(tab) == ["0.00", "1.50", "3.30", "4.00"]
   expect tab.value("Caption for the strip") == "Stand tall"
   tab.click("Key pose at 1.50 s")
@@ -95,8 +81,7 @@ test "the key pose that was pressed drags, though finishing the entry adds one b
   tab = open_tab("/")
   tab.type("Playhead", "20")
   tab.type("Lean", "30")
-  pull_along(tab, "Key pose at 4.20 s", -4.0)
-  tab.pointer_up()
+  drag(tab, by_frames(tab, "Key pose at 4.20 s", -4.0))
   expect key_times(tab) == ["0.00", "1.00", "1.50", "3.30", "4.00"]
   expect clock(tab) == "4.00 s" and tab.is_focused("Key pose at 4.00 s")
   tab.click("Undo")
