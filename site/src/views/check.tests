@@ -5,10 +5,7 @@ import ../rules/body { Part }
 import ../rules/checkup { Checkup }
 import ../rules/examples { Example }
 import ../rules/exercise { Exercise }
-import ./helpers {
-  Pointer, clock, enter, finish_search, kept, offers, offers_with_outcomes, open_example, periods,
-  press, problems, tally,
-}
+import ./helpers { Pointer, clock, enter, finish_search, kept, offers, offers_with_outcomes, open_example, periods, press, problems, tally }
 
 with test_tabs
 

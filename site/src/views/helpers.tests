@@ -69,6 +69,14 @@ pub fn offers_with_outcomes(tab: BrowserTab) -> List<Text> {
   tab.texts(css(".offer p"))
 }
 
+pub fn no_offer(tab: BrowserTab) -> List<Text> {
+  expect offers(tab) == []
+  tab.texts(css(".no-offer"))
+}
+
+pub const hips_untried = "No lean within the limits, or later release, was found to steady this. "
+  + "Try moving the hips or feet, or adding a contact."
+
 pub fn kept(tab: BrowserTab) -> Exercise {
   text = tab.stored(:local, "exercise") else return Example.chair.exercise()
   :opened(exercise) = read_exercise(text) else panic("what's kept should open")
@@ -81,6 +89,15 @@ pub fn enter(tab: BrowserTab, field: Str, text: Str) {
   tab.type(field, text)
   tab.press("enter")
 }
+
+pub fn tilt(tab: BrowserTab, frame: Int, sides: [Str], degrees: Int) {
+  tab.click("Pose")
+  tab.type("Playhead", "{frame}")
+  for side in sides { enter(tab, "{side} foot tilt", "{degrees}") }
+}
+
+// Places are right to within 3 mm.
+pub fn is_about(millimeters: Int, expected: Int) -> Bool { (millimeters - expected).abs() <= 3 }
 
 pub fn is_inside(inner: BoundingBox, outer: BoundingBox) -> Bool {
   outer.x <= inner.x

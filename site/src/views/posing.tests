@@ -1,4 +1,5 @@
 import test_tabs
+import test_tabs
 import ../rules/body { Part }
 import ../rules/contacts { release }
 import ../rules/examples { Example }

@@ -1,8 +1,5 @@
 import test_tabs { BrowserTab, css, role }
-import ./helpers {
-  Pointer, clock, enter, finish_search, kept, key_times, offers, open_example, periods, press,
-  problems, tally, width_of,
-}
+import ./helpers { Pointer, clock, enter, finish_search, kept, key_times, offers, open_example, periods, press, problems, tally, width_of }
 
 with test_tabs
 

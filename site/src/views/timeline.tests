@@ -1,7 +1,5 @@
 import test_tabs { BrowserTab, css, open_tab, role }
-import ./helpers {
-  Stroke, by_frames, clock, drag, hold, key_times, open_example, periods, problems, width_of,
-}
+import ./helpers { Stroke, by_frames, clock, drag, hold, key_times, open_example, periods, problems, width_of }
 
 with test_tabs
 
