@@ -165,6 +165,14 @@ test "a kept tilt or lean that's out of range becomes the nearest allowed, and t
   expect saved_copy(tab) == step.replace(from, nearest)
 }
 
+test "another tab's change shows here, and can't be undone from here" {
+  tab = open_example("Step up")
+  tab.type("Playhead", "120")
+  _ = open_example("Squat at the rail")
+  expect tab.value("Title") == "Squat at the rail" and tab.is_disabled("Undo")
+  expect clock(tab) == "4.00 s"
+}
+
 test "every tab of settings fits a phone" {
   tab = open_example("Step up")
   tab.resize(360, 740)

@@ -99,6 +99,27 @@ pub fn tilt(tab: BrowserTab, frame: Int, sides: [Str], degrees: Int) {
 // Places are right to within 3 mm.
 pub fn is_about(millimeters: Int, expected: Int) -> Bool { (millimeters - expected).abs() <= 3 }
 
+pub fn set_most(tab: BrowserTab, joint: Str, degrees: Str) {
+  tab.click("Joint limits")
+  enter(tab, "{joint}, most", degrees)
+}
+
+pub fn release(tab: BrowserTab, frame: Int, parts: [Str]) {
+  tab.type("Playhead", "{frame}")
+  for part in parts { tab.click("Release {part}") }
+}
+
+pub fn expect_no_support(tab: BrowserTab, steady: Str, period: Str) {
+  expect tally(tab) == "{steady} frames steady"
+  expect problems(tab) == ["No support"] and periods(tab) == [period]
+}
+
+pub fn apply_only_cure(tab: BrowserTab, instruction: Str, frames: Int) {
+  expect offers_with_outcomes(tab) == ["{instruction} That steadies all of this stretch."]
+  tab.click("Apply: {instruction}")
+  expect tally(tab) == "{frames} of {frames} frames steady" and problems(tab) == []
+}
+
 pub fn is_inside(inner: BoundingBox, outer: BoundingBox) -> Bool {
   outer.x <= inner.x
     and inner.x + inner.width <= outer.x + outer.width

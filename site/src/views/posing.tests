@@ -1,5 +1,6 @@
 import test_tabs
 import test_tabs
+import test_tabs
 import ../rules/body { Part }
 import ../rules/contacts { release }
 import ../rules/examples { Example }
@@ -7,7 +8,7 @@ import ../rules/exercise { Exercise }
 import ../rules/frames { solve }
 import ../rules/geometry { Point }
 import ../rules/timeline { Pose }
-import ./helpers { body_at, dot, drag_dot, kept, offers, open_draft, open_example, tally }
+import ./helpers { body_at, dot, drag_dot, kept, offers, open_draft, open_example, release, tally }
 
 with test_tabs
 

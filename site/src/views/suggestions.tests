@@ -1,12 +1,126 @@
 // What the Check list offers for a fall, and what previewing or applying that does.
-import test_tabs { BrowserTab, css }
+import test_tabs { BrowserTab, css, open_tab }
 import ../rules/frames { solve }
 import ./helpers {
-  body_at, enter, hips_untried, is_about, kept, no_offer, offers, open_example, periods, problems,
-  tally, tilt,
+  apply_only_cure, body_at, enter, expect_no_support, finish_search, hips_untried, is_about, kept,
+  no_offer, offers, offers_with_outcomes, open_example, periods, problems, release, set_most, tally,
+  tilt,
 }
 
 with test_tabs
+
+test "the page opens on a fall, and a suggested lean mends it" {
+  tab = open_tab("/")
+  expect tab.texts(css(".verdict strong")) == ["Topples backward"]
+  expect problems(tab) == ["Topples backward"] and periods(tab) == ["1.55–2.15 s"]
+  expect tally(tab) == "78 of 91 frames steady"
+
+  tab.click("Apply: Lean forward to 38° at 1.50 s, from 20°.")
+  expect problems(tab) == [] and tab.is_visible("Balanced on every frame")
+  expect tally(tab) == "91 of 91 frames steady"
+  expect tab.texts(css(".verdict strong")) == ["Steady"]
+
+  tab.click("Undo")
+  expect problems(tab) == ["Topples backward"] and tab.count(css(".preview")) == 0
+  tab.click("Redo")
+  tab.reload()
+  expect tab.is_visible("Balanced on every frame")
+}
+
+test "stepping up is mended by a later release" {
+  tab = open_example("Step up")
+  tab.click("Apply: Keep the far foot on the floor until 3.10 s, not 2.50 s.")
+  expect tally(tab) == "121 of 121 frames steady"
+}
+
+test "pointing at a suggestion shows it without making it" {
+  tab = open_tab("/")
+  tab.hover(css(".offer"))
+  expect tab.count(css(".preview")) == 1 and tab.is_disabled("Undo")
+  tab.hover("Play")
+  expect tab.count(css(".preview")) == 0
+}
+
+test "a suggestion's preview is what applying it gives" {
+  tab = open_tab("/")
+  finish_search(tab)
+  expect tab.has_text(css(".offer"), "That steadies all of this stretch.")
+  tab.focus(css(".offer button"))
+  ghost_sleeve = tab.attribute(css(".preview path:last-child"), "d")
+  expect ghost_sleeve != tab.attribute(css(".figure path:last-child"), "d")
+
+  // On the graph, all 91 frames would be above the line.
+  promise = tab.attribute(css(".promise"), "d") else panic("nothing is promised")
+  expect promise.split_text("V-").list().size - 1 == 91
+  tab.click(css(".offer button"))
+  expect ghost_sleeve == tab.attribute(css(".figure path:last-child"), "d")
+}
+
+test "a preview doesn't outlast its suggestion" {
+  tab = open_tab("/")
+  tab.click(css(".offer button"))
+  tab.click("Undo")
+  tab.focus(css(".offer button"))
+  expect tab.count(css(".preview")) == 1
+
+  // The button goes without hearing that it has lost the focus, and a new one comes.
+  for shortcut in ["ctrl+shift+z", "ctrl+z"] { tab.press(shortcut) }
+  tab.focus("Play")
+  finish_search(tab)
+  expect tab.count(css(".offer")) == 1 and tab.count(css(".preview")) == 0
+}
+
+fn squat_leaning(lean: Str) -> BrowserTab {
+  tab = open_example("Squat at the rail")
+  tab.click("Key pose at 2.00 s")
+  enter(tab, "Lean", lean)
+  tab
+}
+
+test "an upright squat is offered the smallest lean that steadies it" {
+  (lean, problem, period) =
+    each(("0", "Topples backward", "1.30–2.70 s"), ("12", "Wobbles backward", "1.85–2.15 s"))
+  tab = squat_leaning(lean)
+  expect problems(tab) == [problem] and periods(tab) == [period]
+  apply_only_cure(tab, "Lean forward to 14° at 2.00 s, from {lean}°.", 81)
+  expect tab.value("Lean") == "14"
+}
+
+test "a lean right up to the trunk's limit is offered" {
+  tab = squat_leaning("0")
+  set_most(tab, "Trunk", "13")
+  apply_only_cure(tab, "Lean forward to 13° at 2.00 s, from 0°.", 81)
+}
+
+test "if the trunk's limit rules out a cure, a lean that helps is offered" {
+  tab = squat_leaning("0")
+  set_most(tab, "Trunk", "12")
+  outcome = "That helps, and leaves 7 frames of this stretch to mend."
+  expect offers_with_outcomes(tab) == ["Lean forward to 12° at 2.00 s, from 0°. {outcome}"]
+}
+
+test "rising from a high or a low seat is steadied by one lean" {
+  (height, lean) = each(("58", 40), ("38", 38))
+  tab = open_tab("/")
+  tab.click("Room")
+  enter(tab, "Seat height", height)
+  apply_only_cure(tab, "Lean forward to {lean}° at 1.50 s, from 20°.", 91)
+}
+
+test "a lean that the hip's limit would stop isn't offered" {
+  tab = open_tab("/")
+  expect offers(tab) == ["Lean forward to 38° at 1.50 s, from 20°."]
+  set_most(tab, "Hip", "110")
+  expect offers(tab) == [] and tab.count(css(".no-offer")) == 1
+}
+
+test "a squat that's left hanging from the rail is mended by keeping a foot down" {
+  tab = open_example("Squat at the rail")
+  release(tab, 20, ["near foot", "far foot"])
+  expect_no_support(tab, "20 of 81", "1.00–4.00 s")
+  apply_only_cure(tab, "Keep the near foot on the floor until 4.00 s, not 0.95 s.", 81)
+  expect tab.is_visible("Balanced on every frame")
+}
 
 test "a heel raise is steadied by moving the hips or by a lean, and neither changes a tilt" {
   (hips, lean) =
