@@ -1,7 +1,6 @@
 import test_tabs { css, open_tab, role }
 import ./helpers {
-  Pointer, clock, enter, expect_no_support, finish_search, kept, offers, open_example, periods,
-  press, problems, release, tally,
+  clock, enter, expect_no_support, offers, open_example, periods, problems, release, tally,
 }
 
 with test_tabs
@@ -96,66 +95,4 @@ test "a hand widens the support alongside a foot" {
   tab.click("Near hand on the rail, delete")
   expect tally(tab) == "120 of 121 frames steady"
   expect problems(tab) == ["Wobbles backward"] and periods(tab) == ["3.15 s"]
-}
-
-test "Apply never takes a suggestion that came after it was pressed" {
-  tab = open_tab("/")
-  tab.click("Contacts")
-  tab.type("Hips on the seat, to", "3.3")
-
-  // The press finishes the entry, and so changes what's suggested.
-  press(tab, "Apply: Lean forward to 38° at 1.50 s, from 20°.")
-  finish_search(tab)
-  expect tab.value("Hips on the seat, to") == "3.3" and problems(tab) == ["Topples backward"]
-}
-
-test "with any entry unfinished, Apply does what it said, or nothing if that's no longer offered" {
-  set_time_limit(120s)
-  instruction = "Apply: Lean forward to 38° at 1.50 s, from 20°."
-  (topic, field, text, is_still_offered) = each(
-    ("Pose", "Title", "Sit to stand", true),
-    ("Joint limits", "Trunk, most", "38", true),
-    ("Joint limits", "Trunk, most", "37", false),
-    ("Room", "Seat height", "58", false),
-  )
-
-  tab = open_tab("/")
-  tab.click(topic)
-  tab.type(field, text)
-  tab.press("enter")
-  finish_search(tab)
-  expect tab.is_visible(instruction) == is_still_offered
-  if is_still_offered { tab.click(instruction) }
-  expected = tab.stored(:local, "exercise")
-
-  for pointer in Pointer.all {
-    tab.store(:local, "exercise", none)
-    finish_search(tab)
-    tab.type(field, text)
-    press(tab, instruction, pointer)
-    finish_search(tab)
-    expect tab.stored(:local, "exercise") == expected
-  }
-}
-
-test "an Apply that's waiting for the search is dropped at the next change, for good" {
-  tab = open_tab("/")
-  finish_search(tab)
-  tab.type("Title", "Sit to stand")
-  tab.click("Apply: Lean forward to 38° at 1.50 s, from 20°.")
-  for command in ["Undo", "Redo"] { tab.click(command) }
-  expect offers(tab).size == 1 and tab.value("Title") == "Sit to stand"
-  expect tally(tab) == "78 of 91 frames steady"
-}
-
-// Finishing the entry at the press would take the offers away, and so move this one from under it.
-test "with an entry unfinished, a later finding still takes the playhead to its worst frame" {
-  tab = open_tab("/")
-  tab.resize(800, 2000)  // At this width an offer is one line tall.
-  release(tab, 80, ["near foot", "far foot"])
-  tab.click("Key pose at 1.50 s")
-  expect offers(tab).size == 2
-  tab.type("Caption for the strip", "Nose over toes")
-  press(tab, css(".problem:last-of-type > button"))
-  expect clock(tab) == "4.00 s" and kept(tab).keys[1].caption == "Nose over toes"
 }

@@ -50,6 +50,10 @@ pub fn key_times(tab: BrowserTab) -> List<Text> {
   times
 }
 
+pub fn has_length(tab: BrowserTab, seconds: Str) -> Bool {
+  tab.value("Length") == seconds and tab.value("Retime to") == seconds
+}
+
 pub fn knob(label: Str) -> Text { css(".knob[aria-label='{label}']") }
 pub fn dot(label: Str) -> Text { css(".knob[aria-label='{label}'] .dot") }
 pub fn place_of(tab: BrowserTab, label: Str) -> Text? { tab.attribute(knob(label), "transform") }
@@ -118,6 +122,16 @@ pub fn apply_only_cure(tab: BrowserTab, instruction: Str, frames: Int) {
   expect offers_with_outcomes(tab) == ["{instruction} That steadies all of this stretch."]
   tab.click("Apply: {instruction}")
   expect tally(tab) == "{frames} of {frames} frames steady" and problems(tab) == []
+}
+
+// Steps up from the back foot's toes, which keeps that foot in reach.
+pub fn push_off() -> BrowserTab {
+  tab = open_example("Step up")
+  tab.click("Contacts")
+  enter(tab, "Far foot on the floor, to", "3.9")
+  expect problems(tab) == ["Far foot out of reach"] and periods(tab) == ["3.70–3.90 s"]
+  tilt(tab, 70, ["Far"], 45)
+  tab
 }
 
 pub fn is_inside(inner: BoundingBox, outer: BoundingBox) -> Bool {

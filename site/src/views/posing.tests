@@ -1,6 +1,7 @@
 import test_tabs
 import test_tabs
 import test_tabs
+import test_tabs
 import ../rules/body { Part }
 import ../rules/contacts { release }
 import ../rules/examples { Example }

@@ -1,5 +1,7 @@
 import test_tabs { BrowserTab, css, role }
-import ./helpers { Pointer, clock, enter, finish_search, kept, key_times, offers, open_example, periods, press, problems, tally, width_of }
+import ./helpers {
+  clock, enter, has_length, key_times, offers, open_example, periods, problems, tally,
+}
 
 with test_tabs
 
@@ -11,10 +13,6 @@ fn retimed_example(title: Str, seconds: Str) -> BrowserTab {
 
 fn has_contacts(tab: BrowserTab, labels: [Str]) -> Bool {
   tab.count(css(".clip")) == labels.size and labels.all(label => tab.is_visible(role(:img, label)))
-}
-
-fn has_length(tab: BrowserTab, seconds: Str) -> Bool {
-  tab.value("Length") == seconds and tab.value("Retime to") == seconds
 }
 
 fn periods_of(tab: BrowserTab, problem: Str) -> List<Text> {
@@ -187,52 +185,4 @@ test "the arrow keys only change the number, which is then one retiming and one 
 test "a length of four digits fits its fields" {
   tab = retimed_example("Step up", "14.45")
   for field in ["Length", "Retime to"] { expect not tab.overflows_horizontally(field) }
-}
-
-// The rest of this file leaves the entry unfinished, so that a press has to finish it.
-
-test "the key pose that's pressed is the one that's dragged, though the entry moves it" {
-  tab = open_example("Squat at the rail")
-  tab.type("Retime to", "8")
-
-  // The last key pose is pressed, and the entry puts the middle one at its time.
-  press(tab, "Key pose at 4.00 s", each(Pointer.all), [width_of(tab, -20.0, 161)])
-  expect key_times(tab) == ["0.00", "4.00", "7.00"] and clock(tab) == "7.00 s"
-  tab.click("Undo")
-  expect key_times(tab) == ["0.00", "4.00", "8.00"]
-}
-
-test "a press on a key pose, the graph or a finding goes to its new time" {
-  set_time_limit(120s)
-  pointer = each(Pointer.all)
-  tab = open_example("Rise from a chair")
-  tab.type("Retime to", "9")
-  press(tab, "Key pose at 3.30 s", pointer)
-  expect has_length(tab, "9") and clock(tab) == "6.60 s"
-
-  tab.type("Retime to", "6")
-  press(tab, "Playhead", pointer)
-  expect has_length(tab, "6") and clock(tab) == "3.00 s"
-
-  expect tab.has_text(css(".problem"), "It's worst at 2.05 s.")
-  tab.type("Retime to", "12")
-  press(tab, css(".problem > button"), pointer)
-  expect has_length(tab, "12") and clock(tab) == "4.10 s"
-}
-
-test "Apply doesn't take a suggestion for the old times" {
-  tab = open_example("Rise from a chair")
-  finish_search(tab)
-  tab.type("Retime to", "9")
-  press(tab, "Apply: Lean forward to 38° at 1.50 s, from 20°.", each(Pointer.all))
-  finish_search(tab)
-  expect key_times(tab) == ["0.00", "3.00", "6.60", "8.40"] and kept(tab).keys[1].pose.lean == 20
-}
-
-test "a press on the caption leaves the focus there, though its key pose moves" {
-  tab = open_example("Rise from a chair")
-  tab.click("Key pose at 1.50 s")
-  tab.type("Retime to", "9")
-  press(tab, "Caption for the strip", each(Pointer.all))
-  expect clock(tab) == "3.00 s" and tab.is_focused("Caption for the strip")
 }

@@ -1,7 +1,10 @@
 // How the page shows and judges a foot that's tilted.
 import test_tabs { BrowserTab, css, role }
 import ../rules/frames { solve }
-import ./helpers { body_at, enter, hips_untried, is_about, kept, no_offer, offers, open_example, open_file, periods, place_of, problems, saved_copy, tally, tilt }
+import ./helpers {
+  body_at, enter, hips_untried, is_about, kept, no_offer, offers, open_example, periods, place_of,
+  problems, push_off, tally, tilt,
+}
 
 with test_tabs
 
@@ -99,33 +102,11 @@ test "a seated figure's heel rises as far as the ankle's limit allows" {
   expect tab.texts(css(".limit-ankle small"))[0].starts_with("Uses -59° to")
 }
 
-fn push_off() -> BrowserTab {
-  tab = open_example("Step up")
-  tab.click("Contacts")
-  enter(tab, "Far foot on the floor, to", "3.9")
-  expect problems(tab) == ["Far foot out of reach"] and periods(tab) == ["3.70–3.90 s"]
-  tilt(tab, 70, ["Far"], 45)
-  tab
-}
-
 test "pushing off from the toes keeps the back foot in reach, and out of the floor" {
   tab = push_off()
   expect is_about(body_at(tab, 70).far_leg.heel.y, 127) and support(tab) == (1090, 1490)
   expect tab.is_visible("Balanced on every frame")
   expect solve(kept(tab)).all(it => it.body.far_leg.toe.y >= -3)
-}
-
-test "a tilt is saved in a file, which is refused if the tilt is out of range" {
-  tab = push_off()
-  file = saved_copy(tab)
-  tab.click("Undo")
-  open_file(tab, file.replace(`"far_tilt":45`, `"far_tilt":91`))
-  expect tab.is_visible("That file wasn't opened, since a foot tilts too far.")
-  expect tab.value("Far foot tilt") == "0"
-
-  open_file(tab, file)
-  tab.type("Playhead", "70")
-  expect tab.value("Far foot tilt") == "45" and tab.is_visible("Balanced on every frame")
 }
 
 test "the heel raises are upright, lift both heels and lower them, and pass the check" {

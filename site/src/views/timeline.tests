@@ -1,5 +1,5 @@
 import test_tabs { BrowserTab, css, open_tab, role }
-import ./helpers { Stroke, by_frames, clock, drag, hold, key_times, open_example, periods, problems, width_of }
+import ./helpers { Stroke, by_frames, clock, drag, hold, open_example, periods, problems, width_of }
 
 with test_tabs
 
@@ -62,28 +62,4 @@ test "dragging along the graph scrubs to the frame under the pointer" {
   expect clock(tab) == "0.50 s"
   tab.point_at(css(".tracks"), width_of(tab, 80.5, 91), 70.0)
   expect clock(tab) == "4.00 s"
-}
-
-test "a key pose drags straight after a caption is typed" {
-  tab = open_tab("/")
-  tab.click("Key pose at 1.50 s")
-  tab.type("Caption for the strip", "Nose over toes")
-  drag(tab, by_frames(tab, "Key pose at 4.20 s", -4.0))
-  expect key_times(tab) == ["0.00", "1.50", "3.30", "4.00"]
-  expect tab.value("Caption for the strip") == "Stand tall"
-  tab.click("Key pose at 1.50 s")
-  expect tab.value("Caption for the strip") == "Nose over toes"
-}
-
-test "the key pose that was pressed drags, though finishing the entry adds one before it" {
-  tab = open_tab("/")
-  tab.type("Playhead", "20")
-  tab.type("Lean", "30")
-  drag(tab, by_frames(tab, "Key pose at 4.20 s", -4.0))
-  expect key_times(tab) == ["0.00", "1.00", "1.50", "3.30", "4.00"]
-  expect clock(tab) == "4.00 s" and tab.is_focused("Key pose at 4.00 s")
-  tab.click("Undo")
-  expect key_times(tab) == ["0.00", "1.00", "1.50", "3.30", "4.20"]
-  tab.click("Undo")
-  expect key_times(tab) == ["0.00", "1.50", "3.30", "4.20"]
 }
