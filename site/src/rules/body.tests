@@ -47,7 +47,7 @@ test "no bone comes near to failing the check on its aim, all the way round" {
   }
 }
 
-test "nor does the ball of a straight sole" {
+test "the ball of a straight sole never comes near to failing the check on its aim" {
   heel = Point { x: 0, y: 0 }
   for aim in 0..36_000 {
     reading = measured(heel, ball_between(heel, bone_end(heel, sole_length, F64(aim) / 100.0)))

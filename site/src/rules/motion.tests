@@ -166,7 +166,7 @@ test "a free arm never jumps between poses that the limits allow, at any lean" (
   expect_steady_swing(exercise, 0)
 }
 
-test "nor does it where the trunk gives way on the way" (
+test "a free arm never jumps where the trunk gives way between two poses" (
   limits: [u8; 4],
   from: [u8; 3],
   to: [u8; 3],
@@ -188,7 +188,7 @@ test "nor does it where the trunk gives way on the way" (
   expect_steady_swing(exercise, 0)
 }
 
-test "nor once it lets go of the rail, part of the way through a lean" (
+test "an arm never jumps once it lets go of the rail, part of the way through a lean" (
   from: [u8; 3],
   to: [u8; 3],
   grip: u8,
@@ -270,7 +270,7 @@ test "a tilted foot leaves the floor and lands with no jump, and never dips into
 }
 
 // The step runs from 600 to 1120. The foot gets past its edge before it goes below its top.
-test "nor does it jump or dip as it steps down from the step, or up onto it" {
+test "a tilted foot doesn't jump or dip as it steps down from the step, or up onto it" {
   set_time_limit(120s)
   (along, is_down) = (each(250, 380), each(true, false))
   for tilt in [20, 45] {

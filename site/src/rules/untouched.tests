@@ -95,7 +95,7 @@ test "a lean that goes away and back, in any steps, leaves the pose just as it w
   expect exercise == draft.exercise()
 }
 
-test "so does a lean that's stepped on against its limit, or the hip's" (
+test "a lean that's stepped against its limit or the hip's, and put back, leaves no trace" (
   draft: Draft,
   most: Raise,
 ) {
@@ -108,7 +108,7 @@ test "so does a lean that's stepped on against its limit, or the hip's" (
 }
 
 // The hips stay ahead of where they began and below it, so each leg stays long enough.
-test "so do hips that go away and back, whatever the raised foot's tilt" (
+test "hips that go away and back leave the pose just as it was, whatever the raised foot's tilt" (
   draft: Draft,
   tilt: Step,
   places: List<(Step, Step)>,
@@ -126,7 +126,7 @@ test "so do hips that go away and back, whatever the raised foot's tilt" (
 
 type BentLimb = Limb where it != :far_hand
 
-test "so does a hand or a foot that's nudged away and back, free or planted" (
+test "a hand or a foot that's nudged away and back, free or planted, leaves the pose as it was" (
   draft: Draft,
   limb: BentLimb,
   steps: List<(Step, Step)>,

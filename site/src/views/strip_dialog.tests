@@ -96,7 +96,7 @@ test "a printout has the whole strip on one sheet, and nothing else" {
   expect tab.texts(css(".sheet text[text-anchor=middle]")) == List.filled_by(poses, i => "{i + 1}")
 }
 
-test "so does the printout of a tall strip" {
+test "the printout of a tall strip is whole on one sheet" {
   set_time_limit(120s)
 
   // These are for A4 upright, and for Letter on its side.
