@@ -1,6 +1,6 @@
 // Saving and opening an exercise, as a file or in the browser's own storage.
 import test_tabs { css, open_tab, wait }
-import ./views/helpers { open_example, open_file, push_off, saved_copy, tally }
+import ./views/helpers { enter, open_example, open_file, push_off, saved_copy, tally }
 
 with test_tabs
 
@@ -16,6 +16,14 @@ test "an exercise is saved to a file and opened again, and a damaged file change
   tab.add_file(file.name, "application/json", file.body)
   tab.type(css("input[type=file]"), "step-up.json")
   expect tab.value("Title") == "Step up" and tab.count(css(".clip")) == 5
+}
+
+test "a copy is named by the words of its title, or is just an exercise if there are none" {
+  (title, name) = each(("  Sit  to Stand", "sit-to-stand.json"), (" ", "exercise.json"))
+  tab = open_tab("/")
+  enter(tab, "Title", title)
+  tab.click("Save a copy")
+  expect tab.downloads().map(it => it.name) == [name]
 }
 
 // The first version of the page saved this.

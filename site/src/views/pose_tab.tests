@@ -1,5 +1,5 @@
-import test_tabs { css, open_tab, wait }
-import ./helpers { body_at, enter, is_about, kept, knob, open_example, tally, tilt }
+import test_tabs { css, open_tab, role, wait }
+import ./helpers { body_at, enter, is_about, kept, knob, open_example, release, tally, tilt }
 
 with test_tabs
 
@@ -62,4 +62,15 @@ test "going to a pose's field pauses the playing" {
   wait(500ms)
   tab.focus("Lean")
   expect tab.is_visible("Play")
+}
+
+test "a contact that Length trims then lasts to the end, even once that's later again" {
+  tab = open_example("Squat at the rail")
+  enter(tab, "Length", "6")
+  release(tab, 110, ["near hand"])
+  expect tab.is_visible(role(:img, "Near hand on the rail, 0.00–5.45 s"))
+  for seconds in ["5", "6"] {
+    enter(tab, "Length", seconds)
+    expect tab.is_visible(role(:img, "Near hand on the rail, 0.00–{seconds}.00 s"))
+  }
 }

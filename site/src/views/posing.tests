@@ -2,14 +2,19 @@ import test_tabs
 import test_tabs
 import test_tabs
 import test_tabs
+import test_tabs { css }
 import ../rules/body { Part }
-import ../rules/contacts { release }
+import ../rules/contacts
 import ../rules/examples { Example }
 import ../rules/exercise { Exercise }
 import ../rules/frames { solve }
 import ../rules/geometry { Point }
+import ../rules/room { Surface }
 import ../rules/timeline { Pose }
-import ./helpers { body_at, dot, drag_dot, kept, offers, open_draft, open_example, release, tally }
+import ./helpers {
+  body_at, dot, drag_dot, enter, kept, knob, offers, open_draft, open_example, release, set_most,
+  tally,
+}
 
 with test_tabs
 
@@ -36,7 +41,7 @@ test "ten nudges or drags of a hand leave a raised, straight leg exactly where i
   set_time_limit(120s)
   is_dragged = each(false, true)
   var squat = Example.squat.exercise()
-  release(edit squat, :near_foot, 0)
+  contacts.release(edit squat, :near_foot, 0)
   squat.set_pose(0, Pose { ..squat.keys[0].pose, near_foot: Point { x: 1763, y: 517 } })
   tab = open_draft(squat)
   tab.click("Key pose at 0.00 s")
@@ -53,6 +58,31 @@ test "ten nudges or drags of a hand leave a raised, straight leg exactly where i
 
   expect body_at(tab, 0).far_arm.hand.x > before.far_arm.hand.x + 80
   expect body_at(tab, 0).near_leg == before.near_leg
+}
+
+test "the trunk gives way to a raised foot at the hip's limit, and comes back with the foot" {
+  tab = open_example("New exercise")
+  enter(tab, "Lean", "20")
+  set_most(tab, "Hip", "60")
+  tab.click("Pose")
+  release(tab, 0, ["near foot"])
+  before = kept(tab)
+  tab.focus(knob("Near foot"))
+  for (key, lean) in [("shift+up", "13"), ("shift+down", "20")] {
+    for _ in 0..6 { tab.press(key) }
+    expect tab.value("Lean") == lean
+  }
+
+  expect kept(tab) == before
+}
+
+test "a planted foot slides only as far as the step's edge, and its other contact stays" {
+  tab = open_example("Step up")
+  tab.click("Key pose at 5.60 s")
+  for _ in 0..3 { tab.press_in(knob("Near foot"), "shift+left") }
+  expect kept(tab).clips.filter(it => it.part == :near_foot).map(it => (it.surface, Int(it.along)))
+    == [(Surface.floor, 940), (Surface.step, 0)]
+  expect tab.texts(css(".verdict em")) == ["Near foot out of reach"]
 }
 
 fn with_near_hand(exercise: Exercise, frame: Int, x: Int, y: Int) -> Exercise {

@@ -1,5 +1,8 @@
 import test_tabs { BrowserTab, css, open_tab, role }
-import ./helpers { Stroke, by_frames, clock, drag, hold, open_example, periods, problems, width_of }
+import ./helpers {
+  Stroke, by_frames, clock, drag, hold, kept, key_times, knob, open_example, periods, place_of,
+  problems, release, width_of,
+}
 
 with test_tabs
 
@@ -36,6 +39,16 @@ test "dragging a key pose takes the playhead along, and a rushed rise is reporte
   expect problems(tab).has("Too quick to judge")
 }
 
+test "the arrow keys move a key pose and the playhead, and stop a frame short of its neighbor" {
+  tab = open_example("Rise from a chair")
+  tab.press_in("Key pose at 3.30 s", "shift+right")
+  expect key_times(tab) == ["0.00", "1.50", "3.55", "4.20"]
+  for _ in 0..3 { tab.press("shift+right") }
+  expect key_times(tab) == ["0.00", "1.50", "4.15", "4.20"] and clock(tab) == "4.15 s"
+  tab.click("Undo")
+  expect key_times(tab) == ["0.00", "1.50", "4.05", "4.20"]
+}
+
 test "a drag ends if another tab takes its clip away" {
   tab = open_tab("/")
   hold(tab, by_frames(tab, css(".lane-far_foot .clip-end"), -10.0))
@@ -54,6 +67,18 @@ test "releasing both feet leaves no support, and planting one brings it back" {
   expect tab.count(css(".base")) == 0
   tab.click("Plant far foot")
   expect problems(tab) == [] and tab.is_visible(role(:img, "Far foot on the floor, 0.00–4.00 s"))
+}
+
+test "planting on the frame just after a contact carries it on, wherever the part is posed" {
+  tab = open_example("Squat at the rail")
+  release(tab, 40, ["near hand"])
+  before = place_of(tab, "Near hand")
+  tab.press_in(knob("Near hand"), "shift+left")
+  expect place_of(tab, "Near hand") != before
+  tab.click("Plant near hand")
+  expect kept(tab).clips.filter(it => it.part == :near_hand)
+    == [Clip { part: :near_hand, surface: :rail, along: 150, first: 0, last: 80 }]
+  expect tab.is_visible("Balanced on every frame")
 }
 
 test "dragging along the graph scrubs to the frame under the pointer" {
