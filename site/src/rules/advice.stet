@@ -9,7 +9,7 @@ import ./frames { Frame, is_solution, solve, solve_frame }
 import ./geometry { Point }
 import ./joints { is_within }
 import ./motion { Motion }
-import ./posing { has_same_feet, key_pose, leg_reach, shown_pose, trunk_moved }
+import ./posing { has_same_feet, leg_reach, shown_pose, trunk_moved }
 import ./timeline { Clip, Pose, frames_a_second }
 
 // The hips move `ahead` by that many millimeters, or back if it's negative, and sink by `down`.
@@ -166,7 +166,7 @@ spec fn only_moves_hips(pose: Pose, shown: Pose, ahead: Int, down: Int) -> Bool 
 
 // The feet stay as they were posed, or for a new key pose as they were shown.
 spec fn spares_feet(pose: Pose, before: Exercise, frame: Int) -> Bool {
-  has_same_feet(pose, key_pose(before, frame) else shown_pose(before, frame))
+  has_same_feet(pose, before.key_pose(frame) else shown_pose(before, frame))
 }
 
 spec fn only_releases(after: [Clip], before: [Clip], clip: Clip, last: Int) -> Bool {

@@ -117,6 +117,8 @@ pub fn Exercise.reset_limits(edit self) { @limits = Limits {} }
 
 pub fn Exercise.key_at(self, frame: Int) -> Int? { @keys.find_where(it => it.frame == frame) }
 
+pub fn Exercise.key_pose(self, frame: Int) -> Pose? { @keys[try @key_at(frame)].pose }
+
 pub fn Exercise.clip_at(self, part: Part, frame: Int) -> Int? {
   @clips.find_where(clip => clip.part == part and clip.is_active(frame))
 }

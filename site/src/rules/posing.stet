@@ -89,10 +89,6 @@ fn is_same_place(a: Point, b: Point) -> Bool {
   (a.x - b.x).abs() <= rounding and (a.y - b.y).abs() <= rounding
 }
 
-pub fn key_pose(exercise: Exercise, number: Int) -> Pose? {
-  exercise.keys.first_where(it => it.frame == number)?.pose
-}
-
 fn whole_tilt(exercise: Exercise, foot: Foot, number: Int) -> Int {
   claim every keyframe in exercise.keys {
     if keyframe.frame == number { result == keyframe.pose.tilt(foot) }
@@ -171,7 +167,7 @@ fn with_trunk(pose: Pose, hips: Point, lean: Int) -> Pose {
 // What a lean or a move of the hips makes of a frame. It carries the free hands along from where
 // they are in `start`, and leaves the other limbs as they were posed.
 pub fn trunk_moved(exercise: Exercise, number: Int, start: Pose, hips: Point, lean: Int) -> Pose {
-  posed = key_pose(exercise, number) else start
+  posed = exercise.key_pose(number) else start
   var moved = with_trunk(start, hips, lean)
   for limb in [Part.near_hand, Part.far_hand, Part.near_foot, Part.far_foot] {
     if not exercise.is_carried(limb, number) { moved.put(limb, posed.place(limb)) }
@@ -264,7 +260,7 @@ pub fn set_tilt(edit exercise: Exercise, number: FrameNumber, foot: Foot, degree
     if now.frame == number { now.pose.tilt(foot) == degrees.clamp(-90, 90) }
   }
 
-  var pose = key_pose(exercise, number) else shown_pose(exercise, number)
+  var pose = exercise.key_pose(number) else shown_pose(exercise, number)
   pose.set_tilt(foot, degrees)
   if exercise.clip_at(foot, number) is some(index) {
     pose.put(foot, exercise.clips[index].target(exercise.room, F64(pose.tilt(foot))).point())
@@ -275,7 +271,7 @@ pub fn set_tilt(edit exercise: Exercise, number: FrameNumber, foot: Foot, degree
 
 // These two keep what the body made of the edit, so that it hides no place that wasn't reached.
 fn move_limb(edit exercise: Exercise, number: FrameNumber, shown: Pose, limb: Part, to: Point) {
-  posed = key_pose(exercise, number) else shown
+  posed = exercise.key_pose(number) else shown
   var wanted = copy shown
   wanted.put(limb, to)
   exercise.set_pose(number, with_limb(posed, limb, wanted))

@@ -15,12 +15,13 @@ fn add_key_pose(frame: Int) {
 
 pub view PoseTab() {
   frame = playback.playhead
-  keyframe = editor.exercise.keys.first_where(it => it.frame == frame)
+  index = editor.exercise.key_at(frame)
+  caption = index.map(it => editor.exercise.keys[it].caption) else ""
 
   // These fields are about one frame, so the playhead holds still while they're in use.
   <div class="settings" on.focusin={playback.pause()}>
     <div class="setting">
-      if keyframe is none {
+      if index is none {
         <h2>"In between, at {words.time(frame)}"</h2>
         <button class="small" on.click={add_key_pose(frame)}>"Add key pose"</button>
       } else {
@@ -38,12 +39,12 @@ pub view PoseTab() {
       "Caption for the strip"
       // This goes by the key pose and not its time, so that a retiming doesn't take the focus away.
       <input
-        key={editor.exercise.key_at(frame)}
+        key={index}
         maxlength={longest_caption}
-        disabled={keyframe is none}
-        placeholder={if keyframe is none { "Only a key pose has one" } else { "What to do here" }}
-        value={keyframe?.caption else ""}
-        data-kept={keyframe?.caption else ""}
+        disabled={index is none}
+        placeholder={if index is none { "Only a key pose has one" } else { "What to do here" }}
+        value={caption}
+        data-kept={caption}
         on.change={editor.change(it => it.set_caption(frame, value.trim()))}
       />
     </label>
