@@ -6,7 +6,10 @@ import ./rules/body { Part }
 import ./rules/checkup { Checkup }
 import ./rules/examples { Example }
 import ./rules/exercise { Exercise }
-import ./views/helpers { apply_only_cure, enter, expect_no_support, kept, offers_with_outcomes, open_example, release, set_most, tally }
+import ./views/helpers {
+  apply_only_cure, enter, expect_no_support, kept, offers_with_outcomes, open_example, release,
+  set_most, tally,
+}
 
 with test_tabs
 

@@ -7,9 +7,11 @@ import ./exercise { Exercise, has_same_setting, is_reposed }
 import ./findings { Finding, flaws_at }
 import ./frames { Frame, is_solution, solve, solve_frame }
 import ./geometry { Point }
+import ./hip_reach { leg_reach }
 import ./joints { is_within }
 import ./motion { Motion }
-import ./posing { has_same_feet, leg_reach, shown_pose, trunk_moved }
+import ./posing { has_same_feet, trunk_moved }
+import ./shown { shown_pose }
 import ./timeline { Clip, Pose, frames_a_second }
 
 // The hips move `ahead` by that many millimeters, or back if it's negative, and sink by `down`.

@@ -1,8 +1,9 @@
 // Ways to edit contact clips that always leave them fitting on the timeline.
 import ./body { Part }
 import ./exercise { Exercise }
-import ./posing { along, level_place, shown_pose }
+import ./posing { along, level_place }
 import ./room { Surface }
+import ./shown { shown_pose }
 import ./timeline { Clip, FrameNumber }
 
 // Plants a part on the nearest surface, from this frame until its next clip or the end.

@@ -1,15 +1,16 @@
 // What a drag does to the exercise. Posing a frame makes it a key pose, starting from what's shown.
 // An edit of a key pose only changes the places that it has to do with.
-import ./body { Foot, Part, feet, shin_length, thigh_length }
+import ./body { Foot, Part, feet }
 import ./exercise { Exercise, is_reposed }
 import ./foot { ankle_shift, on_sole }
 import ./frames { Frame, solve_frame }
-import ./geometry { Point, Vector, turned_near, whole, whole_numbers_are_kept }
+import ./geometry { Point, Vector, turned_near, whole }
+import ./hip_reach { within_reach }
 import ./joints { Joint }
 import ./motion { Motion, tilt_at }
-import ./reach { aim_leg, ankle_strain }
 import ./room { Surface }
-import ./timeline { Clip, FrameNumber, Place, Pose, nearest_place, shoulder_above, steepest_tilt }
+import ./shown { is_kept, is_same_place, shown_pose }
+import ./timeline { Clip, FrameNumber, Pose, steepest_tilt }
 
 pub type Handle = shoulders | part(Part) | tilt(Foot)
 
@@ -39,106 +40,6 @@ pub fn Handle.origin(self, exercise: Exercise, number: Int) -> Point {
 // far one's is longer.
 fn lever_end(ankle: Vector, foot: Foot, tilt: F64) -> Vector {
   ankle.plus(on_sole(if foot == :near_foot { -110 } else { -240 }, tilt))
-}
-
-pub fn shown_pose(exercise: Exercise, number: Int) -> Pose {
-  claim shows(result, solve_frame(Motion(exercise), number), exercise)
-
-  // All posing and advice start from this, so it's why they leave a key pose's tilts alone.
-  claim every keyframe in exercise.keys {
-    if keyframe.frame == number {
-      result.near_tilt == keyframe.pose.near_tilt and result.far_tilt == keyframe.pose.far_tilt
-    }
-  }
-
-  motion = Motion(exercise)
-  frame = solve_frame(motion, number)
-  (lean, hips) = (whole(frame.posture.lean), nearest_place(frame.body.hips))
-  shoulder = shoulder_above(hips.vector(), F64(lean)).point()
-  Pose {
-    lean,
-    hips,
-    near_foot: shown_place(motion, frame, :near_foot, shoulder),
-    far_foot: shown_place(motion, frame, :far_foot, shoulder),
-    near_hand: shown_place(motion, frame, :near_hand, shoulder),
-    far_hand: shown_place(motion, frame, :far_hand, shoulder),
-    near_tilt: whole_tilt(exercise, :near_foot, number),
-    far_tilt: whole_tilt(exercise, :far_foot, number),
-  }
-}
-
-// The drawn bones are a little short, so a limb that was read back off them would shrink with each
-// edit. One that gets to where it's wanted keeps that very place. A free hand goes by `shoulder`,
-// which is the pose's own, so that rounding the lean doesn't bend its arm.
-fn shown_place(motion: Motion, frame: Frame, limb: Part, shoulder: Point) -> Place {
-  claim shows_limb(result, limb, shoulder, frame, motion.exercise)
-
-  var drawn = frame.body.place(limb), wanted = motion.wanted(limb, frame.number).point()
-  if motion.exercise.is_carried(limb, frame.number) {
-    drawn = drawn.moved(shoulder.x - frame.body.shoulder.x, shoulder.y - frame.body.shoulder.y)
-    wanted = wanted.moved(shoulder.x, shoulder.y)
-  }
-
-  nearest_place(if is_same_place(wanted, drawn) { wanted } else { drawn })
-}
-
-// Rounding a limb's bones and its shoulder moves its end by up to this many millimeters each way.
-const rounding = 5
-
-fn is_same_place(a: Point, b: Point) -> Bool {
-  (a.x - b.x).abs() <= rounding and (a.y - b.y).abs() <= rounding
-}
-
-fn whole_tilt(exercise: Exercise, foot: Foot, number: Int) -> Int {
-  claim every keyframe in exercise.keys {
-    if keyframe.frame == number { result == keyframe.pose.tilt(foot) }
-  }
-
-  tilt = tilt_at(exercise, foot, number)
-  prove every keyframe in exercise.keys {
-    if keyframe.frame == number { whole(tilt) == keyframe.pose.tilt(foot) }
-  } by {
-    if keyframe.frame == number { whole_numbers_are_kept(tilt, keyframe.pose.tilt(foot)) }
-  }
-
-  whole(tilt)
-}
-
-spec fn shows(pose: Pose, frame: Frame, exercise: Exercise) -> Bool {
-  shoulder = pose.shoulder().point()
-  (F64(pose.lean) - frame.posture.lean).abs() <= 0.51
-    and is_kept(pose.hips, frame.body.hips)
-    and shows_limb(pose.near_foot, :near_foot, shoulder, frame, exercise)
-    and shows_limb(pose.far_foot, :far_foot, shoulder, frame, exercise)
-    and shows_limb(pose.near_hand, :near_hand, shoulder, frame, exercise)
-    and shows_limb(pose.far_hand, :far_hand, shoulder, frame, exercise)
-}
-
-spec fn shows_limb(
-  place: Point,
-  limb: Part,
-  shoulder: Point,
-  frame: Frame,
-  exercise: Exercise,
-) -> Bool {
-  opaque
-
-  (joint, drawn) = (frame.body.place(limb), frame.body.shoulder)
-  if exercise.is_carried(limb, frame.number) {
-    is_about(place, joint.x + shoulder.x - drawn.x, joint.y + shoulder.y - drawn.y)
-  } else {
-    is_about(place, joint.x, joint.y)
-  }
-}
-
-spec fn is_about(place: Point, x: Int, y: Int) -> Bool {
-  (place.x - x.clamp(-10_000, 10_000)).abs() <= 5
-    and (place.y - y.clamp(-10_000, 10_000)).abs() <= 5
-}
-
-// A pose can't hold a place that's over 10 m away.
-spec fn is_kept(place: Point, joint: Point) -> Bool {
-  place.x == joint.x.clamp(-10_000, 10_000) and place.y == joint.y.clamp(-10_000, 10_000)
 }
 
 pub spec fn has_same_feet(a: Pose, b: Pose) -> Bool {
@@ -312,45 +213,6 @@ fn tilt_toward(exercise: Exercise, number: Int, foot: Foot, to: Point) -> Int {
     ankle = if is_planted { level.plus(ankle_shift(F64(tilt))) } else { shown.vector() }
     lever_end(ankle, foot, F64(tilt)).minus(to.vector()).length()
   }) else panic("there are tilts to choose from")
-}
-
-// The hips are posed no farther than this from a planted ankle. It spares a millimeter of rounding.
-pub const leg_reach = thigh_length + shin_length - 1
-
-// Dragging the hips stops short of pulling a planted foot off the ground.
-fn within_reach(exercise: Exercise, number: Int, pose: Pose, wanted: Point) -> Point {
-  reach = F64(leg_reach)
-  planted = exercise.clips.filter(clip => clip.part.is_foot() and clip.is_active(number))
-  var hips = wanted.vector()
-  for _ in 0..8 {  // Drawing back toward one foot can overstretch the other leg.
-    for clip in planted {
-      ankle = clip.target(exercise.room, F64(pose.tilt(clip.part)))
-      distance = hips.minus(ankle).length()
-      if distance > reach { hips = ankle.part_way(hips, reach / distance) }
-    }
-  }
-
-  // A tilted foot's ankle can come to its limit first, so the hips then go back toward their start.
-  tilted = planted.filter(clip => pose.tilt(clip.part) != 0)
-  (start, steps) = (pose.hips.vector(), whole(hips.minus(pose.hips.vector()).length()) + 1)
-  for step in 0..steps {
-    place = hips.part_way(start, F64(step) / F64(steps)).point()
-    if not tilted.any(clip => overturns(exercise, clip, pose, place)) { return place }
-  }
-
-  pose.hips
-}
-
-// An ankle that's this many degrees past its limit has already let its foot go.
-const loose_strain = 2.0
-
-// Whether moving the hips would ask more of a planted foot's ankle than it has.
-fn overturns(exercise: Exercise, clip: Clip, pose: Pose, hips: Point) -> Bool {
-  (tilt, limits) = (F64(pose.tilt(clip.part)), exercise.limits)
-  ankle = clip.target(exercise.room, tilt)
-  before = ankle_strain(aim_leg(ankle.minus(pose.hips.vector()), limits), tilt, limits)
-  before < loose_strain
-    and ankle_strain(aim_leg(ankle.minus(hips.vector()), limits), tilt, limits) > before
 }
 
 // Where a part that's at this place would be with no tilt, which is what its clip goes by.

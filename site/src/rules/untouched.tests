@@ -5,13 +5,12 @@ import ./checkup { Checkup }
 import ./contacts { plant, release }
 import ./examples { Example }
 import ./exercise { Exercise }
-import ./frames { solve_frame }
 import ./grips { pull }
 import ./helpers { at, body_at, on_floor, standing, standing_with }
 import ./joints { ArmAngles, LegAngles, Posture }
-import ./motion { Motion }
-import ./posing { set_lean, set_tilt, shown_pose }
+import ./posing { set_lean, set_tilt }
 import ./room { Prop, Surface }
+import ./shown { shown_pose }
 import ./timeline { Pose }
 
 type Limb = Part where it != :hips

@@ -1,5 +1,7 @@
 import test_tabs { css, open_tab, role }
-import ./helpers { clock, enter, expect_no_support, offers, open_example, periods, problems, release, tally }
+import ./helpers {
+  clock, enter, expect_no_support, offers, open_example, periods, problems, release, tally,
+}
 
 with test_tabs
 

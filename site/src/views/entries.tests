@@ -1,7 +1,10 @@
 // An entry that's left unfinished is kept, and whatever leaves it then acts as it would after
 // Enter.
 import test_tabs { BrowserTab, css, open_tab }
-import ./helpers { Pointer, Stroke, by_frames, clock, dot, drag, finish_search, has_length, kept, key_times, offers, open_example, press, problems, release, tally, width_of }
+import ./helpers {
+  Pointer, Stroke, by_frames, clock, dot, drag, finish_search, has_length, kept, key_times, offers,
+  open_example, press, problems, release, tally, width_of,
+}
 
 with test_tabs
 

@@ -4,7 +4,8 @@ import ../playback
 import ../rules/body { feet }
 import ../rules/exercise { longest_caption }
 import ../rules/geometry { whole }
-import ../rules/posing { set_lean, set_tilt, shown_pose }
+import ../rules/posing { set_lean, set_tilt }
+import ../rules/shown { shown_pose }
 import ../words
 import ./fields { NumberField }
 

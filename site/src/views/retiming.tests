@@ -1,5 +1,7 @@
 import test_tabs { BrowserTab, css, role }
-import ./helpers { clock, enter, has_length, key_times, offers, open_example, periods, problems, tally }
+import ./helpers {
+  clock, enter, has_length, key_times, offers, open_example, periods, problems, tally,
+}
 
 with test_tabs
 

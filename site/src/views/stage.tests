@@ -1,5 +1,8 @@
 import test_tabs { BrowserTab, css, open_tab }
-import ./helpers { clock, dot, drag, drag_dot, enter, finish_search, hold, is_inside, knob, on_stage, open_example, place_of, problems }
+import ./helpers {
+  clock, dot, drag, drag_dot, enter, finish_search, hold, is_inside, knob, on_stage, open_example,
+  place_of, problems,
+}
 
 with test_tabs
 

@@ -1,7 +1,11 @@
 // What the Check list offers for a fall, and what previewing or applying that does.
 import test_tabs { BrowserTab, css, open_tab }
 import ../rules/frames { solve }
-import ./helpers { apply_only_cure, body_at, enter, expect_no_support, finish_search, hips_untried, is_about, kept, no_offer, offers, offers_with_outcomes, open_example, periods, problems, release, set_most, tally, tilt }
+import ./helpers {
+  apply_only_cure, body_at, enter, expect_no_support, finish_search, hips_untried, is_about, kept,
+  no_offer, offers, offers_with_outcomes, open_example, periods, problems, release, set_most, tally,
+  tilt,
+}
 
 with test_tabs
 

@@ -1,7 +1,10 @@
 // How the page shows and judges a foot that's tilted.
 import test_tabs { BrowserTab, css, role }
 import ../rules/frames { solve }
-import ./helpers { body_at, enter, hips_untried, is_about, kept, no_offer, offers, open_example, periods, place_of, problems, push_off, tally, tilt }
+import ./helpers {
+  body_at, enter, hips_untried, is_about, kept, no_offer, offers, open_example, periods, place_of,
+  problems, push_off, tally, tilt,
+}
 
 with test_tabs
 
