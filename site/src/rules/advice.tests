@@ -1,10 +1,12 @@
 import ./body { Part }
 import ./contacts { plant, set_last }
+import ./dots { drag }
 import ./examples { Example }
 import ./findings { review }
+import ./furnishing { move_prop }
 import ./helpers { at, on_both_feet, on_floor, set_range, standing, standing_with, tilt_both }
 import ./joints { Degrees, Joint, Range }
-import ./posing { drag, move_prop, set_lean, set_tilt }
+import ./posing { set_lean, set_tilt }
 import ./room { Prop, furniture }
 import ./timeline { FrameNumber, Pose }
 

@@ -1,7 +1,10 @@
 // Ways to edit contact clips that always leave them fitting on the timeline.
 import ./body { Part }
 import ./exercise { Exercise }
-import ./posing { along, level_place }
+import ./foot { ankle_shift }
+import ./geometry { Point }
+import ./motion { tilt_at }
+import ./posing { trunk_moved }
 import ./room { Surface }
 import ./shown { shown_pose }
 import ./timeline { Clip, FrameNumber }
@@ -56,6 +59,39 @@ pub fn set_surface(edit exercise: Exercise, index: Size, surface: Surface) {
   clip = exercise.clips[index]
   x = clip.anchor(exercise.room).x
   _ = exercise.set_clip(index, Clip { ..clip, surface, along: along(exercise, surface, x) })
+}
+
+// Slides a contact along its surface, for the whole of its clip.
+pub fn slide(edit exercise: Exercise, index: Size, x: Int) {
+  clip = exercise.clips[index]
+  slid = Clip { ..clip, along: along(exercise, clip.surface, x) }
+  if exercise.set_clip(index, slid) { carry_keys(edit exercise, slid, slid.along - clip.along, 0) }
+}
+
+// When a contact moves, so does its part in the key poses that it covers. Otherwise, shortening the
+// clip would make the part jump back to where it used to be.
+pub fn carry_keys(edit exercise: Exercise, clip: Clip, across: Int, up: Int) {
+  for keyframe in exercise.keys.filter(it => clip.is_active(it.frame)) {
+    var pose = copy keyframe.pose
+    place = pose.place(clip.part).moved(across, up)
+    if clip.part == :hips {
+      pose = trunk_moved(exercise, keyframe.frame, pose, place, pose.lean)
+    } else {
+      pose.put(clip.part, place)
+    }
+
+    exercise.set_pose(keyframe.frame, pose)
+  }
+}
+
+// Where a part that's at this place would be with no tilt, which is what its clip goes by.
+pub fn level_place(exercise: Exercise, part: Part, number: Int, place: Point) -> Point {
+  place.vector().minus(ankle_shift(tilt_at(exercise, part, number))).point()
+}
+
+// How far along a surface x is, or its nearer end.
+fn along(exercise: Exercise, surface: Surface, x: Int) -> Int {
+  (x - exercise.room.prop(surface).left).clamp(0, surface.length)
 }
 
 // These are the first and last frames that a clip could grow to.

@@ -1,7 +1,8 @@
 // The things that can be taken hold of, and what pulling each one does.
 import ./contacts
+import ./dots { Handle, drag }
 import ./exercise { Exercise }
-import ./posing { Handle, drag, move_prop }
+import ./furnishing { move_prop }
 import ./room { Surface }
 import ./timeline { FrameNumber }
 

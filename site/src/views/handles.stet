@@ -5,9 +5,9 @@ import ../dragging
 import ../editor
 import ../playback
 import ../rules/body { feet }
+import ../rules/dots { Handle }
 import ../rules/geometry { Point, Vector }
 import ../rules/grips { Grip }
-import ../rules/posing { Handle }
 import ./marks { Shapes }
 
 // Where two overlap, the later one is on top.

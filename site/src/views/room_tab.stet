@@ -1,6 +1,6 @@
 // Which furniture is in the room, and where.
 import ../editor
-import ../rules/posing { move_prop }
+import ../rules/furnishing { move_prop }
 import ../rules/room { Prop, Surface, furniture }
 import ./fields { NumberField }
 

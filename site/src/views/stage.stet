@@ -4,8 +4,8 @@ import ../dragging
 import ../editor
 import ../playback
 import ../rules/body { feet }
+import ../rules/dots { Handle }
 import ../rules/frames { Frame }
-import ../rules/posing { Handle }
 import ../rules/room { room_width }
 import ../words
 import ./check
