@@ -10,7 +10,7 @@ import ./geometry { Point }
 import ./hip_reach { leg_reach }
 import ./joints { is_within }
 import ./motion { Motion }
-import ./posing { has_same_feet, trunk_moved }
+import ./posing { has_same_feet, pose_around_trunk }
 import ./shown { shown_pose }
 import ./timeline { Clip, Pose, frames_a_second }
 
@@ -279,11 +279,11 @@ fn apply(exercise: Exercise, change: Change) -> Exercise? {
     :hips(frame, ahead, down) => {
       shown = shown_pose(exercise, frame)
       hips = shown.hips.moved(ahead, -down)
-      changed.set_pose(frame, trunk_moved(exercise, frame, shown, hips, shown.lean))
+      changed.set_pose(frame, pose_around_trunk(exercise, frame, shown, hips, shown.lean))
     }
     :lean(frame, _, to) => {
       shown = shown_pose(exercise, frame)
-      changed.set_pose(frame, trunk_moved(exercise, frame, shown, shown.hips, to))
+      changed.set_pose(frame, pose_around_trunk(exercise, frame, shown, shown.hips, to))
     }
     :release(clip, last) => {
       if not changed.set_clip(try exercise.clips.find(clip), Clip { ..clip, last }) { return none }

@@ -4,7 +4,7 @@ import ./exercise { Exercise }
 import ./foot { ankle_shift }
 import ./geometry { Point }
 import ./motion { tilt_at }
-import ./posing { trunk_moved }
+import ./posing { pose_around_trunk }
 import ./room { Surface }
 import ./shown { shown_pose }
 import ./timeline { Clip, FrameNumber }
@@ -75,7 +75,7 @@ pub fn carry_keys(edit exercise: Exercise, clip: Clip, across: Int, up: Int) {
     var pose = copy keyframe.pose
     place = pose.place(clip.part).moved(across, up)
     if clip.part == :hips {
-      pose = trunk_moved(exercise, keyframe.frame, pose, place, pose.lean)
+      pose = pose_around_trunk(exercise, keyframe.frame, pose, place, pose.lean)
     } else {
       pose.put(clip.part, place)
     }

@@ -1,46 +1,13 @@
-// The edits of a pose. Posing a frame makes it a key pose, starting from what's shown.
-// An edit of a key pose only changes the places that it has to do with.
-import ./body { Foot, Part, feet }
+// The edits of a pose. Posing a frame makes it a key pose, starting from what's shown, and an edit
+// only changes the places that it has to do with.
+import ./body { Foot, Part }
 import ./exercise { Exercise, is_reposed }
 import ./geometry { Point }
 import ./joints { Joint }
 import ./shown { is_kept, is_same_place, shown_pose }
 import ./timeline { FrameNumber, Pose }
 
-pub spec fn has_same_feet(a: Pose, b: Pose) -> Bool {
-  a.near_foot == b.near_foot
-    and a.far_foot == b.far_foot
-    and a.near_tilt == b.near_tilt
-    and a.far_tilt == b.far_tilt
-}
-
-// Moves the trunk, and carries the hands along with the shoulders. Each shoulder is rounded by
-// itself, so that small moves add up to just what one large one does.
-fn with_trunk(pose: Pose, hips: Point, lean: Int) -> Pose {
-  claim result.lean == lean and is_kept(result.hips, hips)
-  claim has_same_feet(result, pose)
-
-  var moved = Pose { ..pose, lean }
-  moved.put(:hips, hips)
-  (from, to) = (pose.shoulder().point(), moved.shoulder().point())
-  for hand in [Part.near_hand, Part.far_hand] {
-    moved.put(hand, pose.place(hand).moved(to.x - from.x, to.y - from.y))
-  }
-
-  moved
-}
-
-// What a lean or a move of the hips makes of a frame. It carries the free hands along from where
-// they are in `start`, and leaves the other limbs as they were posed.
-pub fn trunk_moved(exercise: Exercise, number: Int, start: Pose, hips: Point, lean: Int) -> Pose {
-  posed = exercise.key_pose(number) else start
-  var moved = with_trunk(start, hips, lean)
-  for limb in [Part.near_hand, Part.far_hand, Part.near_foot, Part.far_foot] {
-    if not exercise.is_carried(limb, number) { moved.put(limb, posed.place(limb)) }
-  }
-
-  moved
-}
+const limbs: List<Part> = [:near_hand, :far_hand, :near_foot, :far_foot]
 
 pub fn set_lean(edit exercise: Exercise, number: FrameNumber, lean: Int) {
   shown = shown_pose(exercise, number)
@@ -64,15 +31,18 @@ pub fn set_tilt(edit exercise: Exercise, number: FrameNumber, foot: Foot, degree
   exercise.set_pose(number, pose)
 }
 
-// These two keep what the body made of the edit, so that it hides no place that wasn't reached.
+// Puts a free hand or foot as near to a place as the body can get it.
 pub fn move_limb(edit exercise: Exercise, number: FrameNumber, shown: Pose, limb: Part, to: Point) {
   posed = exercise.key_pose(number) else shown
   var wanted = copy shown
   wanted.put(limb, to)
-  exercise.set_pose(number, with_limb(posed, limb, wanted))
-  exercise.set_pose(number, with_limb(posed, limb, shown_pose(exercise, number)))
+  taken = pose_taken(exercise, number, with_limb(posed, limb, wanted))
+  exercise.set_pose(number, with_limb(posed, limb, taken))
 }
 
+// Puts the trunk as near to these hips and this lean as the body can get it. The free hands go
+// along, and so does a free foot that's pulled from its place. The other limbs stay as they were
+// posed.
 pub fn move_trunk(
   edit exercise: Exercise,
   number: FrameNumber,
@@ -80,20 +50,69 @@ pub fn move_trunk(
   hips: Point,
   lean: Int,
 ) {
-  exercise.set_pose(number, trunk_moved(exercise, number, shown, hips, lean))
-  taken = shown_pose(exercise, number)
-  var pose = trunk_moved(exercise, number, taken, taken.hips, taken.lean)
-  for foot in feet.filter(it => exercise.clip_at(it, number) is none) {
-    is_pulled_along = not is_same_place(shown.place(foot), taken.place(foot))
-    if is_pulled_along { pose.put(foot, taken.place(foot)) }
+  asked = pose_around_trunk(exercise, number, shown, hips, lean)
+  var pose = pose_taken(exercise, number, asked)
+  for limb in limbs {
+    is_free = exercise.clip_at(limb, number) is none
+    goes_along = limb.is_hand() or not is_same_place(shown.place(limb), pose.place(limb))
+    if not (is_free and goes_along) { pose.put(limb, asked.place(limb)) }
   }
 
   exercise.set_pose(number, pose)
 }
 
+// What the body would make of a key pose, within its limits and its limbs' lengths. An edit keeps
+// that and not what it asked for, so that it hides no place that wasn't reached.
+fn pose_taken(exercise: Exercise, number: FrameNumber, asked: Pose) -> Pose {
+  var trial = exercise
+  trial.set_pose(number, asked)
+  shown_pose(trial, number)
+}
+
 // Gives a pose one limb of another. A limit or a contact may have put that one's trunk elsewhere.
 fn with_limb(pose: Pose, limb: Part, other: Pose) -> Pose {
   var changed = pose
-  changed.put(limb, with_trunk(other, pose.hips, pose.lean).place(limb))
+  changed.put(limb, carrying_hands_to(other, pose.hips, pose.lean).place(limb))
   changed
+}
+
+// The key pose that a lean or a move of the hips asks for. It carries the free hands along from
+// where they are in `start`, and leaves the other limbs as they were posed.
+pub fn pose_around_trunk(
+  exercise: Exercise,
+  number: Int,
+  start: Pose,
+  hips: Point,
+  lean: Int,
+) -> Pose {
+  posed = exercise.key_pose(number) else start
+  var moved = carrying_hands_to(start, hips, lean)
+  for limb in limbs {
+    if not exercise.is_carried(limb, number) { moved.put(limb, posed.place(limb)) }
+  }
+
+  moved
+}
+
+// Both hands keep their places from the shoulders, free or not. Each shoulder is rounded by
+// itself, so that small moves add up to just what one large one does.
+fn carrying_hands_to(pose: Pose, hips: Point, lean: Int) -> Pose {
+  claim result.lean == lean and is_kept(result.hips, hips)
+  claim has_same_feet(result, pose)
+
+  var moved = Pose { ..pose, lean }
+  moved.put(:hips, hips)
+  (from, to) = (pose.shoulder().point(), moved.shoulder().point())
+  for hand in [Part.near_hand, Part.far_hand] {
+    moved.put(hand, pose.place(hand).moved(to.x - from.x, to.y - from.y))
+  }
+
+  moved
+}
+
+pub spec fn has_same_feet(a: Pose, b: Pose) -> Bool {
+  a.near_foot == b.near_foot
+    and a.far_foot == b.far_foot
+    and a.near_tilt == b.near_tilt
+    and a.far_tilt == b.far_tilt
 }
