@@ -49,57 +49,63 @@ pub fn suggestions_for(found: [Advice], exercise: Exercise, finding: Finding) ->
   found[try found.find_where(it => it.finding == finding and it.exercise == exercise)].suggestions
 }
 
-data Problem { exercise: Exercise, frames: [Frame], finding: Finding }
+// A finding that's a fall, with the exercise and the frames that it was found in.
+data Fall { exercise: Exercise, frames: [Frame], finding: Finding }
+
+// A cure steadies all of a fall's frames, and a help steadies at least one.
+type Goal = cure | help
 
 // Gives at most one change of each kind. One that only helps is left out if another is a cure.
 pub fn suggest(exercise: Exercise, frames: [Frame], finding: Finding) -> List<Suggestion> {
   claim every suggestion in result { is_safe(suggestion, exercise, frames, finding) }
 
   if not finding.fault.is_fall() { return [] }
-  problem = Problem { exercise, frames, finding }
+  fall = Fall { exercise, frames, finding }
 
   // A search for a cure is far quicker, since it can drop a change at its first unsteady frame.
-  cures = problem.search(1)
-  if cures.is_empty() { problem.search(finding.last - finding.first + 1) } else { cures }
+  cures = fall.search(:cure)
+  if cures.is_empty() { fall.search(:help) } else { cures }
 }
 
-// Finds the best change of each kind that leaves fewer than this many frames to mend.
-fn Problem.search(self, fewer_than: Int) -> List<Suggestion> {
+// Finds the best change of each kind that meets the goal.
+fn Fall.search(self, goal: Goal) -> List<Suggestion> {
   claim every suggestion in result { is_safe(suggestion, @exercise, @frames, @finding) }
 
   var found = List<Suggestion>()
-  @add_best(edit found, @hip_moves(), fewer_than)
+  @add_best(edit found, @hip_moves(), goal)
+  @add_best(edit found, @releases(), goal)
 
   // Beside a move of the hips, a lean that only helps would have the figure bow for nothing.
-  wants_lean = found.is_empty() or fewer_than == 1
-  @add_best(edit found, @releases(), fewer_than)
-  if wants_lean { @add_best(edit found, @leans(), fewer_than) }
+  if goal == :cure or not found.any(it => it.change is :hips(_, _, _)) {
+    @add_best(edit found, @leans(), goal)
+  }
+
   found
 }
 
-fn Problem.add_best(self, edit found: List<Suggestion>, changes: [Change], fewer_than: Int) {
-  proved require every change in changes { starts_from(change, @exercise) }
+fn Fall.add_best(self, edit found: List<Suggestion>, changes: [Change], goal: Goal) {
+  proved require every change in changes { is_candidate(change, @exercise) }
   proved require every suggestion in found { is_safe(suggestion, @exercise, @frames, @finding) }
 
   claim every suggestion in found { is_safe(suggestion, @exercise, @frames, @finding) }
 
-  if @best_of(changes, fewer_than) is some(best) { found.push(best) }
+  if @best_of(changes, goal) is some(best) { found.push(best) }
 }
 
 // The changes come smallest first, so this gives the smallest of those that leave the least wrong.
-fn Problem.best_of(self, changes: [Change], fewer_than: Int) -> Suggestion? {
-  proved require every change in changes { starts_from(change, @exercise) }
+fn Fall.best_of(self, changes: [Change], goal: Goal) -> Suggestion? {
+  proved require every change in changes { is_candidate(change, @exercise) }
 
   claim if result is some(best) { is_safe(best, @exercise, @frames, @finding) }
 
   var best: Suggestion? = none
-  var fewest_left = fewer_than
+  var most_left = if goal == :cure { 0 } else { @finding.last - @finding.first }
   for change in changes {
-    if fewest_left == 0 { break }
+    if most_left < 0 { break }
     changed = apply(@exercise, change) else continue
-    if not @is_promising(changed, fewest_left) { continue }
+    if not @is_promising(changed, most_left) { continue }
     suggestion = @vet(change, changed) else continue
-    fewest_left = suggestion.frames_left
+    most_left = suggestion.frames_left - 1  // A larger change has to do better.
     best = suggestion
   }
 
@@ -107,7 +113,7 @@ fn Problem.best_of(self, changes: [Change], fewer_than: Int) -> Suggestion? {
 }
 
 // This is a quick look at the finding's own frames, to save solving all the rest.
-fn Problem.is_promising(self, changed: Exercise, fewest_left: Int) -> Bool {
+fn Fall.is_promising(self, changed: Exercise, most_left: Int) -> Bool {
   motion = Motion(changed)
   worst = solve_frame(motion, @finding.worst)
   if not @frames[@finding.worst].balance.is_worse_than(worst.balance) { return false }
@@ -116,14 +122,14 @@ fn Problem.is_promising(self, changed: Exercise, fewest_left: Int) -> Bool {
   var left = 0
   for number in reverse @finding.first..=@finding.last {
     if solve_frame(motion, number).balance != :steady { left += 1 }
-    if left >= fewest_left { return false }
+    if left > most_left { return false }
   }
 
   true
 }
 
-fn Problem.vet(self, change: Change, changed: Exercise) -> Suggestion? {
-  proved require starts_from(change, @exercise) and changes_only(change, @exercise, changed)
+fn Fall.vet(self, change: Change, changed: Exercise) -> Suggestion? {
+  proved require is_candidate(change, @exercise) and changes_only(change, @exercise, changed)
 
   claim if result is some(vetted) { is_safe(vetted, @exercise, @frames, @finding) }
 
@@ -155,7 +161,7 @@ fn is_no_worse(before: [Frame], after: [Frame]) -> Bool {
   })
 }
 
-fn Problem.has_new_fault(self, after: [Frame], number: Int) -> Bool {
+fn Fall.has_new_fault(self, after: [Frame], number: Int) -> Bool {
   flaws_at(after, number, @exercise.room).any(flaw => {
     not flaws_at(@frames, number, @exercise.room).any(it => it.fault == flaw.fault)
   })
@@ -166,14 +172,16 @@ fn apply(exercise: Exercise, change: Change) -> Exercise? {
 
   var changed = exercise
   match change {
-    :hips(frame, ahead, down) => {
+    :hips(frame, _, _) | :lean(frame, _, _) => {
       shown = shown_pose(exercise, frame)
-      hips = shown.hips.moved(ahead, -down)
-      changed.set_pose(frame, pose_around_trunk(exercise, frame, shown, hips, shown.lean))
-    }
-    :lean(frame, _, to) => {
-      shown = shown_pose(exercise, frame)
-      changed.set_pose(frame, pose_around_trunk(exercise, frame, shown, shown.hips, to))
+      hips = if change is :hips(_, ahead, down) {
+        shown.hips.moved(ahead, -down)
+      } else {
+        shown.hips
+      }
+
+      lean = if change is :lean(_, _, to) { to } else { shown.lean }
+      changed.set_pose(frame, pose_around_trunk(exercise, frame, shown, hips, lean))
     }
     :release(clip, last) => {
       if not changed.set_clip(try exercise.clips.find(clip), Clip { ..clip, last }) { return none }

@@ -70,11 +70,11 @@ test "a fall that spans two key poses is mended by two suggestions" {
 test "staying seated until the last moment balances, but is turned down as a rush" {
   chair = Example.chair.exercise()
   frames = solve(chair)
-  problem = Problem { exercise: chair, frames, finding: review(frames, chair.room)[0] }
+  fall = Fall { exercise: chair, frames, finding: review(frames, chair.room)[0] }
   change = Change.release(chair.clips[0], 65)
   changed = apply(chair, change) else panic("the clip should fit")
   expect solve(changed).all(it => it.balance == :steady)
-  expect problem.vet(change, changed) is none
+  expect fall.vet(change, changed) is none
 }
 
 test "someone who's rising from a chair isn't told to stay in it" {
@@ -129,7 +129,7 @@ test "planted hips aren't moved, and nor are they for a tilt that isn't on a pla
     review(frames, chair.room).first_where(it => it.fault.is_fall()) else panic("it should fall")
 
   // The hips are on the seat for the key pose on frame 30.
-  tried = Problem { exercise: chair, frames, finding: fall }.hip_moves().map(it => {
+  tried = Fall { exercise: chair, frames, finding: fall }.hip_moves().map(it => {
     :hips(on, ahead, _) = it else panic("expected a move of the hips")
     (on, ahead)
   })
@@ -150,7 +150,7 @@ test "the hips aren't tried at all if they're planted on each frame that could b
 // Gives how far the hips would sink on the first frame, for each centimeter that they may move.
 fn sinks_for(exercise: Exercise, step: Int) -> List<Int> {
   finding = Finding { fault: :unsteady(:backward), first: 0, last: 0, worst: 0, size: 1 }
-  Problem { exercise, frames: solve(exercise), finding }.hip_moves_at(0, step).map(it => {
+  Fall { exercise, frames: solve(exercise), finding }.hip_moves_at(0, step).map(it => {
     :hips(_, _, down) = it else panic("expected a move of the hips")
     down
   })

@@ -22,8 +22,8 @@ pub fn frames_to_move_hips(exercise: Exercise, frames: [Frame], finding: Finding
 }
 
 // Tries moving the hips away from the fall.
-fn Problem.hip_moves(self) -> List<Change> {
-  claim every change in result { starts_from(change, @exercise) }
+fn Fall.hip_moves(self) -> List<Change> {
+  claim every change in result { is_candidate(change, @exercise) }
 
   step = if @finding.fault == :unsteady(:backward) { 10 } else { -10 }
   frames_to_move_hips(@exercise, @frames, @finding).flat_map(frame => @hip_moves_at(frame, step))
@@ -34,10 +34,10 @@ const deepest_sink = 30
 
 // A foot that's already out of reach is no reason to sink. A new key pose rounds its frame's tilts,
 // so the ankles go by the pose's.
-fn Problem.hip_moves_at(self, frame: Int, step: Int) -> List<Change> {
+fn Fall.hip_moves_at(self, frame: Int, step: Int) -> List<Change> {
   proved require step.abs() == 10 and @exercise.clip_at(:hips, frame) is none
 
-  claim every change in result { starts_from(change, @exercise) }
+  claim every change in result { is_candidate(change, @exercise) }
 
   pose = shown_pose(@exercise, frame)
   feet = @frames[frame].planted.filter(it => it.part.is_foot())
@@ -68,8 +68,8 @@ fn least_sink(hips: Point, ankles: [Point]) -> Int? {
 fn leg_spans(across: Int, up: Int) -> Bool { across * across + up * up <= leg_reach * leg_reach }
 
 // Tries holding on with each contact that ended during the finding, or in the second before it.
-fn Problem.releases(self) -> List<Change> {
-  claim every change in result { starts_from(change, @exercise) }
+fn Fall.releases(self) -> List<Change> {
+  claim every change in result { is_candidate(change, @exercise) }
 
   earliest = @finding.first - frames_a_second
   ended = @exercise.clips.filter(clip => earliest <= clip.last < @finding.worst)
@@ -112,16 +112,16 @@ fn skips_a_move(exercise: Exercise, clip: Clip, last: Int) -> Bool {
 }
 
 // Tries leaning away from the fall.
-fn Problem.leans(self) -> List<Change> {
-  claim every change in result { starts_from(change, @exercise) }
+fn Fall.leans(self) -> List<Change> {
+  claim every change in result { is_candidate(change, @exercise) }
 
   :unsteady(way) = @finding.fault else return []
   step = if way == :backward { 2 } else { -2 }
   frames_to_pose(@exercise, @finding.worst).flat_map(frame => @leans_at(frame, step))
 }
 
-fn Problem.leans_at(self, frame: Int, step: Int) -> List<Change> {
-  claim every change in result { starts_from(change, @exercise) }
+fn Fall.leans_at(self, frame: Int, step: Int) -> List<Change> {
+  claim every change in result { is_candidate(change, @exercise) }
 
   from = Int(shown_pose(@exercise, frame).lean)
   range = @exercise.limits.trunk

@@ -31,14 +31,14 @@ spec fn is_safe(
 }
 
 spec fn is_made_from(suggestion: Suggestion, exercise: Exercise) -> Bool {
-  starts_from(suggestion.change, exercise)
+  is_candidate(suggestion.change, exercise)
     and changes_only(suggestion.change, exercise, suggestion.exercise)
     and is_solution(suggestion.frames, suggestion.exercise)
 }
 
 // A lean is from the one that's shown, and a release is of a real contact and really is later.
 // The hips are free, and move by 1 to 15 whole centimeters. They never rise, or sink by over 3 cm.
-spec fn starts_from(change: Change, exercise: Exercise) -> Bool {
+spec fn is_candidate(change: Change, exercise: Exercise) -> Bool {
   match change {
     :hips(frame, ahead, down) => 10 <= ahead.abs() <= 150
       and ahead % 10 == 0
