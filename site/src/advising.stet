@@ -5,7 +5,7 @@ import ./rules/advice { Advice, Suggestion, suggestions_for }
 import ./rules/findings { Finding }
 import ./words
 
-live falls = editor.problems.filter(it => it.fault.is_fall())
+live falls = editor.findings.filter(it => it.fault.is_fall())
 var found = List<Advice>()
 
 // One fall is taken at a time, which leaves the page a core, and gives it little to copy at once.

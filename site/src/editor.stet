@@ -20,7 +20,7 @@ pub live has_draft = @draft is not none
 pub live exercise = @draft else @saved.value
 pub live checkup = Checkup(@exercise)
 pub live solved = @checkup.frames
-pub live problems = @checkup.findings
+pub live findings = @checkup.findings
 pub live can_undo = @history.can_undo()
 pub live can_redo = @history.can_redo()
 

@@ -30,12 +30,12 @@ pub fn retime(wanted: Int) {
   @retimings += 1
 }
 
-// Goes to the middle of the first problem, or to the start if there's none.
-pub fn show_first_problem() {
-  go_to(editor.problems.first().map(it => (it.first + it.last) / 2) else 0)
+// Goes to the middle of the first finding, or to the start if there's none.
+pub fn show_first_finding() {
+  go_to(editor.findings.first().map(it => (it.first + it.last) / 2) else 0)
 }
 
-task open_at_a_problem { show_first_problem() }
+task open_at_a_finding { show_first_finding() }
 
 task play {
   run while @is_playing

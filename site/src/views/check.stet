@@ -34,11 +34,11 @@ pub view Check() {
         <span class="muted">"Every contact holds. It's ready for a pose strip."</span>
       </div>
     }
-    for index, finding in editor.problems key index { <Problem finding={finding}/> }
+    for index, finding in editor.findings key index { <FindingCard finding={finding}/> }
   </section>
 }
 
-view Problem(finding: Finding) {
+view FindingCard(finding: Finding) {
   action show_worst() {
     restart if running
 
@@ -57,12 +57,12 @@ view Problem(finding: Finding) {
 
     // The search solves many versions of the exercise, so it waits for a drag to end.
     if finding.fault.is_fall() and not editor.has_draft {
-      <Advice finding={finding}/>
+      <Offers finding={finding}/>
     }
   </article>
 }
 
-view Advice(finding: Finding) {
+view Offers(finding: Finding) {
   match advising.suggestions(finding) {
     none => <p class="looking">"Looking for a way to steady this…"</p>
     some([]) => <p class="no-offer">

@@ -20,7 +20,7 @@ pub view BalanceGraph() {
     preserveAspectRatio="none"
     aria-hidden="true"
   >
-    for index, finding in editor.problems key index {
+    for index, finding in editor.findings key index {
       <rect
         class="trouble"
         x={finding.first}

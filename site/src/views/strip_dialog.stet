@@ -29,7 +29,7 @@ pub view StripDialog(on.close) {
     </header>
     if not editor.checkup.passes() {
       <p class="alert warning">
-        "The check still finds {editor.problems.size.with_noun("problem")}, so this strip is marked as a draft."
+        "The check still finds {editor.findings.size.with_noun("problem")}, so this strip is marked as a draft."
       </p>
     }
     <Sheet drawing={@strip}/>

@@ -132,7 +132,7 @@ view ContactLane(part: Part) {
     for index, clip in editor.exercise.clips key index {
       if clip.part == part { <ClipBar index={index} clip={clip}/> }
     }
-    for index, finding in editor.problems key index {
+    for index, finding in editor.findings key index {
       if finding.fault == :out_of_reach(part) {
         <div
           class="slip"

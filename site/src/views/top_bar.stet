@@ -20,7 +20,7 @@ fn open(exercise: Exercise) {
   }
 
   editor.replace_with(exercise)
-  playback.show_first_problem()
+  playback.show_first_finding()
 }
 
 action open_file(file: File) {
