@@ -2,7 +2,7 @@
 import ./body { Foot, Part }
 import ./contacts { level_place, slide }
 import ./exercise { Exercise, is_reposed }
-import ./foot { ankle_shift, on_sole }
+import ./foot { ankle_shift, on_foot }
 import ./frames { Frame, solve_frame }
 import ./geometry { Point, Vector, turned_near, whole }
 import ./hip_reach { within_reach }
@@ -22,9 +22,12 @@ pub fn Handle.label(self) -> Text {
   }
 }
 
+// Where the dot is drawn. The feet are often side by side, so the far one is held by its toes.
 pub fn Handle.place(self, frame: Frame) -> Point {
   match self {
     :shoulders => frame.body.shoulder
+    :part(:far_foot) =>
+      frame.body.far_leg.ankle.vector().plus(on_foot(190, frame.far_tilt, above: 60)).point()
     :part(part) => frame.body.place(part)
     :tilt(foot) => lever_end(frame.body.place(foot).vector(), foot, frame.tilt(foot)).point()
   }
@@ -36,10 +39,10 @@ pub fn Handle.origin(self, exercise: Exercise, number: Int) -> Point {
   @place(solve_frame(Motion(exercise), number))
 }
 
-// A foot is tilted by a lever that runs back from its heel. The feet are often side by side, so the
-// far one's is longer.
+// A foot is tilted by a lever that runs back from its heel. The far one's is longer, to keep the
+// two dots apart.
 fn lever_end(ankle: Vector, foot: Foot, tilt: F64) -> Vector {
-  ankle.plus(on_sole(if foot == :near_foot { -110 } else { -240 }, tilt))
+  ankle.plus(on_foot(if foot == :near_foot { -110 } else { -240 }, tilt))
 }
 
 // A planted part slides along its surface, for the whole of its clip.

@@ -3,13 +3,12 @@
 // Each part travels along a track of stops. It stops at both ends of each of its clips, and at each
 // key pose that no clip covers. So it leaves from just where it was planted, and lands just where
 // it's planted next, wherever the key poses are.
-import ./body { Part, heel_setback, heel_to_ball, sole_length, toes_length }
+import ./body { Part }
 import ./exercise { Exercise }
-import ./foot { on_sole }
+import ./foot { FootPlace, Stride, clear_of, with_flat_toes }
 import ./geometry { Vector, turned_near }
 import ./joints { LegAngles, Posture, is_leg_within, is_within }
-import ./reach { LegAim, Reach, aim_leg, ankle_of, kept_above, sole_height, solve_arm, solve_leg }
-import ./room { Surface }
+import ./reach { LegAim, Reach, aim_leg, solve_arm, solve_leg }
 import ./timeline { Clip, shoulder_above }
 
 // A hand's stop also has its reach from the shoulder, so that a free arm goes along with the trunk.
@@ -69,58 +68,23 @@ pub fn tilt_at(exercise: Exercise, part: Part, frame: Int) -> F64 {
   F64(from.pose.tilt(part)) + F64(to.pose.tilt(part) - from.pose.tilt(part)) * share
 }
 
-// With the heel up, a planted foot's toes lie flat. A free foot turns about its ankle, but is kept
-// out of what it leaves and lands on.
 fn Motion.leg(self, foot: Part, frame: Int, aim: LegAim, lean: F64) -> LegAngles {
   claim is_leg_within(result, @exercise.limits)
 
   tilt = tilt_at(@exercise, foot, frame)
   leg = solve_leg(aim, lean, @exercise.limits, tilt: tilt)
   if tilt == 0.0 or not @exercise.clips.any(it => it.part == foot) { return leg }
-  if @is_planted(foot, frame) {
-    return LegAngles { ..leg, toes: max(min(leg.tilt(lean), tilt), 0.0) }
-  }
+  if @is_planted(foot, frame) { return with_flat_toes(leg, lean, tilt) }
 
-  // This only makes up for the tilt. A foot that would be inside something anyway stays there, for
-  // the check to find, and one that's nearly level moves as a level one does.
-  lowest = min(sole_height(leg, lean, 0), sole_height(leg, lean, sole_length))
-  highest = min(lowest + most_rise_a_degree * tilt.abs(), ankle_of(leg, lean).y - F64(heel_setback))
-  ground = min(@ground(foot, frame) - @place(:hips, frame).y, highest)
-  kept_above(ground, leg, lean, tilt, @exercise.limits)
-}
-
-// A degree lowers no part of a foot by over 4 mm. The rest allows for an ankle at its limit.
-const most_rise_a_degree = 10.0
-
-// The height of what's under a free foot. Between the floor and the step, it only changes while the
-// foot is beyond the step's edge, and does so gradually, so that nothing jumps there.
-fn Motion.ground(self, foot: Part, frame: Int) -> F64 {
   (from, to, share) = @stops_around(foot, frame)
-  (start, end) = (@ground_at(foot, from), @ground_at(foot, to))
-  (first, last) = (@gap_to_step(foot, from.frame), @gap_to_step(foot, to.frame))
-  progress = if first == last {
-    share
-  } else {
-    (@gap_to_step(foot, frame) - first) / (last - first)
-  }
-
-  start + (end - start) * progress.clamp(0.0, 1.0)
+  stride = Stride { from: @foot_at(foot, from), to: @foot_at(foot, to), share }
+  ground = stride.ground(FootPlace { ankle: @place(foot, frame), tilt }, @exercise.room)
+  clear_of(ground - @place(:hips, frame).y, leg, lean, tilt, @exercise.limits)
 }
 
-fn Motion.ground_at(self, foot: Part, stop: Stop) -> F64 {
-  if stop.clip is some(clip) { return F64(@exercise.room.prop(clip.surface).top) }
-  step = @exercise.room.step
-  is_over =
-    step.is_present and stop.place.y > F64(step.top) and @gap_to_step(foot, stop.frame) == 0.0
-  if is_over { F64(step.top) } else { 0.0 }
-}
-
-// How far the foot's lower end, its toes or its heel, is from being over the step.
-fn Motion.gap_to_step(self, foot: Part, frame: Int) -> F64 {
-  tilt = tilt_at(@exercise, foot, frame)
-  (along, length) = if tilt > 0.0 { (heel_to_ball, toes_length) } else { (0, 0) }
-  x = @place(foot, frame).x + on_sole(along, tilt).x - F64(@exercise.room.step.left)
-  max(max(-F64(length) - x, x - F64(Surface.step.length)), 0.0)
+fn Motion.foot_at(self, foot: Part, stop: Stop) -> FootPlace {
+  tilt = tilt_at(@exercise, foot, stop.frame)
+  FootPlace { ankle: stop.place, tilt, planted_on: stop.clip?.surface }
 }
 
 fn Motion.track(self, part: Part) -> List<Stop> {

@@ -1,9 +1,6 @@
 // Solves a limb: finds the angles that bring its hand or foot to a target, or toward it if the
 // limb's length or its joint limits don't allow that.
-import ./body {
-  forearm_length, heel_to_ball, shin_length, thigh_length, toes_length, upper_arm_length,
-}
-import ./foot { on_sole }
+import ./body { forearm_length, shin_length, thigh_length, upper_arm_length }
 import ./geometry { Vector, turned_near }
 import ./joints { ArmAngles, LegAngles, Limits, Range, is_arm_within, is_leg_within }
 
@@ -41,38 +38,6 @@ pub fn ankle_strain(aim: LegAim, tilt: F64, limits: Limits) -> F64 {
 pub fn ankle_of(angles: LegAngles, lean: F64) -> Vector {
   thigh = angles.hip - lean
   Vector.toward(thigh, leg.upper).plus(Vector.toward(thigh - angles.knee, leg.lower))
-}
-
-// The height of a place on the straight sole, measured from the hips.
-pub fn sole_height(angles: LegAngles, lean: F64, along: Int) -> F64 {
-  ankle_of(angles, lean).y + on_sole(along, angles.tilt(lean)).y
-}
-
-// Keeps a free foot above `ground`, which is measured from the hips. The foot rises as far as its
-// heel or its ball needs to, and its toes bend as far as their tip needs to.
-pub fn kept_above(
-  ground: F64,
-  solved: LegAngles,
-  lean: F64,
-  tilt: F64,
-  limits: Limits,
-) -> LegAngles {
-  proved require is_leg_within(solved, limits)
-
-  claim is_leg_within(result, limits)
-
-  var angles = solved
-  for _ in 0..8 {  // Rising bends the knee, which can tip a foot whose ankle is at its limit.
-    depth = ground - min(sole_height(angles, lean, 0), sole_height(angles, lean, heel_to_ball))
-    if depth < 0.1 { break }
-    raised = ankle_of(angles, lean).plus(Vector { x: 0.0, y: depth })
-    angles = solve_leg(aim_leg(raised, limits), lean, limits, tilt: tilt)
-  }
-
-  if sole_height(angles, lean, heel_to_ball + toes_length) >= ground { return angles }
-  room_below = max(sole_height(angles, lean, heel_to_ball) - ground, 0.0)
-  slope = min(room_below / F64(toes_length), 1.0).asin().to_degrees()
-  LegAngles { ..angles, toes: max(angles.tilt(lean) - slope, 0.0) }
 }
 
 // `target` is where the hand should be, measured from the shoulder.

@@ -6,7 +6,6 @@ import ../editor
 import ../playback
 import ../rules/body { feet }
 import ../rules/dots { Handle }
-import ../rules/geometry { Point, Vector }
 import ../rules/grips { Grip }
 import ./marks { Shapes }
 
@@ -28,23 +27,16 @@ pub view Handles() {
   for index, handle in handles key index { <Knob handle={handle}/> }
 }
 
-fn toes_near(ankle: Point, tilt: F64) -> Point {
-  ankle.vector().plus(Vector.toward(90.0 - tilt, 130.0)).plus(Vector.toward(-tilt, 20.0)).point()
-}
-
 view Knob(handle: Handle) {
   place = handle.place(playback.frame)
   grip = Grip.figure(handle, playback.playhead)
   is_planted =
     handle is :part(part) and editor.exercise.clip_at(part, playback.playhead) is not none
 
-  // The feet are often side by side, so the far one is held by its toes.
-  shown = if handle == :part(:far_foot) { toes_near(place, playback.frame.far_tilt) } else { place }
-
   <g
     class="knob"
     class.planted={is_planted}
-    transform="translate({shown.x} {-shown.y})"
+    transform="translate({place.x} {-place.y})"
     role="button"
     tabindex="0"
     aria-label={handle.label()}
