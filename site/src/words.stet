@@ -1,7 +1,7 @@
 // How the page words its times and verdicts.
 import ./rules/advice { Change, Suggestion }
 import ./rules/findings { Finding }
-import ./rules/frames { Frame }
+import ./rules/frames { Frame, slack }
 import ./rules/timeline { Clip, seconds }
 
 pub fn time(frame: Int) -> Text { "{seconds(frame).to_fixed(2)} s" }
@@ -51,10 +51,13 @@ pub fn explanation(finding: Finding, frames: [Frame]) -> Text {
   match finding.fault {
     :unsteady(_) => "It's worst at {time(worst.number)}. {reason(worst)}"
     :unsupported => lack_of_support(frames.filter(it => finding.covers(it.number)))
-    :out_of_reach(part) if worst.tilt(part) != 0.0 and finding.size <= 5 =>
-      "The foot can't take its tilt in its place, so it bears no weight. Check the ankle's limit."
-    :out_of_reach(part) if part.is_foot() and finding.size <= 5 =>
+
+    // The ankle is as near to its place as a contact has to be, so it's the sole that's astray.
+    :out_of_reach(part) if part.is_foot() and finding.size <= slack => if worst.tilt(part) == 0.0 {
       "The sole can't lie flat in its place, so it bears no weight. Check the ankle's limit."
+    } else {
+      "The foot can't take its tilt in its place, so it bears no weight. Check the ankle's limit."
+    }
     :out_of_reach(_) =>
       "The limb's length or limits leave it {centimeters(finding.size)} away, bearing no weight."
     :inside(_) => "Pose the figure clear of it on one of these frames."

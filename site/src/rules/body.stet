@@ -134,20 +134,20 @@ fn leg_from(hips: Point, lean: F64, angles: LegAngles) -> Leg {
 
   thigh = angles.hip - lean
   shin = thigh - angles.knee
-  tilt = shin + angles.ankle
+  to_sole = shin + angles.ankle  // This runs straight from the ankle to the sole.
   knee = bone_end(hips, thigh_length, thigh)
   ankle = bone_end(knee, shin_length, shin)
-  heel = bone_end(ankle, heel_length, heel_direction + tilt)
+  heel = bone_end(ankle, heel_length, heel_direction + to_sole)
   if angles.toes != 0.0 {
-    ball = bone_end(heel, heel_to_ball, 90.0 + tilt)
-    toe = bone_end(ball, toes_length, 90.0 + tilt + angles.toes)
+    ball = bone_end(heel, heel_to_ball, 90.0 + to_sole)
+    toe = bone_end(ball, toes_length, 90.0 + to_sole + angles.toes)
     return Leg { knee, ankle, heel, ball, toe, is_bent: true }
   }
 
-  // A straight sole is rounded as one bone, so that having a ball changes none of its verdicts.
-  toe = bone_end(heel, sole_length, 90.0 + tilt)
+  // A straight sole is rounded as one bone, so that its tip isn't off by two bones' rounding.
+  toe = bone_end(heel, sole_length, 90.0 + to_sole)
   ball = ball_between(heel, toe)
-  if not is_aimed(heel, ball, heel_to_ball, 90.0 + tilt) { panic("the ball isn't on the sole") }
+  if not is_aimed(heel, ball, heel_to_ball, 90.0 + to_sole) { panic("the ball isn't on the sole") }
   Leg { knee, ankle, heel, ball, toe, is_bent: false }
 }
 

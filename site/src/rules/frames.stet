@@ -96,7 +96,7 @@ fn with_footing(planted: [Clip], body: Skeleton, room: Room) -> List<Clip> {
 }
 
 // Each bone is rounded to a millimeter, so a contact is allowed this many in all.
-const slack = 5
+pub const slack = 5
 
 fn touches(body: Skeleton, clip: Clip, exercise: Exercise, number: Int) -> Bool {
   claim result == stays_put(body, clip, exercise, number)
@@ -258,7 +258,7 @@ pub proof fn only_what_is_down_bears(frame: Frame, clip: Clip, exercise: Exercis
   claim if front_of(clip, frame.body, exercise.room) > heel { (leg.toe.y - surface).abs() <= 5 }
 }
 
-// A foot with no tilt that's in its place bears weight along its whole sole, as it always has.
+// A foot with no tilt that's in its place bears weight along its whole sole.
 pub proof fn a_level_sole_bears_throughout(frame: Frame, clip: Clip, exercise: Exercise) {
   require clip.part is :near_foot | :far_foot and is_planted(clip, frame, exercise)
   require tilt_at(exercise, clip.part, frame.number) == 0.0

@@ -61,12 +61,12 @@ proof fn leg_is_within(
 
   (thigh, thigh_reading) = (angles.hip - lean, measured(hips, leg.knee))
   (shin, shin_reading) = (thigh - angles.knee, measured(leg.knee, leg.ankle))
-  (tilt, tilt_reading) = (shin + angles.ankle, measured(leg.heel, leg.ball) - 9000)
+  (to_sole, to_sole_reading) = (shin + angles.ankle, measured(leg.heel, leg.ball) - 9000)
   leg_angles_are_kept(lean, angles.hip, angles.knee, angles.ankle)
   joint_is_within(thigh_reading, thigh, trunk, 0.0 - lean, angles.hip, limits.hip)
   joint_is_within(thigh_reading, thigh, shin_reading, shin, angles.knee, limits.knee)
-  hundredths_add_up(90.0 + tilt, tilt, 90.0)
-  joint_is_within(tilt_reading, tilt, shin_reading, shin, angles.ankle, limits.ankle)
+  hundredths_add_up(90.0 + to_sole, to_sole, 90.0)
+  joint_is_within(to_sole_reading, to_sole, shin_reading, shin, angles.ankle, limits.ankle)
 }
 
 proof fn arm_is_within(
