@@ -6,7 +6,7 @@ import ./joints { Joint, Limits, Range, is_allowed_lean }
 import ./room { Prop, Room, Surface, top_of }
 import ./timeline { Clip, FrameNumber, Keyframe, Pose, frames_a_second, most_frames, nearest_tilt }
 
-part first_version, retiming
+part fitting, retiming
 
 pub type Ending = Int where frames_a_second <= it <= most_frames
 
@@ -45,7 +45,7 @@ pub Exercise is Json {
   is_saved = true
   version = 2
 
-  fn upgrade(take old: ExerciseV1) -> Exercise { upgraded(old) }
+  fn upgrade(take old: Unfitted) -> Exercise { fitted(old) }
 }
 
 fn is_sound(clip: Clip, room: Room, last_frame: Int) -> Bool {

@@ -1,5 +1,5 @@
-// The foot: where its parts are at a tilt, how it turns while it's planted, and how it's kept out of
-// the ground while it's free. At a tilt above 0 its heel is up, and below 0 its toes are.
+// The foot: where its parts are at a tilt, how it turns while it's planted, and how it's kept out
+// of the ground while it's free. At a tilt above 0 its heel is up, and below 0 its toes are.
 import ./body { ankle_height, heel_setback, heel_to_ball, sole_length, toes_length }
 import ./geometry { Vector }
 import ./joints { LegAngles, Limits, is_leg_within }
@@ -61,9 +61,9 @@ fn FootPlace.gap_to_step(self, room: Room) -> F64 {
 // A degree lowers no part of a foot by over 4 mm. The rest allows for an ankle at its limit.
 const most_rise_a_degree = 10.0
 
-// A free foot turns about its ankle, and this makes up for how far that takes it into `ground`, which
-// is measured from the hips. A foot that would be inside something anyway stays there, for the check
-// to find, and one that's nearly level moves as a level one does.
+// A free foot turns about its ankle, and this makes up for how far that takes it into `ground`,
+// which is measured from the hips. A foot that would be inside something anyway stays there, for
+// the check to find, and one that's nearly level moves as a level one does.
 pub fn clear_of(ground: F64, leg: LegAngles, lean: F64, tilt: F64, limits: Limits) -> LegAngles {
   proved require is_leg_within(leg, limits)
 
@@ -74,14 +74,9 @@ pub fn clear_of(ground: F64, leg: LegAngles, lean: F64, tilt: F64, limits: Limit
   kept_above(min(ground, highest), leg, lean, tilt, limits)
 }
 
-// The foot rises as far as its heel or its ball needs to, and its toes bend as far as their tip does.
-fn kept_above(
-  ground: F64,
-  solved: LegAngles,
-  lean: F64,
-  tilt: F64,
-  limits: Limits,
-) -> LegAngles {
+// The foot rises as far as its heel or its ball needs to, and its toes bend as far as their tip
+// does.
+fn kept_above(ground: F64, solved: LegAngles, lean: F64, tilt: F64, limits: Limits) -> LegAngles {
   proved require is_leg_within(solved, limits)
 
   claim is_leg_within(result, limits)

@@ -2,7 +2,7 @@
 // file of the first version would be changed to fit as it's decoded, and a patient's limits mustn't
 // change unnoticed. So a file only opens once its values have been looked at as they're written.
 import json { Json }
-import ./exercise { Exercise, longest_caption, longest_title }
+import ./exercise { Exercise, Unfitted, fitted, longest_caption, longest_title }
 import ./joints { Limits, is_allowed_lean }
 import ./room { Room }
 import ./timeline { Keyframe }
@@ -26,18 +26,23 @@ pub fn read_exercise(text: Str) -> Opening {
   :opened(json.try_decode<Exercise>(text) else return :unreadable)
 }
 
-// Reads what the browser kept in this version as if it were the first, which makes each value the
-// nearest that's allowed. The decoder does that by itself for what the first version kept.
+// Reads what the browser kept in today's version, with each value made the nearest that's allowed.
+// The decoder does that by itself for what the first version kept.
 pub fn changed_to_fit(text: Str) -> Exercise? {
-  var tree = try json.Tree.read_json(text)
-  if tree.remove("stet_version")?.as_int() != 2 { return none }
-  json.try_decode<Exercise>(tree.json())
+  (version, fields) = try version_and_fields(text)
+  if version != 2 { return none }
+  fitted(try json.try_decode<Unfitted>(fields))
 }
 
 fn as_written(text: Str) -> Unchecked? {
+  json.try_decode<Unchecked>((try version_and_fields(text)).1)
+}
+
+// The first version wrote no number, and both have the fields that are read here.
+fn version_and_fields(text: Str) -> (Int?, Text)? {
   var tree = try json.Tree.read_json(text)
-  _ = tree.remove("stet_version")  // Both versions have these fields.
-  json.try_decode<Unchecked>(tree.json())
+  version = tree.remove("stet_version")?.as_int()
+  (version, tree.json())
 }
 
 fn excess_in(file: Unchecked) -> Excess? {

@@ -1,7 +1,9 @@
 part of exercise
 
-// The first version opened files with values that no field allows, so a browser may have kept one.
-pub type ExerciseV1 {
+// An exercise that's whole, but may have values that no field allows. Two things are read as this:
+// all that the first version saved, since it didn't limit those values, and an exercise of today's
+// version that the browser kept with such a value. Only the second can have a tilt.
+pub type Unfitted {
   title: Text,
   limits: Limits,
   last_frame: Ending,
@@ -20,10 +22,10 @@ pub type ExerciseV1 {
     every earlier in 0..later { not @clips[earlier].clashes_with(@clips[later]) }
   }
 
-pub ExerciseV1 is Json
+pub Unfitted is Json
 
 // Refusing it would lose the work done on it, so each value becomes the nearest that's allowed.
-fn upgraded(was: ExerciseV1) -> Exercise {
+pub fn fitted(was: Unfitted) -> Exercise {
   claim result.clips == was.clips and result.last_frame == was.last_frame
   claim if was.limits.are_allowed() { result.limits == was.limits }
   claim if was.room.is_allowed() { result.room == was.room }
