@@ -7,9 +7,6 @@ import ./rules/timeline { FrameNumber, frames_a_second }
 var position = 0.0
 pub var is_playing = false
 
-// Code that holds a frame's number across a wait can tell from this count that the frame has moved.
-pub var retimings = 0
-
 // An edit or an undo can shorten the exercise, so the position is only a wish.
 pub live playhead: FrameNumber = @position.floor().to_int_clamped(0, editor.exercise.last_frame)
 pub live frame = editor.solved[@playhead]
@@ -27,7 +24,6 @@ pub fn retime(wanted: Int) {
   (number, from) = (@playhead, editor.exercise.last_frame)
   editor.change(it => it.retime(wanted))
   go_to(retimed(number, from, editor.exercise.last_frame))
-  @retimings += 1
 }
 
 // Goes to the middle of the first finding, or to the start if there's none.

@@ -7,7 +7,7 @@ import ../rules/advice { Suggestion, frames_to_move_hips }
 import ../rules/findings { Finding }
 import ../rules/frames { Frame }
 import ../words
-import ./fields { finish_entry, finish_entry_at, put_off_entry }
+import ./entries { finish_entry, finish_entry_at, put_off_entry }
 
 // The frames of the suggestion that's being pointed at.
 pub var considered = List<Frame>()

@@ -1,51 +1,14 @@
-// What's typed in a field counts once the entry is finished, by Enter or by leaving the field.
-// Each field to type in has a `data-kept`, which is the text that the exercise has for it.
+// The fields to type in, and undoing an entry in one.
 import browser
-import ../editor
-import ../playback
-import ../rules/exercise { retimed }
 import ../rules/geometry { whole }
-import ../rules/timeline { FrameNumber, frames_a_second }
-
-fn focused_field() -> HTMLInputElement? { document.active_element?.as<HTMLInputElement>() }
+import ../rules/timeline { frames_a_second }
+import ./entries { focused_field }
 
 // Setting the field's value wouldn't make an entry of it, so Enter or leaving would then do
 // nothing.
 fn type_over(field: HTMLInputElement, text: Str) {
   field.select()
   _ = document.exec_command(:insert_text, text)
-}
-
-// Call this before the playhead is moved by something that leaves the focus where it is. Otherwise
-// a caption would be lost with its field, and a lean would go to the next frame that's shown. Call
-// it before a drag begins too, since any change ends one.
-pub fn finish_entry() {
-  if focused_field() is some(field) { field.blur() }
-
-  // The field's own handler only runs once this code has given way.
-  await next_draw()
-}
-
-// This is for a press on something at one frame. The entry may be a retiming, so it returns where
-// that frame is afterward.
-pub fn finish_entry_at(frame: FrameNumber) -> FrameNumber {
-  (from, retimings) = (editor.exercise.last_frame, playback.retimings)
-  await finish_entry()
-  if playback.retimings == retimings { return frame }
-  retimed(frame, from, editor.exercise.last_frame)
-}
-
-// This is for the mousedown of a button that an edit would move or take away before it's clicked.
-// It leaves the focus in the field, so the click has to finish the entry.
-pub fn put_off_entry(event: PointerEvent) {
-  if focused_field() is not none { event.prevent_default() }
-}
-
-task finish_before_closing {
-  loop {
-    await Window.wait_for(["pagehide"])
-    await finish_entry()
-  }
 }
 
 // Gives the field that has the focus and what's kept for it, if it shows something else. A file may
@@ -92,6 +55,7 @@ pub view NumberField(
   unit: Unit,
   arrows_wait: Bool = false,
   on.enter: Int,
+  ...input,
 ) {
   fn step(event: KeyEvent) {
     if event.key is not "ArrowUp" | "ArrowDown" { return }
@@ -112,6 +76,7 @@ pub view NumberField(
       value={shown}
       data-kept="{shown}"
       on.change={on.enter(whole(value * F64(unit.steps)))}
+      ...
     />
     <span class="muted">{unit.symbol}</span>
   </span>

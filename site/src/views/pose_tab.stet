@@ -7,6 +7,7 @@ import ../rules/geometry { whole }
 import ../rules/posing { set_lean, set_tilt }
 import ../rules/shown { shown_pose }
 import ../words
+import ./entries { retiming_field }
 import ./fields { NumberField }
 
 fn add_key_pose(frame: Int) {
@@ -81,6 +82,7 @@ pub view PoseTab() {
     <div class="setting">
       <span>"Retime to" <small>"Stretches or squeezes all of it to fit"</small></span>
       <NumberField
+        id={retiming_field}
         label="Retime to"
         number={editor.exercise.last_frame}
         unit={:seconds}

@@ -9,7 +9,7 @@ import ../rules/contacts
 import ../rules/grips { Grip }
 import ../rules/timeline { Clip, frames_a_second }
 import ../words
-import ./fields { finish_entry, finish_entry_at }
+import ./entries { finish_entry, finish_entry_at }
 import ./graph { BalanceGraph }
 
 live frame_count = F64(editor.exercise.last_frame + 1)
