@@ -5,7 +5,6 @@ import ./commands
 import ./dragging
 import ./rules/advice
 import ./views/check { Check }
-import ./views/fields { forget_undone_entry }
 import ./views/inspector { Inspector }
 import ./views/stage { Stage }
 import ./views/timeline { Timeline }
@@ -20,7 +19,6 @@ view Page() {
     on.pointerup={dragging.finish(event)}
     on.pointercancel={dragging.cancel()}
     on.keydown={commands.hear(event)}
-    on.focusout={forget_undone_entry()}
   >
     <TopBar/>
     <Stage/>

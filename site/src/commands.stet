@@ -3,7 +3,6 @@ import widgets/shortcuts
 import ./dragging
 import ./editor
 import ./playback
-import ./views/fields { forget_undone_entry, redo_entry, undo_entry }
 
 pub table Command | label: Str          | keys: Str {
   play            | "Play or pause"     | "p"
@@ -23,7 +22,6 @@ var listener = shortcuts.Listener()
 
 pub fn hear(event: KeyEvent) {
   keys = shortcuts.keys_of(event) else return
-  if keys != Command.redo.keys { forget_undone_entry() }
 
   // The listener would leave these two to the browser in a text field.
   is_undoing = keys == Command.undo.keys or keys == Command.redo.keys
@@ -40,8 +38,8 @@ fn run(command: Command) {
     :next_frame => playback.go_to(now + 1)
     :previous_key => playback.go_to(key_frames.last_where(frame => frame < now) else now)
     :next_key => playback.go_to(key_frames.first_where(frame => frame > now) else now)
-    :undo => if not undo_entry() { editor.step_back() }
-    :redo => if not redo_entry() { editor.step_forward() }
+    :undo => editor.step_back()
+    :redo => editor.step_forward()
     :cancel => dragging.cancel()
   }
 }

@@ -7,6 +7,13 @@ import ../rules/timeline { FrameNumber }
 
 pub fn focused_field() -> HTMLInputElement? { document.active_element?.as<HTMLInputElement>() }
 
+// Setting the field's value wouldn't make an entry of it, so Enter or leaving would then do
+// nothing.
+pub fn type_over(field: HTMLInputElement, text: Str) {
+  field.select()
+  _ = document.exec_command(:insert_text, text)
+}
+
 // Call this before the playhead is moved by something that leaves the focus where it is. Otherwise
 // a caption would be lost with its field, and a lean would go to the next frame that's shown. Call
 // it before a drag begins too, since any change ends one.

@@ -1,43 +1,18 @@
-// The fields to type in, and undoing an entry in one.
+// The fields to type in.
 import browser
 import ../rules/geometry { whole }
 import ../rules/timeline { frames_a_second }
-import ./entries { focused_field }
+import ./entries { focused_field, type_over }
+import ./undoing { UndoableInput }
 
-// Setting the field's value wouldn't make an entry of it, so Enter or leaving would then do
-// nothing.
-fn type_over(field: HTMLInputElement, text: Str) {
-  field.select()
-  _ = document.exec_command(:insert_text, text)
-}
-
-// Gives the field that has the focus and what's kept for it, if it shows something else. A file may
-// have line breaks, which no field shows.
-fn unfinished_entry() -> (HTMLInputElement, Text)? {
-  field = try focused_field()
-  kept = (try field.get_attribute("data-kept")).replace("\n", "").replace("\r", "")
-  if field.value == kept { none } else { (field, kept) }
-}
-
-// The entry that was just undone, until any key but Redo is pressed or its field is left.
-var undone: Text? = none
-
-pub fn forget_undone_entry() { @undone = none }
-
-// These two return false if there's no entry for them to be about. The browser's own undo isn't
-// used, since it goes back past finished entries, and makes a new one of their old text.
-pub fn undo_entry() -> Bool {
-  (field, kept) = unfinished_entry() else return false
-  @undone = field.value
-  field.value = kept
-  true
-}
-
-pub fn redo_entry() -> Bool {
-  if unfinished_entry() is not none { return true }
-  text = @undone.take() else return false
-  type_over(focused_field() else return false, text)
-  true
+pub view TextField(text: Str, longest: Int, on.enter: Text, ...UndoableInput) {
+  <UndoableInput
+    kept={text}
+    maxlength={longest}
+    value={text}
+    on.change={on.enter(value.trim())}
+    ...
+  />
 }
 
 // `steps` is how many of the program's whole numbers make one of the unit that's shown.
@@ -55,7 +30,7 @@ pub view NumberField(
   unit: Unit,
   arrows_wait: Bool = false,
   on.enter: Int,
-  ...input,
+  ...UndoableInput,
 ) {
   fn step(event: KeyEvent) {
     if event.key is not "ArrowUp" | "ArrowDown" { return }
@@ -69,12 +44,12 @@ pub view NumberField(
   shown = F64(number) / F64(unit.steps)
 
   <span class="input number-field {unit.name}" on.keydown={if arrows_wait { step(event) }}>
-    <input
+    <UndoableInput
+      kept="{shown}"
       type="number"
       aria-label={label}
       step={unit.arrow_step}
       value={shown}
-      data-kept="{shown}"
       on.change={on.enter(whole(value * F64(unit.steps)))}
       ...
     />

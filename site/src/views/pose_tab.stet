@@ -8,7 +8,7 @@ import ../rules/posing { set_lean, set_tilt }
 import ../rules/shown { shown_pose }
 import ../words
 import ./entries { retiming_field }
-import ./fields { NumberField }
+import ./fields { NumberField, TextField }
 
 fn add_key_pose(frame: Int) {
   pose = shown_pose(editor.exercise, frame)
@@ -40,14 +40,13 @@ pub view PoseTab() {
     <label>
       "Caption for the strip"
       // This goes by the key pose and not its time, so that a retiming doesn't take the focus away.
-      <input
+      <TextField
         key={index}
-        maxlength={longest_caption}
         disabled={index is none}
         placeholder={if index is none { "Only a key pose has one" } else { "What to do here" }}
-        value={caption}
-        data-kept={caption}
-        on.change={editor.change(it => it.set_caption(frame, value.trim()))}
+        text={caption}
+        longest={longest_caption}
+        on.enter={editor.change(it => it.set_caption(frame, value))}
       />
     </label>
     <div class="setting">

@@ -12,6 +12,7 @@ import ../rules/examples { Example }
 import ../rules/exercise { Exercise, longest_title }
 import ../rules/opening { read_exercise }
 import ../words
+import ./fields { TextField }
 import ./strip_dialog { StripDialog }
 
 fn open(exercise: Exercise) {
@@ -45,14 +46,13 @@ pub view TopBar() {
 
   <header class="bar">
     <h1><Icon name={icons.person_standing}/><span>"Figures That Balance"</span></h1>
-    <input
+    <TextField
       class="title"
       aria-label="Title"
       placeholder="Name this exercise"
-      maxlength={longest_title}
-      value={editor.exercise.title}
-      data-kept={editor.exercise.title}
-      on.change={editor.change(it => it.set_title(value.trim()))}
+      text={editor.exercise.title}
+      longest={longest_title}
+      on.enter={editor.change(it => it.set_title(value))}
     />
     <div class="commands">
       <button
