@@ -14,6 +14,8 @@ view Page() {
   // The search for suggestions can take seconds, so only the task that has a worker may run it.
   claim never uses advice.suggest except [advising.search]
 
+  // Don't give this an on.input. With one, a drag of a dot is lost if its press also finishes an
+  // entry, which views/entries.tests catches.
   <main
     class="studio"
     on.pointerup={dragging.finish(event)}

@@ -19,6 +19,11 @@ pub fn begin(grip: Grip, event: PointerEvent) {
   keep_in_view(grip)
 }
 
+// Whatever begins a drag needs this for its pointermove. An element only keeps the pointer beyond
+// its own edges if it has such a handler, and its moves then bubble up to the one that calls
+// `follow`.
+pub fn keep_pointer() {}
+
 // `scale` is how many of the grip's own units there are to a pixel.
 pub fn follow(event: PointerEvent, scale: F64) {
   drag = @held else return

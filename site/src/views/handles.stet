@@ -41,7 +41,7 @@ view Knob(handle: Handle) {
     tabindex="0"
     aria-label={handle.label()}
     on.pointerdown={dragging.begin(grip, event)}
-    on.pointermove={}
+    on.pointermove={dragging.keep_pointer()}
     on.keydown={dragging.nudge(grip, event, 10)}
   >
     <circle class="target" r="64"/>
@@ -57,7 +57,7 @@ pub view Furniture() {
     <g
       class="prop prop-{surface.name}"
       on.pointerdown={dragging.begin(:prop(surface), event)}
-      on.pointermove={}
+      on.pointermove={dragging.keep_pointer()}
     >
       <Shapes shapes={prop_shapes(editor.exercise.room, surface)}/>
     </g>

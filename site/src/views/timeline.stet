@@ -120,7 +120,7 @@ view KeyLane() {
         aria-label="Key pose at {words.time(keyframe.frame)}"
         on.click={playback.go_to(keyframe.frame)}
         on.pointerdown={take_key_pose(index, keyframe.frame, event)}
-        on.pointermove={}
+        on.pointermove={dragging.keep_pointer()}
         on.keydown={dragging.nudge(:key_pose(index), event, 1)}
       ></button>
     }
@@ -163,15 +163,19 @@ view ClipBar(index: Size, clip: Clip) {
     <span
       class="clip-start"
       on.pointerdown={take_clip(:clip_start(index), event)}
-      on.pointermove={}
+      on.pointermove={dragging.keep_pointer()}
     ></span>
-    <span class="clip-body" on.pointerdown={take_clip(:clip(index), event)} on.pointermove={}>
+    <span
+      class="clip-body"
+      on.pointerdown={take_clip(:clip(index), event)}
+      on.pointermove={dragging.keep_pointer()}
+    >
       {clip.surface.label}
     </span>
     <span
       class="clip-end"
       on.pointerdown={take_clip(:clip_end(index), event)}
-      on.pointermove={}
+      on.pointermove={dragging.keep_pointer()}
     ></span>
   </div>
 }
