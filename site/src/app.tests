@@ -1,7 +1,21 @@
 import test_tabs { css, open_tab, wait }
-import ./views/helpers { clock, enter, open_example }
+import ./views/helpers { clock, enter, open_example, periods, problems, tally }
 
 with test_tabs
+
+test "the README's example leads from the opening draft to a strip with no draft mark" {
+  tab = open_tab("/")
+  expect tab.value("Title") == "Rise from a chair" and tally(tab) == "78 of 91 frames steady"
+  expect problems(tab) == ["Topples backward"] and periods(tab) == ["1.55–2.15 s"]
+  tab.click("Apply: Lean forward to 38° at 1.50 s, from 20°.")
+  expect tab.is_visible("Balanced on every frame")
+
+  tab.click("Pose strip")
+  expect tab.texts(css(".sheet text"))[0] == "Rise from a chair" and tab.count(css(".alert")) == 0
+  expect tab.texts(css(".sheet text[text-anchor=middle]")) == ["1", "2", "3", "4"]
+  tab.click("Download SVG")
+  expect tab.downloads().map(it => it.name) == ["rise-from-a-chair.svg"]
+}
 
 test "scrubbing shows the fall that begins when the seat is left" {
   tab = open_tab("/")
