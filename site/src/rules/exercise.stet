@@ -117,7 +117,15 @@ pub fn Exercise.reset_limits(edit self) { @limits = Limits {} }
 
 pub fn Exercise.key_at(self, frame: Int) -> Int? { @keys.find_where(it => it.frame == frame) }
 
-pub fn Exercise.key_pose(self, frame: Int) -> Pose? { @keys[try @key_at(frame)].pose }
+pub fn Exercise.key_pose(self, frame: Int) -> Pose? {
+  // The claims about advice call this too, so it has to keep its meaning.
+  claim (result is none) == every keyframe in @keys { keyframe.frame != frame }
+  claim every keyframe in @keys {
+    if keyframe.frame == frame { result == keyframe.pose }
+  }
+
+  @keys[try @key_at(frame)].pose
+}
 
 pub fn Exercise.clip_at(self, part: Part, frame: Int) -> Int? {
   @clips.find_where(clip => clip.part == part and clip.is_active(frame))
